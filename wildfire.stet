@@ -1,0 +1,1 @@
+// A grass and brush fire for a tabletop exercise.
