@@ -1,0 +1,132 @@
+// The record of what has burned, and why. The rest of the model only proposes changes to it, so the
+// rules here hold whatever the wind, the embers and the crews do.
+
+import ./grid { Cell, Grid }
+
+// Milliseconds since the exercise began.
+pub type Millis = Int
+
+// What a cell is like now. A `barren` one never had fuel, and a crew has stripped a `cleared` one.
+pub type State = unburned | barren | cleared | burning | burned
+
+// What lit a cell: the burning cell next to it, an ember from the given cell, or the scripted start
+// that the console gave this number.
+pub type Cause = neighbor(Cell) | ember(Cell) | start(Int)
+
+pub data Ignition { cell: Cell, at: Millis, cause: Cause }
+
+pub type Ground {
+  pub readonly grid: Grid,
+  pub readonly states: List<State>,
+  // In the order in which they happened.
+  pub readonly ignitions: List<Ignition>,
+  // For each cell that has caught fire, its position in `ignitions`.
+  entries: List<Int>,
+}
+  claim @states.size == @entries.size == @grid.columns * @grid.rows
+  // **Every fire has a record,** and the record is of that cell.
+  claim every index, state in @states {
+    if state is :burning | :burned {
+      0 <= @entries[index] < @ignitions.size
+        and position(@grid, @ignitions[@entries[index]].cell) == index
+    }
+  }
+  // **Every record is of a fire,** and is that cell's only one.
+  claim every entry, ignition in @ignitions {
+    is_on(@grid, ignition.cell)
+      and 0 <= position(@grid, ignition.cell) < @states.size
+      and @states[position(@grid, ignition.cell)] is :burning | :burned
+      and @entries[position(@grid, ignition.cell)] == entry
+  }
+  // **Every cause is real.**
+  claim every entry in 0..@ignitions.size { is_explained(@ignitions, entry) }
+
+spec fn is_on(grid: Grid, cell: Cell) -> Bool {
+  0 <= cell.x < grid.columns and 0 <= cell.y < grid.rows
+}
+
+spec fn position(grid: Grid, cell: Cell) -> Int { cell.y * grid.columns + cell.x }
+
+// A neighbor is next to the cell that it lit, and a neighbor or an ember's source was lit earlier.
+// So following the causes back always ends at a scripted start.
+pub spec fn is_explained(ignitions: [Ignition], entry: Int) -> Bool {
+  require 0 <= entry < ignitions.size
+
+  cell = ignitions[entry].cell
+  match ignitions[entry].cause {
+    :neighbor(source) => max((cell.x - source.x).abs(), (cell.y - source.y).abs()) == 1
+      and any earlier in 0..entry { ignitions[earlier].cell == source }
+    :ember(source) => any earlier in 0..entry { ignitions[earlier].cell == source }
+    :start(_) => true
+  }
+}
+
+// **Nothing burns again.** Unburned ground may become anything, and a fire may go out. No other
+// cell changes, and no record is changed or lost.
+pub spec fn follows(before: Ground, after: Ground) -> Bool {
+  after.grid == before.grid
+    and after.states.size == before.states.size
+    and before.ignitions.is_prefix_of(after.ignitions)
+    and every index, was in before.states {
+      after.states[index] == was
+        or was == :unburned
+        or (was == :burning and after.states[index] == :burned)
+    }
+}
+
+pub fn Ground.new(grid: Grid, has_fuel: [Bool]) -> Ground {
+  require has_fuel.size == grid.columns * grid.rows
+
+  states = has_fuel.map(is_fuel => if is_fuel { State.unburned } else { :barren })
+  Ground { grid, states, ignitions: [], entries: List.filled(states.size, 0) }
+}
+
+// Returns a cell's state. Nothing burns beyond the edge of the map, so it's all barren there.
+pub fn Ground.state(self, cell: Cell) -> State {
+  if @grid.has(cell) { @states[@grid.index(cell)] } else { :barren }
+}
+
+pub fn Ground.has_caught(self, cell: Cell) -> Bool { @state(cell) is :burning | :burned }
+
+// Returns when and how a cell caught fire, or none if it hasn't.
+pub fn Ground.ignition_of(self, cell: Cell) -> Ignition? {
+  claim (result is not none) == @has_caught(cell)
+  claim if result is some(ignition) { ignition.cell == cell and @ignitions.has(ignition) }
+
+  if not @has_caught(cell) { return none }
+  @ignitions[@entries[@grid.index(cell)]]
+}
+
+// Sets a cell on fire, and returns true, if it has fuel left and the cause is there to light it.
+pub fn Ground.light(edit self, ignition: Ignition) -> Bool {
+  claim follows(old self, self)
+  claim result == (old self).can_light(ignition.cell, ignition.cause)
+  claim if result {
+    @ignitions == old @ignitions + [ignition] and @state(ignition.cell) == :burning
+  } else {
+    identical(self, old self)
+  }
+
+  if not @can_light(ignition.cell, ignition.cause) { return false }
+
+  index = @grid.index(ignition.cell)
+  @states[index] = :burning
+  @entries[index] = @ignitions.size
+  @ignitions.push(ignition)
+  true
+}
+
+fn Ground.can_light(self, cell: Cell, cause: Cause) -> Bool {
+  @state(cell) == :unburned and match cause {
+    :neighbor(source) => @state(source) == :burning and source.touches(cell)
+    :ember(source) => @has_caught(source)  // It may have gone out while the ember flew.
+    :start(_) => true
+  }
+}
+
+pub fn Ground.burn_out(edit self, cell: Cell) {
+  require @state(cell) == :burning
+  claim follows(old self, self)
+
+  @states[@grid.index(cell)] = :burned
+}
