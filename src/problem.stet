@@ -1,0 +1,25 @@
+// Why a scenario or a command was refused.
+//
+// Numbers from the console are checked by hand and not by ranged types, because a value that breaks
+// its type stops a C call, and a facilitator's slip mustn't end the exercise.
+
+pub type Problem =
+  | bad_map_size
+  | bad_cell_size
+  | bad_elevation(Size)
+  | bad_wind_speed
+  | bad_wind_direction
+  | bad_moisture
+
+Problem is Shown {
+  fn text(self) -> Text {
+    match self {
+      :bad_map_size => "the map needs at least one cell, and a fuel and an elevation for each"
+      :bad_cell_size => "a cell must be from 1 to 1,000 meters wide"
+      :bad_elevation(index) => "elevation {index} isn't within 10,000 meters of sea level"
+      :bad_wind_speed => "the wind's speed must be from 0 to 200 km/h"
+      :bad_wind_direction => "the wind's direction must be from 0 to 360 degrees"
+      :bad_moisture => "the fuel's moisture must be from 0 to 100 percent"
+    }
+  }
+}
