@@ -1,1 +1,58 @@
-// A grass and brush fire for a tabletop exercise.
+// A grass and brush fire for a tabletop exercise. The console describes the land, moves the clock,
+// and gives commands, each of which takes effect at the present moment.
+
+import ./src/fire { Fire }
+import ./src/grid { Cell }
+import ./src/ground { Ground, Ignition, State, follows }
+import ./src/problem { Problem }
+import ./src/terrain { Landscape, Terrain }
+import ./src/timing { Millis, end_of_time }
+import ./src/weather { Air, Weather }
+
+// All that an exercise begins with. The library copies what it needs.
+pub data Scenario { landscape: Landscape, weather: Weather }
+
+pub type Exercise { now: Millis = 0, ground: Ground, fire: Fire }
+  // **Burned ground never burns again,** and no ignition's record is changed or lost.
+  claim every method { follows(old @ground, @ground) }
+
+// Begins an exercise at time 0, with nothing burning.
+export fn Exercise.new(scenario: Scenario) -> Exercise fails Problem {
+  terrain = Terrain(scenario.landscape)
+  ground = Ground(terrain.grid, terrain.fuels.map(fuel => fuel != :bare))
+  Exercise { ground, fire: Fire(terrain, Air(scenario.weather)) }
+}
+
+// Runs the exercise up to and including `time`, in milliseconds since it began.
+export fn Exercise.advance_to(edit self, time: Millis) fails Problem {
+  claim fails == not old @now <= time <= end_of_time
+  claim if fails { identical(self, old self) } else { @now == time }
+
+  if not @now <= time <= end_of_time { fail :bad_time }
+  @fire.advance_to(edit @ground, time)
+  @now = time
+}
+
+// Starts a fire in a cell that has unburned fuel. Its cause will be `start`, with this number.
+export fn Exercise.ignite(edit self, cell: Cell, number: Int) fails Problem {
+  claim if fails { identical(self, old self) }
+
+  if not @ground.grid.has(cell) { fail :off_map(cell) }
+  if not @fire.start(edit @ground, cell, number, @now) { fail :nothing_to_burn(cell) }
+}
+
+// Returns the milliseconds since the exercise began.
+export fn Exercise.time(self) -> Millis { @now }
+
+// Returns each cell's state, row by row from the northwest corner.
+export fn Exercise.states(self) -> [State] { @ground.states }
+
+// Returns every cell that has caught fire, oldest first. The list only grows, so the newly burning
+// cells are those past its size at the last look.
+export fn Exercise.ignitions(self) -> [Ignition] { @ground.ignitions }
+
+// Returns when and how a cell caught fire, or none if it hasn't.
+export fn Exercise.ignition_of(self, cell: Cell) -> Ignition? { @ground.ignition_of(cell) }
+
+// Returns a sentence for the facilitator.
+export fn describe(problem: Problem) -> Text { "{problem}" }

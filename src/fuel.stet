@@ -9,14 +9,16 @@ pub data Traits {
   calm_speed: F64,
   // The percentage of moisture at which it stops carrying a fire.
   too_wet: Int,
+  // The least time for which a cell of it burns.
+  flame_minutes: Int,
 }
 
 pub table traits(fuel: Fuel) -> Traits {
-  :bare        => Traits { calm_speed: 0.0, too_wet: 0 }
-  :short_grass => Traits { calm_speed: 2.0, too_wet: 15 }
-  :tall_grass  => Traits { calm_speed: 2.4, too_wet: 25 }
-  :brush       => Traits { calm_speed: 0.6, too_wet: 20 }
-  :chaparral   => Traits { calm_speed: 1.4, too_wet: 20 }
+  :bare        => Traits { calm_speed: 0.0, too_wet: 0, flame_minutes: 0 }
+  :short_grass => Traits { calm_speed: 2.0, too_wet: 15, flame_minutes: 1 }
+  :tall_grass  => Traits { calm_speed: 2.4, too_wet: 25, flame_minutes: 2 }
+  :brush       => Traits { calm_speed: 0.6, too_wet: 20, flame_minutes: 5 }
+  :chaparral   => Traits { calm_speed: 1.4, too_wet: 20, flame_minutes: 10 }
 }
 
 // Returns 1 for fuel that's bone dry, falling to 0 for fuel that's too wet to burn.

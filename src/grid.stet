@@ -1,5 +1,8 @@
 // The map's square cells, and how they're numbered.
 
+import arrays
+import vectors { Vec2, vec2 }
+
 // A cell of the map. x counts east from the west edge, and y counts south from the north edge.
 pub data Cell { x: Int, y: Int }
 
@@ -21,3 +24,12 @@ pub fn Cell.touches(self, other: Cell) -> Bool {
 
   self != other and (@x - other.x).abs() <= 1 and (@y - other.y).abs() <= 1
 }
+
+pub fn Cell.neighbors(self) -> [Cell; 8] {
+  arrays.map(compass, ((east, south)) => Cell { x: @x + east, y: @y + south })
+}
+
+const compass = [(0, -1), (1, -1), (1, 0), (1, 1), (0, 1), (-1, 1), (-1, 0), (-1, -1)]
+
+// Returns the way from this cell to another, measured in cells.
+pub fn Cell.offset_to(self, other: Cell) -> Vec2<F64> { vec2(F64(other.x - @x), F64(other.y - @y)) }

@@ -1,10 +1,8 @@
 // The record of what has burned, and why. The rest of the model only proposes changes to it, so the
 // rules here hold whatever the wind, the embers and the crews do.
 
+import ./timing { Millis }
 import ./grid { Cell, Grid }
-
-// Milliseconds since the exercise began.
-pub type Millis = Int
 
 // What a cell is like now. A `barren` one never had fuel, and a crew has stripped a `cleared` one.
 pub type State = unburned | barren | cleared | burning | burned

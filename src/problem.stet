@@ -3,6 +3,8 @@
 // Numbers from the console are checked by hand and not by ranged types, because a value that breaks
 // its type stops a C call, and a facilitator's slip mustn't end the exercise.
 
+import ./grid { Cell }
+
 pub type Problem =
   | bad_map_size
   | bad_cell_size
@@ -10,6 +12,9 @@ pub type Problem =
   | bad_wind_speed
   | bad_wind_direction
   | bad_moisture
+  | bad_time
+  | off_map(Cell)
+  | nothing_to_burn(Cell)
 
 Problem is Shown {
   fn text(self) -> Text {
@@ -20,6 +25,9 @@ Problem is Shown {
       :bad_wind_speed => "the wind's speed must be from 0 to 200 km/h"
       :bad_wind_direction => "the wind's direction must be from 0 to 360 degrees"
       :bad_moisture => "the fuel's moisture must be from 0 to 100 percent"
+      :bad_time => "the clock only goes forward, and for at most a hundred years"
+      :off_map(cell) => "cell ({cell.x}, {cell.y}) is off the map"
+      :nothing_to_burn(cell) => "cell ({cell.x}, {cell.y}) has no unburned fuel"
     }
   }
 }

@@ -1,0 +1,113 @@
+// Moves the fire. Everything that it's about to do waits in a queue, in order of time, so there's
+// no time step, and the fire is the same however the console divides up the time.
+
+import vectors { Vec2 }
+import ./fuel { traits }
+import ./grid { Cell }
+import ./ground { Ground, Ignition, follows }
+import ./spread { Spread, extend_trail }
+import ./terrain { Terrain }
+import ./timing { Millis, from_minutes, minute }
+import ./weather { Air }
+
+// The front, on its way from a burning cell to a neighbor.
+data Run { from: Cell, to: Cell, trail: Vec2<F64> }
+
+type Action = arrive(Run) | try_burning_out(Cell)
+
+// `serial` breaks ties, in favor of what was scheduled first.
+data Pending { due: Millis, serial: Int, action: Action }
+
+fn is_sooner(a: Pending, b: Pending) -> Bool { (a.due, a.serial) < (b.due, b.serial) }
+
+pub type Fire {
+  pub readonly terrain: Terrain,
+  air: Air,
+  queue: Heap<Pending> = Heap(),
+  next_serial: Int = 0,
+}
+
+pub fn Fire.new(take terrain: Terrain, air: Air) -> Fire { Fire { terrain, air } }
+
+// Makes a scripted start, and returns false if the cell has nothing to burn.
+pub fn Fire.start(edit self, edit ground: Ground, cell: Cell, number: Int, now: Millis) -> Bool {
+  claim follows(old ground, ground)
+  claim if not result { identical(self, old self) and identical(ground, old ground) }
+
+  @light(edit ground, Ignition { cell, at: now, cause: :start(number) }, Vec2.zero())
+}
+
+// Does all that's due up to and including `time`.
+pub fn Fire.advance_to(edit self, edit ground: Ground, time: Millis) {
+  claim follows(old ground, ground)
+
+  while @queue.peek() is some(next) and next.due <= time {
+    invariant follows(old ground, ground)
+
+    Pending { due, action, .. } = @queue.pop(is_sooner) else panic("the queue had an item")
+    match action {
+      :arrive(run) => @arrive(edit ground, run, due)
+      :try_burning_out(cell) => @try_burning_out(edit ground, cell, due)
+    }
+  }
+}
+
+fn Fire.schedule(edit self, due: Millis, action: Action) {
+  @queue.push(Pending { due, serial: @next_serial, action }, is_sooner)
+  @next_serial += 1
+}
+
+fn Fire.light(edit self, edit ground: Ground, ignition: Ignition, trail: Vec2<F64>) -> Bool {
+  claim follows(old ground, ground)
+  claim if not result { identical(self, old self) and identical(ground, old ground) }
+
+  if not ground.light(ignition) { return false }
+
+  Ignition { cell, at, .. } = ignition
+  for neighbor in cell.neighbors() {
+    if is_open(ground, cell, neighbor) { @set_off(Run { from: cell, to: neighbor, trail }, at) }
+  }
+
+  @schedule(at + traits(@terrain.fuel(cell)).flame_minutes * minute, :try_burning_out(cell))
+  true
+}
+
+fn Fire.set_off(edit self, run: Run, now: Millis) {
+  spread = Spread.of(@terrain.fuel(run.to), @terrain.slope(run.to), @air) else return
+  minutes = spread.minutes_to_step(run.trail, run.from.offset_to(run.to), @terrain.cell_size)
+  @schedule(now + from_minutes(minutes), :arrive(run))
+}
+
+fn Fire.arrive(edit self, edit ground: Ground, run: Run, now: Millis) {
+  claim follows(old ground, ground)
+
+  if not is_open(ground, run.from, run.to) { return }
+  trail = extend_trail(run.trail, run.from.offset_to(run.to))
+  _ = @light(edit ground, Ignition { cell: run.to, at: now, cause: :neighbor(run.from) }, trail)
+}
+
+// Returns whether a neighbor has fuel, and a way to it. A fire can't slip between two cells with no
+// fuel that meet at a corner, or it would cross every creek and firebreak that runs diagonally.
+fn is_open(ground: Ground, from: Cell, to: Cell) -> Bool {
+  if ground.state(to) != :unburned { return false }
+  corners = [Cell { x: from.x, y: to.y }, Cell { x: to.x, y: from.y }]
+  corners.any(corner => ground.state(corner) is :unburned | :burning)
+}
+
+// A cell stays alight for as long as the front is still creeping out of it.
+fn Fire.try_burning_out(edit self, edit ground: Ground, cell: Cell, now: Millis) {
+  claim follows(old ground, ground)
+
+  is_spreading = cell.neighbors().any(neighbor => {
+    is_open(ground, cell, neighbor) and @terrain.fuel(neighbor).dryness(@air.moisture) > 0.0
+  })
+
+  if not is_spreading {
+    ground.burn_out(cell)
+    return
+  }
+
+  // The wait grows with the fire's age, so that a slow one doesn't fill the time with these checks.
+  ignition = ground.ignition_of(cell) else panic("only a burning cell is checked")
+  @schedule(now + max(minute, (now - ignition.at) / 4), :try_burning_out(cell))
+}

@@ -1,0 +1,15 @@
+// The exercise's own clock, which has nothing to do with the real one.
+
+// Milliseconds since the exercise began.
+pub type Millis = Int
+
+pub const minute = 60_000
+
+// The clock stops at a hundred years, so that adding to a time can't overflow.
+pub const end_of_time = 100 * 365 * 24 * 60 * minute
+
+// Rounds to the nearest millisecond, but never to 0, so that an effect comes after its cause.
+pub fn from_minutes(minutes: F64) -> Millis {
+  millis = (minutes * F64(minute)).round().to_int() else panic("a speed is never close to zero")
+  max(millis, 1)
+}

@@ -1,0 +1,97 @@
+import vectors { vec2 }
+import /src/ground { Ignition }
+import /src/timing { end_of_time, minute }
+import /src/weather { Weather }
+import ./maps { calm, cell, cell_size, drawn, hour, lit_time, meadow, picture, west_wind }
+
+test "a fire spreads from cell to cell, and burns out behind its front" {
+  var exercise = meadow(4, 1).lit_at(cell(0, 0))
+  exercise.advance_to(10 * minute - 1)
+  expect picture(exercise, 4) == "*..."
+
+  exercise.advance_to(10 * minute)
+  expect exercise.ignitions() == [
+    Ignition { cell: cell(0, 0), at: 0, cause: :start(1) },
+    Ignition { cell: cell(1, 0), at: 10 * minute, cause: :neighbor(cell(0, 0)) },
+  ]
+
+  exercise.advance_to(25 * minute)
+  expect picture(exercise, 4) == "xx*."
+  exercise.advance_to(end_of_time)
+  expect picture(exercise, 4) == "xxxx"
+}
+
+test "heavy fuel burns for longer" {
+  var exercise = drawn([".#c"]).lit_at(cell(0, 0))
+  exercise.ignite(cell(2, 0), 2)
+  exercise.advance_to(10 * minute - 1)
+  expect picture(exercise, 3) == "x#*"
+  exercise.advance_to(10 * minute)
+  expect picture(exercise, 3) == "x#x"
+}
+
+test "a creek stops the front, even where it runs diagonally" {
+  var exercise = drawn(["..#.", ".#..", "#..."]).lit_at(cell(0, 0))
+  exercise.advance_to(9 * hour)
+  expect picture(exercise, 4) == "xx#. x#.. #..."
+}
+
+test "damp stops grass before it stops brush" {
+  var exercise = drawn(["bb.b"]).lit_at(cell(0, 0), Weather { ..calm, moisture: 15 })
+  exercise.advance_to(9 * hour)
+  expect picture(exercise, 4) == "xx.."
+}
+
+test "a fire reaches the top of a hill long before the bottom" {
+  var hill = meadow(11, 1)
+  hill.elevations = List.filled_by(11, x => F32(4 * x))
+  var exercise = hill.lit_at(cell(5, 0))
+  exercise.advance_to(9 * hour)
+  expect lit_time(exercise, cell(10, 0)) is some(top) and top < 15 * minute
+  expect lit_time(exercise, cell(0, 0)) is some(bottom) and bottom > hour
+}
+
+// Returns the minutes that a fire needs in theory, by the polar equation of an ellipse.
+fn ideal_minutes(east: F64, south: F64, weather: Weather) -> F64 {
+  head_speed = 1.2 * (1.0 + 0.2 * weather.wind_speed.pow(1.5))
+  eccentricity = (1.0 - (1.0 + 0.075 * weather.wind_speed).powi(-2)).sqrt()
+  off_wind = east.atan2(-south) - (weather.wind_from + 180.0).to_radians()
+  speed = head_speed * (1.0 - eccentricity) / (1.0 - eccentricity * off_wind.cos())
+  cell_size * vec2(east, south).length() / speed
+}
+
+test "a fire keeps close to its ellipse, whichever way the wind crosses the grid" {
+  wind_from = each(270.0, 281.0, 292.5, 315.0)
+  weather = Weather { ..calm, wind_speed: each(0.0, 20.0, 40.0), wind_from }
+  origin = cell(5, 5)
+  var exercise = meadow(51, 51).lit_at(origin, weather)
+  exercise.advance_to(99 * hour)
+  expect exercise.ignitions().size == 51 * 51
+
+  // Each cell that's 40 or more away, with when it should have caught and when it did.
+  var times = List<(F64, F64)>()
+  for ignition in exercise.ignitions() {
+    offset = origin.offset_to(ignition.cell)
+    if offset.length() < 40.0 { continue }
+    times.push((ideal_minutes(offset.x, offset.y, weather), F64(ignition.at) / F64(minute)))
+  }
+
+  // The shoulders of a narrow fire lag the most, and the head hardly at all.
+  expect times.all(((ideal, actual)) => 0.999 * ideal < actual < 1.6 * ideal)
+  expect times.min_by(((ideal, _)) => ideal) is some((ideal, actual)) and actual < 1.15 * ideal
+}
+
+test "a start needs unburned fuel on the map" {
+  var exercise = drawn([".#"]).lit_at(cell(0, 0))
+  exercise.advance_to(each(0, hour))
+  place = each(cell(0, 0), cell(1, 0))
+  expect exercise.ignite(place, 2) fails :nothing_to_burn(place)
+  expect exercise.ignite(cell(2, 0), 2) fails :off_map(cell(2, 0))
+}
+
+test "the clock doesn't go back" {
+  var exercise = meadow(1, 1).lit_at(cell(0, 0))
+  exercise.advance_to(5)
+  expect exercise.advance_to(each(4, -1, Int.max_value())) fails :bad_time
+  expect exercise.time() == 5
+}
