@@ -41,6 +41,14 @@ export fn Exercise.ignite(edit self, cell: Cell, number: Int) fails Problem {
   if not @fire.start(edit @ground, cell, number, @now) { fail :nothing_to_burn(cell) }
 }
 
+// Changes the weather from now on.
+export fn Exercise.set_weather(edit self, weather: Weather) fails Problem {
+  claim if fails { identical(self, old self) }
+
+  air = Air(weather)
+  @fire.change_weather(@ground, air, @now)
+}
+
 // Returns the milliseconds since the exercise began.
 export fn Exercise.time(self) -> Millis { @now }
 

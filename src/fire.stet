@@ -11,7 +11,14 @@ import ./timing { Millis, from_minutes, minute }
 import ./weather { Air }
 
 // The front, on its way from a burning cell to a neighbor.
-data Run { from: Cell, to: Cell, trail: Vec2<F64> }
+data Run {
+  from: Cell,
+  to: Cell,
+  trail: Vec2<F64>,
+  // When it last changed speed, and the share of the way that it had left then.
+  since: Millis,
+  left: F64 = 1.0,
+}
 
 type Action = arrive(Run) | try_burning_out(Cell)
 
@@ -24,6 +31,8 @@ pub type Fire {
   pub readonly terrain: Terrain,
   air: Air,
   queue: Heap<Pending> = Heap(),
+  // Runs into fuel that's too wet, which go on if it dries before their cells burn out.
+  stalled: List<Run> = [],
   next_serial: Int = 0,
 }
 
@@ -52,6 +61,27 @@ pub fn Fire.advance_to(edit self, edit ground: Ground, time: Millis) {
   }
 }
 
+// Each run keeps the ground that it has made, and covers the rest at its new speed. All that's due
+// by `now` has to have been done.
+pub fn Fire.change_weather(edit self, ground: Ground, air: Air, now: Millis) {
+  // Timing the runs again would reorder ties, and a console may well repeat the weather each frame.
+  if air.wind == @air.wind and air.moisture == @air.moisture { return }
+  @air = air
+
+  var runs = replace(edit @stalled, [])
+  for pending in @queue.unordered() {
+    :arrive(run) = pending.action else continue
+    runs.push(Run { ..run, left: run.left * F64(pending.due - now) / F64(pending.due - run.since) })
+  }
+
+  @queue.retain(pending => pending.action is not :arrive(_), is_sooner)
+  for run in runs {
+    if ground.state(run.from) == :burning and is_open(ground, run.from, run.to) {
+      @set_off(Run { ..run, since: now })
+    }
+  }
+}
+
 fn Fire.schedule(edit self, due: Millis, action: Action) {
   @queue.push(Pending { due, serial: @next_serial, action }, is_sooner)
   @next_serial += 1
@@ -65,17 +95,23 @@ fn Fire.light(edit self, edit ground: Ground, ignition: Ignition, trail: Vec2<F6
 
   Ignition { cell, at, .. } = ignition
   for neighbor in cell.neighbors() {
-    if is_open(ground, cell, neighbor) { @set_off(Run { from: cell, to: neighbor, trail }, at) }
+    if is_open(ground, cell, neighbor) {
+      @set_off(Run { from: cell, to: neighbor, trail, since: at })
+    }
   }
 
   @schedule(at + traits(@terrain.fuel(cell)).flame_minutes * minute, :try_burning_out(cell))
   true
 }
 
-fn Fire.set_off(edit self, run: Run, now: Millis) {
-  spread = Spread.of(@terrain.fuel(run.to), @terrain.slope(run.to), @air) else return
+fn Fire.set_off(edit self, run: Run) {
+  spread = Spread.of(@terrain.fuel(run.to), @terrain.slope(run.to), @air) else {
+    @stalled.push(run)
+    return
+  }
+
   minutes = spread.minutes_to_step(run.trail, run.from.offset_to(run.to), @terrain.cell_size)
-  @schedule(now + from_minutes(minutes), :arrive(run))
+  @schedule(run.since + from_minutes(run.left * minutes), :arrive(run))
 }
 
 fn Fire.arrive(edit self, edit ground: Ground, run: Run, now: Millis) {

@@ -1,0 +1,77 @@
+// Tests that each call and each kind of value crosses between C++ and the library. The model's
+// rules have tests of their own, in Stet.
+#include <vector>
+
+#include "expect.hpp"
+#include "wildfire.hpp"
+
+using namespace std::chrono_literals;
+using namespace wildfire;
+
+namespace {
+
+// A row of ten cells of grass, each of which takes ten minutes to cross in a calm.
+const std::vector<wildfire_Fuel> grass(10, wildfire_Fuel_short_grass);
+const std::vector<float> flat(10, 0.0f);
+const Weather calm = {.wind_speed = 0, .wind_from = 0, .moisture = 6};
+
+Scenario strip() {
+  Scenario scenario = {};
+  scenario.landscape = {.columns = 10, .rows = 1, .cell_size = 12, .fuels = {grass.data(), 10}, .elevations = {flat.data(), 10}};
+  scenario.weather = calm;
+  return scenario;
+}
+
+// Returns the message with which a command is refused.
+std::string refusal(auto command) {
+  try {
+    command();
+  } catch (const Refused &refused) {
+    return refused.what();
+  }
+  return "";
+}
+
+void a_fire_spreads_and_names_its_causes() {
+  Exercise exercise(strip());
+  exercise.ignite({0, 0}, 42);
+  exercise.advance_to(15min);
+
+  auto ignitions = exercise.ignitions();
+  EXPECT(ignitions.size() == 2);
+  EXPECT(ignitions[0].cause.kind == wildfire_Cause_start && ignitions[0].cause.start == 42);
+  EXPECT(ignitions[1].cause.kind == wildfire_Cause_neighbor && ignitions[1].cause.neighbor.x == 0);
+  EXPECT(Time(exercise.ignition_of({1, 0})->at) == 10min && !exercise.ignition_of({2, 0}));
+  EXPECT(exercise.states()[0] == wildfire_State_burned && exercise.states()[1] == wildfire_State_burning);
+}
+
+void a_mistake_is_refused_and_the_exercise_goes_on() {
+  Scenario too_wide = strip();
+  too_wide.landscape.columns = 11;
+  EXPECT(refusal([&] { Exercise{too_wide}; }) == "the map needs at least one cell, and a fuel and an elevation for each");
+
+  Exercise exercise(strip());
+  exercise.ignite({0, 0}, 1);
+  EXPECT(refusal([&] { exercise.ignite({0, 0}, 2); }) == "cell (0, 0) has no unburned fuel");
+  EXPECT(refusal([&] { exercise.ignite({INT64_MIN, 0}, 2); }) == "cell (-9223372036854775808, 0) is off the map");
+  EXPECT(refusal([&] { exercise.advance_to(-1ms); }) == "the clock only goes forward, and for at most a hundred years");
+  exercise.advance_to(2h);
+  EXPECT(exercise.time() == 2h && exercise.ignitions().size() == 10);
+}
+
+void rain_puts_a_fire_out() {
+  Exercise exercise(strip());
+  exercise.ignite({0, 0}, 1);
+  exercise.advance_to(15min);
+  exercise.set_weather({.wind_speed = 0, .wind_from = 0, .moisture = 40});
+  exercise.advance_to(2h);
+  EXPECT(exercise.ignitions().size() == 2 && exercise.states()[1] == wildfire_State_burned);
+}
+
+}  // namespace
+
+int main() {
+  a_fire_spreads_and_names_its_causes();
+  a_mistake_is_refused_and_the_exercise_goes_on();
+  rain_puts_a_fire_out();
+}

@@ -1,0 +1,81 @@
+// A C++20 wrapper for wildfire.h, which documents each call. It frees what the library allocates,
+// and turns a refusal into an exception.
+#pragma once
+
+#include <chrono>
+#include <optional>
+#include <span>
+#include <stdexcept>
+#include <string>
+
+#include "wildfire.h"
+
+// The types in wildfire.h are hidden from other shared objects, so those that hold them must be too.
+namespace wildfire __attribute__((visibility("hidden"))) {
+
+using Cell = wildfire_Cell;
+using Ignition = wildfire_Ignition;
+using Scenario = wildfire_Scenario;
+using Weather = wildfire_Weather;
+
+// Time since the exercise began.
+using Time = std::chrono::milliseconds;
+
+// A scenario or a command was refused, and nothing has changed.
+class Refused : public std::runtime_error {
+ public:
+  explicit Refused(const wildfire_Problem &problem) : runtime_error(describe(problem)), problem(problem) {}
+
+  wildfire_Problem problem;
+
+ private:
+  static std::string describe(const wildfire_Problem &problem) {
+    wildfire_Text text = wildfire_describe(&problem);
+    std::string message(text.data, text.size);
+    wildfire_drop_Text(&text);
+    return message;
+  }
+};
+
+// A span points into the exercise, and is good until the next call that isn't const.
+class Exercise {
+ public:
+  explicit Exercise(const Scenario &scenario) {
+    auto made = wildfire_Exercise_new(&scenario);
+    if (made.kind == wildfire_ExerciseOrProblem_failed) throw Refused(made.failed);
+    handle = made.ok;
+  }
+
+  Exercise(const Exercise &) = delete;
+  Exercise &operator=(const Exercise &) = delete;
+  ~Exercise() { wildfire_drop_Exercise(&handle); }
+
+  void advance_to(Time time) { check(wildfire_Exercise_advance_to(&handle, time.count())); }
+  void ignite(Cell cell, int64_t number) { check(wildfire_Exercise_ignite(&handle, &cell, number)); }
+  void set_weather(Weather weather) { check(wildfire_Exercise_set_weather(&handle, &weather)); }
+
+  Time time() const { return Time(wildfire_Exercise_time(&handle)); }
+  std::span<const wildfire_State> states() const {
+    auto slice = wildfire_Exercise_states(&handle);
+    return {slice.data, slice.size};
+  }
+
+  std::span<const Ignition> ignitions() const {
+    auto slice = wildfire_Exercise_ignitions(&handle);
+    return {slice.data, slice.size};
+  }
+
+  std::optional<Ignition> ignition_of(Cell cell) const {
+    auto found = wildfire_Exercise_ignition_of(&handle, &cell);
+    return found.is_some ? std::optional(found.value) : std::nullopt;
+  }
+
+ private:
+  static void check(const wildfire_NothingOrProblem &result) {
+    if (result.kind == wildfire_NothingOrProblem_failed) throw Refused(result.failed);
+  }
+
+  wildfire_Exercise handle;
+};
+
+}  // namespace wildfire

@@ -1,0 +1,15 @@
+#!/bin/sh
+# Builds the library for C++, and runs the callers in hosts/cpp. It runs in the package's folder.
+set -eu
+
+stet build --lib c wildfire.stet -o dist/c
+
+# Builds hosts/cpp/NAME.cpp as dist/NAME, with any further flags.
+compile() {
+  name=$1
+  shift
+  c++ -std=c++20 -Wall -Wextra -Werror -Idist/c "$@" "hosts/cpp/$name.cpp" dist/c/libwildfire.a -pthread -o "dist/$name"
+}
+
+compile tests
+dist/tests

@@ -1,0 +1,57 @@
+import /src/timing { minute }
+import /src/weather { Weather }
+import ./maps { calm, cell, hour, lit_time, meadow, picture, west_wind }
+
+const rain = Weather { ..calm, moisture: 40 }
+
+test "the front keeps the ground that it made before the weather changed" {
+  var exercise = meadow(2, 1).lit_at(cell(0, 0))
+  exercise.advance_to(4 * minute)
+  exercise.set_weather(Weather { ..calm, moisture: 12 })  // A third of the speed.
+  exercise.advance_to(13 * minute)
+  exercise.set_weather(calm)
+  exercise.advance_to(hour)
+
+  // It made 4 tenths of the way, then 3 more, and had 3 left.
+  expect lit_time(exercise, cell(1, 0)) == 16 * minute
+}
+
+test "a wind shift turns a flank into a head" {
+  var exercise = meadow(30, 30).lit_at(cell(0, 0), west_wind(20.0))
+  exercise.advance_to(15 * minute)
+  expect lit_time(exercise, cell(20, 0)) is not none and lit_time(exercise, cell(15, 8)) is none
+
+  exercise.set_weather(Weather { ..west_wind(20.0), wind_from: 0.0 })
+  exercise.advance_to(30 * minute)
+  expect every x in 5..25 { lit_time(exercise, cell(x, 24)) is not none }
+}
+
+test "a shower holds the front for as long as it lasts" {
+  var exercise = meadow(2, 1).lit_at(cell(0, 0))
+  exercise.advance_to(10_000)
+  exercise.set_weather(rain)
+  exercise.advance_to(40_000)
+  exercise.set_weather(calm)
+  exercise.advance_to(hour)
+  expect lit_time(exercise, cell(1, 0)) == 10 * minute + 30_000
+}
+
+test "a fire that rain has put out doesn't come back when the grass dries" {
+  var exercise = meadow(4, 1).lit_at(cell(0, 0))
+  exercise.advance_to(15 * minute)
+  exercise.set_weather(rain)
+  exercise.advance_to(hour)
+  exercise.set_weather(west_wind(60.0))
+  exercise.advance_to(9 * hour)
+  expect picture(exercise, 4) == "xx.."
+}
+
+test "changing the wind every second doesn't make the front drift" {
+  var exercise = meadow(11, 1).lit_at(cell(0, 0))
+  for second in 1..=7000 {
+    exercise.advance_to(second * 1000)
+    exercise.set_weather(west_wind(F64(second % 2) * 1e-12))
+  }
+
+  expect lit_time(exercise, cell(10, 0)) is some(at) and (at - 100 * minute).abs() < 100
+}
