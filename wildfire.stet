@@ -10,7 +10,12 @@ import ./src/timing { Millis, end_of_time }
 import ./src/weather { Air, Weather }
 
 // All that an exercise begins with. The library copies what it needs.
-pub data Scenario { landscape: Landscape, weather: Weather }
+pub data Scenario {
+  landscape: Landscape,
+  weather: Weather,
+  // Decides where embers fly. The same seed and the same commands give the same fire.
+  seed: u64 = 0,
+}
 
 pub type Exercise { now: Millis = 0, ground: Ground, fire: Fire }
   // **Burned ground never burns again,** and no ignition's record is changed or lost.
@@ -20,7 +25,7 @@ pub type Exercise { now: Millis = 0, ground: Ground, fire: Fire }
 export fn Exercise.new(scenario: Scenario) -> Exercise fails Problem {
   terrain = Terrain(scenario.landscape)
   ground = Ground(terrain.grid, terrain.fuels.map(fuel => fuel != :bare))
-  Exercise { ground, fire: Fire(terrain, Air(scenario.weather)) }
+  Exercise { ground, fire: Fire(terrain, Air(scenario.weather), scenario.seed) }
 }
 
 // Runs the exercise up to and including `time`, in milliseconds since it began.

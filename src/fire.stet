@@ -2,6 +2,7 @@
 // no time step, and the fire is the same however the console divides up the time.
 
 import vectors { Vec2 }
+import ./embers { Ember, loft }
 import ./fuel { traits }
 import ./grid { Cell }
 import ./ground { Ground, Ignition, follows }
@@ -20,7 +21,7 @@ data Run {
   left: F64 = 1.0,
 }
 
-type Action = arrive(Run) | try_burning_out(Cell)
+type Action = arrive(Run) | land(Ember) | try_burning_out(Cell)
 
 // `serial` breaks ties, in favor of what was scheduled first.
 data Pending { due: Millis, serial: Int, action: Action }
@@ -30,13 +31,14 @@ fn is_sooner(a: Pending, b: Pending) -> Bool { (a.due, a.serial) < (b.due, b.ser
 pub type Fire {
   pub readonly terrain: Terrain,
   air: Air,
+  seed: u64,
   queue: Heap<Pending> = Heap(),
   // Runs into fuel that's too wet, which go on if it dries before their cells burn out.
   stalled: List<Run> = [],
   next_serial: Int = 0,
 }
 
-pub fn Fire.new(take terrain: Terrain, air: Air) -> Fire { Fire { terrain, air } }
+pub fn Fire.new(take terrain: Terrain, air: Air, seed: u64) -> Fire { Fire { terrain, air, seed } }
 
 // Makes a scripted start, and returns false if the cell has nothing to burn.
 pub fn Fire.start(edit self, edit ground: Ground, cell: Cell, number: Int, now: Millis) -> Bool {
@@ -56,6 +58,7 @@ pub fn Fire.advance_to(edit self, edit ground: Ground, time: Millis) {
     Pending { due, action, .. } = @queue.pop(is_sooner) else panic("the queue had an item")
     match action {
       :arrive(run) => @arrive(edit ground, run, due)
+      :land(ember) => @land(edit ground, ember, due)
       :try_burning_out(cell) => @try_burning_out(edit ground, cell, due)
     }
   }
@@ -100,6 +103,7 @@ fn Fire.light(edit self, edit ground: Ground, ignition: Ignition, trail: Vec2<F6
     }
   }
 
+  for ember in loft(@terrain, cell, @air, @seed) { @schedule(at + ember.delay, :land(ember)) }
   @schedule(at + traits(@terrain.fuel(cell)).flame_minutes * minute, :try_burning_out(cell))
   true
 }
@@ -120,6 +124,17 @@ fn Fire.arrive(edit self, edit ground: Ground, run: Run, now: Millis) {
   if not is_open(ground, run.from, run.to) { return }
   trail = extend_trail(run.trail, run.from.offset_to(run.to))
   _ = @light(edit ground, Ignition { cell: run.to, at: now, cause: :neighbor(run.from) }, trail)
+}
+
+fn Fire.land(edit self, edit ground: Ground, ember: Ember, now: Millis) {
+  claim follows(old ground, ground)
+
+  if not ember.catches(@terrain.fuel(ember.to), @air) { return }
+  _ = @light(
+    edit ground,
+    Ignition { cell: ember.to, at: now, cause: :ember(ember.from) },
+    Vec2.zero(),
+  )
 }
 
 // Returns whether a neighbor has fuel, and a way to it. A fire can't slip between two cells with no

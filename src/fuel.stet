@@ -11,14 +11,21 @@ pub data Traits {
   too_wet: Int,
   // The least time for which a cell of it burns.
   flame_minutes: Int,
+  // How many live embers it throws in a wind of 30 km/h, and how long they fly on average.
+  embers_per_hectare: F64,
+  minutes_aloft: F64,
 }
 
-pub table traits(fuel: Fuel) -> Traits {
-  :bare        => Traits { calm_speed: 0.0, too_wet: 0, flame_minutes: 0 }
-  :short_grass => Traits { calm_speed: 2.0, too_wet: 15, flame_minutes: 1 }
-  :tall_grass  => Traits { calm_speed: 2.4, too_wet: 25, flame_minutes: 2 }
-  :brush       => Traits { calm_speed: 0.6, too_wet: 20, flame_minutes: 5 }
-  :chaparral   => Traits { calm_speed: 1.4, too_wet: 20, flame_minutes: 10 }
+pub fn traits(fuel: Fuel) -> Traits {
+  (calm_speed, too_wet, flame_minutes, embers_per_hectare, minutes_aloft) = match fuel {
+    :bare => (0.0, 0, 0, 0.0, 0.0)
+    :short_grass => (2.0, 15, 1, 0.0, 0.0)
+    :tall_grass => (2.4, 25, 2, 0.02, 0.1)
+    :brush => (0.6, 20, 5, 0.1, 0.2)
+    :chaparral => (1.4, 20, 10, 0.2, 0.35)
+  }
+
+  Traits { calm_speed, too_wet, flame_minutes, embers_per_hectare, minutes_aloft }
 }
 
 // Returns 1 for fuel that's bone dry, falling to 0 for fuel that's too wet to burn.

@@ -1,0 +1,43 @@
+import ./terrain { Landscape }
+import ./weather { Weather }
+
+const origin = Cell { x: 20, y: 20 }
+
+// Returns the embers that one hectare throws, over a thousand seeds, in a wind from the north.
+fn thrown(fuel: Fuel, wind_speed: F64) -> List<Ember> {
+  fuels = List.filled(41 * 200, fuel)
+  elevations = List.filled(fuels.size, F32(0))
+  terrain = Terrain(Landscape { columns: 41, rows: 200, cell_size: 100.0, fuels, elevations })
+  air = Air(Weather { wind_speed, wind_from: 0.0, moisture: 5 })
+
+  var embers = List<Ember>()
+  for seed in 0..1000 { embers.append(loft(terrain, origin, air, u64(seed))) }
+  embers
+}
+
+fn mean_meters(embers: [Ember]) -> Int {
+  100 * embers.sum(ember => ember.to.y - origin.y) / embers.size
+}
+
+test "short grass throws no embers, and nor does anything in a light wind" {
+  expect thrown(:short_grass, 100.0).is_empty() and thrown(:chaparral, 14.0).is_empty()
+}
+
+test "a stronger wind throws more embers, and further" {
+  (fresh, gale) = (thrown(:chaparral, 30.0), thrown(:chaparral, 60.0))
+  expect 160 < fresh.size < 240 and 540 < gale.size < 660
+  expect 140 < mean_meters(fresh) < 210 and 300 < mean_meters(gale) < 400
+}
+
+test "embers fall downwind, and to both sides" {
+  offsets = thrown(:chaparral, 60.0).map(ember => origin.offset_to(ember.to))
+  expect offsets.all(offset => offset.y >= 0.0 and offset.x.abs() <= 0.27 * offset.y + 0.7)
+  expect offsets.any(offset => offset.x < 0.0) and offsets.any(offset => offset.x > 0.0)
+}
+
+test "a damper fuel needs a stronger ember" {
+  ember = Ember { from: origin, to: origin, delay: 1, feebleness: 0.5 }
+  air = Air(Weather { wind_speed: 0.0, wind_from: 0.0, moisture: 5 })
+  expect ember.catches(:tall_grass, air) and not ember.catches(:short_grass, air)
+  expect not Ember { ..ember, feebleness: 0.0 }.catches(:bare, air)
+}
