@@ -1,6 +1,7 @@
 // A grass and brush fire for a tabletop exercise. The console describes the land, moves the clock,
 // and gives commands, each of which takes effect at the present moment.
 
+import ./src/crew { Assignment, Crew, CrewStatus }
 import ./src/fire { Fire }
 import ./src/grid { Cell }
 import ./src/ground { Ground, Ignition, State, follows }
@@ -17,7 +18,7 @@ pub data Scenario {
   seed: u64 = 0,
 }
 
-pub type Exercise { now: Millis = 0, ground: Ground, fire: Fire }
+pub type Exercise { now: Millis = 0, ground: Ground, fire: Fire, crews: List<Crew> = [] }
   // **Burned ground never burns again,** and no ignition's record is changed or lost.
   claim every method { follows(old @ground, @ground) }
 
@@ -34,8 +35,28 @@ export fn Exercise.advance_to(edit self, time: Millis) fails Problem {
   claim if fails { identical(self, old self) } else { @now == time }
 
   if not @now <= time <= end_of_time { fail :bad_time }
+
+  // The fire goes first, so it wins a tie for a cell.
+  while next_to_finish(@crews) is some((due, crew)) and due <= time {
+    invariant follows(old @ground, @ground)
+
+    @fire.advance_to(edit @ground, due)
+    @crews[crew].finish_cell(edit @ground, due)
+  }
+
   @fire.advance_to(edit @ground, time)
   @now = time
+}
+
+// Returns when a crew will next finish a cell, and which crew that is.
+fn next_to_finish(crews: [Crew]) -> (Millis, Int)? {
+  var next: (Millis, Int)? = none
+  for index, crew in crews {
+    due = crew.due() else continue
+    if next is not some((soonest, _)) or due < soonest { next = (due, index) }
+  }
+
+  next
 }
 
 // Starts a fire in a cell that has unburned fuel. Its cause will be `start`, with this number.
@@ -54,6 +75,23 @@ export fn Exercise.set_weather(edit self, weather: Weather) fails Problem {
   @fire.change_weather(@ground, air, @now)
 }
 
+// Sets a new crew to work at the start of its path, and returns its position in `crews`.
+export fn Exercise.send_crew(edit self, assignment: Assignment) -> Int fails Problem {
+  claim if fails { identical(self, old self) }
+
+  crew = Crew(assignment, @ground.grid, @fire.terrain.cell_size, @now)
+  @crews.push(crew)
+  @crews.size - 1
+}
+
+// Stops a crew, unless it has stopped already. What it has cleared stays clear.
+export fn Exercise.recall_crew(edit self, crew: Int) fails Problem {
+  claim if fails { identical(self, old self) }
+
+  if not 0 <= crew < @crews.size { fail :unknown_crew(crew) }
+  @crews[crew].recall(@now)
+}
+
 // Returns the milliseconds since the exercise began.
 export fn Exercise.time(self) -> Millis { @now }
 
@@ -66,6 +104,9 @@ export fn Exercise.ignitions(self) -> [Ignition] { @ground.ignitions }
 
 // Returns when and how a cell caught fire, or none if it hasn't.
 export fn Exercise.ignition_of(self, cell: Cell) -> Ignition? { @ground.ignition_of(cell) }
+
+// Returns how each crew is doing, in the order in which they were sent.
+export fn Exercise.crews(self) -> List<CrewStatus> { @crews.map(crew => crew.status) }
 
 // Returns a sentence for the facilitator.
 export fn describe(problem: Problem) -> Text { "{problem}" }

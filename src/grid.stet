@@ -10,6 +10,10 @@ pub data Grid { columns: Size, rows: Size }
 
 pub fn Grid.has(self, cell: Cell) -> Bool { 0 <= cell.x < @columns and 0 <= cell.y < @rows }
 
+pub fn Grid.first_outside(self, cells: [Cell]) -> Cell? {
+  cells.first_where(cell => not @has(cell))
+}
+
 // Returns a cell's position in a list that goes row by row from the northwest corner.
 pub fn Grid.index(self, cell: Cell) -> Int {
   require @has(cell)
@@ -33,3 +37,25 @@ const compass = [(0, -1), (1, -1), (1, 0), (1, 1), (0, 1), (-1, 1), (-1, 0), (-1
 
 // Returns the way from this cell to another, measured in cells.
 pub fn Cell.offset_to(self, other: Cell) -> Vec2<F64> { vec2(F64(other.x - @x), F64(other.y - @y)) }
+
+// Returns the cells on straight lines from each point to the next. Each touches the one before.
+pub fn cells_along(path: [Cell]) -> List<Cell> {
+  var cells = copy path.first_items(1)
+  for leg in 1..path.size {
+    from = path[leg - 1]
+    (east, south) = (path[leg].x - from.x, path[leg].y - from.y)
+    steps = max(east.abs(), south.abs())
+    for step in 1..=steps {
+      cells.push(Cell {
+        x: from.x + nearest(east * step, steps),
+        y: from.y + nearest(south * step, steps),
+      })
+    }
+  }
+
+  cells
+}
+
+fn nearest(numerator: Int, denominator: Int) -> Int {
+  (2 * numerator + denominator).floor_div(2 * denominator)
+}

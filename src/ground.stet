@@ -128,3 +128,10 @@ pub fn Ground.burn_out(edit self, cell: Cell) {
 
   @states[@grid.index(cell)] = :burned
 }
+
+// Strips a cell of any unburned fuel.
+pub fn Ground.clear(edit self, cell: Cell) {
+  claim follows(old self, self)
+
+  if @state(cell) == :unburned { @states[@grid.index(cell)] = :cleared }
+}

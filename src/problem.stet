@@ -15,6 +15,9 @@ pub type Problem =
   | bad_time
   | off_map(Cell)
   | nothing_to_burn(Cell)
+  | empty_path
+  | bad_crew_speed
+  | unknown_crew(Int)
 
 Problem is Shown {
   fn text(self) -> Text {
@@ -28,6 +31,9 @@ Problem is Shown {
       :bad_time => "the clock only goes forward, and for at most a hundred years"
       :off_map(cell) => "cell ({cell.x}, {cell.y}) is off the map"
       :nothing_to_burn(cell) => "cell ({cell.x}, {cell.y}) has no unburned fuel"
+      :empty_path => "a path or an outline needs at least one cell"
+      :bad_crew_speed => "a crew must clear from 1 to 100,000 meters an hour"
+      :unknown_crew(crew) => "there's no crew {crew}"
     }
   }
 }

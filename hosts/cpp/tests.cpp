@@ -68,10 +68,25 @@ void rain_puts_a_fire_out() {
   EXPECT(exercise.ignitions().size() == 2 && exercise.states()[1] == wildfire_State_burned);
 }
 
+void a_crew_holds_the_fire() {
+  Exercise exercise(strip());
+  exercise.ignite({0, 0}, 1);
+  EXPECT(exercise.send_crew({{5, 0}}, 120) == 0 && exercise.send_crew({{1, 0}}, 12) == 1);
+  EXPECT(refusal([&] { exercise.send_crew({}, 120); }) == "a path or an outline needs at least one cell");
+  exercise.recall_crew(1);
+  exercise.advance_to(2h);
+
+  auto crews = exercise.crews();
+  EXPECT(crews[0].phase == wildfire_CrewPhase_finished && Time(crews[0].since) == 6min);
+  EXPECT(crews[1].phase == wildfire_CrewPhase_recalled);
+  EXPECT(exercise.ignitions().size() == 5 && exercise.states()[5] == wildfire_State_cleared);
+}
+
 }  // namespace
 
 int main() {
   a_fire_spreads_and_names_its_causes();
   a_mistake_is_refused_and_the_exercise_goes_on();
   rain_puts_a_fire_out();
+  a_crew_holds_the_fire();
 }

@@ -3,10 +3,12 @@
 #pragma once
 
 #include <chrono>
+#include <memory>
 #include <optional>
 #include <span>
 #include <stdexcept>
 #include <string>
+#include <vector>
 
 #include "wildfire.h"
 
@@ -14,6 +16,7 @@
 namespace wildfire __attribute__((visibility("hidden"))) {
 
 using Cell = wildfire_Cell;
+using CrewStatus = wildfire_CrewStatus;
 using Ignition = wildfire_Ignition;
 using Scenario = wildfire_Scenario;
 using Weather = wildfire_Weather;
@@ -53,6 +56,14 @@ class Exercise {
   void advance_to(Time time) { check(wildfire_Exercise_advance_to(&handle, time.count())); }
   void ignite(Cell cell, int64_t number) { check(wildfire_Exercise_ignite(&handle, &cell, number)); }
   void set_weather(Weather weather) { check(wildfire_Exercise_set_weather(&handle, &weather)); }
+  void recall_crew(int64_t crew) { check(wildfire_Exercise_recall_crew(&handle, crew)); }
+
+  int64_t send_crew(const std::vector<Cell> &path, double meters_per_hour) {
+    wildfire_Assignment assignment = {.path = {path.data(), path.size()}, .meters_per_hour = meters_per_hour};
+    auto sent = wildfire_Exercise_send_crew(&handle, &assignment);
+    if (sent.kind == wildfire_IntOrProblem_failed) throw Refused(sent.failed);
+    return sent.ok;
+  }
 
   Time time() const { return Time(wildfire_Exercise_time(&handle)); }
   std::span<const wildfire_State> states() const {
@@ -70,7 +81,18 @@ class Exercise {
     return found.is_some ? std::optional(found.value) : std::nullopt;
   }
 
+  std::vector<CrewStatus> crews() const {
+    return take(wildfire_Exercise_crews(&handle), wildfire_drop_CrewStatusList);
+  }
+
  private:
+  // Copies a list of plain values that the library made, and frees it.
+  template <typename List>
+  static auto take(List list, void (*drop)(List *)) -> std::vector<std::decay_t<decltype(*list.data)>> {
+    std::unique_ptr<List, void (*)(List *)> owner(&list, drop);
+    return {list.data, list.data + list.size};
+  }
+
   static void check(const wildfire_NothingOrProblem &result) {
     if (result.kind == wildfire_NothingOrProblem_failed) throw Refused(result.failed);
   }

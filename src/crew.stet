@@ -1,0 +1,86 @@
+// A crew that cuts a firebreak one cell wide.
+
+import ./grid { Cell, Grid, cells_along }
+import ./ground { Ground, follows }
+import ./problem { Problem }
+import ./timing { Millis, from_minutes }
+
+// A firebreak to cut, in straight lines from each point of `path` to the next.
+pub data Assignment {
+  path: [Cell],
+  // From 1 to 100,000.
+  meters_per_hour: F64,
+}
+
+// A crew is `overrun` if the fire got to a cell before the crew had cleared it.
+pub type CrewPhase = working | finished | overrun | recalled
+
+pub data CrewStatus {
+  phase: CrewPhase,
+  // The cell that it's working on, or where it stopped.
+  cell: Cell,
+  // When it began that cell, or when it stopped.
+  since: Millis,
+}
+
+pub type Crew {
+  pub readonly status: CrewStatus,
+  cells: List<Cell>,
+  current: Size = 0,
+  minutes_per_cell: F64,
+}
+
+pub fn Crew.new(assignment: Assignment, grid: Grid, cell_size: F64, now: Millis) -> Crew
+    fails Problem {
+  Assignment { path, meters_per_hour } = assignment
+  if path.is_empty() { fail :empty_path }
+  if grid.first_outside(path) is some(cell) { fail :off_map(cell) }
+  if not 1.0 <= meters_per_hour <= 100_000.0 { fail :bad_crew_speed }
+
+  Crew {
+    status: CrewStatus { phase: :working, cell: path[0], since: now },
+    cells: cells_along(path),
+    minutes_per_cell: 60.0 * cell_size / meters_per_hour,
+  }
+}
+
+// Returns when the crew will be done with its present cell, or none if it has stopped.
+pub fn Crew.due(self) -> Millis? {
+  if @status.phase != :working { return none }
+  length = if @current == 0 {
+    1.0
+  } else {
+    @cells[@current - 1].offset_to(@cells[@current]).length()
+  }
+
+  @status.since + from_minutes(length * @minutes_per_cell)
+}
+
+// Clears the present cell and moves on. Call it when that's due.
+pub fn Crew.finish_cell(edit self, edit ground: Ground, now: Millis) {
+  claim follows(old ground, ground)
+
+  was_overrun = @is_overrun(ground)
+  @status.since = now
+  if was_overrun {
+    @status.phase = :overrun
+    return
+  }
+
+  ground.clear(@status.cell)
+  @current += 1
+  if @cells.get(@current) is some(next) { @status.cell = next } else { @status.phase = :finished }
+}
+
+// Ground that had burned before the crew got there is part of the break, and it carries on.
+fn Crew.is_overrun(self, ground: Ground) -> Bool {
+  ignition = ground.ignition_of(@status.cell) else return false
+  ground.state(@status.cell) == :burning or ignition.at > @status.since
+}
+
+// Stops a crew that's working. What it has cleared stays clear.
+pub fn Crew.recall(edit self, now: Millis) {
+  if @status.phase == :working {
+    @status = CrewStatus { ..@status, phase: :recalled, since: now }
+  }
+}
