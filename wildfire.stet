@@ -5,6 +5,7 @@ import ./src/crew { Assignment, Crew, CrewStatus }
 import ./src/fire { Fire }
 import ./src/grid { Cell }
 import ./src/ground { Ground, Ignition, State, follows }
+import ./src/perimeter { Ring, trace_perimeter }
 import ./src/problem { Problem }
 import ./src/terrain { Landscape, Terrain }
 import ./src/timing { Millis, end_of_time }
@@ -104,6 +105,10 @@ export fn Exercise.ignitions(self) -> [Ignition] { @ground.ignitions }
 
 // Returns when and how a cell caught fire, or none if it hasn't.
 export fn Exercise.ignition_of(self, cell: Cell) -> Ignition? { @ground.ignition_of(cell) }
+
+// Returns the outlines of all the ground that has caught fire, with a ring for each separate fire
+// and each unburned island.
+export fn Exercise.perimeter(self) -> List<Ring> { trace_perimeter(@ground) }
 
 // Returns how each crew is doing, in the order in which they were sent.
 export fn Exercise.crews(self) -> List<CrewStatus> { @crews.map(crew => crew.status) }

@@ -43,6 +43,10 @@ void a_fire_spreads_and_names_its_causes() {
   EXPECT(ignitions[1].cause.kind == wildfire_Cause_neighbor && ignitions[1].cause.neighbor.x == 0);
   EXPECT(Time(exercise.ignition_of({1, 0})->at) == 10min && !exercise.ignition_of({2, 0}));
   EXPECT(exercise.states()[0] == wildfire_State_burned && exercise.states()[1] == wildfire_State_burning);
+
+  auto rings = exercise.perimeter();
+  EXPECT(rings.size() == 1 && !rings[0].is_island && rings[0].corners.size() == 4);
+  EXPECT(rings[0].corners[1].x == 2 && rings[0].corners[1].y == 1);
 }
 
 void a_mistake_is_refused_and_the_exercise_goes_on() {

@@ -24,6 +24,11 @@ using Weather = wildfire_Weather;
 // Time since the exercise began.
 using Time = std::chrono::milliseconds;
 
+struct Ring {
+  std::vector<wildfire_Corner> corners;
+  bool is_island;
+};
+
 // A scenario or a command was refused, and nothing has changed.
 class Refused : public std::runtime_error {
  public:
@@ -79,6 +84,16 @@ class Exercise {
   std::optional<Ignition> ignition_of(Cell cell) const {
     auto found = wildfire_Exercise_ignition_of(&handle, &cell);
     return found.is_some ? std::optional(found.value) : std::nullopt;
+  }
+
+  std::vector<Ring> perimeter() const {
+    auto list = wildfire_Exercise_perimeter(&handle);
+    std::unique_ptr<wildfire_RingList, void (*)(wildfire_RingList *)> owner(&list, wildfire_drop_RingList);
+    std::vector<Ring> rings;
+    for (const auto &[corners, is_island] : std::span(list.data, list.size)) {
+      rings.push_back({{corners.data, corners.data + corners.size}, is_island});
+    }
+    return rings;
   }
 
   std::vector<CrewStatus> crews() const {
