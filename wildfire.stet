@@ -2,6 +2,7 @@
 // and gives commands, each of which takes effect at the present moment.
 
 import ./src/crew { Assignment, Crew, CrewStatus }
+import ./src/evacuation { Event, NeighborhoodStatus, can_leave }
 import ./src/fire { Fire }
 import ./src/grid { Cell }
 import ./src/ground { Ground, Ignition, State, follows }
@@ -9,17 +10,25 @@ import ./src/perimeter { Ring, trace_perimeter }
 import ./src/problem { Problem }
 import ./src/terrain { Landscape, Terrain }
 import ./src/timing { Millis, end_of_time }
+import ./src/town { Town, TownPlan }
 import ./src/weather { Air, Weather }
 
 // All that an exercise begins with. The library copies what it needs.
 pub data Scenario {
   landscape: Landscape,
   weather: Weather,
+  town: TownPlan = TownPlan {},
   // Decides where embers fly. The same seed and the same commands give the same fire.
   seed: u64 = 0,
 }
 
-pub type Exercise { now: Millis = 0, ground: Ground, fire: Fire, crews: List<Crew> = [] }
+pub type Exercise {
+  now: Millis = 0,
+  ground: Ground,
+  fire: Fire,
+  town: Town,
+  crews: List<Crew> = [],
+}
   // **Burned ground never burns again,** and no ignition's record is changed or lost.
   claim every method { follows(old @ground, @ground) }
 
@@ -27,7 +36,9 @@ pub type Exercise { now: Millis = 0, ground: Ground, fire: Fire, crews: List<Cre
 export fn Exercise.new(scenario: Scenario) -> Exercise fails Problem {
   terrain = Terrain(scenario.landscape)
   ground = Ground(terrain.grid, terrain.fuels.map(fuel => fuel != :bare))
-  Exercise { ground, fire: Fire(terrain, Air(scenario.weather), scenario.seed) }
+  air = Air(scenario.weather)
+  town = Town(scenario.town, terrain.grid, terrain.cell_size)
+  Exercise { ground, fire: Fire(terrain, air, scenario.seed), town }
 }
 
 // Runs the exercise up to and including `time`, in milliseconds since it began.
@@ -36,6 +47,7 @@ export fn Exercise.advance_to(edit self, time: Millis) fails Problem {
   claim if fails { identical(self, old self) } else { @now == time }
 
   if not @now <= time <= end_of_time { fail :bad_time }
+  already_lit = @ground.ignitions.size
 
   // The fire goes first, so it wins a tie for a cell.
   while next_to_finish(@crews) is some((due, crew)) and due <= time {
@@ -46,6 +58,7 @@ export fn Exercise.advance_to(edit self, time: Millis) fails Problem {
   }
 
   @fire.advance_to(edit @ground, time)
+  for ignition in @ground.ignitions[already_lit..] { @town.notice(ignition) }
   @now = time
 }
 
@@ -66,6 +79,7 @@ export fn Exercise.ignite(edit self, cell: Cell, number: Int) fails Problem {
 
   if not @ground.grid.has(cell) { fail :off_map(cell) }
   if not @fire.start(edit @ground, cell, number, @now) { fail :nothing_to_burn(cell) }
+  @town.notice(@ground.ignition_of(cell) else panic("it has just been lit"))
 }
 
 // Changes the weather from now on.
@@ -109,6 +123,23 @@ export fn Exercise.ignition_of(self, cell: Cell) -> Ignition? { @ground.ignition
 // Returns the outlines of all the ground that has caught fire, with a ring for each separate fire
 // and each unburned island.
 export fn Exercise.perimeter(self) -> List<Ring> { trace_perimeter(@ground) }
+
+// Returns all that has happened to the town, oldest first. This list only grows too.
+export fn Exercise.events(self) -> [Event] { @town.evacuation.events }
+
+// Returns whether each road is still open.
+export fn Exercise.open_roads(self) -> [Bool] { @town.evacuation.network.is_open }
+
+// Returns how each neighborhood stands.
+export fn Exercise.neighborhoods(self) -> [NeighborhoodStatus] {
+  // **Cut off** means that no open roads lead from any of its exits to a safe point.
+  claim result.size == @town.evacuation.neighborhoods.size
+  claim every number, neighborhood in @town.evacuation.neighborhoods {
+    (result[number].cut_off_at is none) == can_leave(@town.evacuation.network, neighborhood)
+  }
+
+  @town.evacuation.statuses
+}
 
 // Returns how each crew is doing, in the order in which they were sent.
 export fn Exercise.crews(self) -> List<CrewStatus> { @crews.map(crew => crew.status) }

@@ -66,6 +66,11 @@ pub fn Network.close(edit self, road: Int) {
   require 0 <= road < @links.size
   claim @links == old @links and @is_safe == old @is_safe
   claim @is_open == (old @is_open).with_item_at(road, false)
+  claim every junction: Int {
+    if has_way_out(self, junction) { has_way_out(old self, junction) }
+  } by {
+    closing_opens_nothing(old self, self)
+  }
 
   @is_open[road] = false
   @distances = search(@links, @roads_at, @is_open, @is_safe)

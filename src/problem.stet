@@ -18,6 +18,8 @@ pub type Problem =
   | empty_path
   | bad_crew_speed
   | unknown_crew(Int)
+  | bad_road_clearance
+  | unknown_junction(Int)
 
 Problem is Shown {
   fn text(self) -> Text {
@@ -34,6 +36,8 @@ Problem is Shown {
       :empty_path => "a path or an outline needs at least one cell"
       :bad_crew_speed => "a crew must clear from 1 to 100,000 meters an hour"
       :unknown_crew(crew) => "there's no crew {crew}"
+      :bad_road_clearance => "the roads' clearance must be from 0 to 10,000 meters"
+      :unknown_junction(junction) => "there's no junction {junction}"
     }
   }
 }

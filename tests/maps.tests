@@ -5,6 +5,7 @@ import /src/grid { Cell }
 import /src/ground { State }
 import /src/terrain { Landscape }
 import /src/timing { Millis, minute }
+import /src/town { TownPlan }
 import /src/weather { Weather }
 import /wildfire { Exercise, Scenario }
 
@@ -55,6 +56,10 @@ pub fn Plot.scenario(self, weather: Weather) -> Scenario {
   }
 
   Scenario { landscape, weather }
+}
+
+pub fn Plot.with_town(self, town: TownPlan) -> Exercise {
+  Exercise(Scenario { ..@scenario(calm), town })
 }
 
 // Returns an exercise in which a fire has just started.

@@ -17,7 +17,9 @@ namespace wildfire __attribute__((visibility("hidden"))) {
 
 using Cell = wildfire_Cell;
 using CrewStatus = wildfire_CrewStatus;
+using Event = wildfire_Event;
 using Ignition = wildfire_Ignition;
+using NeighborhoodStatus = wildfire_NeighborhoodStatus;
 using Scenario = wildfire_Scenario;
 using Weather = wildfire_Weather;
 
@@ -71,15 +73,11 @@ class Exercise {
   }
 
   Time time() const { return Time(wildfire_Exercise_time(&handle)); }
-  std::span<const wildfire_State> states() const {
-    auto slice = wildfire_Exercise_states(&handle);
-    return {slice.data, slice.size};
-  }
-
-  std::span<const Ignition> ignitions() const {
-    auto slice = wildfire_Exercise_ignitions(&handle);
-    return {slice.data, slice.size};
-  }
+  std::span<const wildfire_State> states() const { return view(wildfire_Exercise_states(&handle)); }
+  std::span<const Ignition> ignitions() const { return view(wildfire_Exercise_ignitions(&handle)); }
+  std::span<const Event> events() const { return view(wildfire_Exercise_events(&handle)); }
+  std::span<const bool> open_roads() const { return view(wildfire_Exercise_open_roads(&handle)); }
+  std::span<const NeighborhoodStatus> neighborhoods() const { return view(wildfire_Exercise_neighborhoods(&handle)); }
 
   std::optional<Ignition> ignition_of(Cell cell) const {
     auto found = wildfire_Exercise_ignition_of(&handle, &cell);
@@ -101,6 +99,11 @@ class Exercise {
   }
 
  private:
+  template <typename Slice>
+  static auto view(Slice slice) -> std::span<std::remove_pointer_t<decltype(slice.data)>> {
+    return {slice.data, slice.size};
+  }
+
   // Copies a list of plain values that the library made, and frees it.
   template <typename List>
   static auto take(List list, void (*drop)(List *)) -> std::vector<std::decay_t<decltype(*list.data)>> {

@@ -120,3 +120,39 @@ proof fn can_follow_distances(network: Network, junction: Int, moves: Int) {
     }
   }
 }
+
+spec fn has_fewer_roads(before: Network, after: Network) -> Bool {
+  after.links == before.links
+    and after.is_safe == before.is_safe
+    and every road in 0..after.links.size {
+      if after.is_open[road] { before.is_open[road] }
+    }
+}
+
+proof fn closing_opens_nothing(before: Network, after: Network) {
+  require has_fewer_roads(before, after)
+  claim every junction: Int {
+    if has_way_out(after, junction) { has_way_out(before, junction) }
+  }
+
+  prove every trip: Trip {
+    every junction: Int {
+      if can_reach_safety(after, junction, trip.moves) {
+        can_reach_safety(before, junction, trip.moves)
+      }
+    }
+  } by {
+    was_open_before(before, after, trip.moves)
+  }
+}
+
+proof fn was_open_before(before: Network, after: Network, moves: Int) {
+  require has_fewer_roads(before, after)
+  claim every junction: Int {
+    if can_reach_safety(after, junction, moves) { can_reach_safety(before, junction, moves) }
+  }
+
+  decreases moves
+
+  if moves > 0 { was_open_before(before, after, moves - 1) }
+}

@@ -1,0 +1,82 @@
+// Parts of the map in which a fire matters to the town, and a quick way to find those at a cell.
+
+import ./grid { Cell, Grid }
+
+// All that's within `reach` cells of a line, measured between the cells' centers.
+pub type Zone { line: List<Cell>, reach: F64, is_filled: Bool }
+
+pub fn Zone.along(take line: List<Cell>, reach: F64) -> Zone {
+  require not line.is_empty()
+
+  Zone { line, reach, is_filled: false }
+}
+
+// This is over half a cell's diagonal, so that a fire can't step across an outline unseen.
+const outline_reach = 0.71
+
+// An outline, whose last corner joins its first, with all that's inside it.
+pub fn Zone.inside(outline: [Cell]) -> Zone {
+  require not outline.is_empty()
+
+  Zone { line: outline + [outline[0]], reach: outline_reach, is_filled: true }
+}
+
+pub fn Zone.contains(self, cell: Cell) -> Bool {
+  var previous = @line[0], turns = 0
+  for point in @line {
+    if is_near_segment(cell, previous, point, @reach) { return true }
+    turns += crossing(cell, previous, point)
+    previous = point
+  }
+
+  @is_filled and turns != 0
+}
+
+// Nothing is divided, so a cell that's exactly at the limit isn't lost to rounding.
+fn is_near_segment(cell: Cell, from: Cell, to: Cell, reach: F64) -> Bool {
+  (way, offset) = (from.offset_to(to), from.offset_to(cell))
+  along = way.dot(offset)
+  if along <= 0.0 { return offset.length_squared() <= reach * reach }
+  if along >= way.length_squared() { return to.offset_to(cell).length_squared() <= reach * reach }
+  way.cross(offset).powi(2) <= reach * reach * way.length_squared()
+}
+
+// Returns 1 or -1, by its direction, if a segment passes due east of the cell, and otherwise 0.
+fn crossing(cell: Cell, from: Cell, to: Cell) -> Int {
+  side = from.offset_to(to).cross(from.offset_to(cell))
+  if from.y <= cell.y < to.y and side > 0.0 { return 1 }
+  if to.y <= cell.y < from.y and side < 0.0 { -1 } else { 0 }
+}
+
+// In cells.
+const tile_size = 8
+
+// Zones, filed under each square tile of the map that their bounding boxes overlap.
+pub type ZoneIndex { pub readonly zones: List<Zone>, tiling: Grid, tiles: List<List<Int>> }
+
+pub fn ZoneIndex.new(grid: Grid, take zones: List<Zone>) -> ZoneIndex {
+  tiling = Grid { columns: grid.columns.ceil_div(tile_size), rows: grid.rows.ceil_div(tile_size) }
+  var tiles = List.filled(tiling.columns * tiling.rows, List<Int>())
+  for number, zone in zones {
+    (west, east) = tile_span(zone.line.map(point => point.x), zone.reach, tiling.columns)
+    (north, south) = tile_span(zone.line.map(point => point.y), zone.reach, tiling.rows)
+    for y in north..=south {
+      for x in west..=east { tiles[tiling.index(Cell { x, y })].push(number) }
+    }
+  }
+
+  ZoneIndex { zones, tiling, tiles }
+}
+
+// Returns the first and last of the map's tiles, along one axis, that are within reach.
+fn tile_span(coordinates: [Int], reach: F64, tiles: Size) -> (Int, Int) {
+  margin = reach.ceil().to_int() else panic("a reach is checked when it comes in")
+  low = coordinates.min() else panic("a zone has a point")
+  high = coordinates.max() else panic("a zone has a point")
+  (max(low - margin, 0) / tile_size, min((high + margin) / tile_size, tiles - 1))
+}
+
+// Returns, in order, the positions of the zones that may contain a cell. No other does.
+pub fn ZoneIndex.candidates(self, cell: Cell) -> [Int] {
+  @tiles[@tiling.index(Cell { x: cell.x / tile_size, y: cell.y / tile_size })]
+}

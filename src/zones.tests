@@ -1,0 +1,48 @@
+type Coordinate = Int where 0 <= it < 27
+
+fn cells(points: [(Coordinate, Coordinate)]) -> List<Cell> { points.map(((x, y)) => Cell { x, y }) }
+
+// Draws a zone on a map of 7 by 5, with a space between the rows.
+fn picture(zone: Zone) -> Text {
+  List
+    .filled_by(
+      5,
+      y => List.filled_by(7, x => if zone.contains(Cell { x, y }) { "o" } else { "." }).join(""),
+    )
+    .join(" ")
+}
+
+test "a line's zone has round ends, and includes what's exactly at its reach" {
+  expect picture(Zone.along(cells([(2, 2), (4, 2)]), 2.0))
+    == "..ooo.. .ooooo. ooooooo .ooooo. ..ooo.."
+}
+
+test "a line that bends doesn't take in what it encloses" {
+  line = cells([(0, 4), (0, 0), (6, 0), (6, 4)])
+  expect picture(Zone.along(line, 1.0)) == "ooooooo ooooooo oo...oo oo...oo oo...oo"
+}
+
+test "an outline has its inside but not its bays, in either direction" {
+  outline = cells([(0, 0), (2, 0), (2, 2), (4, 2), (4, 0), (6, 0), (6, 4), (0, 4)])
+  zone = Zone.inside(if each(false, true) { outline.reversed() } else { outline })
+  expect picture(zone) == "ooo.ooo ooo.ooo ooooooo ooooooo ooooooo"
+}
+
+test "an outline may be one cell, or a line with no diagonal gap" {
+  expect picture(Zone.inside(cells([(1, 1)]))) == "....... .o..... ....... ....... ......."
+  expect picture(Zone.inside(cells([(0, 0), (4, 4)]))) == "oo..... ooo.... .ooo... ..ooo.. ...oo.."
+}
+
+type Line = List<(Coordinate, Coordinate)> where 1 <= it.size <= 5
+type Tenths = Int where 0 <= it <= 300
+
+test "the index never misses a zone" (line: Line, reach: Tenths) {
+  zones = [Zone.along(cells(line), F64(reach) / 10.0), Zone.inside(cells(line))]
+  index = ZoneIndex(Grid { columns: 27, rows: 27 }, copy zones[..])
+  for position in 0..27 * 27 {
+    cell = Cell { x: position % 27, y: position / 27 }
+    for number, zone in zones {
+      expect not zone.contains(cell) or index.candidates(cell).has(number)
+    }
+  }
+}

@@ -1,0 +1,87 @@
+import /src/evacuation { Event, Neighborhood }
+import /src/timing { minute }
+import /src/town { Junction, Road, TownPlan }
+import ./maps { cell, drawn, hour }
+
+// A fire that starts at the west end runs along the top row, at a cell every ten minutes.
+const hillside = [
+  "..........", "##########", "##########", "##########", "##########", "##########",
+]
+
+// Junction 0 is in the neighborhood, and has a road to each of two safe points. Both bend up toward
+// the grass, the first at column 3 and the second at column 7.
+fn two_exits() -> TownPlan {
+  TownPlan {
+    junctions: [
+      Junction { cell: cell(5, 5), is_safe: false },
+      Junction { cell: cell(3, 5), is_safe: true },
+      Junction { cell: cell(7, 5), is_safe: true },
+    ],
+    roads: [
+      Road { from: 0, to: 1, bends: [cell(3, 5), cell(3, 1)] },
+      Road { from: 2, to: 0, bends: [cell(7, 1), cell(7, 5)] },
+    ],
+    neighborhoods: [Neighborhood { exits: [0] }],
+  }
+}
+
+test "a neighborhood is cut off when its last road closes, and stays so when the fire is out" {
+  var exercise = drawn(hillside).with_town(two_exits())
+  exercise.ignite(cell(0, 0), 1)
+  exercise.advance_to(hour - 1)
+  expect exercise.open_roads() == [false, true] and exercise.neighborhoods()[0].cut_off_at is none
+
+  exercise.advance_to(9 * hour)
+  expect exercise.open_roads() == [false, false] and exercise.neighborhoods()[0].cut_off_at == hour
+  expect exercise.events() == [
+    Event { at: 20 * minute, kind: :road_closed, subject: 0, fire: cell(2, 0) },
+    Event { at: hour, kind: :road_closed, subject: 1, fire: cell(6, 0) },
+    Event { at: hour, kind: :cut_off, subject: 0, fire: cell(6, 0) },
+  ]
+}
+
+test "a wider clearance closes roads sooner" {
+  var exercise = drawn(hillside).with_town(TownPlan { ..two_exits(), road_clearance: 30.0 })
+  exercise.ignite(cell(0, 0), 1)
+  exercise.advance_to(9 * hour)
+  expect exercise.events().map(event => event.at / minute) == [10, 50, 50]
+}
+
+test "a scripted start beside a road closes it at once" {
+  var exercise = drawn(hillside).with_town(two_exits())
+  exercise.ignite(cell(7, 0), 1)
+  expect exercise.open_roads() == [true, false]
+}
+
+test "one exit is enough, and a neighborhood with no way out is cut off from the start" {
+  var plan = two_exits()
+  plan.junctions.push(Junction { cell: cell(9, 5), is_safe: false })
+  plan.neighborhoods = [Neighborhood { exits: [3, 0] }, Neighborhood { exits: each([3], []) }]
+  exercise = drawn(hillside).with_town(plan)
+  expect exercise.neighborhoods().map(status => status.cut_off_at) == [none, 0]
+  expect exercise.events() == [Event { at: 0, kind: :cut_off, subject: 1, fire: none }]
+}
+
+test "a plan that names what isn't there is refused" {
+  (map, plan, outside) = (drawn(hillside), two_exits(), cell(10, 0))
+  expect map.with_town(TownPlan {
+    ..plan,
+    roads: [Road { from: 0, to: 3 }],
+  }) fails :unknown_junction(3)
+
+  expect map.with_town(TownPlan {
+    ..plan,
+    neighborhoods: [Neighborhood { exits: [-1] }],
+  }) fails :unknown_junction(-1)
+
+  expect map.with_town(TownPlan {
+    ..plan,
+    roads: [Road { from: 0, to: 1, bends: [outside] }],
+  }) fails :off_map(outside)
+
+  expect map.with_town(TownPlan {
+    junctions: [Junction { cell: outside, is_safe: true }],
+  }) fails :off_map(outside)
+
+  expect map.with_town(TownPlan { road_clearance: each(-1.0, 0.0 / 0.0) }) fails :bad_road_clearance
+}
