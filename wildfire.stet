@@ -131,14 +131,14 @@ export fn Exercise.events(self) -> [Event] { @town.evacuation.events }
 export fn Exercise.open_roads(self) -> [Bool] { @town.evacuation.network.is_open }
 
 // Returns how each neighborhood stands.
-export fn Exercise.neighborhoods(self) -> [NeighborhoodStatus] {
+export fn Exercise.neighborhoods(self) -> List<NeighborhoodStatus> {
   // **Cut off** means that no open roads lead from any of its exits to a safe point.
   claim result.size == @town.evacuation.neighborhoods.size
   claim every number, neighborhood in @town.evacuation.neighborhoods {
     (result[number].cut_off_at is none) == can_leave(@town.evacuation.network, neighborhood)
   }
 
-  @town.evacuation.statuses
+  @town.evacuation.milestones.map(milestones => milestones.status())
 }
 
 // Returns how each crew is doing, in the order in which they were sent.

@@ -1,4 +1,4 @@
-// What the fire has done to the town's ways out.
+// Which neighborhoods have been warned, and what the fire has done to their ways out.
 
 import ./grid { Cell }
 import ./ground { Ignition }
@@ -10,17 +10,39 @@ pub data Neighborhood {
   exits: List<Int>,
 }
 
+pub data Milestones { warned_at: Millis? = none, cut_off_at: Millis? = none }
+
 pub data NeighborhoodStatus {
+  // When the fire first crossed one of its triggers.
+  warned_at: Millis?,
   // When its last way out closed.
-  cut_off_at: Millis? = none,
+  cut_off_at: Millis?,
+  // Once it's cut off, how long it had from its warning. That's 0 if no warning came first.
+  time_to_leave: Millis?,
 }
 
-pub type EventKind = road_closed | cut_off
+pub fn Milestones.status(self) -> NeighborhoodStatus {
+  claim result.warned_at == @warned_at and result.cut_off_at == @cut_off_at
+  claim (result.time_to_leave is none) == (@cut_off_at is none)
+  claim if result.time_to_leave is some(time) and @cut_off_at is some(cut_off) {
+    if @warned_at is some(warned) and warned <= cut_off {
+      warned + time == cut_off
+    } else {
+      time == 0
+    }
+  }
+
+  time_to_leave = @cut_off_at.map(cut_off => max(cut_off - (@warned_at else cut_off), 0))
+  NeighborhoodStatus { warned_at: @warned_at, cut_off_at: @cut_off_at, time_to_leave }
+}
+
+// A neighborhood is `warned` once, by the first of its triggers to be crossed.
+pub type EventKind = trigger_crossed | warned | road_closed | cut_off
 
 pub data Event {
   at: Millis,
   kind: EventKind,
-  // The position in the town's plan of the road or the neighborhood.
+  // The position in the town's plan of the trigger, the road or the neighborhood.
   subject: Int,
   // The cell whose catching fire caused it. There's none if a neighborhood never had a way out.
   fire: Cell?,
@@ -29,25 +51,25 @@ pub data Event {
 pub type Evacuation {
   pub readonly network: Network,
   pub readonly neighborhoods: List<Neighborhood>,
-  pub readonly statuses: List<NeighborhoodStatus>,
+  pub readonly milestones: List<Milestones>,
   pub readonly events: List<Event>,
 }
-  claim @statuses.size == @neighborhoods.size
+  claim @milestones.size == @neighborhoods.size
   // **Cut off means cut off.** A neighborhood is called so exactly when it has no way out.
-  claim every number, status in @statuses {
-    (status.cut_off_at is none) == can_leave(@network, @neighborhoods[number])
+  claim every number, reached in @milestones {
+    (reached.cut_off_at is none) == can_leave(@network, @neighborhoods[number])
   }
-  // **No false alarm.** An event that says so agrees with the neighborhood's status.
-  claim tells_no_lie(@events, @statuses)
+  // **No false alarm.** An event that says so agrees with the neighborhood's own record.
+  claim tells_no_lie(@events, @milestones)
 
 pub spec fn can_leave(network: Network, neighborhood: Neighborhood) -> Bool {
   any exit in neighborhood.exits { has_way_out(network, exit) }
 }
 
 pub fn Evacuation.new(take network: Network, take neighborhoods: List<Neighborhood>) -> Evacuation {
-  var statuses = List.filled(neighborhoods.size, NeighborhoodStatus {}), events = List<Event>()
-  mark_cut_off(network, neighborhoods, edit statuses, edit events, 0, none)
-  Evacuation { network, neighborhoods, statuses, events }
+  var milestones = List.filled(neighborhoods.size, Milestones {}), events = List<Event>()
+  mark_cut_off(network, neighborhoods, edit milestones, edit events, 0, none)
+  Evacuation { network, neighborhoods, milestones, events }
 }
 
 // Closes a road that's open, for good, because of a fire beside it.
@@ -55,57 +77,64 @@ pub fn Evacuation.close_road(edit self, road: Int, cause: Ignition) {
   require @network.is_open[road]
 
   // A neighborhood's time is that of the closure that took its last way out.
-  claim every number, was in old @statuses {
-    @statuses[number].cut_off_at == was.cut_off_at
-      or (was.cut_off_at is none and @statuses[number].cut_off_at == cause.at)
+  claim every number, was in old @milestones {
+    @milestones[number].cut_off_at == was.cut_off_at
+      or (was.cut_off_at is none and @milestones[number].cut_off_at == cause.at)
   }
 
   @network.close(road)
   @events.push(Event { at: cause.at, kind: :road_closed, subject: road, fire: cause.cell })
-  mark_cut_off(@network, @neighborhoods, edit @statuses, edit @events, cause.at, cause.cell)
+  mark_cut_off(@network, @neighborhoods, edit @milestones, edit @events, cause.at, cause.cell)
+}
+
+pub fn Evacuation.cross_trigger(edit self, trigger: Int, neighborhoods: [Int], cause: Ignition) {
+  @events.push(Event { at: cause.at, kind: :trigger_crossed, subject: trigger, fire: cause.cell })
+  for number in neighborhoods { @warn(number, cause) }
+}
+
+fn Evacuation.warn(edit self, number: Int, cause: Ignition) {
+  if @milestones[number].warned_at is not none { return }
+  @milestones[number].warned_at = cause.at
+  @events.push(Event { at: cause.at, kind: :warned, subject: number, fire: cause.cell })
 }
 
 fn mark_cut_off(
   network: Network,
   neighborhoods: [Neighborhood],
-  edit statuses: List<NeighborhoodStatus>,
+  edit milestones: List<Milestones>,
   edit events: List<Event>,
   at: Millis,
   fire: Cell?,
 ) {
-  proved require statuses.size == neighborhoods.size
-  proved require tells_no_lie(events, statuses)
-  claim statuses.size == old statuses.size and tells_no_lie(events, statuses)
-  claim every number, was in old statuses {
-    statuses[number] == marked(was, can_leave(network, neighborhoods[number]), at)
+  proved require milestones.size == neighborhoods.size
+  proved require tells_no_lie(events, milestones)
+  claim milestones.size == old milestones.size and tells_no_lie(events, milestones)
+  claim every number, was in old milestones {
+    milestones[number] == marked(was, can_leave(network, neighborhoods[number]), at)
   }
 
   for number, neighborhood in neighborhoods {
-    invariant statuses.size == old statuses.size and tells_no_lie(events, statuses)
-    invariant every n, was in old statuses {
-      statuses[n]
+    invariant milestones.size == old milestones.size and tells_no_lie(events, milestones)
+    invariant every n, was in old milestones {
+      milestones[n]
         == if n < number { marked(was, can_leave(network, neighborhoods[n]), at) } else { was }
     }
 
-    if statuses[number].cut_off_at is not none { continue }
+    if milestones[number].cut_off_at is not none { continue }
     if neighborhood.exits.any(exit => network.is_connected(exit)) { continue }
-    statuses[number].cut_off_at = at
+    milestones[number].cut_off_at = at
     events.push(Event { at, kind: :cut_off, subject: number, fire })
   }
 }
 
-spec fn marked(was: NeighborhoodStatus, has_exit: Bool, at: Millis) -> NeighborhoodStatus {
-  if has_exit or was.cut_off_at is not none {
-    was
-  } else {
-    NeighborhoodStatus { ..was, cut_off_at: at }
-  }
+spec fn marked(was: Milestones, has_exit: Bool, at: Millis) -> Milestones {
+  if has_exit or was.cut_off_at is not none { was } else { Milestones { ..was, cut_off_at: at } }
 }
 
-spec fn tells_no_lie(events: [Event], statuses: [NeighborhoodStatus]) -> Bool {
+spec fn tells_no_lie(events: [Event], milestones: [Milestones]) -> Bool {
   every event in events {
     if event.kind == :cut_off {
-      0 <= event.subject < statuses.size and statuses[event.subject].cut_off_at == event.at
+      0 <= event.subject < milestones.size and milestones[event.subject].cut_off_at == event.at
     }
   }
 }

@@ -20,6 +20,7 @@ pub type Problem =
   | unknown_crew(Int)
   | bad_road_clearance
   | unknown_junction(Int)
+  | unknown_neighborhood(Int)
 
 Problem is Shown {
   fn text(self) -> Text {
@@ -38,6 +39,7 @@ Problem is Shown {
       :unknown_crew(crew) => "there's no crew {crew}"
       :bad_road_clearance => "the roads' clearance must be from 0 to 10,000 meters"
       :unknown_junction(junction) => "there's no junction {junction}"
+      :unknown_neighborhood(number) => "there's no neighborhood {number}"
     }
   }
 }

@@ -12,11 +12,17 @@ pub data Junction { cell: Cell, is_safe: Bool }
 // A two-way road, in straight lines from one junction, through its bends, to another.
 pub data Road { from: Int, to: Int, bends: List<Cell> = [] }
 
+// Warns its neighborhoods when any cell on or inside its outline catches fire. The last corner
+// joins the first, so two corners make a line. An ember can jump a line, but not an area around the
+// town.
+pub data Trigger { outline: List<Cell>, neighborhoods: List<Int> }
+
 // Each thing is known by its position in its list, and the console keeps the names.
 pub data TownPlan {
   junctions: List<Junction> = [],
   roads: List<Road> = [],
   neighborhoods: List<Neighborhood> = [],
+  triggers: List<Trigger> = [],
   // A fire this near a road closes it, from 0 to 10,000 meters. One in the next cell always does.
   road_clearance: F64 = 0.0,
 }
@@ -24,7 +30,13 @@ pub data TownPlan {
 // In cells. A paved road never burns itself, so this has to take in the cells on either side.
 const min_road_reach = 1.5
 
-pub type Town { pub readonly evacuation: Evacuation, roadsides: ZoneIndex }
+pub type Town {
+  pub readonly evacuation: Evacuation,
+  roadsides: ZoneIndex,
+  triggers: List<Trigger>,
+  trigger_zones: ZoneIndex,
+  is_crossed: List<Bool>,
+}
 
 pub fn Town.new(plan: TownPlan, grid: Grid, cell_size: F64) -> Town fails Problem {
   check(plan, grid)
@@ -36,6 +48,9 @@ pub fn Town.new(plan: TownPlan, grid: Grid, cell_size: F64) -> Town fails Proble
   Town {
     evacuation: Evacuation(network, plan.neighborhoods),
     roadsides: ZoneIndex(grid, roadsides),
+    triggers: plan.triggers,
+    trigger_zones: ZoneIndex(grid, plan.triggers.map(trigger => Zone.inside(trigger.outline))),
+    is_crossed: List.filled(plan.triggers.size, false),
   }
 }
 
@@ -52,6 +67,13 @@ fn check(plan: TownPlan, grid: Grid) fails Problem {
   }
 
   for neighborhood in plan.neighborhoods { check_junctions(neighborhood.exits, plan) }
+  for trigger in plan.triggers {
+    if trigger.outline.is_empty() { fail :empty_path }
+    check_on_map(trigger.outline, grid)
+    for number in trigger.neighborhoods {
+      if not 0 <= number < plan.neighborhoods.size { fail :unknown_neighborhood(number) }
+    }
+  }
 }
 
 fn check_on_map(cells: [Cell], grid: Grid) fails Problem {
@@ -66,6 +88,13 @@ fn check_junctions(junctions: [Int], plan: TownPlan) fails Problem {
 
 // Call this with each ignition, in order.
 pub fn Town.notice(edit self, ignition: Ignition) {
+  for trigger in @trigger_zones.candidates(ignition.cell) {
+    if not @is_crossed[trigger] and @trigger_zones.zones[trigger].contains(ignition.cell) {
+      @is_crossed[trigger] = true
+      @evacuation.cross_trigger(trigger, @triggers[trigger].neighborhoods, ignition)
+    }
+  }
+
   for road in @roadsides.candidates(ignition.cell) {
     if @evacuation.network.is_open[road] and @roadsides.zones[road].contains(ignition.cell) {
       @evacuation.close_road(road, ignition)

@@ -86,6 +86,33 @@ void a_crew_holds_the_fire() {
   EXPECT(exercise.ignitions().size() == 5 && exercise.states()[5] == wildfire_State_cleared);
 }
 
+void a_neighborhood_is_warned_and_then_cut_off() {
+  std::vector<int64_t> first = {0};
+  std::vector<Cell> outline = {{2, 0}, {9, 0}};
+  std::vector<wildfire_Junction> junctions = {{{9, 0}, false}, {{7, 0}, true}};
+  std::vector<wildfire_Road> roads = {{.from = 0, .to = 1, .bends = {}}};
+  std::vector<wildfire_Neighborhood> neighborhoods = {{lend<wildfire_IntList>(first)}};
+  std::vector<wildfire_Trigger> triggers = {{lend<wildfire_CellList>(outline), lend<wildfire_IntList>(first)}};
+
+  Scenario scenario = strip();
+  scenario.town.junctions = lend<wildfire_JunctionList>(junctions);
+  scenario.town.roads = lend<wildfire_RoadList>(roads);
+  scenario.town.neighborhoods = lend<wildfire_NeighborhoodList>(neighborhoods);
+  scenario.town.triggers = lend<wildfire_TriggerList>(triggers);
+  Exercise exercise(scenario);
+  first[0] = 99;  // The library has its own copy.
+
+  exercise.ignite({0, 0}, 1);
+  exercise.advance_to(30min);
+  EXPECT(exercise.open_roads()[0] && !exercise.neighborhoods()[0].time_to_leave.is_some);
+
+  exercise.advance_to(2h);
+  auto events = exercise.events();
+  EXPECT(events.size() == 4 && events[1].kind == wildfire_EventKind_warned && Time(events[1].at) == 20min);
+  EXPECT(events[3].kind == wildfire_EventKind_cut_off && events[3].fire.value.x == 6);
+  EXPECT(!exercise.open_roads()[0] && Time(exercise.neighborhoods()[0].time_to_leave.value) == 40min);
+}
+
 }  // namespace
 
 int main() {
@@ -93,4 +120,5 @@ int main() {
   a_mistake_is_refused_and_the_exercise_goes_on();
   rain_puts_a_fire_out();
   a_crew_holds_the_fire();
+  a_neighborhood_is_warned_and_then_cut_off();
 }

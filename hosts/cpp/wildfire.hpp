@@ -26,6 +26,12 @@ using Weather = wildfire_Weather;
 // Time since the exercise began.
 using Time = std::chrono::milliseconds;
 
+// Lends a vector to the library, as one of the lists in a town's plan. It's read in place.
+template <typename List, typename Item>
+List lend(const std::vector<Item> &items) {
+  return {const_cast<Item *>(items.data()), items.size(), 0};
+}
+
 struct Ring {
   std::vector<wildfire_Corner> corners;
   bool is_island;
@@ -77,7 +83,6 @@ class Exercise {
   std::span<const Ignition> ignitions() const { return view(wildfire_Exercise_ignitions(&handle)); }
   std::span<const Event> events() const { return view(wildfire_Exercise_events(&handle)); }
   std::span<const bool> open_roads() const { return view(wildfire_Exercise_open_roads(&handle)); }
-  std::span<const NeighborhoodStatus> neighborhoods() const { return view(wildfire_Exercise_neighborhoods(&handle)); }
 
   std::optional<Ignition> ignition_of(Cell cell) const {
     auto found = wildfire_Exercise_ignition_of(&handle, &cell);
@@ -92,6 +97,10 @@ class Exercise {
       rings.push_back({{corners.data, corners.data + corners.size}, is_island});
     }
     return rings;
+  }
+
+  std::vector<NeighborhoodStatus> neighborhoods() const {
+    return take(wildfire_Exercise_neighborhoods(&handle), wildfire_drop_NeighborhoodStatusList);
   }
 
   std::vector<CrewStatus> crews() const {

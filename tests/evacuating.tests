@@ -1,7 +1,7 @@
-import /src/evacuation { Event, Neighborhood }
+import /src/evacuation { Event, Neighborhood, NeighborhoodStatus }
 import /src/timing { minute }
-import /src/town { Junction, Road, TownPlan }
-import ./maps { cell, drawn, hour }
+import /src/town { Junction, Road, TownPlan, Trigger }
+import ./maps { cell, drawn, hour, meadow }
 
 // A fire that starts at the west end runs along the top row, at a cell every ten minutes.
 const hillside = [
@@ -84,4 +84,56 @@ test "a plan that names what isn't there is refused" {
   }) fails :off_map(outside)
 
   expect map.with_town(TownPlan { road_clearance: each(-1.0, 0.0 / 0.0) }) fails :bad_road_clearance
+}
+
+// Returns a trigger for the neighborhood, over all the map from this column eastward.
+fn east_of(column: Int) -> Trigger {
+  Trigger {
+    outline: [cell(column, 0), cell(9, 0), cell(9, 5), cell(column, 5)],
+    neighborhoods: [0],
+  }
+}
+
+test "a neighborhood's time runs from its first warning to the closing of its last road" {
+  var exercise =
+    drawn(hillside).with_town(TownPlan { ..two_exits(), triggers: [east_of(4), east_of(1)] })
+  exercise.ignite(cell(0, 0), 1)
+  exercise.advance_to(45 * minute)
+  expect exercise.neighborhoods()
+    == [NeighborhoodStatus { warned_at: 10 * minute, cut_off_at: none, time_to_leave: none }]
+  expect exercise.events().map(event => (event.at / minute, event.kind, event.subject)) == [
+    (10, :trigger_crossed, 1),
+    (10, :warned, 0),
+    (20, :road_closed, 0),
+    (40, :trigger_crossed, 0),
+  ]
+
+  exercise.advance_to(9 * hour)
+  expect exercise.neighborhoods()[0].time_to_leave == 50 * minute
+}
+
+test "a neighborhood that's warned as it's cut off, or later, or never, had no time" {
+  var exercise = drawn(hillside)
+    .with_town(TownPlan { ..two_exits(), triggers: each([east_of(6)], [east_of(8)], []) })
+  exercise.ignite(cell(0, 0), 1)
+  exercise.advance_to(9 * hour)
+  expect exercise.neighborhoods()[0].time_to_leave == 0
+}
+
+test "a fire that begins well inside a trigger crosses it" {
+  outline = [cell(0, 0), cell(4, 0), cell(4, 4), cell(0, 4)]
+  plan = TownPlan { triggers: [Trigger { outline: copy outline[..], neighborhoods: [] }] }
+  var exercise = meadow(5, 5).with_town(plan)
+  exercise.ignite(cell(2, 2), 1)
+  expect exercise.events()
+    == [Event { at: 0, kind: :trigger_crossed, subject: 0, fire: cell(2, 2) }]
+}
+
+test "an impossible trigger is refused" {
+  map = drawn(hillside)
+  expect map.with_town(TownPlan { triggers: [east_of(1)] }) fails :unknown_neighborhood(0)
+  expect map.with_town(TownPlan { triggers: [east_of(-1)] }) fails :off_map(cell(-1, 0))
+  expect map.with_town(TownPlan {
+    triggers: [Trigger { outline: [], neighborhoods: [] }],
+  }) fails :empty_path
 }
