@@ -13,3 +13,8 @@ compile() {
 
 compile tests
 dist/tests
+
+compile console
+dist/console dist/map.svg > dist/log.txt
+diff hosts/cpp/console.expected dist/log.txt
+grep -q '</svg>' dist/map.svg
