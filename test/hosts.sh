@@ -18,3 +18,6 @@ compile console
 dist/console dist/map.svg > dist/log.txt
 diff hosts/cpp/console.expected dist/log.txt
 grep -q '</svg>' dist/map.svg
+
+compile county -O2
+dist/county

@@ -2,6 +2,7 @@ import vectors { vec2 }
 import /src/ground { Ignition }
 import /src/timing { end_of_time, minute }
 import /src/weather { Weather }
+import /wildfire { Exercise }
 import ./maps { calm, cell, cell_size, drawn, hour, lit_time, meadow, picture, west_wind }
 
 test "a fire spreads from cell to cell, and burns out behind its front" {
@@ -94,4 +95,22 @@ test "the clock doesn't go back" {
   exercise.advance_to(5)
   expect exercise.advance_to(each(4, -1, Int.max_value())) fails :bad_time
   expect exercise.time() == 5
+}
+
+test "the most extreme land and weather that are allowed still burn out" {
+  var plot = drawn(["cb.", "tcb", ".tc"])
+  plot.elevations = List.filled_by(9, index => F32(if index % 3 == 0 { 10_000 } else { -10_000 }))
+  weather = Weather {
+    wind_speed: each(0.0, 200.0),
+    wind_from: each(0.0, 360.0, 90.0),
+    moisture: each(0, 14),
+  }
+
+  var scenario = plot.scenario(weather)
+  scenario.landscape.cell_size = each(1.0, 1000.0)
+
+  var exercise = Exercise(scenario)
+  exercise.ignite(cell(1, 1), 1)
+  exercise.advance_to(end_of_time)
+  expect picture(exercise, 3) == "xxx xxx xxx"
 }
