@@ -26,7 +26,7 @@ Scenario strip() {
 std::string refusal(auto command) {
   try {
     command();
-  } catch (const Refused &refused) {
+  } catch (const std::runtime_error &refused) {
     return refused.what();
   }
   return "";
@@ -53,6 +53,11 @@ void a_mistake_is_refused_and_the_exercise_goes_on() {
   Scenario too_wide = strip();
   too_wide.landscape.columns = 11;
   EXPECT(refusal([&] { Exercise{too_wide}; }) == "the map needs at least one cell, and a fuel and an elevation for each");
+
+  Scenario unmapped = strip();
+  std::vector<wildfire_Fuel> no_data(10, 255);
+  unmapped.landscape.fuels = {no_data.data(), 10};
+  EXPECT(refusal([&] { Exercise{unmapped}; }).starts_with("the scenario can't be read"));
 
   Exercise exercise(strip());
   exercise.ignite({0, 0}, 1);

@@ -57,7 +57,13 @@ class Refused : public std::runtime_error {
 class Exercise {
  public:
   explicit Exercise(const Scenario &scenario) {
-    auto made = wildfire_Exercise_new(&scenario);
+    // A byte that isn't a fuel, such as a raster's "no data", stops the call before it begins.
+    wildfire_ExerciseOrProblem made;
+    auto status = wildfire_TRY(nullptr, made = wildfire_Exercise_new(&scenario));
+    if (status == wildfire_OUT_OF_MEMORY) throw std::bad_alloc();
+    if (status != wildfire_RETURNED) {
+      throw std::runtime_error(std::string("the scenario can't be read, and may have an unknown fuel: ") + wildfire_stopped());
+    }
     if (made.kind == wildfire_ExerciseOrProblem_failed) throw Refused(made.failed);
     handle = made.ok;
   }
