@@ -2,7 +2,7 @@
 // and gives commands, each of which takes effect at the present moment.
 
 import ./src/crew { Assignment, Crew, CrewStatus }
-import ./src/evacuation { Event, NeighborhoodStatus, can_leave }
+import ./src/evacuation { Event, NeighborhoodStatus, can_leave, continues }
 import ./src/fire { Fire }
 import ./src/grid { Cell }
 import ./src/ground { Ground, Ignition, State, follows }
@@ -10,7 +10,7 @@ import ./src/perimeter { Ring, trace_perimeter }
 import ./src/problem { Problem }
 import ./src/terrain { Landscape, Terrain }
 import ./src/timing { Millis, end_of_time }
-import ./src/town { Town, TownPlan }
+import ./src/town { Town, TownPlan, is_as_planned }
 import ./src/weather { Air, Weather }
 
 // All that an exercise begins with. The library copies what it needs.
@@ -31,9 +31,13 @@ pub type Exercise {
 }
   // **Burned ground never burns again,** and no ignition's record is changed or lost.
   claim every method { follows(old @ground, @ground) }
+  // **What's lost stays lost,** and the town keeps its layout.
+  claim every method { continues(old @town.evacuation, @town.evacuation) }
 
 // Begins an exercise at time 0, with nothing burning.
 export fn Exercise.new(scenario: Scenario) -> Exercise fails Problem {
+  claim if succeeds { is_as_planned(result.town, scenario.town) }
+
   terrain = Terrain(scenario.landscape)
   ground = Ground(terrain.grid, terrain.fuels.map(fuel => fuel != :bare))
   air = Air(scenario.weather)
@@ -58,7 +62,12 @@ export fn Exercise.advance_to(edit self, time: Millis) fails Problem {
   }
 
   @fire.advance_to(edit @ground, time)
-  for ignition in @ground.ignitions[already_lit..] { @town.notice(ignition) }
+  for ignition in @ground.ignitions[already_lit..] {
+    invariant continues(old @town.evacuation, @town.evacuation)
+
+    @town.notice(ignition)
+  }
+
   @now = time
 }
 

@@ -2,7 +2,7 @@
 
 import ./grid { Cell }
 import ./ground { Ignition }
-import ./network { Network, has_way_out }
+import ./network { Network, has_fewer_roads, has_way_out }
 import ./timing { Millis }
 
 pub data Neighborhood {
@@ -61,12 +61,25 @@ pub type Evacuation {
   }
   // **No false alarm.** An event that says so agrees with the neighborhood's own record.
   claim tells_no_lie(@events, @milestones)
+  claim every method { continues(old self, self) }
 
 pub spec fn can_leave(network: Network, neighborhood: Neighborhood) -> Bool {
   any exit in neighborhood.exits { has_way_out(network, exit) }
 }
 
+// The town's layout is the same, no road has reopened, and no neighborhood's time has been changed.
+pub spec fn continues(before: Evacuation, after: Evacuation) -> Bool {
+  has_fewer_roads(before.network, after.network)
+    and after.neighborhoods == before.neighborhoods
+    and every number, was in before.milestones {
+      (was.warned_at is none or after.milestones[number].warned_at == was.warned_at)
+        and (was.cut_off_at is none or after.milestones[number].cut_off_at == was.cut_off_at)
+    }
+}
+
 pub fn Evacuation.new(take network: Network, take neighborhoods: List<Neighborhood>) -> Evacuation {
+  claim result.network == network and result.neighborhoods == neighborhoods
+
   var milestones = List.filled(neighborhoods.size, Milestones {}), events = List<Event>()
   mark_cut_off(network, neighborhoods, edit milestones, edit events, 0, none)
   Evacuation { network, neighborhoods, milestones, events }
@@ -89,7 +102,11 @@ pub fn Evacuation.close_road(edit self, road: Int, cause: Ignition) {
 
 pub fn Evacuation.cross_trigger(edit self, trigger: Int, neighborhoods: [Int], cause: Ignition) {
   @events.push(Event { at: cause.at, kind: :trigger_crossed, subject: trigger, fire: cause.cell })
-  for number in neighborhoods { @warn(number, cause) }
+  for number in neighborhoods {
+    invariant continues(old self, self)
+
+    @warn(number, cause)
+  }
 }
 
 fn Evacuation.warn(edit self, number: Int, cause: Ignition) {

@@ -41,6 +41,15 @@ pub spec fn has_way_out(network: Network, junction: Int) -> Bool {
   any trip: Trip { can_reach_safety(network, junction, trip.moves) }
 }
 
+// Whether two networks are the same, except that roads may have closed.
+pub spec fn has_fewer_roads(before: Network, after: Network) -> Bool {
+  after.links == before.links
+    and after.is_safe == before.is_safe
+    and every road in 0..after.links.size {
+      if after.is_open[road] { before.is_open[road] }
+    }
+}
+
 pub fn Network.new(take links: List<Link>, take is_safe: List<Bool>) -> Network {
   require links.all(link => 0 <= link.from < is_safe.size and 0 <= link.to < is_safe.size)
   claim result.links == links

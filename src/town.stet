@@ -1,6 +1,6 @@
 // The town on the map, which watches each cell that catches fire.
 
-import ./evacuation { Evacuation, Neighborhood }
+import ./evacuation { Evacuation, Neighborhood, continues }
 import ./grid { Cell, Grid }
 import ./ground { Ignition }
 import ./network { Link, Network }
@@ -38,7 +38,20 @@ pub type Town {
   is_crossed: List<Bool>,
 }
 
+// Whether a town has just the plan's roads, safe points and neighborhoods.
+pub spec fn is_as_planned(town: Town, plan: TownPlan) -> Bool {
+  network = town.evacuation.network
+  town.evacuation.neighborhoods == plan.neighborhoods
+    and network.is_safe == plan.junctions.map(junction => junction.is_safe)
+    and network.links.size == plan.roads.size
+    and every number, road in plan.roads {
+      network.links[number].from == road.from and network.links[number].to == road.to
+    }
+}
+
 pub fn Town.new(plan: TownPlan, grid: Grid, cell_size: F64) -> Town fails Problem {
+  claim if succeeds { is_as_planned(result, plan) }
+
   check(plan, grid)
 
   links = plan.roads.map(road => Link { from: road.from, to: road.to })
@@ -88,7 +101,11 @@ fn check_junctions(junctions: [Int], plan: TownPlan) fails Problem {
 
 // Call this with each ignition, in order.
 pub fn Town.notice(edit self, ignition: Ignition) {
+  claim continues(old @evacuation, @evacuation)
+
   for trigger in @trigger_zones.candidates(ignition.cell) {
+    invariant continues(old @evacuation, @evacuation)
+
     if not @is_crossed[trigger] and @trigger_zones.zones[trigger].contains(ignition.cell) {
       @is_crossed[trigger] = true
       @evacuation.cross_trigger(trigger, @triggers[trigger].neighborhoods, ignition)
@@ -96,6 +113,8 @@ pub fn Town.notice(edit self, ignition: Ignition) {
   }
 
   for road in @roadsides.candidates(ignition.cell) {
+    invariant continues(old @evacuation, @evacuation)
+
     if @evacuation.network.is_open[road] and @roadsides.zones[road].contains(ignition.cell) {
       @evacuation.close_road(road, ignition)
     }

@@ -121,14 +121,6 @@ proof fn can_follow_distances(network: Network, junction: Int, moves: Int) {
   }
 }
 
-spec fn has_fewer_roads(before: Network, after: Network) -> Bool {
-  after.links == before.links
-    and after.is_safe == before.is_safe
-    and every road in 0..after.links.size {
-      if after.is_open[road] { before.is_open[road] }
-    }
-}
-
 proof fn closing_opens_nothing(before: Network, after: Network) {
   require has_fewer_roads(before, after)
   claim every junction: Int {
