@@ -55,19 +55,12 @@ export fn Exercise.advance_to(edit self, time: Millis) fails Problem {
 
   // The fire goes first, so it wins a tie for a cell.
   while next_to_finish(@crews) is some((due, crew)) and due <= time {
-    invariant follows(old @ground, @ground)
-
     @fire.advance_to(edit @ground, due)
     @crews[crew].finish_cell(edit @ground, due)
   }
 
   @fire.advance_to(edit @ground, time)
-  for ignition in @ground.ignitions[already_lit..] {
-    invariant continues(old @town.evacuation, @town.evacuation)
-
-    @town.notice(ignition)
-  }
-
+  for ignition in @ground.ignitions[already_lit..] { @town.notice(ignition) }
   @now = time
 }
 

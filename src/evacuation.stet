@@ -102,11 +102,7 @@ pub fn Evacuation.close_road(edit self, road: Int, cause: Ignition) {
 
 pub fn Evacuation.cross_trigger(edit self, trigger: Int, neighborhoods: [Int], cause: Ignition) {
   @events.push(Event { at: cause.at, kind: :trigger_crossed, subject: trigger, fire: cause.cell })
-  for number in neighborhoods {
-    invariant continues(old self, self)
-
-    @warn(number, cause)
-  }
+  for number in neighborhoods { @warn(number, cause) }
 }
 
 fn Evacuation.warn(edit self, number: Int, cause: Ignition) {
@@ -131,12 +127,6 @@ fn mark_cut_off(
   }
 
   for number, neighborhood in neighborhoods {
-    invariant milestones.size == old milestones.size and tells_no_lie(events, milestones)
-    invariant every n, was in old milestones {
-      milestones[n]
-        == if n < number { marked(was, can_leave(network, neighborhoods[n]), at) } else { was }
-    }
-
     if milestones[number].cut_off_at is not none { continue }
     if neighborhood.exits.any(exit => network.is_connected(exit)) { continue }
     milestones[number].cut_off_at = at

@@ -53,8 +53,6 @@ pub fn Fire.advance_to(edit self, edit ground: Ground, time: Millis) {
   claim follows(old ground, ground)
 
   while @queue.peek() is some(next) and next.due <= time {
-    invariant follows(old ground, ground)
-
     Pending { due, action, .. } = @queue.pop(is_sooner) else panic("the queue had an item")
     match action {
       :arrive(run) => @arrive(edit ground, run, due)

@@ -91,8 +91,6 @@ fn index_roads(links: [Link], junctions: Size) -> List<List<Int>> {
 
   var roads_at = List.filled(junctions, List<Int>())
   for road, link in links {
-    invariant roads_at.size == junctions and is_index_of(roads_at, links[..road])
-
     roads_at[link.from].push(road)
     roads_at[link.to].push(road)
   }
@@ -110,46 +108,24 @@ fn search(links: [Link], roads_at: [List<Int>], is_open: [Bool], is_safe: [Bool]
 
   var distances = List<Int?>(), queue = List<Int>()
   for junction in 0..is_safe.size {
-    invariant distances.size == junction
-    invariant every j in 0..junction {
-      distances[j] == if is_safe[j] { 0 } else { none }
-    }
-
-    invariant every j in 0..junction {
-      if is_safe[j] { queue.has(j) }
-    }
-
     distances.push(if is_safe[junction] { 0 } else { none })
     if is_safe[junction] { queue.push(junction) }
   }
 
   var done = 0
   while done < queue.size {
-    invariant distances.size == is_safe.size and 0 <= done <= queue.size
-    invariant every j in 0..is_safe.size {
-      if is_safe[j] { is_reached(distances, j) }
-    }
-
-    invariant is_justified(distances, links, is_open, is_safe)
-    invariant every j in 0..distances.size {
-      if is_reached(distances, j) {
-        queue[done..].has(j) or is_explored(distances, links, is_open, roads_at[j])
-      }
-    }
-
     junction = queue[done]
     distance = distances[junction] else panic("a junction is reached before it's queued")
     for at, road in roads_at[junction] {
-      invariant distances.size == is_safe.size
-        and 0 <= done < queue.size
-        and queue[done] == junction
       invariant distances[junction] == distance
       invariant every j in 0..is_safe.size {
         if is_safe[j] { is_reached(distances, j) }
       }
 
-      invariant is_justified(distances, links, is_open, is_safe)
       invariant is_explored(distances, links, is_open, roads_at[junction][..at])
+
+      // A junction that's reached is still queued, or has had all of its roads followed. So once
+      // the queue is done, no open road leads anywhere new.
       invariant every j in 0..distances.size {
         if is_reached(distances, j) {
           queue[done..].has(j) or is_explored(distances, links, is_open, roads_at[j])

@@ -104,8 +104,6 @@ pub fn Town.notice(edit self, ignition: Ignition) {
   claim continues(old @evacuation, @evacuation)
 
   for trigger in @trigger_zones.candidates(ignition.cell) {
-    invariant continues(old @evacuation, @evacuation)
-
     if not @is_crossed[trigger] and @trigger_zones.zones[trigger].contains(ignition.cell) {
       @is_crossed[trigger] = true
       @evacuation.cross_trigger(trigger, @triggers[trigger].neighborhoods, ignition)
@@ -113,8 +111,6 @@ pub fn Town.notice(edit self, ignition: Ignition) {
   }
 
   for road in @roadsides.candidates(ignition.cell) {
-    invariant continues(old @evacuation, @evacuation)
-
     if @evacuation.network.is_open[road] and @roadsides.zones[road].contains(ignition.cell) {
       @evacuation.close_road(road, ignition)
     }

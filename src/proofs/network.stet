@@ -95,11 +95,7 @@ proof fn no_way_is_invented(network: Network, junction: Int) {
   require 0 <= junction < network.distances.size
   claim if is_reached(network.distances, junction) { has_way_out(network, junction) }
 
-  if network.distances[junction] is some(moves) {
-    can_follow_distances(network, junction, moves)
-    trip = Trip { moves }
-    prove can_reach_safety(network, junction, trip.moves)
-  }
+  if network.distances[junction] is some(moves) { can_follow_distances(network, junction, moves) }
 }
 
 proof fn can_follow_distances(network: Network, junction: Int, moves: Int) {
