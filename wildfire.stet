@@ -140,6 +140,10 @@ export fn Exercise.neighborhoods(self) -> List<NeighborhoodStatus> {
     (result[number].cut_off_at is none) == can_leave(@town.evacuation.network, neighborhood)
   }
 
+  claim every number, milestones in @town.evacuation.milestones {
+    result[number] == milestones.status()
+  }
+
   @town.evacuation.milestones.map(milestones => milestones.status())
 }
 
