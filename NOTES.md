@@ -14,3 +14,17 @@
 5. Only an ember gets across a finished firebreak.
 6. The same scenario and the same commands give the same fire, however the console divides up the time.
 7. A mistaken command is refused, and the exercise goes on unchanged.
+
+## Other rules
+- The weather is the same all over the map. When it changes, the front keeps the ground that it has made, and an ember in the air keeps its course.
+- A slope drives a fire as a wind uphill would, and no harder beyond 45 degrees.
+- Short grass stops carrying a fire at 15% moisture, brush and chaparral at 20%, and tall grass at 25%. A scripted start lights even wet fuel.
+- A cell burns for at least 1 to 10 minutes, by its fuel, and goes out soon after it has nowhere left to spread.
+- The front doesn't slip between two cells with no fuel that meet at a corner, and nothing burns beyond the map.
+- Embers fly in winds over 15 km/h, from any fuel but short grass, and are likelier to catch in drier fuel.
+- A crew clears a line one cell wide, at the same pace over any ground. It stops for good, as overrun, if its cell caught while it worked there or is burning when it's done. The fire wins a tie.
+- Roads are two-way. A whole road closes when a cell within the clearance of any part of it catches fire. The clearance is measured between cells' centers, and is at least 1.5 cells.
+- A road is only a firebreak where the console marks its cells as bare.
+- A safe point is always safe, so a neighborhood that has one as an exit is never cut off. One with no way out to begin with is cut off at time 0.
+- A trigger is crossed once, and a neighborhood is warned once, by the first of its triggers.
+- A number that no real place could have is refused. The header gives the range beside each field.
