@@ -1,6 +1,5 @@
 // The map's square cells, and how they're numbered.
 
-import arrays
 import vectors { Vec2, vec2 }
 
 // A cell of the map. x counts east from the west edge, and y counts south from the north edge.
@@ -29,8 +28,11 @@ pub fn Cell.touches(self, other: Cell) -> Bool {
   self != other and (@x - other.x).abs() <= 1 and (@y - other.y).abs() <= 1
 }
 
+// Clockwise from the north. Some may be off the map.
 pub fn Cell.neighbors(self) -> [Cell; 8] {
-  arrays.map(compass, ((east, south)) => Cell { x: @x + east, y: @y + south })
+  var cells = [self; 8]
+  for index, (east, south) in compass { cells[index] = Cell { x: @x + east, y: @y + south } }
+  cells
 }
 
 const compass = [(0, -1), (1, -1), (1, 0), (1, 1), (0, 1), (-1, 1), (-1, 0), (-1, -1)]
