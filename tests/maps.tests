@@ -58,6 +58,13 @@ pub fn Plot.scenario(self, weather: Weather) -> Scenario {
   Scenario { landscape, weather }
 }
 
+// Returns an exercise with cells of 30 meters, as a console's map usually has.
+pub fn Plot.at_full_scale(self, weather: Weather, town: TownPlan = TownPlan {}) -> Exercise {
+  var scenario = Scenario { ..@scenario(weather), town }
+  scenario.landscape.cell_size = 30.0
+  Exercise(scenario)
+}
+
 pub fn Plot.with_town(self, town: TownPlan) -> Exercise {
   Exercise(Scenario { ..@scenario(calm), town })
 }
