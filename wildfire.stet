@@ -1,7 +1,7 @@
 // A grass and brush fire for a tabletop exercise. The console describes the land, moves the clock,
 // and gives commands, each of which takes effect at the present moment.
 
-import ./src/crew { Assignment, Crew, CrewStatus }
+import ./src/crew { Assignment, Crew, CrewStatus, is_out_of_the_fire }
 import ./src/evacuation { Event, NeighborhoodStatus, can_leave, continues }
 import ./src/fire { Fire }
 import ./src/grid { Cell }
@@ -33,6 +33,14 @@ pub type Exercise {
   claim every method { follows(old @ground, @ground) }
   // **What's lost stays lost,** and the town keeps its layout.
   claim every method { continues(old @town.evacuation, @town.evacuation) }
+  // **No crew is shown as working in a fire,** or where one has been since it began that cell.
+  claim every crew in @crews { is_out_of_the_fire(crew.status, @ground) }
+  // **A crew that has stopped keeps its status,** so nothing hides a burnover.
+  claim every method {
+    every number, was in old @crews {
+      was.status.phase == :working or (number < @crews.size and @crews[number].status == was.status)
+    }
+  }
 
 // Begins an exercise at time 0, with nothing burning.
 export fn Exercise.new(scenario: Scenario) -> Exercise fails Problem {

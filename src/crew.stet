@@ -23,6 +23,14 @@ pub data CrewStatus {
   since: Millis,
 }
 
+// If the crew is working, its cell isn't burning, and hasn't caught since the crew began it.
+pub spec fn is_out_of_the_fire(status: CrewStatus, ground: Ground) -> Bool {
+  status.phase != :working
+    or (ground.state(status.cell) != :burning and every ignition in ground.ignitions {
+      ignition.cell != status.cell or ignition.at <= status.since
+    })
+}
+
 pub type Crew {
   pub readonly status: CrewStatus,
   cells: List<Cell>,

@@ -1,10 +1,13 @@
 // A crew is overrun at the first moment that its cell is burning.
 
+import random { Rng }
 import /src/crew { Assignment, CrewStatus }
-import /src/timing { minute }
+import /src/fuel { Fuel }
+import /src/grid { Cell }
+import /src/timing { Millis, minute }
 import /src/weather { Weather }
 import /wildfire { Exercise }
-import ./maps { cell, hour, lit_time, meadow, west_wind }
+import ./maps { cell, cell_size, hour, lit_time, meadow, west_wind }
 
 test "a crew is overrun when its cell catches, and a later recall changes nothing" {
   var exercise = meadow(100, 60).at_full_scale(west_wind(25.0))
@@ -57,4 +60,82 @@ test "a start under a crew, or a crew sent into flames, is a burnover before the
   exercise.advance_to(45_000)
   send_along_the_top(edit exercise)
   expect exercise.crews() == [overrun, CrewStatus { ..overrun, since: 45_000 }]
+}
+
+const side = 6
+
+// Every command, and every move of a crew, comes at a multiple of this.
+const tick = 30_000
+
+// A plain version of a crew that works its way east to the edge of the map.
+data PlainCrew { status: CrewStatus, time_per_cell: Millis }
+
+// Call it at each tick, and after each command.
+fn PlainCrew.watch(edit self, exercise: Exercise) {
+  CrewStatus { phase, cell: place, since } = @status
+  if phase != :working { return }
+
+  if exercise.states()[place.y * side + place.x] == :burning {
+    caught = lit_time(exercise, place) else panic("it's burning")
+    @status = CrewStatus { phase: :overrun, cell: place, since: max(since, caught) }
+  } else if exercise.time() == since + @time_per_cell {
+    @status.since = exercise.time()
+    if place.x == side - 1 { @status.phase = :finished } else { @status.cell.x += 1 }
+    @watch(exercise)
+  }
+}
+
+// Gives the same command to both exercises and to the plain crews.
+fn give_any_command(edit rng: Rng, edit exercises: [Exercise], edit crews: List<PlainCrew>) {
+  (place, now) = (cell(rng.below(side), rng.below(side)), exercises[0].time())
+  match rng.below(3) {
+    0 => for edit exercise in exercises {
+      exercise.ignite(place, 1) catch :nothing_to_burn(_) {}
+    }
+    1 => {
+      time_per_cell = tick * rng.between(1, 12)
+      path: [Cell; 2] = [place, cell(side - 1, place.y)]
+      meters_per_hour = cell_size * F64(hour) / F64(time_per_cell)
+      for edit exercise in exercises {
+        _ = exercise.send_crew(Assignment { path, meters_per_hour })
+      }
+
+      status = CrewStatus { phase: :working, cell: place, since: now }
+      crews.push(PlainCrew { status, time_per_cell })
+    }
+    else => if not crews.is_empty() {
+      number = rng.below(crews.size)
+      for edit exercise in exercises { exercise.recall_crew(number) }
+      edit status = crews[number].status
+      if status.phase == :working {
+        status = CrewStatus { ..status, phase: :recalled, since: now }
+      }
+    }
+  }
+}
+
+test "each crew's status is what a lookout who never leaves it would report" (seed: u64) {
+  var rng = random.new(seed), plot = meadow(side, side), crews = List<PlainCrew>()
+  for edit fuel in plot.fuels { fuel = Fuel.all[rng.below(5)] }
+  weather = Weather {
+    wind_speed: 60.0 * rng.float().powi(2),
+    wind_from: 360.0 * rng.float(),
+    moisture: rng.below(27),
+  }
+
+  // The lookout watches the first at every tick, and the second leaps from command to command.
+  var exercises = List.filled(2, Exercise(plot.scenario(weather)))
+  for _ in 0..24 {
+    give_any_command(edit rng, edit exercises, edit crews)
+    for edit crew in crews { crew.watch(exercises[0]) }
+    expect exercises.all(exercise => exercise.crews() == crews.map(crew => crew.status))
+
+    for _ in 0..rng.below(10) {
+      exercises[0].advance_to(exercises[0].time() + tick)
+      for edit crew in crews { crew.watch(exercises[0]) }
+    }
+
+    exercises[1].advance_to(exercises[0].time())
+    expect exercises.all(exercise => exercise.crews() == crews.map(crew => crew.status))
+  }
 }
