@@ -14,6 +14,7 @@
 5. Only an ember gets across a finished firebreak.
 6. The same scenario and the same commands give the same fire, however the console divides up the time.
 7. A mistaken command is refused, and the exercise goes on unchanged.
+8. No crew is shown as working, finished or recalled once a cell has been alight while the crew worked in it.
 
 ## Other rules
 - The weather is the same all over the map. When it changes, the front keeps the ground that it has made, and an ember in the air keeps its course.
@@ -22,7 +23,7 @@
 - A cell burns for at least 1 to 10 minutes, by its fuel, and goes out soon after it has nowhere left to spread.
 - The front doesn't slip between two cells with no fuel that meet at a corner, and nothing burns beyond the map.
 - Embers fly in winds over 15 km/h, from any fuel but short grass, and are likelier to catch in drier fuel.
-- A crew clears a line one cell wide, at the same pace over any ground. It stops for good, as overrun, if its cell caught while it worked there or is burning when it's done. The fire wins a tie.
+- A crew clears a line one cell wide, at the same pace over any ground. It stops for good, as overrun, at the first moment that its cell is burning: when the cell catches, or when the crew begins one that's alight. The fire wins a tie, and a crew carries on through ground that has burned out.
 - Roads are two-way. A whole road closes when a cell within the clearance of any part of it catches fire. The clearance is measured between cells' centers, and is at least 1.5 cells.
 - A road is only a firebreak where the console marks its cells as bare.
 - A safe point is always safe, so a neighborhood that has one as an exit is never cut off. One with no way out to begin with is cut off at time 0.

@@ -68,6 +68,7 @@ export fn Exercise.advance_to(edit self, time: Millis) fails Problem {
   }
 
   @fire.advance_to(edit @ground, time)
+  for edit crew in @crews { crew.notice_fire(@ground) }
   for ignition in @ground.ignitions[already_lit..] { @town.notice(ignition) }
   @now = time
 }
@@ -89,6 +90,7 @@ export fn Exercise.ignite(edit self, cell: Cell, number: Int) fails Problem {
 
   if not @ground.grid.has(cell) { fail :off_map(cell) }
   if not @fire.start(edit @ground, cell, number, @now) { fail :nothing_to_burn(cell) }
+  for edit crew in @crews { crew.notice_fire(@ground) }
   @town.notice(@ground.ignition_of(cell) else panic("it has just been lit"))
 }
 
@@ -104,7 +106,8 @@ export fn Exercise.set_weather(edit self, weather: Weather) fails Problem {
 export fn Exercise.send_crew(edit self, assignment: Assignment) -> Int fails Problem {
   claim if fails { identical(self, old self) }
 
-  crew = Crew(assignment, @ground.grid, @fire.terrain.cell_size, @now)
+  var crew = Crew(assignment, @ground.grid, @fire.terrain.cell_size, @now)
+  crew.notice_fire(@ground)
   @crews.push(crew)
   @crews.size - 1
 }

@@ -12,7 +12,7 @@ pub data Assignment {
   meters_per_hour: F64,
 }
 
-// A crew is `overrun` if the fire got to a cell before the crew had cleared it.
+// A crew is `overrun` from the first moment that the cell it's working on is burning.
 pub type CrewPhase = working | finished | overrun | recalled
 
 pub data CrewStatus {
@@ -64,26 +64,31 @@ pub fn Crew.due(self) -> Millis? {
   @status.since + from_minutes(length * @minutes_per_cell)
 }
 
-// Clears the present cell and moves on. Call it when that's due.
+// Clears the present cell and moves on, unless the fire got there first. Call it when that's due.
 pub fn Crew.finish_cell(edit self, edit ground: Ground, now: Millis) {
   claim follows(old ground, ground)
 
-  was_overrun = @is_overrun(ground)
-  @status.since = now
-  if was_overrun {
-    @status.phase = :overrun
-    return
-  }
+  @notice_fire(ground)
+  if @status.phase != :working { return }
 
   ground.clear(@status.cell)
+  @status.since = now
   @current += 1
   if @cells.get(@current) is some(next) { @status.cell = next } else { @status.phase = :finished }
+  @notice_fire(ground)
 }
 
-// Ground that had burned before the crew got there is part of the break, and it carries on.
-fn Crew.is_overrun(self, ground: Ground) -> Bool {
-  ignition = ground.ignition_of(@status.cell) else return false
-  ground.state(@status.cell) == :burning or ignition.at > @status.since
+// Stops a working crew as of the first moment that its cell was burning, if there has been one.
+// Ground that had burned out before the crew got there is part of the break, and it carries on.
+pub fn Crew.notice_fire(edit self, ground: Ground) {
+  claim is_out_of_the_fire(@status, ground)
+  claim old @status.phase == :working or @status == old @status
+
+  if @status.phase != :working { return }
+  ignition = ground.ignition_of(@status.cell) else return
+  if ground.state(@status.cell) == :burning or ignition.at > @status.since {
+    @status = CrewStatus { ..@status, phase: :overrun, since: max(ignition.at, @status.since) }
+  }
 }
 
 // Stops a crew that's working. What it has cleared stays clear.

@@ -59,7 +59,7 @@ test "a crew that the fire overtakes stops there, even if the flames have passed
   var exercise = drawn(["..#."]).lit_at(cell(0, 0))
   _ = exercise.send_crew(line([cell(1, 0), cell(3, 0)], meters_per_hour: 12.0))
   exercise.advance_to(9 * hour)
-  expect exercise.crews() == [CrewStatus { phase: :overrun, cell: cell(1, 0), since: hour }]
+  expect exercise.crews() == [CrewStatus { phase: :overrun, cell: cell(1, 0), since: 10 * minute }]
   expect picture(exercise, 4) == "xx#."
 }
 
