@@ -1,5 +1,6 @@
 import /src/timing { minute }
 import /src/weather { Weather }
+import /wildfire { Exercise }
 import ./maps { calm, cell, hour, lit_time, meadow, picture, west_wind }
 
 const rain = Weather { ..calm, moisture: 40 }
@@ -24,6 +25,26 @@ test "a wind shift turns a flank into a head" {
   exercise.set_weather(Weather { ..west_wind(20.0), wind_from: 0.0 })
   exercise.advance_to(30 * minute)
   expect every x in 5..25 { lit_time(exercise, cell(x, 24)) is not none }
+}
+
+// Burns for 40 minutes in a west wind, and then for hours in a wind from elsewhere.
+fn after_a_shift(wind_from: F64) -> Exercise {
+  var exercise = meadow(100, 60).at_full_scale(west_wind(25.0))
+  exercise.ignite(cell(20, 30), 1)
+  exercise.advance_to(40 * minute)
+  exercise.set_weather(Weather { ..west_wind(25.0), wind_from })
+  exercise.advance_to(4 * hour)
+  exercise
+}
+
+test "a flank goes quiet when the wind turns against it" {
+  expect lit_time(after_a_shift(45.0), cell(32, 19)) is some(flank) and flank >= 85 * minute
+}
+
+test "when the wind reverses, the back becomes the head and the flanks stay slow" {
+  exercise = after_a_shift(90.0)
+  expect lit_time(exercise, cell(45, 46)) is some(flank) and flank >= 90 * minute
+  expect lit_time(exercise, cell(0, 30)) is some(head) and head <= 66 * minute
 }
 
 test "a shower holds the front for as long as it lasts" {
