@@ -1,9 +1,9 @@
-import vectors { vec2 }
 import /src/ground { Ignition }
 import /src/timing { end_of_time, minute }
 import /src/weather { Weather }
 import /wildfire { Exercise }
-import ./maps { calm, cell, cell_size, drawn, hour, lit_time, meadow, picture, west_wind }
+import ./ideal { fresh_minutes }
+import ./maps { calm, cell, drawn, hour, lit_time, meadow, picture, west_wind }
 
 test "a fire spreads from cell to cell, and burns out behind its front" {
   var exercise = meadow(4, 1).lit_at(cell(0, 0))
@@ -52,15 +52,6 @@ test "a fire reaches the top of a hill long before the bottom" {
   expect lit_time(exercise, cell(0, 0)) is some(bottom) and bottom > hour
 }
 
-// Returns the minutes that a fire needs in theory, by the polar equation of an ellipse.
-fn ideal_minutes(east: F64, south: F64, weather: Weather) -> F64 {
-  head_speed = 1.2 * (1.0 + 0.2 * weather.wind_speed.pow(1.5))
-  eccentricity = (1.0 - (1.0 + 0.075 * weather.wind_speed).powi(-2)).sqrt()
-  off_wind = east.atan2(-south) - (weather.wind_from + 180.0).to_radians()
-  speed = head_speed * (1.0 - eccentricity) / (1.0 - eccentricity * off_wind.cos())
-  cell_size * vec2(east, south).length() / speed
-}
-
 test "a fire keeps close to its ellipse, whichever way the wind crosses the grid" {
   wind_from = each(270.0, 281.0, 292.5, 315.0)
   weather = Weather { ..calm, wind_speed: each(0.0, 20.0, 40.0), wind_from }
@@ -74,7 +65,7 @@ test "a fire keeps close to its ellipse, whichever way the wind crosses the grid
   for ignition in exercise.ignitions() {
     offset = origin.offset_to(ignition.cell)
     if offset.length() < 40.0 { continue }
-    times.push((ideal_minutes(offset.x, offset.y, weather), F64(ignition.at) / F64(minute)))
+    times.push((fresh_minutes(offset, weather), F64(ignition.at) / F64(minute)))
   }
 
   // The shoulders of a narrow fire lag the most, and the head hardly at all.

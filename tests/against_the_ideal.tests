@@ -1,0 +1,163 @@
+// Compares every cell of random fires with the ideal. The limits here are those in README.md.
+
+import random { Rng }
+import vectors { vec2 }
+import /src/crew { Assignment }
+import /src/grid { Cell, cells_along }
+import /src/timing { end_of_time, minute }
+import /src/weather { Weather }
+import /wildfire { Exercise }
+import ./ideal { Detours, downwind, fresh_minutes, front_speed, place_of, toward }
+import ./maps { Plot, calm, cell, cell_size, hour, meadow }
+
+const side = 31
+const middle = 15
+
+// The ellipse is at its narrowest from 40 km/h, and a stronger wind only makes it faster.
+fn any_wind(edit rng: Rng) -> Weather {
+  Weather {
+    wind_speed: 50.0 * rng.float(),
+    wind_from: 360.0 * rng.float(),
+    moisture: rng.below(13),
+  }
+}
+
+// Returns a hillside, and a lighter wind up it, that together drive a fire as `weather` does.
+fn with_a_hill(weather: Weather, hill_speed: F64) -> (Plot, Weather) {
+  var plot = meadow(side, side)
+  uphill = downwind(weather).scale(cell_size * hill_speed / 25.0)
+  plot.elevations = List.filled_by(
+    side * side,
+    index => F32(place_of(cell(index % side, index / side)).dot(uphill)),
+  )
+  (plot, Weather { ..weather, wind_speed: weather.wind_speed - hill_speed })
+}
+
+// Starts a fire now, and returns the minutes that it takes to reach each cell that's 10 or more
+// away.
+fn burn_from(edit exercise: Exercise, origin: Cell) -> List<(Cell, F64)> {
+  start = exercise.time()
+  exercise.ignite(origin, 1)
+  exercise.advance_to(end_of_time)
+  exercise.ignitions()
+    .filter(lit => lit.at > start and origin.offset_to(lit.cell).length() >= 10.0)
+    .map(lit => (lit.cell, F64(lit.at - start) / F64(minute)))
+}
+
+type Barrier = rock | firebreak | old_scar
+
+// Returns each cell's time as a share of its ideal time, for a fire that meets a bent barrier.
+fn round_a_barrier(barrier: Barrier, seed: u64) -> List<F64> {
+  var rng = random.new(seed)
+  path = List.filled_by(3, _ => cell(rng.between(6, side - 7), rng.between(6, side - 7)))
+  blocked = cells_along(path)
+  var origin = blocked[0]
+  while blocked.has(origin) { origin = cell(rng.below(side), rng.below(side)) }
+
+  drive = any_wind(edit rng)
+  (hill, weather) = with_a_hill(drive, min(drive.wind_speed, 25.0) * F64(rng.below(2)))
+  var plot = hill
+  if barrier == :rock {
+    for place in blocked { plot.fuels[place.y * side + place.x] = :bare }
+  }
+
+  var exercise = Exercise(plot.scenario(Weather { ..calm, moisture: 40 }))
+  match barrier {
+    :rock => {}
+    :firebreak => _ = exercise.send_crew(Assignment { path, meters_per_hour: 10_000.0 })
+    :old_scar => for place in Set.of(blocked) { exercise.ignite(place, 0) }
+  }
+
+  exercise.advance_to(hour)
+  exercise.set_weather(weather)
+  ideal = Detours(origin, blocked, drive)
+  burn_from(edit exercise, origin)
+    .map(((place, minutes)) => minutes / ideal.minutes_to(place_of(place)))
+}
+
+// The same, for a fire that starts in grass, with brush from the middle row southward.
+fn into_brush(seed: u64) -> List<F64> {
+  var rng = random.new(seed)
+  origin = cell(rng.below(side), rng.below(middle))
+
+  // The hill does most of the driving, so that the brush throws no embers.
+  drive = Weather { ..calm, wind_speed: 39.0 * rng.float(), wind_from: 360.0 * rng.float() }
+  (hill, weather) = with_a_hill(drive, min(drive.wind_speed, 25.0))
+  var plot = hill
+  for index in middle * side..side * side { plot.fuels[index] = :brush }
+
+  brush_pace = 0.35  // As a share of the grass's, at this moisture.
+  edge = List
+    .filled_by(4 * side - 3, step => vec2(F64(step) / 4.0, F64(middle) - 0.5))
+    .map(point => (point, fresh_minutes(point - place_of(origin), drive)))
+  var exercise = Exercise(plot.scenario(weather))
+  burn_from(edit exercise, origin).map(((place, minutes)) => {
+    if place.y < middle {
+      return minutes / fresh_minutes(origin.offset_to(place), drive)
+    }
+
+    ways =
+      edge.map(((point, at)) => at + fresh_minutes(place_of(place) - point, drive) / brush_pace)
+    minutes / (ways.min() else panic("the edge has points"))
+  })
+}
+
+// The wind shifts `once` or `often` to any speed and direction, or `swings` over 60 degrees.
+type Shifts = once | often | swings
+
+// Returns how many cells behind the ideal front each cell is as it catches, until the fire reaches
+// the edge of an open map. The ideal's reach in each direction is the sum of each wind's reach.
+fn under_shifting_winds(shifts: Shifts, seed: u64, radius: Int) -> List<F64> {
+  var rng = random.new(seed), lags = List<F64>()
+  (first, origin) = (any_wind(edit rng), cell(radius, radius))
+  var weather = first, exercise = meadow(2 * radius + 1, 2 * radius + 1).lit_at(origin, first)
+  facings = List.filled_by(180, index => toward(2.0 * F64(index)))
+  var reaches = List.filled(facings.size, 0.0)
+  loop {
+    (since, seen) = (exercise.time(), exercise.ignitions().size)
+    cells_at_the_head = match shifts {
+      :once => F64(radius) * if since == 0 { rng.float() } else { 3.0 }
+      :often => 15.0 * rng.float()
+      :swings => 2.0 * rng.float()
+    }
+
+    seconds = cells_at_the_head * 60.0 * fresh_minutes(downwind(weather), weather)
+    exercise.advance_to(since + 1000 * seconds.to_int_clamped(1, 1_000_000))
+    speeds = facings.map(facing => front_speed(facing, weather) / F64(minute))
+    for lit in exercise.ignitions()[seen..] {
+      offset = origin.offset_to(lit.cell)
+      if max(offset.x.abs(), offset.y.abs()) == F64(radius) { return lags }
+
+      var lag = F64.infinity()
+      for index, facing in facings {
+        lag = min(lag, reaches[index] + speeds[index] * F64(lit.at - since) - facing.dot(offset))
+      }
+
+      lags.push(lag)
+    }
+
+    for index, speed in speeds { reaches[index] += speed * F64(exercise.time() - since) }
+    weather = if shifts == :swings {
+      Weather { ..first, wind_from: (first.wind_from + 60.0 * rng.float()) % 360.0 }
+    } else {
+      any_wind(edit rng)
+    }
+
+    exercise.set_weather(weather)
+  }
+}
+
+test "a fire goes round any barrier at the pace of a fresh one" (barrier: Barrier, seed: u64) {
+  for share in round_a_barrier(barrier, seed) { expect 0.8 < share < 2.0 }
+}
+
+test "a fire doesn't carry the grass's speed into brush" (seed: u64) {
+  for share in into_brush(seed) { expect 0.95 < share < 1.5 }
+}
+
+test "no change of weather puts the front ahead of the ideal, or far behind" (
+  shifts: Shifts,
+  seed: u64,
+) {
+  for cells in under_shifting_winds(shifts, seed, radius: 30) { expect -0.01 < cells < 10.0 }
+}
