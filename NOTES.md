@@ -15,6 +15,7 @@
 6. The same scenario and the same commands give the same fire, however the console divides up the time.
 7. A mistaken command is refused, and the exercise goes on unchanged.
 8. No crew is shown as working, finished or recalled once a cell has been alight while the crew worked in it.
+9. The front's speed in any direction depends on the fuel, the slope and the weather there and then. Neither a detour nor a change of weather lets it go much faster than a fresh fire would.
 
 ## Other rules
 - The weather is the same all over the map. When it changes, the front keeps the ground that it has made, and an ember in the air keeps its course.

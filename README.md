@@ -11,9 +11,9 @@ The speeds are plausible but not calibrated. **It's for rehearsal, and not for f
 That plays an afternoon in an invented town, prints its log and debrief, and draws the map.
 
     14:31  EVACUATE Mill Flat.
-    14:42  Fire closes Mill Road.
-    14:42  Fire closes South Grade.
-    14:42  Mill Flat is CUT OFF.
+    14:43  Fire closes Mill Road.
+    14:43  Fire closes South Grade.
+    14:43  Mill Flat is CUT OFF.
 
 ## Calling it
 Include hosts/cpp/wildfire.hpp, a thin wrapper for the generated out/wildfire.h, which documents each call and field. Build as above, with `-Ihosts/cpp`.

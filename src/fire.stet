@@ -1,36 +1,59 @@
 // Moves the fire. Everything that it's about to do waits in a queue, in order of time, so there's
 // no time step, and the fire is the same however the console divides up the time.
 
-import vectors { Vec2 }
 import ./embers { Ember, loft }
 import ./fuel { traits }
 import ./grid { Cell }
 import ./ground { Ground, Ignition, follows }
-import ./spread { Spread, extend_trail }
 import ./terrain { Terrain }
-import ./timing { Millis, from_minutes, minute }
-import ./weather { Air }
+import ./timing { Millis, from_minutes, minute, to_minutes }
+import ./tracer { Scene, Tracer }
+import ./weather { Air, Spell }
 
-// The front, on its way from a burning cell to a neighbor.
-data Run {
-  from: Cell,
-  to: Cell,
-  trail: Vec2<F64>,
-  // When it last changed speed, and the share of the way that it had left then.
-  since: Millis,
-  left: F64 = 1.0,
+// A fire can only step to eight neighbors. If each step were timed on its own, a fire whose wind
+// fell between two of those directions would zigzag along its slow flanks, and reach the town at
+// under half its true speed. So a neighbor can also be reached by a line from the cell's *tail*, a
+// point that the fire passed up to this many cells back. The whole line is traced, since the land
+// or the weather along it may slow it or block it. A longer line gives a truer ellipse, and takes
+// longer to work out.
+const tail_cells = 8.0
+
+// A tracer on its way to a cell: where it began, where it has got to, and the minute at which it
+// will arrive if the weather holds.
+data Trip { start: Tracer, latest: Tracer, arrival: F64 }
+
+fn Trip.new(start: Tracer) -> Trip { Trip { start, latest: start, arrival: F64.infinity() } }
+
+// Brings a trip up to the present, or returns none if something is in its way.
+fn Trip.updated(self, scene: Scene, goal: Cell, now: Millis) -> Trip? {
+  latest = try scene.follow(@latest, goal, to_minutes(now))
+  end = try scene.follow(latest, goal, F64.infinity())
+  Trip { start: @start, latest, arrival: end.minute }
+}
+
+// The front, on its way from a burning cell to a neighbor. It goes both by a step from the middle
+// of that cell, and by a line from the cell's tail, and the first to arrive lights the neighbor.
+data Run { from: Cell, to: Cell, step: Trip, line: Trip? }
+
+// The line wins a tie, to within the clock's rounding, so that a straight run keeps its tail.
+fn Run.winner(self) -> Trip {
+  if @line is some(line) and line.arrival < @step.arrival + to_minutes(1) { line } else { @step }
 }
 
 type Action = arrive(Run) | land(Ember) | try_burning_out(Cell)
 
-// `serial` breaks ties, in favor of what was scheduled first.
-data Pending { due: Millis, serial: Int, action: Action }
+// `serial` breaks ties, in favor of what was scheduled first. The queue is most of the work in a
+// large fire, and the Box makes its items quick to move.
+data Pending { due: Millis, serial: Int, action: Box<Action> }
 
 fn is_sooner(a: Pending, b: Pending) -> Bool { (a.due, a.serial) < (b.due, b.serial) }
 
 pub type Fire {
   pub readonly terrain: Terrain,
-  air: Air,
+  // All the weather so far, since a line can begin before the latest change.
+  spells: List<Spell>,
+  // For each cell that has burned out, the minute when it did.
+  went_out_at: List<F64>,
   seed: u64,
   queue: Heap<Pending> = Heap(),
   // Runs into fuel that's too wet, which go on if it dries before their cells burn out.
@@ -38,14 +61,23 @@ pub type Fire {
   next_serial: Int = 0,
 }
 
-pub fn Fire.new(take terrain: Terrain, air: Air, seed: u64) -> Fire { Fire { terrain, air, seed } }
+pub fn Fire.new(take terrain: Terrain, air: Air, seed: u64) -> Fire {
+  went_out_at = List.filled(terrain.fuels.size, 0.0)
+  Fire { terrain, spells: [Spell { air, since: 0.0 }], went_out_at, seed }
+}
+
+fn Fire.air(self) -> Air { @spells[@spells.size - 1].air }
+
+fn Fire.scene(self, ground: Ground) -> Scene {
+  Scene { terrain: @terrain, ground, spells: @spells, went_out_at: @went_out_at }
+}
 
 // Makes a scripted start, and returns false if the cell has nothing to burn.
 pub fn Fire.start(edit self, edit ground: Ground, cell: Cell, number: Int, now: Millis) -> Bool {
   claim follows(old ground, ground)
   claim if not result { identical(self, old self) and identical(ground, old ground) }
 
-  @light(edit ground, Ignition { cell, at: now, cause: :start(number) }, Vec2.zero())
+  @light(edit ground, Ignition { cell, at: now, cause: :start(number) }, none)
 }
 
 // Does all that's due up to and including `time`.
@@ -66,81 +98,82 @@ pub fn Fire.advance_to(edit self, edit ground: Ground, time: Millis) {
 // by `now` has to have been done.
 pub fn Fire.change_weather(edit self, ground: Ground, air: Air, now: Millis) {
   // Timing the runs again would reorder ties, and a console may well repeat the weather each frame.
-  if air.wind == @air.wind and air.moisture == @air.moisture { return }
-  @air = air
+  if air.wind == @air().wind and air.moisture == @air().moisture { return }
+  @spells.push(Spell { air, since: to_minutes(now) })
 
   var runs = replace(edit @stalled, [])
   for pending in @queue.unordered() {
-    :arrive(run) = pending.action else continue
-    runs.push(Run { ..run, left: run.left * F64(pending.due - now) / F64(pending.due - run.since) })
+    if pending.action is :arrive(run) { runs.push(run) }
   }
 
   @queue.retain(pending => pending.action is not :arrive(_), is_sooner)
   for run in runs {
     if ground.state(run.from) == :burning and is_open(ground, run.from, run.to) {
-      @set_off(Run { ..run, since: now })
+      @set_off(ground, run, now)
     }
   }
 }
 
 fn Fire.schedule(edit self, due: Millis, action: Action) {
-  @queue.push(Pending { due, serial: @next_serial, action }, is_sooner)
+  @queue.push(Pending { due, serial: @next_serial, action: Box.of(action) }, is_sooner)
   @next_serial += 1
 }
 
-fn Fire.light(edit self, edit ground: Ground, ignition: Ignition, trail: Vec2<F64>) -> Bool {
+// A new fire has no tail.
+fn Fire.light(edit self, edit ground: Ground, ignition: Ignition, tail: Tracer?) -> Bool {
   claim follows(old ground, ground)
   claim if not result { identical(self, old self) and identical(ground, old ground) }
 
   if not ground.light(ignition) { return false }
 
   Ignition { cell, at, .. } = ignition
+  step = Trip(Tracer.at(cell, at))
+  line = tail.map(start => Trip(start))
   for neighbor in cell.neighbors() {
     if is_open(ground, cell, neighbor) {
-      @set_off(Run { from: cell, to: neighbor, trail, since: at })
+      @set_off(ground, Run { from: cell, to: neighbor, step, line }, at)
     }
   }
 
-  for ember in loft(@terrain, cell, @air, @seed) { @schedule(at + ember.delay, :land(ember)) }
+  for ember in loft(@terrain, cell, @air(), @seed) { @schedule(at + ember.delay, :land(ember)) }
   @schedule(at + traits(@terrain.fuel(cell)).flame_minutes * minute, :try_burning_out(cell))
   true
 }
 
-fn Fire.set_off(edit self, run: Run) {
-  spread = Spread.of(@terrain.fuel(run.to), @terrain.slope(run.to), @air) else {
+fn Fire.set_off(edit self, ground: Ground, run: Run, now: Millis) {
+  if @terrain.fuel(run.to).dryness(@air().moisture) == 0.0 {
     @stalled.push(run)
     return
   }
 
-  minutes = spread.minutes_to_step(run.trail, run.from.offset_to(run.to), @terrain.cell_size)
-  @schedule(run.since + from_minutes(run.left * minutes), :arrive(run))
+  scene = @scene(ground)
+  step = run.step.updated(scene, run.to, now) else return
+  updated = Run { ..run, step, line: run.line?.updated(scene, run.to, now) }
+
+  // A line can get there before any neighbor is alight, and then the cell has to wait for one.
+  @schedule(max(from_minutes(updated.winner().arrival), now + 1), :arrive(updated))
 }
 
 fn Fire.arrive(edit self, edit ground: Ground, run: Run, now: Millis) {
   claim follows(old ground, ground)
 
   if not is_open(ground, run.from, run.to) { return }
-  trail = extend_trail(run.trail, run.from.offset_to(run.to))
-  _ = @light(edit ground, Ignition { cell: run.to, at: now, cause: :neighbor(run.from) }, trail)
+  tail = @scene(ground).follow(run.winner().start, run.to, to_minutes(now), short_by: tail_cells)
+  _ = @light(edit ground, Ignition { cell: run.to, at: now, cause: :neighbor(run.from) }, tail)
 }
 
 fn Fire.land(edit self, edit ground: Ground, ember: Ember, now: Millis) {
   claim follows(old ground, ground)
 
-  if not ember.catches(@terrain.fuel(ember.to), @air) { return }
-  _ = @light(
-    edit ground,
-    Ignition { cell: ember.to, at: now, cause: :ember(ember.from) },
-    Vec2.zero(),
-  )
+  if not ember.catches(@terrain.fuel(ember.to), @air()) { return }
+  _ = @light(edit ground, Ignition { cell: ember.to, at: now, cause: :ember(ember.from) }, none)
 }
 
 // Returns whether a neighbor has fuel, and a way to it. A fire can't slip between two cells with no
 // fuel that meet at a corner, or it would cross every creek and firebreak that runs diagonally.
 fn is_open(ground: Ground, from: Cell, to: Cell) -> Bool {
   if ground.state(to) != :unburned { return false }
-  corners = [Cell { x: from.x, y: to.y }, Cell { x: to.x, y: from.y }]
-  corners.any(corner => ground.state(corner) is :unburned | :burning)
+  from.corners_with(to).any(corner => ground.state(corner) is :unburned | :burning)
 }
 
 // A cell stays alight for as long as the front is still creeping out of it.
@@ -148,11 +181,12 @@ fn Fire.try_burning_out(edit self, edit ground: Ground, cell: Cell, now: Millis)
   claim follows(old ground, ground)
 
   is_spreading = cell.neighbors().any(neighbor => {
-    is_open(ground, cell, neighbor) and @terrain.fuel(neighbor).dryness(@air.moisture) > 0.0
+    is_open(ground, cell, neighbor) and @terrain.fuel(neighbor).dryness(@air().moisture) > 0.0
   })
 
   if not is_spreading {
     ground.burn_out(cell)
+    @went_out_at[ground.grid.index(cell)] = to_minutes(now)
     return
   }
 

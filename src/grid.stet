@@ -37,6 +37,21 @@ pub fn Cell.neighbors(self) -> [Cell; 8] {
 
 const compass = [(0, -1), (1, -1), (1, 0), (1, 1), (0, 1), (-1, 1), (-1, 0), (-1, -1)]
 
+// Returns the two cells that a diagonal step passes between, or the two ends of a straight step.
+pub fn Cell.corners_with(self, other: Cell) -> [Cell; 2] {
+  [Cell { x: @x, y: other.y }, Cell { x: other.x, y: @y }]
+}
+
+pub fn Cell.center(self) -> Vec2<F64> { vec2(F64(@x), F64(@y)) }
+
+pub fn Cell.nearest(place: Vec2<F64>) -> Cell {
+  Cell { x: nearest_whole(place.x), y: nearest_whole(place.y) }
+}
+
+fn nearest_whole(number: F64) -> Int {
+  (number + 0.5).floor().to_int() else panic("a place is on the map or near it")
+}
+
 // Returns the way from this cell to another, measured in cells.
 pub fn Cell.offset_to(self, other: Cell) -> Vec2<F64> { vec2(F64(other.x - @x), F64(other.y - @y)) }
 

@@ -12,8 +12,8 @@ const steepest_slope_wind = 25.0
 const max_elongation = 4.0
 
 pub type Spread {
-  // Meters a minute, at the head of the fire.
-  head_speed: F64,
+  // Meters a minute, at right angles to the head.
+  side_speed: F64,
   // Points where the head goes. Its length is the ellipse's eccentricity.
   lean: Vec2<F64>,
 }
@@ -23,39 +23,43 @@ pub fn Spread.of(fuel: Fuel, slope: Vec2<F64>, air: Air) -> Spread? {
   dryness = fuel.dryness(air.moisture)
   if dryness == 0.0 { return none }
 
-  drive = air.wind + slope.scale(steepest_slope_wind / max(slope.length(), 1.0))
+  drive = drive_of(air.wind, slope)
   force = drive.length()
+  head_speed = traits(fuel).calm_speed * dryness * (1.0 + 0.2 * force * force.sqrt())
+  Spread { side_speed: head_speed * (1.0 - eccentricity(force)), lean: lean_of(drive) }
+}
+
+fn drive_of(wind: Vec2<F64>, slope: Vec2<F64>) -> Vec2<F64> {
+  capped = if slope.length_squared() > 1.0 { slope.normalize_or_zero() } else { slope }
+  wind + capped.scale(steepest_slope_wind)
+}
+
+fn eccentricity(force: F64) -> F64 {
   elongation = min(1.0 + 0.075 * force, max_elongation)
-  eccentricity = (1.0 - 1.0 / (elongation * elongation)).sqrt()
-  Spread {
-    head_speed: traits(fuel).calm_speed * dryness * (1.0 + 0.2 * force * force.sqrt()),
-    lean: drive.normalize_or_zero().scale(eccentricity),
-  }
+  (1.0 - 1.0 / (elongation * elongation)).sqrt()
+}
+
+fn lean_of(drive: Vec2<F64>) -> Vec2<F64> {
+  drive.normalize_or_zero().scale(eccentricity(drive.length()))
 }
 
 // Returns how long the fire takes to reach a place that's `offset` meters from where it began.
-fn Spread.minutes_to(self, offset: Vec2<F64>) -> F64 {
-  (offset.length() - offset.dot(@lean)) / (@head_speed * (1.0 - @lean.length()))
+pub fn Spread.minutes_to(self, offset: Vec2<F64>) -> F64 {
+  (offset.length() - offset.dot(@lean)) / @side_speed
 }
 
-// A fire can only step to eight neighbors. If each step were timed on its own, a fire whose wind
-// fell between two of those directions would zigzag along its slow flanks, and reach the town at
-// under half its true speed. So a step is timed as the end of a straight line from some cells back,
-// and a *trail* is that line so far. A longer one gives a truer ellipse on even ground, but is
-// slower to forget its old heading after a wind shift or the end of a firebreak.
-const trail_cells = 12.0
-
-// Nor is a step ever much faster than the head, or a fire would cut the corner when it turned. This
-// is the cosine of 22.5 degrees, which allows for the extra length of the worst zigzag.
-const zigzag_allowance = 0.924
-
-// Returns how long the fire takes to go one step further. `trail` and `step` are in cells.
-pub fn Spread.minutes_to_step(self, trail: Vec2<F64>, step: Vec2<F64>, cell_size: F64) -> F64 {
-  at_full_speed = zigzag_allowance * step.length() / @head_speed
-  cell_size * max(@minutes_to(trail + step) - @minutes_to(trail), at_full_speed)
-}
-
-pub fn extend_trail(trail: Vec2<F64>, step: Vec2<F64>) -> Vec2<F64> {
-  whole = trail + step
-  whole.scale(trail_cells / max(whole.length(), trail_cells))
+// In a wind that swings, a fire's quickest path isn't straight: it leans with each gust. This
+// returns the direction that gains the most ground along `way` in `wind`, for a front that has been
+// shaped by `usual_wind`. If the two winds are the same, that's the direction of `way` itself.
+pub fn best_heading(
+  way: Vec2<F64>,
+  slope: Vec2<F64>,
+  wind: Vec2<F64>,
+  usual_wind: Vec2<F64>,
+) -> Vec2<F64> {
+  // The result points to where this wind's ellipse faces the same way as the front.
+  facing = way.normalize_or_zero() - lean_of(drive_of(usual_wind, slope))
+  lean = lean_of(drive_of(wind, slope))
+  from_center = facing.scale(1.0 - lean.length_squared()) + lean.scale(lean.dot(facing))
+  lean + from_center.scale(1.0 / from_center.dot(facing).sqrt())
 }

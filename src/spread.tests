@@ -38,6 +38,12 @@ test "moisture slows a fire, and then stops it" {
   expect speed(east, 20.0, moisture: 15) == 0.0
 }
 
+test "a fire's best heading leans with a gust, and is straight in a steady wind" {
+  (way, wind) = (each(east, south, west, vec2(0.6, 0.8)), east.scale(25.0))
+  expect (best_heading(way, flat, wind, wind).normalize_or_zero() - way).length() < 1e-9
+  expect best_heading(east, flat, wind + south.scale(5.0), wind).y > 0.0
+}
+
 test "bare ground carries no fire" {
   expect Spread.of(:bare, flat, Air(Weather { wind_speed: 90.0, wind_from: 0.0, moisture: 0 }))
     is none

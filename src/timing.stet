@@ -8,6 +8,8 @@ pub const minute = 60_000
 // The clock stops at a hundred years, so that adding to a time can't overflow.
 pub const end_of_time = 100 * 365 * 24 * 60 * minute
 
+pub fn to_minutes(time: Millis) -> F64 { F64(time) / F64(minute) }
+
 // Rounds to the nearest millisecond, but never to 0, so that an effect comes after its cause.
 pub fn from_minutes(minutes: F64) -> Millis {
   millis = (minutes * F64(minute)).round().to_int() else panic("a speed is never close to zero")

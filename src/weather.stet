@@ -26,3 +26,17 @@ pub fn Air.new(weather: Weather) -> Air fails Problem {
     moisture: weather.moisture,
   }
 }
+
+// The weather from one change to the next. `since` is in minutes since the exercise began.
+pub data Spell { air: Air, since: F64 }
+
+// Returns the average wind from a minute in the first of some spells to a later one in the last.
+pub fn mean_wind(spells: [Spell], from: F64, until: F64) -> Vec2<F64> {
+  var total = Vec2<F64>.zero(), end = until
+  for _, spell in reverse spells {
+    total += spell.air.wind.scale(end - max(spell.since, from))
+    end = spell.since
+  }
+
+  total.scale(1.0 / (until - from))
+}

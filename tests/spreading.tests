@@ -69,8 +69,8 @@ test "a fire keeps close to its ellipse, whichever way the wind crosses the grid
   }
 
   // The shoulders of a narrow fire lag the most, and the head hardly at all.
-  expect times.all(((ideal, actual)) => 0.999 * ideal < actual < 1.6 * ideal)
-  expect times.min_by(((ideal, _)) => ideal) is some((ideal, actual)) and actual < 1.15 * ideal
+  expect times.all(((ideal, actual)) => 0.999 * ideal < actual < 1.35 * ideal)
+  expect times.min_by(((ideal, _)) => ideal) is some((ideal, actual)) and actual < 1.05 * ideal
 }
 
 test "a start needs unburned fuel on the map" {

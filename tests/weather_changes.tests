@@ -47,6 +47,17 @@ test "when the wind reverses, the back becomes the head and the flanks stay slow
   expect lit_time(exercise, cell(0, 30)) is some(head) and head <= 66 * minute
 }
 
+test "a wind that swings from side to side hardly holds the head back" {
+  var exercise = meadow(41, 21).lit_at(cell(0, 10), west_wind(25.0))
+  for swing in 0..120 {
+    exercise.set_weather(Weather { ..west_wind(25.0), wind_from: [250.0, 290.0][swing % 2] })
+    exercise.advance_to(exercise.time() + 10_000)
+  }
+
+  // It takes 15.4 minutes in a steady wind, and about 16.3 at best in this one.
+  expect lit_time(exercise, cell(40, 10)) is some(at) and 16 * minute < at < 18 * minute
+}
+
 test "a shower holds the front for as long as it lasts" {
   var exercise = meadow(2, 1).lit_at(cell(0, 0))
   exercise.advance_to(10_000)
