@@ -1,11 +1,5 @@
 # Notes
 
-## Open questions about the spec
-- **From when is a neighborhood's time counted?** We count from its first warning to the closing of its last exit, and give both moments too. If no warning came first, it had no time.
-- **Does a road reopen after the fire has passed?** The spec says that roads are "lost", so we keep them closed, and a neighborhood that's cut off stays cut off.
-- **Is a trigger a line or an area?** An ember can jump a line without touching it, so a trigger is an outline with all that's inside it. Two corners still make a plain line.
-- **How true must the spread be?** The fire is invented, so we use a simple model with plausible speeds. It isn't calibrated, and is no forecast.
-
 ## Rules that must always hold
 1. Every burning cell names the neighbor, ember or scripted start that lit it.
 2. Burned ground never burns again.
@@ -18,6 +12,10 @@
 9. The front's speed in any direction depends on the fuel, the slope and the weather there and then. Neither a detour nor a change of weather lets it go much faster than a fresh fire would.
 
 ## Other rules
+- A neighborhood's time counts from its first warning to the closing of its last exit. If no warning came first, it had no time.
+- A closed road stays closed, so a neighborhood that's cut off stays cut off.
+- A trigger is an outline with all that's inside it, so an ember can't jump it. Two corners make a plain line.
+- The speeds are invented. They're plausible, but aren't calibrated, and are no forecast.
 - The weather is the same all over the map. When it changes, the front keeps the ground that it has made, and an ember in the air keeps its course.
 - A slope drives a fire as a wind uphill would, and no harder beyond 45 degrees.
 - Short grass stops carrying a fire at 15% moisture, brush and chaparral at 20%, and tall grass at 25%. A scripted start lights even wet fuel.
