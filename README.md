@@ -52,18 +52,33 @@ A place is a cell, with x counting east and y south. Times are milliseconds sinc
 
 A mistake, such as a start in a lake, throws `wildfire::Refused` with a message for the facilitator. Use an exercise from one thread at a time. Running out of memory during an exercise ends the process.
 
-Burning the whole of a 2,000 by 2,000 map, with 19,800 roads, took 11 seconds and 280 MB (hosts/cpp/county.cpp).
+Burning the whole of a 2,000 by 2,000 map, with 19,800 roads, takes 20 to 30 seconds and 310 MB (hosts/cpp/county.cpp). Repeating the same weather costs nothing, but each real change is kept and slows the fire's work for a while. Three hours of a 10,000-cell fire take 0.2 seconds with a new wind every minute, and 10 seconds with one every second.
+
+## How early and how late the fire can be
+Embers apart, the ideal is a fire that spreads from every point of its edge by the ellipse that a fresh start there would have. The grid blurs that. These figures compare each cell with the ideal, over some 90,000 fires, in winds up to 50 km/h. The limits are what the tests enforce (tests/against_the_ideal.tests and tests/spreading.tests), and aren't proved.
+
+| Where | Earliest seen | Latest seen | 99 cells in 100 | Limits |
+|-|-|-|-|-|
+| Even ground in a steady wind up to 40 km/h, 40 or more cells out | On time | The head 4% late, and the shoulders 32% | | Never early. 5% and 35% late |
+| Round a bent line of rock, firebreak or old scar, in a wind or on a hill, 10 or more cells out | 16% early | 89% late | At most 1.1% early, and at most 9% late | 20% early, and 100% late |
+| From grass into brush, 10 or more cells out | 0.5% early | 41% late | At most 12% late | 5% early, and 50% late |
+| After one wind shift, on open ground, up to 60 cells out | On time | 7.4 cells behind | At most 1.7 cells behind | Never early. 10 cells behind |
+| The same, in a wind that keeps shifting or swinging | On time | 9 cells behind | At most 4.3 cells behind | Never early. 10 cells behind |
+
+A percentage is of the time since the fire began. Within 10 cells of a start it can be larger, since a cell is then much of the way. After a shift the error is given as a distance behind the ideal front, because the time that it stands for depends on the new wind. The tests of shifts stop 30 cells out, and the lag grows with the distance while the wind keeps shifting. A barrier together with a wind shift hasn't been measured.
 
 ## What's proved
 - Every burning or burned cell has exactly one record of what lit it. A neighbor that's named is next to it, and a neighbor or an ember's source is earlier in the record. The record turns away any ignition that doesn't fit.
 - A cell whose state is burned, cleared or barren never burns afterward, and no record is changed or lost.
 - A neighborhood is called cut off exactly when no open roads lead from any of its exits to a safe point in the scenario's plan. No event says so of a neighborhood that isn't.
 - A closed road never reopens, and a neighborhood's times never change once they're set. Its time to leave is the gap from its warning to its cut-off, or 0 if no warning came first.
+- No crew is shown as working in a cell that's burning, or that has caught since the crew began it. Once a crew has stopped, its status never changes.
 - A command that's refused changes nothing.
 
 ## What's only tested
 - Which roads and triggers a fire touches, and so the times of warnings and closures, and that each is announced once. Random exercises are compared with a plain version.
-- The fire's speed and shape, embers, burning out, crews, and that a firebreak holds the front. On even ground in winds up to 40 km/h, 40 cells out, the head arrives within 15% of the model's ideal ellipse, and a narrow fire's shoulders take up to 60% longer.
+- The fire's speed and shape, embers, burning out, and that a firebreak holds the front.
+- A crew's pace, the time and cell of a burnover, and that a crew which met flames on its way is never shown as finished or further on. Random crews are compared with a plain version.
 - That the perimeter encloses just what has caught fire.
 - That a run repeats exactly, however the time is divided up.
 - Which inputs are refused, and the C++ wrapper.
