@@ -29,6 +29,25 @@ test "a stronger wind throws more embers, and further" {
   expect 140 < mean_meters(fresh) < 210 and 300 < mean_meters(gale) < 400
 }
 
+test "embers begin to fly just over 15 km/h" {
+  expect thrown(:chaparral, 15.0).is_empty() and not thrown(:chaparral, 16.0).is_empty()
+}
+
+// A wind of 165 km/h throws ten times as many as one of 30, and carries them 2,750 meters a minute.
+test "each fuel throws its own number of embers, which fly for its own time" {
+  (fuel, per_hectare, minutes_aloft) =
+    each((Fuel.tall_grass, 0.02, 0.1), (:brush, 0.1, 0.2), (:chaparral, 0.2, 0.35))
+  embers = thrown(fuel, 165.0)
+  expect 0.85 < F64(embers.size) / (10_000.0 * per_hectare) < 1.15
+  expect 0.85 < F64(mean_meters(embers)) / (2750.0 * minutes_aloft) < 1.15
+
+  // Each smolders for a minute after its flight. The place where it falls is rounded to a cell.
+  for ember in embers {
+    meters = 2750.0 * F64(ember.delay - 60_000) / 60_000.0
+    expect (100.0 * origin.offset_to(ember.to).length() - meters).abs() < 71.0
+  }
+}
+
 test "embers fall downwind, and to both sides" {
   offsets = thrown(:chaparral, 60.0).map(ember => origin.offset_to(ember.to))
   expect offsets.all(offset => offset.y >= 0.0 and offset.x.abs() <= 0.27 * offset.y + 0.7)
