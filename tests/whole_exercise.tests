@@ -3,14 +3,14 @@
 import random { Rng }
 import /src/crew { Assignment }
 import /src/evacuation { EventKind, Neighborhood, NeighborhoodStatus }
-import /src/fuel { Fuel }
 import /src/grid { Cell }
 import /src/ground { Ignition }
 import /src/timing { Millis, end_of_time, minute }
 import /src/town { Junction, Road, TownPlan, Trigger }
 import /src/weather { Weather }
 import /wildfire { Exercise, Scenario }
-import ./maps { Plot, calm, cell, cell_size, meadow }
+import ./chance { any_plot, any_weather }
+import ./maps { calm, cell, cell_size }
 
 const side = 18
 
@@ -18,21 +18,6 @@ fn any_cell(edit rng: Rng) -> Cell { cell(rng.below(side), rng.below(side)) }
 
 fn any_cells(edit rng: Rng, count: Int) -> List<Cell> {
   List.filled_by(count, _ => any_cell(edit rng))
-}
-
-fn any_weather(edit rng: Rng) -> Weather {
-  Weather {
-    wind_speed: 200.0 * rng.float().powi(2),
-    wind_from: 360.0 * rng.float(),
-    moisture: rng.below(27),
-  }
-}
-
-fn any_plot(edit rng: Rng) -> Plot {
-  var plot = meadow(side, side)
-  for edit fuel in plot.fuels { fuel = Fuel.all[rng.below(5)] }
-  for edit meters in plot.elevations { meters = F32(rng.below(12)) }
-  plot
 }
 
 fn any_town(edit rng: Rng) -> TownPlan {
@@ -182,7 +167,7 @@ fn expect_true_history(exercise: Exercise) {
 
 test "an exercise's reports agree with its history, after every command" (seed: u64) {
   var rng = random.new(seed)
-  (plot, town) = (any_plot(edit rng), any_town(edit rng))
+  (plot, town) = (any_plot(edit rng, side, side), any_town(edit rng))
   var exercise = Exercise(Scenario { ..plot.scenario(any_weather(edit rng)), town, seed })
   for _ in 0..8 {
     _ = obey(edit exercise, any_command(edit rng))
@@ -199,7 +184,7 @@ test "an exercise's reports agree with its history, after every command" (seed: 
 
 test "small steps, and repeating the weather, change nothing" (seed: u64) {
   var rng = random.new(seed)
-  (plot, town) = (any_plot(edit rng), any_town(edit rng))
+  (plot, town) = (any_plot(edit rng, side, side), any_town(edit rng))
   var weather = any_weather(edit rng)
   scenario = Scenario { ..plot.scenario(weather), town, seed }
   var leaping = Exercise(scenario), creeping = Exercise(scenario)
@@ -221,7 +206,7 @@ test "small steps, and repeating the weather, change nothing" (seed: u64) {
 }
 
 test "in dry weather a fire leaves no fuel beside its scar" (seed: u64) {
-  var rng = random.new(seed), plot = any_plot(edit rng)
+  var rng = random.new(seed), plot = any_plot(edit rng, side, side)
   plot.fuels[0] = :brush
   var exercise =
     plot.lit_at(cell(0, 0), Weather { ..any_weather(edit rng), moisture: calm.moisture })
