@@ -1,8 +1,10 @@
+import random { Rng }
 import /src/crew { Assignment, CrewStatus }
-import /src/grid { Cell }
-import /src/timing { minute }
+import /src/grid { Cell, cells_along }
+import /src/timing { end_of_time, minute }
 import /src/weather { Weather }
-import /wildfire { Exercise }
+import /wildfire { Exercise, Scenario }
+import ./chance { any_plot, any_weather }
 import ./maps { calm, cell, drawn, hour, lit_time, meadow, picture }
 
 // At 720 meters an hour, a crew clears a cell a minute.
@@ -44,6 +46,74 @@ test "the front never crosses a finished break" (
   expect every y in 0..16 {
     lit_time(exercise, cell(0, y)) is not none and lit_time(exercise, cell(15, y)) is none
   }
+}
+
+const side = 10
+
+// Returns whether a step starts on a break, or passes between two of its cells.
+fn crosses(from: Cell, to: Cell, cut: [Cell]) -> Bool {
+  cut.has(from) or (cut.has(cell(from.x, to.y)) and cut.has(cell(to.x, from.y)))
+}
+
+// Cuts a break while fires start beside the crew and the weather changes. Returns how many cells
+// caught right beside a part that was finished.
+fn expect_a_hurried_break_to_hold(edit rng: Rng) -> Int {
+  plot = any_plot(edit rng, side, side)
+  var scenario = Scenario { ..plot.scenario(any_weather(edit rng)), seed: u64(rng.below(1000)) }
+  scenario.landscape.cell_size = 30.0
+  path = [0, rng.below(side), side - 1].map(y => cell(rng.below(side), y))
+  cells = cells_along(path)
+
+  var exercise = Exercise(scenario), pressed = 0
+  _ = exercise.send_crew(line(path, 500.0 + 10_000.0 * rng.float()))
+  for turn in 0..40 {
+    (crew, seen) = (exercise.crews()[0], exercise.ignitions().size)
+    done = if crew.phase == :finished { cells.size } else { cells.find(crew.cell) else 0 }
+    if rng.below(3) == 0 {
+      beside = crew.cell.neighbors()[rng.below(8)]
+      exercise.ignite(beside, 1) catch :off_map(_) | :nothing_to_burn(_) {}
+    }
+
+    exercise.advance_to(if turn < 39 { exercise.time() + rng.below(minute) } else { end_of_time })
+    if rng.below(4) == 0 { exercise.set_weather(any_weather(edit rng)) }
+    for lit in exercise.ignitions()[seen..] {
+      expect not cells[..done].has(lit.cell)
+      if lit.cause is :neighbor(source) { expect not crosses(source, lit.cell, cells[..done]) }
+      if cells[..done].any(place => place.touches(lit.cell)) { pressed += 1 }
+    }
+  }
+
+  pressed
+}
+
+test "each finished part of a break holds in mid-fire, in any fuel and through any weather" (
+  seed: u64,
+) {
+  var rng = random.new(seed), pressed = 0
+  for _ in 0..1000 {
+    if pressed < 200 { pressed += expect_a_hurried_break_to_hold(edit rng) }
+  }
+
+  expect pressed >= 200
+}
+
+test "a step that's under way is stopped when a diagonal break closes in front of it" {
+  var exercise = drawn(["c#", ".."]).lit_at(cell(0, 0), Weather { ..calm, moisture: 0 })
+  exercise.advance_to(4 * minute)
+  _ = exercise.send_crew(line([cell(0, 1)]))
+  exercise.advance_to(hour)
+  expect picture(exercise, 2) == "x# =."
+}
+
+test "an old scar is part of a break, and the fire goes out against it" {
+  var exercise = meadow(2, 2).lit_at(cell(1, 0), Weather { ..calm, moisture: 40 })
+  exercise.advance_to(hour)
+  _ = exercise.send_crew(line([cell(1, 0), cell(0, 1)]))
+  exercise.advance_to(2 * hour)
+  exercise.set_weather(calm)
+  exercise.ignite(cell(0, 0), 2)
+  exercise.advance_to(3 * hour)
+  expect picture(exercise, 2) == "xx =."
 }
 
 test "a cell that's cleared as the front creeps toward it doesn't catch, unless it's a tie" {
