@@ -64,8 +64,11 @@ Embers apart, the ideal is a fire that spreads from every point of its edge by t
 | From grass into brush, 10 or more cells out | 0.5% early | 41% late | At most 12% late | 5% early, and 50% late |
 | After one wind shift, on open ground, up to 60 cells out | On time | 7.4 cells behind | At most 1.7 cells behind | Never early. 10 cells behind |
 | The same, in a wind that keeps shifting or swinging | On time | 9 cells behind | At most 4.3 cells behind | Never early. 10 cells behind |
+| Round a bent barrier, with one wind shift as the fire meets it (20,000 fires) | On time | Just behind a fire at half speed | Ahead of a fire at 80% speed | Never early. From 10 cells out, not behind a fire at 45% speed |
 
-A percentage is of the time since the fire began. Within 10 cells of a start it can be larger, since a cell is then much of the way. After a shift the error is given as a distance behind the ideal front, because the time that it stands for depends on the new wind. The tests of shifts stop 30 cells out, and the lag grows with the distance while the wind keeps shifting. A barrier together with a wind shift hasn't been measured.
+A percentage is of the time since the fire began. Within 10 cells of a start it can be larger, since a cell is then much of the way. After a shift the error is given as a distance behind the ideal front, because the time that it stands for depends on the new wind. The tests of shifts stop 30 cells out, and the lag grows with the distance while the wind keeps shifting.
+
+With both a barrier and a shift, early is judged against a fire that may cut the corners of the barrier's cells, and whose front is known to half a cell. Late is judged against a slower fire that may not. A barrier together with several shifts, or with a shift on a hill, hasn't been measured.
 
 ## What's proved
 - Every burning or burned cell has exactly one record of what lit it. A neighbor that's named is next to it, and a neighbor or an ember's source is earlier in the record. The record turns away any ignition that doesn't fit.

@@ -4,11 +4,11 @@ import random { Rng }
 import vectors { vec2 }
 import /src/crew { Assignment }
 import /src/grid { Cell, cells_along }
-import /src/timing { end_of_time, minute }
+import /src/timing { end_of_time, from_minutes, minute, to_minutes }
 import /src/weather { Weather }
 import /wildfire { Exercise }
-import ./ideal { Detours, downwind, fresh_minutes, front_speed, place_of, toward }
-import ./maps { Plot, calm, cell, cell_size, hour, meadow }
+import ./ideal { Detours, downwind, fresh_minutes, front_spacing, front_speed, place_of, toward }
+import ./maps { Plot, calm, cell, cell_size, hour, lit_time, meadow }
 
 const side = 31
 const middle = 15
@@ -46,16 +46,17 @@ fn burn_from(edit exercise: Exercise, origin: Cell) -> List<(Cell, F64)> {
 
 type Barrier = rock | firebreak | old_scar
 
-// Returns each cell's time as a share of its ideal time, for a fire that meets a bent barrier.
-fn round_a_barrier(barrier: Barrier, seed: u64) -> List<F64> {
-  var rng = random.new(seed)
+// An exercise with a bent barrier and no fire. Its wind and its hill together act as `drive` would.
+data Obstacle { exercise: Exercise, blocked: List<Cell>, origin: Cell, drive: Weather }
+
+fn any_obstacle(edit rng: Rng, barrier: Barrier, has_hill: Bool) -> Obstacle {
   path = List.filled_by(3, _ => cell(rng.between(6, side - 7), rng.between(6, side - 7)))
   blocked = cells_along(path)
   var origin = blocked[0]
   while blocked.has(origin) { origin = cell(rng.below(side), rng.below(side)) }
 
   drive = any_wind(edit rng)
-  (hill, weather) = with_a_hill(drive, min(drive.wind_speed, 25.0) * F64(rng.below(2)))
+  (hill, weather) = with_a_hill(drive, if has_hill { min(drive.wind_speed, 25.0) } else { 0.0 })
   var plot = hill
   if barrier == :rock {
     for place in blocked { plot.fuels[place.y * side + place.x] = :bare }
@@ -70,8 +71,16 @@ fn round_a_barrier(barrier: Barrier, seed: u64) -> List<F64> {
 
   exercise.advance_to(hour)
   exercise.set_weather(weather)
-  ideal = Detours(origin, blocked, drive)
-  burn_from(edit exercise, origin)
+  Obstacle { exercise, blocked, origin, drive }
+}
+
+// Returns each cell's time as a share of its ideal time, for a fire that meets a bent barrier.
+fn round_a_barrier(barrier: Barrier, seed: u64) -> List<F64> {
+  var rng = random.new(seed)
+  has_hill = rng.below(2) == 1
+  var obstacle = any_obstacle(edit rng, barrier, has_hill)
+  ideal = Detours(obstacle.origin, :squares(obstacle.blocked), obstacle.drive)
+  burn_from(edit obstacle.exercise, obstacle.origin)
     .map(((place, minutes)) => minutes / ideal.minutes_to(place_of(place)))
 }
 
@@ -145,6 +154,49 @@ fn under_shifting_winds(shifts: Shifts, seed: u64, radius: Int) -> List<F64> {
 
     exercise.set_weather(weather)
   }
+}
+
+// The weather changes at about the time when the fire meets a barrier. Each cell has to catch
+// between two ideal fires. The quick one goes round a fence, and the slow one goes round whole
+// squares, at a share of the true speed.
+fn expect_true_pace_through_a_shift(barrier: Barrier, seed: u64) {
+  var rng = random.new(seed)
+  Obstacle { exercise: unlit, blocked, origin, drive } =
+    any_obstacle(edit rng, barrier, has_hill: false)
+  meeting = fresh_minutes(origin.offset_to(blocked[rng.below(blocked.size)]), drive)
+  (shift, weather) = (from_minutes(meeting * (0.5 + rng.float())), any_wind(edit rng))
+
+  var exercise = unlit
+  exercise.ignite(origin, 1)
+  exercise.advance_to(hour + shift)
+  exercise.set_weather(weather)
+  exercise.advance_to(end_of_time)
+
+  pace = 0.45
+  quick = Detours(origin, :fence(blocked), drive)
+    .shifted(to_minutes(shift), weather, side, lead: front_spacing)
+  slow = Detours(origin, :squares(blocked), drive).shifted(pace * to_minutes(shift), weather, side)
+  for index in 0..side * side {
+    place = cell(index % side, index / side)
+    if blocked.has(place) { continue }
+
+    minutes = lit_time(exercise, place).map(at => to_minutes(at - hour)) else F64.infinity()
+    expect minutes >= 0.999 * quick.minutes_to(place_of(place))
+    expect origin.offset_to(place).length() < 10.0
+      or pace * minutes <= slow.minutes_to(place_of(place))
+  }
+}
+
+test "a shift of wind at a barrier puts the fire nowhere early, or far behind" (
+  barrier: Barrier,
+  seed: u64,
+) {
+  expect_true_pace_through_a_shift(barrier, seed)
+}
+
+// This was the latest of 20,000 fires. The front has to go round the barrier's tip by whole cells.
+test "a cell just behind a barrier's tip is within the limits after a shift" {
+  expect_true_pace_through_a_shift(:old_scar, 11_000)
 }
 
 test "a fire goes round any barrier at the pace of a fresh one" (barrier: Barrier, seed: u64) {
