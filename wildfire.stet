@@ -22,13 +22,7 @@ pub data Scenario {
   seed: u64 = 0,
 }
 
-pub type Exercise {
-  now: Millis = 0,
-  ground: Ground,
-  fire: Fire,
-  town: Town,
-  crews: List<Crew> = [],
-}
+pub type Exercise { ground: Ground, fire: Fire, town: Town, crews: List<Crew> = [] }
   // **Burned ground never burns again,** and no ignition's record is changed or lost.
   claim every method { follows(old @ground, @ground) }
   // **What's lost stays lost,** and the town keeps its layout.
@@ -55,22 +49,21 @@ export fn Exercise.new(scenario: Scenario) -> Exercise fails Problem {
 
 // Runs the exercise up to and including `time`, in milliseconds since it began.
 export fn Exercise.advance_to(edit self, time: Millis) fails Problem {
-  claim fails == not old @now <= time <= end_of_time
-  claim if fails { identical(self, old self) } else { @now == time }
+  claim fails == not old @ground.now <= time <= end_of_time
+  claim if fails { identical(self, old self) } else { @ground.now == time }
 
-  if not @now <= time <= end_of_time { fail :bad_time }
+  if not @ground.now <= time <= end_of_time { fail :bad_time }
   already_lit = @ground.ignitions.size
 
   // The fire goes first, so it wins a tie for a cell.
   while next_to_finish(@crews) is some((due, crew)) and due <= time {
     @fire.advance_to(edit @ground, due)
-    @crews[crew].finish_cell(edit @ground, due)
+    @crews[crew].finish_cell(edit @ground)
   }
 
   @fire.advance_to(edit @ground, time)
   for edit crew in @crews { crew.notice_fire(@ground) }
   for ignition in @ground.ignitions[already_lit..] { @town.notice(ignition) }
-  @now = time
 }
 
 // Returns when a crew will next finish a cell, and which crew that is.
@@ -89,7 +82,7 @@ export fn Exercise.ignite(edit self, cell: Cell, number: Int) fails Problem {
   claim if fails { identical(self, old self) }
 
   if not @ground.grid.has(cell) { fail :off_map(cell) }
-  if not @fire.start(edit @ground, cell, number, @now) { fail :nothing_to_burn(cell) }
+  if not @fire.start(edit @ground, cell, number) { fail :nothing_to_burn(cell) }
   for edit crew in @crews { crew.notice_fire(@ground) }
   @town.notice(@ground.ignition_of(cell) else panic("it has just been lit"))
 }
@@ -99,14 +92,14 @@ export fn Exercise.set_weather(edit self, weather: Weather) fails Problem {
   claim if fails { identical(self, old self) }
 
   air = Air(weather)
-  @fire.change_weather(@ground, air, @now)
+  @fire.change_weather(@ground, air)
 }
 
 // Sets a new crew to work at the start of its path, and returns its position in `crews`.
 export fn Exercise.send_crew(edit self, assignment: Assignment) -> Int fails Problem {
   claim if fails { identical(self, old self) }
 
-  var crew = Crew(assignment, @ground.grid, @fire.terrain.cell_size, @now)
+  var crew = Crew(assignment, @ground.grid, @fire.terrain.cell_size, @ground.now)
   crew.notice_fire(@ground)
   @crews.push(crew)
   @crews.size - 1
@@ -117,11 +110,11 @@ export fn Exercise.recall_crew(edit self, crew: Int) fails Problem {
   claim if fails { identical(self, old self) }
 
   if not 0 <= crew < @crews.size { fail :unknown_crew(crew) }
-  @crews[crew].recall(@now)
+  @crews[crew].recall(@ground.now)
 }
 
 // Returns the milliseconds since the exercise began.
-export fn Exercise.time(self) -> Millis { @now }
+export fn Exercise.time(self) -> Millis { @ground.now }
 
 // Returns each cell's state, row by row from the northwest corner.
 export fn Exercise.states(self) -> [State] { @ground.states }

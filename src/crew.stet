@@ -65,14 +65,14 @@ pub fn Crew.due(self) -> Millis? {
 }
 
 // Clears the present cell and moves on, unless the fire got there first. Call it when that's due.
-pub fn Crew.finish_cell(edit self, edit ground: Ground, now: Millis) {
+pub fn Crew.finish_cell(edit self, edit ground: Ground) {
   claim follows(old ground, ground)
 
   @notice_fire(ground)
   if @status.phase != :working { return }
 
   ground.clear(@status.cell)
-  @status.since = now
+  @status.since = ground.now
   @current += 1
   if @cells.get(@current) is some(next) { @status.cell = next } else { @status.phase = :finished }
   @notice_fire(ground)

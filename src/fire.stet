@@ -4,7 +4,7 @@
 import ./embers { Ember, loft }
 import ./fuel { traits }
 import ./grid { Cell }
-import ./ground { Ground, Ignition, follows }
+import ./ground { Cause, Ground, follows }
 import ./terrain { Terrain }
 import ./timing { Millis, from_minutes, minute, to_minutes }
 import ./tracer { Scene, Tracer }
@@ -52,8 +52,6 @@ pub type Fire {
   pub readonly terrain: Terrain,
   // All the weather so far, since a line can begin before the latest change.
   spells: List<Spell>,
-  // For each cell that has burned out, the minute when it did.
-  went_out_at: List<F64>,
   seed: u64,
   queue: Heap<Pending> = Heap(),
   // Runs into fuel that's too wet, which go on if it dries before their cells burn out.
@@ -62,44 +60,46 @@ pub type Fire {
 }
 
 pub fn Fire.new(take terrain: Terrain, air: Air, seed: u64) -> Fire {
-  went_out_at = List.filled(terrain.fuels.size, 0.0)
-  Fire { terrain, spells: [Spell { air, since: 0.0 }], went_out_at, seed }
+  Fire { terrain, spells: [Spell { air, since: 0.0 }], seed }
 }
 
 fn Fire.air(self) -> Air { @spells[@spells.size - 1].air }
 
 fn Fire.scene(self, ground: Ground) -> Scene {
-  Scene { terrain: @terrain, ground, spells: @spells, went_out_at: @went_out_at }
+  Scene { terrain: @terrain, ground, spells: @spells }
 }
 
 // Makes a scripted start, and returns false if the cell has nothing to burn.
-pub fn Fire.start(edit self, edit ground: Ground, cell: Cell, number: Int, now: Millis) -> Bool {
+pub fn Fire.start(edit self, edit ground: Ground, cell: Cell, number: Int) -> Bool {
   claim follows(old ground, ground)
   claim if not result { identical(self, old self) and identical(ground, old ground) }
 
-  @light(edit ground, Ignition { cell, at: now, cause: :start(number) }, none)
+  @light(edit ground, cell, :start(number), none)
 }
 
-// Does all that's due up to and including `time`.
+// Does all that's due up to and including `time`, and moves the ground's clock on to then.
 pub fn Fire.advance_to(edit self, edit ground: Ground, time: Millis) {
   claim follows(old ground, ground)
 
   while @queue.peek() is some(next) and next.due <= time {
     Pending { due, action, .. } = @queue.pop(is_sooner) else panic("the queue had an item")
+    ground.wait_until(due)
     match action {
-      :arrive(run) => @arrive(edit ground, run, due)
-      :land(ember) => @land(edit ground, ember, due)
-      :try_burning_out(cell) => @try_burning_out(edit ground, cell, due)
+      :arrive(run) => @arrive(edit ground, run)
+      :land(ember) => @land(edit ground, ember)
+      :try_burning_out(cell) => @try_burning_out(edit ground, cell)
     }
   }
+
+  ground.wait_until(time)
 }
 
 // Each run keeps the ground that it has made, and covers the rest at its new speed. All that's due
-// by `now` has to have been done.
-pub fn Fire.change_weather(edit self, ground: Ground, air: Air, now: Millis) {
+// by now has to have been done.
+pub fn Fire.change_weather(edit self, ground: Ground, air: Air) {
   // Timing the runs again would reorder ties, and a console may well repeat the weather each frame.
   if air.wind == @air().wind and air.moisture == @air().moisture { return }
-  @spells.push(Spell { air, since: to_minutes(now) })
+  @spells.push(Spell { air, since: to_minutes(ground.now) })
 
   var runs = replace(edit @stalled, [])
   for pending in @queue.unordered() {
@@ -109,7 +109,7 @@ pub fn Fire.change_weather(edit self, ground: Ground, air: Air, now: Millis) {
   @queue.retain(pending => pending.action is not :arrive(_), is_sooner)
   for run in runs {
     if ground.state(run.from) == :burning and is_open(ground, run.from, run.to) {
-      @set_off(ground, run, now)
+      @set_off(ground, run)
     }
   }
 }
@@ -120,18 +120,18 @@ fn Fire.schedule(edit self, due: Millis, action: Action) {
 }
 
 // A new fire has no tail.
-fn Fire.light(edit self, edit ground: Ground, ignition: Ignition, tail: Tracer?) -> Bool {
+fn Fire.light(edit self, edit ground: Ground, cell: Cell, cause: Cause, tail: Tracer?) -> Bool {
   claim follows(old ground, ground)
   claim if not result { identical(self, old self) and identical(ground, old ground) }
 
-  if not ground.light(ignition) { return false }
+  if not ground.light(cell, cause) { return false }
 
-  Ignition { cell, at, .. } = ignition
+  at = ground.now
   step = Trip(Tracer.at(cell, at))
   line = tail.map(start => Trip(start))
   for neighbor in cell.neighbors() {
     if is_open(ground, cell, neighbor) {
-      @set_off(ground, Run { from: cell, to: neighbor, step, line }, at)
+      @set_off(ground, Run { from: cell, to: neighbor, step, line })
     }
   }
 
@@ -140,13 +140,13 @@ fn Fire.light(edit self, edit ground: Ground, ignition: Ignition, tail: Tracer?)
   true
 }
 
-fn Fire.set_off(edit self, ground: Ground, run: Run, now: Millis) {
+fn Fire.set_off(edit self, ground: Ground, run: Run) {
   if @terrain.fuel(run.to).dryness(@air().moisture) == 0.0 {
     @stalled.push(run)
     return
   }
 
-  scene = @scene(ground)
+  (scene, now) = (@scene(ground), ground.now)
   step = run.step.updated(scene, run.to, now) else return
   updated = Run { ..run, step, line: run.line?.updated(scene, run.to, now) }
 
@@ -154,19 +154,20 @@ fn Fire.set_off(edit self, ground: Ground, run: Run, now: Millis) {
   @schedule(max(from_minutes(updated.winner().arrival), now + 1), :arrive(updated))
 }
 
-fn Fire.arrive(edit self, edit ground: Ground, run: Run, now: Millis) {
+fn Fire.arrive(edit self, edit ground: Ground, run: Run) {
   claim follows(old ground, ground)
 
   if not is_open(ground, run.from, run.to) { return }
-  tail = @scene(ground).follow(run.winner().start, run.to, to_minutes(now), short_by: tail_cells)
-  _ = @light(edit ground, Ignition { cell: run.to, at: now, cause: :neighbor(run.from) }, tail)
+  until = to_minutes(ground.now)
+  tail = @scene(ground).follow(run.winner().start, run.to, until, short_by: tail_cells)
+  _ = @light(edit ground, run.to, :neighbor(run.from), tail)
 }
 
-fn Fire.land(edit self, edit ground: Ground, ember: Ember, now: Millis) {
+fn Fire.land(edit self, edit ground: Ground, ember: Ember) {
   claim follows(old ground, ground)
 
   if not ember.catches(@terrain.fuel(ember.to), @air()) { return }
-  _ = @light(edit ground, Ignition { cell: ember.to, at: now, cause: :ember(ember.from) }, none)
+  _ = @light(edit ground, ember.to, :ember(ember.from), none)
 }
 
 // Returns whether a neighbor has fuel, and a way to it. A fire can't slip between two cells with no
@@ -177,7 +178,7 @@ fn is_open(ground: Ground, from: Cell, to: Cell) -> Bool {
 }
 
 // A cell stays alight for as long as the front is still creeping out of it.
-fn Fire.try_burning_out(edit self, edit ground: Ground, cell: Cell, now: Millis) {
+fn Fire.try_burning_out(edit self, edit ground: Ground, cell: Cell) {
   claim follows(old ground, ground)
 
   is_spreading = cell.neighbors().any(neighbor => {
@@ -186,11 +187,10 @@ fn Fire.try_burning_out(edit self, edit ground: Ground, cell: Cell, now: Millis)
 
   if not is_spreading {
     ground.burn_out(cell)
-    @went_out_at[ground.grid.index(cell)] = to_minutes(now)
     return
   }
 
   // The wait grows with the fire's age, so that a slow one doesn't fill the time with these checks.
   ignition = ground.ignition_of(cell) else panic("only a burning cell is checked")
-  @schedule(now + max(minute, (now - ignition.at) / 4), :try_burning_out(cell))
+  @schedule(ground.now + max(minute, (ground.now - ignition.at) / 4), :try_burning_out(cell))
 }

@@ -15,13 +15,17 @@ pub data Ignition { cell: Cell, at: Millis, cause: Cause }
 
 pub type Ground {
   pub readonly grid: Grid,
+  // The exercise's clock. Each change is dated by it.
+  pub readonly now: Millis = 0,
   pub readonly states: List<State>,
   // In the order in which they happened.
   pub readonly ignitions: List<Ignition>,
   // For each cell that has caught fire, its position in `ignitions`.
   entries: List<Int>,
+  // For each cell that has burned out, when it did.
+  pub readonly went_out_at: List<Millis>,
 }
-  claim @states.size == @entries.size == @grid.columns * @grid.rows
+  claim @states.size == @entries.size == @went_out_at.size == @grid.columns * @grid.rows
   // **Every fire has a record,** and the record is of that cell.
   claim every index, state in @states {
     if state is :burning | :burned {
@@ -76,7 +80,8 @@ pub fn Ground.new(grid: Grid, has_fuel: [Bool]) -> Ground {
   require has_fuel.size == grid.columns * grid.rows
 
   states = has_fuel.map(is_fuel => if is_fuel { State.unburned } else { :barren })
-  Ground { grid, states, ignitions: [], entries: List.filled(states.size, 0) }
+  zeros = List.filled(states.size, 0)
+  Ground { grid, states, ignitions: [], entries: zeros, went_out_at: zeros }
 }
 
 // Returns a cell's state. Nothing burns beyond the edge of the map, so it's all barren there.
@@ -95,22 +100,28 @@ pub fn Ground.ignition_of(self, cell: Cell) -> Ignition? {
   @ignitions[@entries[@grid.index(cell)]]
 }
 
-// Sets a cell on fire, and returns true, if it has fuel left and the cause is there to light it.
-pub fn Ground.light(edit self, ignition: Ignition) -> Bool {
+pub fn Ground.wait_until(edit self, time: Millis) {
   claim follows(old self, self)
-  claim result == (old self).can_light(ignition.cell, ignition.cause)
+
+  @now = time
+}
+
+// Sets a cell on fire, and returns true, if it has fuel left and the cause is there to light it.
+pub fn Ground.light(edit self, cell: Cell, cause: Cause) -> Bool {
+  claim follows(old self, self)
+  claim result == (old self).can_light(cell, cause)
   claim if result {
-    @ignitions == old @ignitions + [ignition] and @state(ignition.cell) == :burning
+    @ignitions == old @ignitions + [Ignition { cell, at: @now, cause }] and @state(cell) == :burning
   } else {
     identical(self, old self)
   }
 
-  if not @can_light(ignition.cell, ignition.cause) { return false }
+  if not @can_light(cell, cause) { return false }
 
-  index = @grid.index(ignition.cell)
+  index = @grid.index(cell)
   @states[index] = :burning
   @entries[index] = @ignitions.size
-  @ignitions.push(ignition)
+  @ignitions.push(Ignition { cell, at: @now, cause })
   true
 }
 
@@ -126,7 +137,9 @@ pub fn Ground.burn_out(edit self, cell: Cell) {
   require @state(cell) == :burning
   claim follows(old self, self)
 
-  @states[@grid.index(cell)] = :burned
+  index = @grid.index(cell)
+  @states[index] = :burned
+  @went_out_at[index] = @now
 }
 
 // Strips a cell of any unburned fuel.

@@ -1,12 +1,11 @@
 import ./grid { Grid }
-import ./ground { Ignition }
 
 // Returns a square of ground on which the cells with a 1 bit have caught fire.
 fn scorched(side: Size, bits: u64) -> Ground {
   var ground = Ground(Grid { columns: side, rows: side }, List.filled(side * side, true))
   for index in 0..side * side {
     cell = Cell { x: index % side, y: index / side }
-    if (bits >> index) & 1 == 1 { _ = ground.light(Ignition { cell, at: 0, cause: :start(0) }) }
+    if (bits >> index) & 1 == 1 { _ = ground.light(cell, :start(0)) }
   }
 
   ground

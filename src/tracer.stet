@@ -22,8 +22,6 @@ pub data Scene {
   ground: read Ground,
   // All the weather so far, oldest first.
   spells: [Spell],
-  // For each cell that has burned out, the minute when it did.
-  went_out_at: [F64],
 }
 
 // Two places that are this many cells apart differ only by rounding.
@@ -97,7 +95,7 @@ fn Scene.is_open(self, from: Cell, to: Cell, minute: F64) -> Bool {
 fn Scene.has_fuel(self, cell: Cell, minute: F64) -> Bool {
   match @ground.state(cell) {
     :unburned | :burning => true
-    :burned => minute <= @went_out_at[@ground.grid.index(cell)]
+    :burned => minute <= to_minutes(@ground.went_out_at[@ground.grid.index(cell)])
     :barren | :cleared => false
   }
 }
