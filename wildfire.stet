@@ -3,7 +3,7 @@
 
 import ./src/crew { Assignment, Crew, CrewStatus, is_out_of_the_fire }
 import ./src/evacuation { Event, NeighborhoodStatus, can_leave, continues }
-import ./src/fire { Fire }
+import ./src/fire { Fire, is_done_until, is_same_land }
 import ./src/grid { Cell }
 import ./src/ground { Ground, Ignition, State, follows }
 import ./src/perimeter { Ring, trace_perimeter }
@@ -25,6 +25,9 @@ pub data Scenario {
 pub type Exercise { ground: Ground, fire: Fire, town: Town, crews: List<Crew> = [] }
   // **Burned ground never burns again,** and no ignition's record is changed or lost.
   claim every method { follows(old @ground, @ground) }
+  // **Nothing is overdue.** The fire and the crews have done all that was due by now.
+  claim is_done_until(@fire, @ground.now) and is_same_land(@fire, @ground)
+  claim every crew in @crews { crew.status.phase != :working or crew.done_at > @ground.now }
   // **What's lost stays lost,** and the town keeps its layout.
   claim every method { continues(old @town.evacuation, @town.evacuation) }
   // **No crew is shown as working in a fire,** or where one has been since it began that cell.
@@ -68,6 +71,16 @@ export fn Exercise.advance_to(edit self, time: Millis) fails Problem {
 
 // Returns when a crew will next finish a cell, and which crew that is.
 fn next_to_finish(crews: [Crew]) -> (Millis, Int)? {
+  claim if result is some((due, index)) {
+    0 <= index < crews.size
+      and crews[index].status.phase == :working
+      and crews[index].done_at == due
+  }
+
+  claim every crew in crews {
+    crew.status.phase != :working or (result is some((due, _)) and due <= crew.done_at)
+  }
+
   var next: (Millis, Int)? = none
   for index, crew in crews {
     due = crew.due() else continue

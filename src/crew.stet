@@ -36,6 +36,8 @@ pub type Crew {
   cells: List<Cell>,
   current: Size = 0,
   minutes_per_cell: F64,
+  // When it will be done with its present cell.
+  pub readonly done_at: Millis,
 }
 
 pub fn Crew.new(assignment: Assignment, grid: Grid, cell_size: F64, now: Millis) -> Crew
@@ -45,28 +47,24 @@ pub fn Crew.new(assignment: Assignment, grid: Grid, cell_size: F64, now: Millis)
   if grid.first_outside(path) is some(cell) { fail :off_map(cell) }
   if not 1.0 <= meters_per_hour <= 100_000.0 { fail :bad_crew_speed }
 
+  minutes_per_cell = 60.0 * cell_size / meters_per_hour
   Crew {
     status: CrewStatus { phase: :working, cell: path[0], since: now },
     cells: cells_along(path),
-    minutes_per_cell: 60.0 * cell_size / meters_per_hour,
+    minutes_per_cell,
+    done_at: now + from_minutes(minutes_per_cell),
   }
 }
 
 // Returns when the crew will be done with its present cell, or none if it has stopped.
 pub fn Crew.due(self) -> Millis? {
-  if @status.phase != :working { return none }
-  length = if @current == 0 {
-    1.0
-  } else {
-    @cells[@current - 1].offset_to(@cells[@current]).length()
-  }
-
-  @status.since + from_minutes(length * @minutes_per_cell)
+  if @status.phase == :working { @done_at } else { none }
 }
 
 // Clears the present cell and moves on, unless the fire got there first. Call it when that's due.
 pub fn Crew.finish_cell(edit self, edit ground: Ground) {
-  claim follows(old ground, ground)
+  claim follows(old ground, ground) and ground.now == old ground.now
+  claim @status.phase != :working or @done_at > ground.now
 
   @notice_fire(ground)
   if @status.phase != :working { return }
@@ -74,7 +72,13 @@ pub fn Crew.finish_cell(edit self, edit ground: Ground) {
   ground.clear(@status.cell)
   @status.since = ground.now
   @current += 1
-  if @cells.get(@current) is some(next) { @status.cell = next } else { @status.phase = :finished }
+  next = @cells.get(@current) else {
+    @status.phase = :finished
+    return
+  }
+
+  @done_at = ground.now + from_minutes(@status.cell.offset_to(next).length() * @minutes_per_cell)
+  @status.cell = next
   @notice_fire(ground)
 }
 

@@ -32,6 +32,8 @@ pub data Ember {
 // Each cell has its own random numbers. So when an exercise is run again with other decisions, a
 // cell that catches in the same weather throws the same embers.
 pub fn loft(terrain: Terrain, from: Cell, air: Air, seed: u64) -> List<Ember> {
+  claim every ember in result { ember.delay > 0 }
+
   var embers = List<Ember>()
   wind_speed = air.wind.length()
   if wind_speed <= lofting_wind { return embers }

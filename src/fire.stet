@@ -58,6 +58,28 @@ pub type Fire {
   stalled: List<Run> = [],
   next_serial: Int = 0,
 }
+  claim is_heap(@queue.items(), is_sooner)
+
+// Whether the fire has done all that was due by a time.
+pub spec fn is_done_until(fire: Fire, time: Millis) -> Bool {
+  every pending in fire.queue.items() { pending.due > time }
+}
+
+// Whether all that's bare on the fire's map is barren in the record, and so never burns.
+pub spec fn is_same_land(fire: Fire, ground: Ground) -> Bool {
+  fire.terrain.grid == ground.grid
+    and fire.terrain.fuels.size == ground.states.size
+    and every index, fuel in fire.terrain.fuels {
+      if fuel == :bare { ground.states[index] == :barren }
+    }
+}
+
+// Whether all that's new in the queue is due after a time.
+spec fn only_adds_after(before: Fire, after: Fire, time: Millis) -> Bool {
+  identical(after.terrain, before.terrain) and every limit: Millis {
+    if limit <= time and is_done_until(before, limit) { is_done_until(after, limit) }
+  }
+}
 
 pub fn Fire.new(take terrain: Terrain, air: Air, seed: u64) -> Fire {
   Fire { terrain, spells: [Spell { air, since: 0.0 }], seed }
@@ -71,6 +93,8 @@ fn Fire.scene(self, ground: Ground) -> Scene {
 
 // Makes a scripted start, and returns false if the cell has nothing to burn.
 pub fn Fire.start(edit self, edit ground: Ground, cell: Cell, number: Int) -> Bool {
+  proved require is_same_land(self, ground)
+  claim only_adds_after(old self, self, ground.now) and ground.now == old ground.now
   claim follows(old ground, ground)
   claim if not result { identical(self, old self) and identical(ground, old ground) }
 
@@ -79,9 +103,23 @@ pub fn Fire.start(edit self, edit ground: Ground, cell: Cell, number: Int) -> Bo
 
 // Does all that's due up to and including `time`, and moves the ground's clock on to then.
 pub fn Fire.advance_to(edit self, edit ground: Ground, time: Millis) {
-  claim follows(old ground, ground)
+  proved require time >= ground.now
+    and is_done_until(self, ground.now)
+    and is_same_land(self, ground)
+  claim follows(old ground, ground) and identical(@terrain, old @terrain)
+  claim ground.now == time and is_done_until(self, time)
+  claim every entry in old ground.ignitions.size..ground.ignitions.size {
+    ground.ignitions[entry].at > old ground.now
+  }
 
   while @queue.peek() is some(next) and next.due <= time {
+    invariant follows(old ground, ground) and identical(@terrain, old @terrain)
+    invariant ground.now <= time and is_done_until(self, old ground.now)
+    invariant every pending in @queue.items() { pending.due >= ground.now }
+    invariant every entry in old ground.ignitions.size..ground.ignitions.size {
+      ground.ignitions[entry].at > old ground.now
+    }
+
     Pending { due, action, .. } = @queue.pop(is_sooner) else panic("the queue had an item")
     ground.wait_until(due)
     match action {
@@ -91,12 +129,15 @@ pub fn Fire.advance_to(edit self, edit ground: Ground, time: Millis) {
     }
   }
 
+  proof heap_root_is_minimum(@queue.items(), is_sooner)
   ground.wait_until(time)
 }
 
 // Each run keeps the ground that it has made, and covers the rest at its new speed. All that's due
 // by now has to have been done.
 pub fn Fire.change_weather(edit self, ground: Ground, air: Air) {
+  claim only_adds_after(old self, self, ground.now)
+
   // Timing the runs again would reorder ties, and a console may well repeat the weather each frame.
   if air.wind == @air().wind and air.moisture == @air().moisture { return }
   @spells.push(Spell { air, since: to_minutes(ground.now) })
@@ -115,12 +156,16 @@ pub fn Fire.change_weather(edit self, ground: Ground, air: Air) {
 }
 
 fn Fire.schedule(edit self, due: Millis, action: Action) {
+  claim only_adds_after(old self, self, due - 1)
+
   @queue.push(Pending { due, serial: @next_serial, action: Box.of(action) }, is_sooner)
   @next_serial += 1
 }
 
 // A new fire has no tail.
 fn Fire.light(edit self, edit ground: Ground, cell: Cell, cause: Cause, tail: Tracer?) -> Bool {
+  proved require is_same_land(self, ground)
+  claim only_adds_after(old self, self, ground.now) and ground.now == old ground.now
   claim follows(old ground, ground)
   claim if not result { identical(self, old self) and identical(ground, old ground) }
 
@@ -141,6 +186,8 @@ fn Fire.light(edit self, edit ground: Ground, cell: Cell, cause: Cause, tail: Tr
 }
 
 fn Fire.set_off(edit self, ground: Ground, run: Run) {
+  claim only_adds_after(old self, self, ground.now)
+
   if @terrain.fuel(run.to).dryness(@air().moisture) == 0.0 {
     @stalled.push(run)
     return
@@ -155,6 +202,8 @@ fn Fire.set_off(edit self, ground: Ground, run: Run) {
 }
 
 fn Fire.arrive(edit self, edit ground: Ground, run: Run) {
+  proved require is_same_land(self, ground)
+  claim only_adds_after(old self, self, ground.now) and ground.now == old ground.now
   claim follows(old ground, ground)
 
   if not is_open(ground, run.from, run.to) { return }
@@ -164,6 +213,8 @@ fn Fire.arrive(edit self, edit ground: Ground, run: Run) {
 }
 
 fn Fire.land(edit self, edit ground: Ground, ember: Ember) {
+  proved require is_same_land(self, ground)
+  claim only_adds_after(old self, self, ground.now) and ground.now == old ground.now
   claim follows(old ground, ground)
 
   if not ember.catches(@terrain.fuel(ember.to), @air()) { return }
@@ -179,6 +230,7 @@ fn is_open(ground: Ground, from: Cell, to: Cell) -> Bool {
 
 // A cell stays alight for as long as the front is still creeping out of it.
 fn Fire.try_burning_out(edit self, edit ground: Ground, cell: Cell) {
+  claim only_adds_after(old self, self, ground.now) and ground.now == old ground.now
   claim follows(old ground, ground)
 
   is_spreading = cell.neighbors().any(neighbor => {

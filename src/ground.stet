@@ -42,6 +42,19 @@ pub type Ground {
   }
   // **Every cause is real.**
   claim every entry in 0..@ignitions.size { is_explained(@ignitions, entry) }
+  // **The record is in order of time,** and nothing in it is in the future.
+  claim every later, ignition in @ignitions {
+    ignition.at <= @now and every earlier in 0..later { @ignitions[earlier].at <= ignition.at }
+  }
+  claim every index, state in @states {
+    if state == :burned {
+      @ignitions[@entries[index]].at <= @went_out_at[index] <= @now
+    }
+  }
+  // **A neighbor that's named was still burning.**
+  claim every ignition in @ignitions {
+    if ignition.cause is :neighbor(source) { was_alight(self, source, ignition.at) }
+  }
 
 spec fn is_on(grid: Grid, cell: Cell) -> Bool {
   0 <= cell.x < grid.columns and 0 <= cell.y < grid.rows
@@ -63,12 +76,39 @@ pub spec fn is_explained(ignitions: [Ignition], entry: Int) -> Bool {
   }
 }
 
+// When a cell caught fire, if it has.
+pub spec fn lit_at(ground: Ground, cell: Cell) -> Millis? {
+  if state_of(ground, cell) is not (:burning | :burned) { return none }
+  entry = try ground.entries.get(position(ground.grid, cell))
+  ground.ignitions.get(entry)?.at
+}
+
+// When a cell burned out, if it has.
+pub spec fn out_at(ground: Ground, cell: Cell) -> Millis? {
+  if state_of(ground, cell) != :burned { return none }
+  ground.went_out_at.get(position(ground.grid, cell))
+}
+
+// Whether a cell had caught by a time, and hadn't gone out before it.
+pub spec fn was_alight(ground: Ground, cell: Cell, time: Millis) -> Bool {
+  lit_at(ground, cell) is some(lit) and lit <= time and (out_at(ground, cell) else time) >= time
+}
+
+pub spec fn state_of(ground: Ground, cell: Cell) -> State {
+  if not is_on(ground.grid, cell) { return :barren }
+  ground.states.get(position(ground.grid, cell)) else :barren
+}
+
 // **Nothing burns again.** Unburned ground may become anything, and a fire may go out. No other
 // cell changes, and no record is changed or lost.
 pub spec fn follows(before: Ground, after: Ground) -> Bool {
   after.grid == before.grid
+    and after.now >= before.now
     and after.states.size == before.states.size
     and before.ignitions.is_prefix_of(after.ignitions)
+    and (every entry in before.ignitions.size..after.ignitions.size {
+      after.ignitions[entry].at >= before.now
+    })
     and every index, was in before.states {
       after.states[index] == was
         or was == :unburned
@@ -86,6 +126,8 @@ pub fn Ground.new(grid: Grid, has_fuel: [Bool]) -> Ground {
 
 // Returns a cell's state. Nothing burns beyond the edge of the map, so it's all barren there.
 pub fn Ground.state(self, cell: Cell) -> State {
+  claim result == state_of(self, cell)
+
   if @grid.has(cell) { @states[@grid.index(cell)] } else { :barren }
 }
 
@@ -101,6 +143,7 @@ pub fn Ground.ignition_of(self, cell: Cell) -> Ignition? {
 }
 
 pub fn Ground.wait_until(edit self, time: Millis) {
+  proved require time >= @now
   claim follows(old self, self)
 
   @now = time
