@@ -4,7 +4,7 @@
 import ./embers { Ember, loft }
 import ./fuel { traits }
 import ./grid { Cell }
-import ./ground { Cause, Ground, follows }
+import ./ground { Cause, Ground, follows, is_clear_of_breaks, state_of }
 import ./terrain { Terrain }
 import ./timing { Millis, from_minutes, minute, to_minutes }
 import ./tracer { Scene, Tracer }
@@ -164,6 +164,10 @@ fn Fire.schedule(edit self, due: Millis, action: Action) {
 
 // A new fire has no tail.
 fn Fire.light(edit self, edit ground: Ground, cell: Cell, cause: Cause, tail: Tracer?) -> Bool {
+  proved require if cause is :neighbor(source) and state_of(ground, source) == :burning {
+    is_clear_of_breaks(ground, source, cell)
+  }
+
   proved require is_same_land(self, ground)
   claim only_adds_after(old self, self, ground.now) and ground.now == old ground.now
   claim follows(old ground, ground)

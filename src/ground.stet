@@ -99,15 +99,30 @@ pub spec fn state_of(ground: Ground, cell: Cell) -> State {
   ground.states.get(position(ground.grid, cell)) else :barren
 }
 
+pub spec fn has_fuel(ground: Ground, cell: Cell) -> Bool {
+  state_of(ground, cell) is :unburned | :burning
+}
+
+// Whether a step starts from fuel, and doesn't pass between two cells that have none. A break's
+// cells each touch the next, so no such step gets across one.
+pub spec fn is_clear_of_breaks(ground: Ground, from: Cell, to: Cell) -> Bool {
+  has_fuel(ground, from)
+    and (has_fuel(ground, Cell { x: from.x, y: to.y })
+      or has_fuel(ground, Cell { x: to.x, y: from.y }))
+}
+
 // **Nothing burns again.** Unburned ground may become anything, and a fire may go out. No other
 // cell changes, and no record is changed or lost.
+// **The front crosses no break** that was there before.
 pub spec fn follows(before: Ground, after: Ground) -> Bool {
   after.grid == before.grid
     and after.now >= before.now
     and after.states.size == before.states.size
     and before.ignitions.is_prefix_of(after.ignitions)
     and (every entry in before.ignitions.size..after.ignitions.size {
-      after.ignitions[entry].at >= before.now
+      Ignition { cell, at, cause } = after.ignitions[entry]
+      at >= before.now
+        and (cause is not :neighbor(source) or is_clear_of_breaks(before, source, cell))
     })
     and every index, was in before.states {
       after.states[index] == was
@@ -151,6 +166,10 @@ pub fn Ground.wait_until(edit self, time: Millis) {
 
 // Sets a cell on fire, and returns true, if it has fuel left and the cause is there to light it.
 pub fn Ground.light(edit self, cell: Cell, cause: Cause) -> Bool {
+  proved require if cause is :neighbor(source) and state_of(self, source) == :burning {
+    is_clear_of_breaks(self, source, cell)
+  }
+
   claim follows(old self, self)
   claim result == (old self).can_light(cell, cause)
   claim if result {
