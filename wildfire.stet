@@ -1,7 +1,9 @@
 // A grass and brush fire for a tabletop exercise. The console describes the land, moves the clock,
 // and gives commands, each of which takes effect at the present moment.
 
-import ./src/crew { Assignment, Crew, CrewStatus, is_out_of_the_fire }
+import ./src/crew {
+  Assignment, Crew, CrewStatus, is_out_of_the_fire, is_truthful, is_truthful_so_far, stays_truthful,
+}
 import ./src/evacuation { Event, NeighborhoodStatus, can_leave, continues }
 import ./src/fire { Fire, is_done_until, is_same_land }
 import ./src/grid { Cell }
@@ -32,6 +34,8 @@ pub type Exercise { ground: Ground, fire: Fire, town: Town, crews: List<Crew> = 
   claim every method { continues(old @town.evacuation, @town.evacuation) }
   // **No crew is shown as working in a fire,** or where one has been since it began that cell.
   claim every crew in @crews { is_out_of_the_fire(crew.status, @ground) }
+  // **A crew is overrun just when the fire reaches it,** and gets no further.
+  claim every crew in @crews { is_truthful(crew, @ground) }
   // **A crew that has stopped keeps its status,** so nothing hides a burnover.
   claim every method {
     every number, was in old @crews {
@@ -60,11 +64,27 @@ export fn Exercise.advance_to(edit self, time: Millis) fails Problem {
 
   // The fire goes first, so it wins a tie for a cell.
   while next_to_finish(@crews) is some((due, crew)) and due <= time {
+    invariant every each in @crews { is_truthful_so_far(each, @ground) }
+
+    spec (earlier, crews) = (@ground, @crews)
     @fire.advance_to(edit @ground, due)
+    prove every each in @crews { is_truthful_so_far(each, @ground) } by {
+      stays_truthful(each, earlier, @ground)
+    }
+
+    spec burned = @ground
     @crews[crew].finish_cell(edit @ground)
+    prove every each in crews { is_truthful_so_far(each, @ground) } by {
+      stays_truthful(each, burned, @ground)
+    }
   }
 
+  spec earlier = @ground
   @fire.advance_to(edit @ground, time)
+  prove every each in @crews { is_truthful_so_far(each, @ground) } by {
+    stays_truthful(each, earlier, @ground)
+  }
+
   for edit crew in @crews { crew.notice_fire(@ground) }
   for ignition in @ground.ignitions[already_lit..] { @town.notice(ignition) }
 }

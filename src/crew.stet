@@ -1,7 +1,11 @@
 // A crew that cuts a firebreak one cell wide.
 
+part proofs/crew
+
 import ./grid { Cell, Grid, cells_along }
-import ./ground { Ground, follows }
+import ./ground {
+  Ground, follows, is_all_later, keeps_its_times, lit_at, out_at, state_of, was_alight,
+}
 import ./problem { Problem }
 import ./timing { Millis, from_minutes }
 
@@ -33,15 +37,57 @@ pub spec fn is_out_of_the_fire(status: CrewStatus, ground: Ground) -> Bool {
 
 pub type Crew {
   pub readonly status: CrewStatus,
-  cells: List<Cell>,
-  current: Size = 0,
+  pub readonly cells: List<Cell>,
+  // How many of those it has finished.
+  pub readonly current: Size = 0,
   minutes_per_cell: F64,
   // When it will be done with its present cell.
   pub readonly done_at: Millis,
+  // When it set out, and then when it finished each cell.
+  pub readonly began: ProofOnly<List<Millis>>,
+}
+  claim 0 < @cells.size and @current <= @cells.size and @began.size == @current + 1
+  claim (@status.phase == :finished) == (@current == @cells.size)
+  claim @status.cell == @cells[min(@current, @cells.size - 1)]
+  claim if @status.phase is :working | :finished { @status.since == @began[@current] }
+
+// **A crew's status is true to the fire.**
+pub spec fn is_truthful(crew: Crew, ground: Ground) -> Bool {
+  CrewStatus { phase, cell, since } = crew.status
+  began = crew.began[crew.current]
+  has_left_a_break(crew, ground) and began <= since <= ground.now and match phase {
+    :working => lit_at(ground, cell) is none or was_out_by(ground, cell, began)
+    :finished => true
+    // It was overrun at the first moment that its cell was alight.
+    :overrun => lit_at(ground, cell) is some(lit)
+      and since == max(lit, began)
+      and was_alight(ground, cell, since)
+    // A start in the same millisecond may have come just after the recall.
+    :recalled => (lit_at(ground, cell) else since) >= since or was_out_by(ground, cell, began)
+  }
+}
+
+// Each cell that a crew has finished is bare or cleared, and so never burns, or else it had burned
+// out before the crew began it.
+pub spec fn has_left_a_break(crew: Crew, ground: Ground) -> Bool {
+  every index in 0..crew.current {
+    state_of(ground, crew.cells[index]) is :barren | :cleared
+      or was_out_by(ground, crew.cells[index], crew.began[index])
+  }
+}
+
+spec fn was_out_by(ground: Ground, cell: Cell, time: Millis) -> Bool {
+  out_at(ground, cell) is some(out) and out <= time
 }
 
 pub fn Crew.new(assignment: Assignment, grid: Grid, cell_size: F64, now: Millis) -> Crew
     fails Problem {
+  claim if succeeds {
+    result.status == CrewStatus { phase: :working, cell: assignment.path[0], since: now }
+      and result.current == 0
+      and result.done_at > now
+  }
+
   Assignment { path, meters_per_hour } = assignment
   if path.is_empty() { fail :empty_path }
   if grid.first_outside(path) is some(cell) { fail :off_map(cell) }
@@ -53,6 +99,7 @@ pub fn Crew.new(assignment: Assignment, grid: Grid, cell_size: F64, now: Millis)
     cells: cells_along(path),
     minutes_per_cell,
     done_at: now + from_minutes(minutes_per_cell),
+    began: proof_only([now]),
   }
 }
 
@@ -63,13 +110,20 @@ pub fn Crew.due(self) -> Millis? {
 
 // Clears the present cell and moves on, unless the fire got there first. Call it when that's due.
 pub fn Crew.finish_cell(edit self, edit ground: Ground) {
+  proved require is_truthful_so_far(self, ground)
+  claim is_truthful_so_far(self, ground)
   claim follows(old ground, ground) and ground.now == old ground.now
+  claim ground.ignitions == old ground.ignitions
+  claim old @status.phase == :working or @status == old @status
   claim @status.phase != :working or @done_at > ground.now
 
   @notice_fire(ground)
   if @status.phase != :working { return }
 
+  spec before = ground
   ground.clear(@status.cell)
+  proof stays_truthful(self, before, ground)
+  @began = proof_only(@began + [ground.now])
   @status.since = ground.now
   @current += 1
   next = @cells.get(@current) else {
@@ -85,7 +139,14 @@ pub fn Crew.finish_cell(edit self, edit ground: Ground) {
 // Stops a working crew as of the first moment that its cell was burning, if there has been one.
 // Ground that had burned out before the crew got there is part of the break, and it carries on.
 pub fn Crew.notice_fire(edit self, ground: Ground) {
+  proved require is_ready_to_look(self, ground)
+  claim is_truthful(self, ground)
   claim is_out_of_the_fire(@status, ground)
+  claim @cells == old @cells
+    and @current == old @current
+    and @done_at == old @done_at
+    and @began == old @began
+  claim @status.phase == old @status.phase or @status.phase == :overrun
   claim old @status.phase == :working or @status == old @status
 
   if @status.phase != :working { return }

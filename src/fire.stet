@@ -4,7 +4,7 @@
 import ./embers { Ember, loft }
 import ./fuel { traits }
 import ./grid { Cell }
-import ./ground { Cause, Ground, follows, is_clear_of_breaks, state_of }
+import ./ground { Cause, Ground, Ignition, follows, is_all_later, is_clear_of_breaks, state_of }
 import ./terrain { Terrain }
 import ./timing { Millis, from_minutes, minute, to_minutes }
 import ./tracer { Scene, Tracer }
@@ -93,6 +93,16 @@ fn Fire.scene(self, ground: Ground) -> Scene {
 
 // Makes a scripted start, and returns false if the cell has nothing to burn.
 pub fn Fire.start(edit self, edit ground: Ground, cell: Cell, number: Int) -> Bool {
+  claim result == (state_of(old ground, cell) == :unburned)
+  claim if result {
+    ground.ignitions
+        == old ground.ignitions + [Ignition { cell, at: ground.now, cause: :start(number) }]
+      and every other: Cell {
+        state_of(ground, other)
+          == if other == cell { :burning } else { state_of(old ground, other) }
+      }
+  }
+
   proved require is_same_land(self, ground)
   claim only_adds_after(old self, self, ground.now) and ground.now == old ground.now
   claim follows(old ground, ground)
@@ -108,17 +118,13 @@ pub fn Fire.advance_to(edit self, edit ground: Ground, time: Millis) {
     and is_same_land(self, ground)
   claim follows(old ground, ground) and identical(@terrain, old @terrain)
   claim ground.now == time and is_done_until(self, time)
-  claim every entry in old ground.ignitions.size..ground.ignitions.size {
-    ground.ignitions[entry].at > old ground.now
-  }
+  claim is_all_later(old ground, ground)
 
   while @queue.peek() is some(next) and next.due <= time {
     invariant follows(old ground, ground) and identical(@terrain, old @terrain)
     invariant ground.now <= time and is_done_until(self, old ground.now)
     invariant every pending in @queue.items() { pending.due >= ground.now }
-    invariant every entry in old ground.ignitions.size..ground.ignitions.size {
-      ground.ignitions[entry].at > old ground.now
-    }
+    invariant is_all_later(old ground, ground)
 
     Pending { due, action, .. } = @queue.pop(is_sooner) else panic("the queue had an item")
     ground.wait_until(due)

@@ -1,6 +1,8 @@
 // The record of what has burned, and why. The rest of the model only proposes changes to it, so the
 // rules here hold whatever the wind, the embers and the crews do.
 
+part proofs/ground
+
 import ./timing { Millis }
 import ./grid { Cell, Grid }
 
@@ -125,10 +127,22 @@ pub spec fn follows(before: Ground, after: Ground) -> Bool {
         and (cause is not :neighbor(source) or is_clear_of_breaks(before, source, cell))
     })
     and every index, was in before.states {
-      after.states[index] == was
-        or was == :unburned
-        or (was == :burning and after.states[index] == :burned)
+      (after.states[index] == was
+          or was == :unburned
+          or (was == :burning and after.states[index] == :burned))
+        and if was == :burned {
+          after.went_out_at[index] == before.went_out_at[index]
+        } else {
+          after.states[index] != :burned or after.went_out_at[index] >= before.now
+        }
     }
+}
+
+// Whether each new ignition came after the earlier record's clock, and not in the same millisecond.
+pub spec fn is_all_later(before: Ground, after: Ground) -> Bool {
+  every entry in before.ignitions.size..after.ignitions.size {
+    after.ignitions[entry].at > before.now
+  }
 }
 
 pub fn Ground.new(grid: Grid, has_fuel: [Bool]) -> Ground {
@@ -151,6 +165,7 @@ pub fn Ground.has_caught(self, cell: Cell) -> Bool { @state(cell) is :burning | 
 // Returns when and how a cell caught fire, or none if it hasn't.
 pub fn Ground.ignition_of(self, cell: Cell) -> Ignition? {
   claim (result is not none) == @has_caught(cell)
+  claim result?.at == lit_at(self, cell)
   claim if result is some(ignition) { ignition.cell == cell and @ignitions.has(ignition) }
 
   if not @has_caught(cell) { return none }
@@ -206,7 +221,9 @@ pub fn Ground.burn_out(edit self, cell: Cell) {
 
 // Strips a cell of any unburned fuel.
 pub fn Ground.clear(edit self, cell: Cell) {
-  claim follows(old self, self)
+  claim follows(old self, self) and @ignitions == old @ignitions and @now == old @now
+  claim state_of(self, cell)
+    == if state_of(old self, cell) == :unburned { :cleared } else { state_of(old self, cell) }
 
   if @state(cell) == :unburned { @states[@grid.index(cell)] = :cleared }
 }
