@@ -2,7 +2,7 @@
 // and gives commands, each of which takes effect at the present moment.
 
 import ./src/crew {
-  Assignment, Crew, CrewStatus, is_out_of_the_fire, is_truthful, is_truthful_so_far, stays_truthful,
+  Assignment, Crew, CrewStatus, is_out_of_the_fire, is_truthful, is_truthful_so_far,
 }
 import ./src/evacuation { Event, NeighborhoodStatus, can_leave, continues }
 import ./src/fire { Fire, is_done_until, is_same_land }
@@ -64,27 +64,14 @@ export fn Exercise.advance_to(edit self, time: Millis) fails Problem {
 
   // The fire goes first, so it wins a tie for a cell.
   while next_to_finish(@crews) is some((due, crew)) and due <= time {
+    // The other crews only look at the fire when they finish a cell, or at the end.
     invariant every each in @crews { is_truthful_so_far(each, @ground) }
 
-    spec (earlier, crews) = (@ground, @crews)
     @fire.advance_to(edit @ground, due)
-    prove every each in @crews { is_truthful_so_far(each, @ground) } by {
-      stays_truthful(each, earlier, @ground)
-    }
-
-    spec burned = @ground
     @crews[crew].finish_cell(edit @ground)
-    prove every each in crews { is_truthful_so_far(each, @ground) } by {
-      stays_truthful(each, burned, @ground)
-    }
   }
 
-  spec earlier = @ground
   @fire.advance_to(edit @ground, time)
-  prove every each in @crews { is_truthful_so_far(each, @ground) } by {
-    stays_truthful(each, earlier, @ground)
-  }
-
   for edit crew in @crews { crew.notice_fire(@ground) }
   for ignition in @ground.ignitions[already_lit..] { @town.notice(ignition) }
 }

@@ -3,9 +3,7 @@
 part proofs/crew
 
 import ./grid { Cell, Grid, cells_along }
-import ./ground {
-  Ground, follows, is_all_later, keeps_its_times, lit_at, out_at, state_of, was_alight,
-}
+import ./ground { Ground, follows, lit_at, out_at, state_of, was_alight }
 import ./problem { Problem }
 import ./timing { Millis, from_minutes }
 
@@ -120,9 +118,7 @@ pub fn Crew.finish_cell(edit self, edit ground: Ground) {
   @notice_fire(ground)
   if @status.phase != :working { return }
 
-  spec before = ground
   ground.clear(@status.cell)
-  proof stays_truthful(self, before, ground)
   @began = proof_only(@began + [ground.now])
   @status.since = ground.now
   @current += 1

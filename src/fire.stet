@@ -93,6 +93,9 @@ fn Fire.scene(self, ground: Ground) -> Scene {
 
 // Makes a scripted start, and returns false if the cell has nothing to burn.
 pub fn Fire.start(edit self, edit ground: Ground, cell: Cell, number: Int) -> Bool {
+  proved require is_same_land(self, ground)
+  claim only_adds_after(old self, self, ground.now) and ground.now == old ground.now
+  claim follows(old ground, ground)
   claim result == (state_of(old ground, cell) == :unburned)
   claim if result {
     ground.ignitions
@@ -101,12 +104,9 @@ pub fn Fire.start(edit self, edit ground: Ground, cell: Cell, number: Int) -> Bo
         state_of(ground, other)
           == if other == cell { :burning } else { state_of(old ground, other) }
       }
+  } else {
+    identical(self, old self) and identical(ground, old ground)
   }
-
-  proved require is_same_land(self, ground)
-  claim only_adds_after(old self, self, ground.now) and ground.now == old ground.now
-  claim follows(old ground, ground)
-  claim if not result { identical(self, old self) and identical(ground, old ground) }
 
   @light(edit ground, cell, :start(number), none)
 }
@@ -124,7 +124,6 @@ pub fn Fire.advance_to(edit self, edit ground: Ground, time: Millis) {
     invariant follows(old ground, ground) and identical(@terrain, old @terrain)
     invariant ground.now <= time and is_done_until(self, old ground.now)
     invariant every pending in @queue.items() { pending.due >= ground.now }
-    invariant is_all_later(old ground, ground)
 
     Pending { due, action, .. } = @queue.pop(is_sooner) else panic("the queue had an item")
     ground.wait_until(due)

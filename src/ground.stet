@@ -1,8 +1,6 @@
 // The record of what has burned, and why. The rest of the model only proposes changes to it, so the
 // rules here hold whatever the wind, the embers and the crews do.
 
-part proofs/ground
-
 import ./timing { Millis }
 import ./grid { Cell, Grid }
 

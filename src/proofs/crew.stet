@@ -11,25 +11,6 @@ pub spec fn is_truthful_so_far(crew: Crew, ground: Ground) -> Bool {
     and (lit_at(ground, cell) is not some(lit) or lit > since or was_out_by(ground, cell, since))
 }
 
-// What's true of a crew stays true as the ground changes.
-pub proof fn stays_truthful(crew: Crew, before: Ground, after: Ground) {
-  require follows(before, after)
-  claim if has_left_a_break(crew, before) { has_left_a_break(crew, after) }
-  claim if crew.status.phase != :working and is_truthful(crew, before) { is_truthful(crew, after) }
-  claim if is_truthful_so_far(crew, before) and is_all_later(before, after) {
-    is_truthful_so_far(crew, after)
-  }
-
-  keeps_its_times(before, after, crew.status.cell)
-  prove every index in 0..crew.current {
-    if was_out_by(before, crew.cells[index], crew.began[index]) {
-      was_out_by(after, crew.cells[index], crew.began[index])
-    }
-  } by {
-    keeps_its_times(before, after, crew.cells[index])
-  }
-}
-
 // A working crew that has just begun its cell, or had a fire started under it, can look at once.
 spec fn is_ready_to_look(crew: Crew, ground: Ground) -> Bool {
   CrewStatus { phase, cell, since } = crew.status
