@@ -2,18 +2,19 @@
 // and gives commands, each of which takes effect at the present moment.
 
 import ./src/crew {
-  Assignment, Crew, CrewStatus, is_out_of_the_fire, is_truthful, is_truthful_so_far,
+  Assignment, Crew, CrewPhase, CrewStatus, is_out_of_the_fire, is_real_assignment, is_truthful,
+  is_truthful_so_far,
 }
 import ./src/evacuation { Event, NeighborhoodStatus, can_leave, continues }
-import ./src/fire { Fire, is_done_until, is_same_land }
-import ./src/grid { Cell }
-import ./src/ground { Ground, Ignition, State, follows }
+import ./src/fire { Fire, is_done_until, is_same_land, present_air }
+import ./src/grid { Cell, cells_along }
+import ./src/ground { Ground, Ignition, State, follows, state_of }
 import ./src/perimeter { Ring, trace_perimeter }
 import ./src/problem { Problem }
 import ./src/terrain { Landscape, Terrain }
 import ./src/timing { Millis, end_of_time }
 import ./src/town { Town, TownPlan, is_as_planned }
-import ./src/weather { Air, Weather }
+import ./src/weather { Air, Weather, is_real_weather, is_same_air }
 
 // All that an exercise begins with. The library copies what it needs.
 pub data Scenario {
@@ -36,6 +37,17 @@ pub type Exercise { ground: Ground, fire: Fire, town: Town, crews: List<Crew> = 
   claim every crew in @crews { is_out_of_the_fire(crew.status, @ground) }
   // **A crew is overrun just when the fire reaches it,** and gets no further.
   claim every crew in @crews { is_truthful(crew, @ground) }
+  // **A crew keeps its orders,** and is only recalled by the console.
+  claim every method {
+    every number, was in old @crews { number < @crews.size and @crews[number].cells == was.cells }
+  }
+  claim every method except [recall_crew] {
+    every number, crew in @crews {
+      if crew.status.phase == :recalled { (old @crews).get(number)?.status == crew.status }
+    }
+  }
+  // **The weather only changes when the console says so.**
+  claim every method except [set_weather] { identical(@fire.spells, old @fire.spells) }
   // **A crew that has stopped keeps its status,** so nothing hides a burnover.
   claim every method {
     every number, was in old @crews {
@@ -99,7 +111,17 @@ fn next_to_finish(crews: [Crew]) -> (Millis, Int)? {
 
 // Starts a fire in a cell that has unburned fuel. Its cause will be `start`, with this number.
 export fn Exercise.ignite(edit self, cell: Cell, number: Int) fails Problem {
+  claim succeeds == (state_of(old @ground, cell) == :unburned)
   claim if fails { identical(self, old self) }
+  claim if succeeds {
+    @ground.now == old @ground.now
+      and @ground.ignitions
+        == old @ground.ignitions + [Ignition { cell, at: @ground.now, cause: :start(number) }]
+      and every other: Cell {
+        state_of(@ground, other)
+          == if other == cell { :burning } else { state_of(old @ground, other) }
+      }
+  }
 
   if not @ground.grid.has(cell) { fail :off_map(cell) }
   if not @fire.start(edit @ground, cell, number) { fail :nothing_to_burn(cell) }
@@ -109,7 +131,10 @@ export fn Exercise.ignite(edit self, cell: Cell, number: Int) fails Problem {
 
 // Changes the weather from now on.
 export fn Exercise.set_weather(edit self, weather: Weather) fails Problem {
+  claim succeeds == is_real_weather(weather)
   claim if fails { identical(self, old self) }
+  claim if succeeds { is_same_air(present_air(@fire), Air(weather)) }
+  claim identical(self, Exercise { ..old self, fire: @fire })
 
   air = Air(weather)
   @fire.change_weather(@ground, air)
@@ -117,7 +142,19 @@ export fn Exercise.set_weather(edit self, weather: Weather) fails Problem {
 
 // Sets a new crew to work at the start of its path, and returns its position in `crews`.
 export fn Exercise.send_crew(edit self, assignment: Assignment) -> Int fails Problem {
+  claim succeeds == is_real_assignment(assignment, old @ground.grid)
   claim if fails { identical(self, old self) }
+  claim if succeeds {
+    start = assignment.path[0]
+    phase = if state_of(@ground, start) == :burning { CrewPhase.overrun } else { :working }
+    result == old @crews.size
+      and @crews.size == result + 1
+      and identical(@crews[..result], old @crews)
+      and @crews[result].status == CrewStatus { phase, cell: start, since: @ground.now }
+      and @crews[result].cells == cells_along(assignment.path)
+  }
+
+  claim identical(self, Exercise { ..old self, crews: @crews })
 
   var crew = Crew(assignment, @ground.grid, @fire.terrain.cell_size, @ground.now)
   crew.notice_fire(@ground)
@@ -127,7 +164,18 @@ export fn Exercise.send_crew(edit self, assignment: Assignment) -> Int fails Pro
 
 // Stops a crew, unless it has stopped already. What it has cleared stays clear.
 export fn Exercise.recall_crew(edit self, crew: Int) fails Problem {
+  claim succeeds == (0 <= crew < old @crews.size)
   claim if fails { identical(self, old self) }
+  claim @crews.size == old @crews.size and every number, was in old @crews {
+    @crews[number].status
+      == if number == crew and was.status.phase == :working {
+        CrewStatus { ..was.status, phase: :recalled, since: @ground.now }
+      } else {
+        was.status
+      }
+  }
+
+  claim identical(self, Exercise { ..old self, crews: @crews })
 
   if not 0 <= crew < @crews.size { fail :unknown_crew(crew) }
   @crews[crew].recall(@ground.now)

@@ -2,7 +2,7 @@
 
 part proofs/crew
 
-import ./grid { Cell, Grid, cells_along }
+import ./grid { Cell, Grid, cells_along, is_on }
 import ./ground { Ground, follows, lit_at, out_at, state_of, was_alight }
 import ./problem { Problem }
 import ./timing { Millis, from_minutes }
@@ -78,10 +78,18 @@ spec fn was_out_by(ground: Ground, cell: Cell, time: Millis) -> Bool {
   out_at(ground, cell) is some(out) and out <= time
 }
 
+pub spec fn is_real_assignment(assignment: Assignment, grid: Grid) -> Bool {
+  assignment.path.size > 0
+    and (every cell in assignment.path { is_on(grid, cell) })
+    and 1.0 <= assignment.meters_per_hour <= 100_000.0
+}
+
 pub fn Crew.new(assignment: Assignment, grid: Grid, cell_size: F64, now: Millis) -> Crew
     fails Problem {
+  claim succeeds == is_real_assignment(assignment, grid)
   claim if succeeds {
     result.status == CrewStatus { phase: :working, cell: assignment.path[0], since: now }
+      and result.cells == cells_along(assignment.path)
       and result.current == 0
       and result.done_at > now
   }
@@ -111,7 +119,8 @@ pub fn Crew.finish_cell(edit self, edit ground: Ground) {
   proved require is_truthful_so_far(self, ground)
   claim is_truthful_so_far(self, ground)
   claim follows(old ground, ground) and ground.now == old ground.now
-  claim ground.ignitions == old ground.ignitions
+  claim ground.ignitions == old ground.ignitions and @cells == old @cells
+  claim if @status.phase == :recalled { old @status.phase == :recalled }
   claim old @status.phase == :working or @status == old @status
   claim @status.phase != :working or @done_at > ground.now
 

@@ -8,7 +8,7 @@ import ./ground { Cause, Ground, Ignition, follows, is_all_later, is_clear_of_br
 import ./terrain { Terrain }
 import ./timing { Millis, from_minutes, minute, to_minutes }
 import ./tracer { Scene, Tracer }
-import ./weather { Air, Spell }
+import ./weather { Air, Spell, is_same_air }
 
 // A fire can only step to eight neighbors. If each step were timed on its own, a fire whose wind
 // fell between two of those directions would zigzag along its slow flanks, and reach the town at
@@ -51,7 +51,7 @@ fn is_sooner(a: Pending, b: Pending) -> Bool { (a.due, a.serial) < (b.due, b.ser
 pub type Fire {
   pub readonly terrain: Terrain,
   // All the weather so far, since a line can begin before the latest change.
-  spells: List<Spell>,
+  pub readonly spells: List<Spell>,
   seed: u64,
   queue: Heap<Pending> = Heap(),
   // Runs into fuel that's too wet, which go on if it dries before their cells burn out.
@@ -59,6 +59,11 @@ pub type Fire {
   next_serial: Int = 0,
 }
   claim is_heap(@queue.items(), is_sooner)
+  claim @spells.size > 0
+  claim every method except [change_weather] { identical(@spells, old @spells) }
+
+// The latest weather that the console has given.
+pub spec fn present_air(fire: Fire) -> Air { fire.spells[fire.spells.size - 1].air }
 
 // Whether the fire has done all that was due by a time.
 pub spec fn is_done_until(fire: Fire, time: Millis) -> Bool {
@@ -142,6 +147,7 @@ pub fn Fire.advance_to(edit self, edit ground: Ground, time: Millis) {
 // by now has to have been done.
 pub fn Fire.change_weather(edit self, ground: Ground, air: Air) {
   claim only_adds_after(old self, self, ground.now)
+  claim is_same_air(present_air(self), air)
 
   // Timing the runs again would reorder ties, and a console may well repeat the weather each frame.
   if air.wind == @air().wind and air.moisture == @air().moisture { return }

@@ -7,6 +7,10 @@ pub data Cell { x: Int, y: Int }
 
 pub data Grid { columns: Size, rows: Size }
 
+pub spec fn is_on(grid: Grid, cell: Cell) -> Bool {
+  0 <= cell.x < grid.columns and 0 <= cell.y < grid.rows
+}
+
 pub fn Grid.has(self, cell: Cell) -> Bool { 0 <= cell.x < @columns and 0 <= cell.y < @rows }
 
 pub fn Grid.first_outside(self, cells: [Cell]) -> Cell? {

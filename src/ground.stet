@@ -2,7 +2,7 @@
 // rules here hold whatever the wind, the embers and the crews do.
 
 import ./timing { Millis }
-import ./grid { Cell, Grid }
+import ./grid { Cell, Grid, is_on }
 
 // What a cell is like now. A `barren` one never had fuel, and a crew has stripped a `cleared` one.
 pub type State = unburned | barren | cleared | burning | burned
@@ -55,10 +55,6 @@ pub type Ground {
   claim every ignition in @ignitions {
     if ignition.cause is :neighbor(source) { was_alight(self, source, ignition.at) }
   }
-
-spec fn is_on(grid: Grid, cell: Cell) -> Bool {
-  0 <= cell.x < grid.columns and 0 <= cell.y < grid.rows
-}
 
 spec fn position(grid: Grid, cell: Cell) -> Int { cell.y * grid.columns + cell.x }
 
