@@ -13,7 +13,7 @@ import ./src/perimeter { Ring, trace_perimeter }
 import ./src/problem { Problem }
 import ./src/terrain { Landscape, Terrain }
 import ./src/timing { Millis, end_of_time }
-import ./src/town { Town, TownPlan, is_as_planned }
+import ./src/town { Town, TownPlan, is_as_planned, keeps_its_zones, watches_as_planned }
 import ./src/weather { Air, Weather, is_real_weather, is_same_air }
 
 // All that an exercise begins with. The library copies what it needs.
@@ -31,8 +31,11 @@ pub type Exercise { ground: Ground, fire: Fire, town: Town, crews: List<Crew> = 
   // **Nothing is overdue.** The fire and the crews have done all that was due by now.
   claim is_done_until(@fire, @ground.now) and is_same_land(@fire, @ground)
   claim every crew in @crews { crew.status.phase != :working or crew.done_at > @ground.now }
+  // **The town has seen every ignition,** so its own claims are about the whole fire.
+  claim @town.seen == @ground.ignitions
   // **What's lost stays lost,** and the town keeps its layout.
   claim every method { continues(old @town.evacuation, @town.evacuation) }
+  claim every method { keeps_its_zones(old @town, @town) }
   // **No crew is shown as working in a fire,** or where one has been since it began that cell.
   claim every crew in @crews { is_out_of_the_fire(crew.status, @ground) }
   // **A crew is overrun just when the fire reaches it,** and gets no further.
@@ -58,6 +61,9 @@ pub type Exercise { ground: Ground, fire: Fire, town: Town, crews: List<Crew> = 
 // Begins an exercise at time 0, with nothing burning.
 export fn Exercise.new(scenario: Scenario) -> Exercise fails Problem {
   claim if succeeds { is_as_planned(result.town, scenario.town) }
+  claim if succeeds {
+    watches_as_planned(result.town, scenario.town, scenario.landscape.cell_size)
+  }
 
   terrain = Terrain(scenario.landscape)
   ground = Ground(terrain.grid, terrain.fuels.map(fuel => fuel != :bare))

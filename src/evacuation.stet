@@ -61,16 +61,54 @@ pub type Evacuation {
   }
   // **No false alarm.** An event that says so agrees with the neighborhood's own record.
   claim tells_no_lie(@events, @milestones)
+  // **Each closure, warning and cut-off is announced,** and nothing is announced twice.
+  claim is_told_once(@events)
+  claim every road, is_open in @network.is_open {
+    is_open == (told(@events, :road_closed, road) is none)
+  }
+  claim every number, reached in @milestones {
+    told(@events, :warned, number)?.at == reached.warned_at
+      and told(@events, :cut_off, number)?.at == reached.cut_off_at
+  }
   claim every method { continues(old self, self) }
+
+// The event that says that something has happened to a road, a trigger or a neighborhood.
+pub spec fn told(events: [Event], kind: EventKind, subject: Int) -> Event? {
+  events.first_where(event => event.kind == kind and event.subject == subject)
+}
+
+spec fn is_told_once(events: [Event]) -> Bool {
+  every later, event in events {
+    every earlier in 0..later {
+      events[earlier].kind != event.kind or events[earlier].subject != event.subject
+    }
+  }
+}
+
+// Whether an event is dated by a cause and names its cell, or else there's neither.
+pub spec fn reports(event: Event?, cause: Ignition?) -> Bool {
+  event?.at == cause?.at and event?.fire == cause?.cell
+}
+
+// Whether events have only been added, and each new one reports this cause.
+pub spec fn adds_reports(before: [Event], after: [Event], cause: Ignition) -> Bool {
+  before.is_prefix_of(after)
+    and every index in before.size..after.size { reports(after[index], cause) }
+}
+
+pub spec fn is_told(events: [Event], kind: EventKind, subject: Int) -> Bool {
+  told(events, kind, subject) is not none
+}
 
 pub spec fn can_leave(network: Network, neighborhood: Neighborhood) -> Bool {
   any exit in neighborhood.exits { has_way_out(network, exit) }
 }
 
-// The town's layout is the same, no road has reopened, and no neighborhood's time has been changed.
+// The town's layout is the same, no road has reopened, and no event or time has been changed.
 pub spec fn continues(before: Evacuation, after: Evacuation) -> Bool {
   has_fewer_roads(before.network, after.network)
     and after.neighborhoods == before.neighborhoods
+    and before.events.is_prefix_of(after.events)
     and every number, was in before.milestones {
       (was.warned_at is none or after.milestones[number].warned_at == was.warned_at)
         and (was.cut_off_at is none or after.milestones[number].cut_off_at == was.cut_off_at)
@@ -78,7 +116,9 @@ pub spec fn continues(before: Evacuation, after: Evacuation) -> Bool {
 }
 
 pub fn Evacuation.new(take network: Network, take neighborhoods: List<Neighborhood>) -> Evacuation {
+  proved require network.is_open.all(is_open => is_open)
   claim result.network == network and result.neighborhoods == neighborhoods
+  claim every event in result.events { event.kind == :cut_off and event.at == 0 }
 
   var milestones = List.filled(neighborhoods.size, Milestones {}), events = List<Event>()
   mark_cut_off(network, neighborhoods, edit milestones, edit events, 0, none)
@@ -88,6 +128,15 @@ pub fn Evacuation.new(take network: Network, take neighborhoods: List<Neighborho
 // Closes a road that's open, for good, because of a fire beside it.
 pub fn Evacuation.close_road(edit self, road: Int, cause: Ignition) {
   require @network.is_open[road]
+
+  claim adds_reports(old @events, @events, cause)
+  claim every kind: EventKind {
+    every subject: Int {
+      kind == :cut_off
+        or is_told(@events, kind, subject)
+          == (is_told(old @events, kind, subject) or (kind == :road_closed and subject == road))
+    }
+  }
 
   // A neighborhood's time is that of the closure that took its last way out.
   claim every number, was in old @milestones {
@@ -101,11 +150,30 @@ pub fn Evacuation.close_road(edit self, road: Int, cause: Ignition) {
 }
 
 pub fn Evacuation.cross_trigger(edit self, trigger: Int, neighborhoods: [Int], cause: Ignition) {
+  proved require not is_told(@events, :trigger_crossed, trigger)
+  claim adds_reports(old @events, @events, cause) and identical(@network, old @network)
+  claim every kind: EventKind {
+    every subject: Int {
+      is_told(@events, kind, subject)
+        == (is_told(old @events, kind, subject)
+          or (kind == :trigger_crossed and subject == trigger)
+          or (kind == :warned and neighborhoods.has(subject)))
+    }
+  }
+
   @events.push(Event { at: cause.at, kind: :trigger_crossed, subject: trigger, fire: cause.cell })
   for number in neighborhoods { @warn(number, cause) }
 }
 
 fn Evacuation.warn(edit self, number: Int, cause: Ignition) {
+  claim adds_reports(old @events, @events, cause) and identical(@network, old @network)
+  claim every kind: EventKind {
+    every subject: Int {
+      is_told(@events, kind, subject)
+        == (is_told(old @events, kind, subject) or (kind == :warned and subject == number))
+    }
+  }
+
   if @milestones[number].warned_at is not none { return }
   @milestones[number].warned_at = cause.at
   @events.push(Event { at: cause.at, kind: :warned, subject: number, fire: cause.cell })
@@ -121,7 +189,17 @@ fn mark_cut_off(
 ) {
   proved require milestones.size == neighborhoods.size
   proved require tells_no_lie(events, milestones)
+  proved require is_told_once(events)
   claim milestones.size == old milestones.size and tells_no_lie(events, milestones)
+  claim is_told_once(events) and (old events).is_prefix_of(events)
+  claim every index in old events.size..events.size {
+    events[index].kind == :cut_off and events[index].at == at and events[index].fire == fire
+  }
+
+  claim every number, was in old milestones {
+    milestones[number] == was or is_told(events, :cut_off, number)
+  }
+
   claim every number, was in old milestones {
     milestones[number] == marked(was, can_leave(network, neighborhoods[number]), at)
   }

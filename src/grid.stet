@@ -57,7 +57,7 @@ fn nearest_whole(number: F64) -> Int {
 }
 
 // Returns the way from this cell to another, measured in cells.
-pub fn Cell.offset_to(self, other: Cell) -> Vec2<F64> { vec2(F64(other.x - @x), F64(other.y - @y)) }
+pub fn Cell.offset_to(self, other: Cell) -> Vec2<F64> { other.center() - @center() }
 
 // Returns the cells on straight lines from each point to the next. Each touches the one before.
 pub fn cells_along(path: [Cell]) -> List<Cell> {

@@ -1,11 +1,15 @@
 // The town on the map, which watches each cell that catches fire.
 
-import ./evacuation { Evacuation, Neighborhood, continues }
+part proofs/town
+
+import ./evacuation {
+  Evacuation, Event, EventKind, Neighborhood, adds_reports, continues, is_told, reports, told,
+}
 import ./grid { Cell, Grid }
 import ./ground { Ignition }
 import ./network { Link, Network }
 import ./problem { Problem }
-import ./zones { Zone, ZoneIndex }
+import ./zones { Zone, ZoneIndex, filed_at, is_in_zone }
 
 pub data Junction { cell: Cell, is_safe: Bool }
 
@@ -36,6 +40,67 @@ pub type Town {
   triggers: List<Trigger>,
   trigger_zones: ZoneIndex,
   is_crossed: List<Bool>,
+  // Each ignition that it has noticed.
+  pub readonly seen: ProofOnly<List<Ignition>> = proof_only([]),
+}
+  claim is_tally_of(@is_crossed, @triggers, @evacuation.events)
+  // **No closure, crossing or warning is missed, late or made up.** Each is announced just when a
+  // cell has caught fire there, and has the time and the place of the first.
+  claim every kind: EventKind {
+    every subject: Int {
+      kind == :cut_off
+        or reports(
+          told(@evacuation.events, kind, subject),
+          @seen.first_where(
+            lit => sets_off(@roadsides, @trigger_zones, @triggers, kind, subject, lit.cell)
+          ),
+        )
+    }
+  }
+
+// Whether a fire in a cell closes a road, crosses a trigger or warns a neighborhood.
+spec fn sets_off(
+  roadsides: ZoneIndex,
+  trigger_zones: ZoneIndex,
+  triggers: [Trigger],
+  kind: EventKind,
+  subject: Int,
+  cell: Cell,
+) -> Bool {
+  match kind {
+    :road_closed => is_in_zone(roadsides, subject, cell)
+    :trigger_crossed => is_in_zone(trigger_zones, subject, cell)
+    :warned => any number, trigger in triggers {
+      trigger.neighborhoods.has(subject) and is_in_zone(trigger_zones, number, cell)
+    }
+    :cut_off => false
+  }
+}
+
+// Whether a town watches the same places as before.
+pub spec fn keeps_its_zones(before: Town, after: Town) -> Bool {
+  identical(after.roadsides, before.roadsides)
+    and identical(after.trigger_zones, before.trigger_zones)
+    and after.triggers == before.triggers
+}
+
+// Whether a town watches along each of the plan's roads, and inside each of its triggers.
+pub spec fn watches_as_planned(town: Town, plan: TownPlan, cell_size: F64) -> Bool {
+  town.triggers == plan.triggers
+    and (every number, road in plan.roads {
+      town.roadsides.zones.get(number) is some(zone)
+        and plan.junctions.get(road.from) is some(from)
+        and plan.junctions.get(road.to) is some(to)
+        and zone.line == [from.cell] + road.bends + [to.cell]
+        and identical(zone.reach, max(plan.road_clearance / cell_size, 1.5))
+        and not zone.is_filled
+    })
+    and every number, trigger in plan.triggers {
+      town.trigger_zones.zones.get(number) is some(zone)
+        and trigger.outline.first() is some(first)
+        and zone.line == trigger.outline + [first]
+        and zone.is_filled
+    }
 }
 
 // Whether a town has just the plan's roads, safe points and neighborhoods.
@@ -50,7 +115,8 @@ pub spec fn is_as_planned(town: Town, plan: TownPlan) -> Bool {
 }
 
 pub fn Town.new(plan: TownPlan, grid: Grid, cell_size: F64) -> Town fails Problem {
-  claim if succeeds { is_as_planned(result, plan) }
+  claim if succeeds { is_as_planned(result, plan) and result.seen.is_empty() }
+  claim if succeeds { watches_as_planned(result, plan, cell_size) }
 
   check(plan, grid)
 
@@ -101,18 +167,66 @@ fn check_junctions(junctions: [Int], plan: TownPlan) fails Problem {
 
 // Call this with each ignition, in order.
 pub fn Town.notice(edit self, ignition: Ignition) {
-  claim continues(old @evacuation, @evacuation)
+  claim continues(old @evacuation, @evacuation) and keeps_its_zones(old self, self)
+  claim @seen == old @seen + [ignition]
 
-  for trigger in @trigger_zones.candidates(ignition.cell) {
-    if not @is_crossed[trigger] and @trigger_zones.zones[trigger].contains(ignition.cell) {
-      @is_crossed[trigger] = true
-      @evacuation.cross_trigger(trigger, @triggers[trigger].neighborhoods, ignition)
+  cross_triggers(edit @evacuation, edit @is_crossed, @triggers, @trigger_zones, ignition)
+  close_roads(edit @evacuation, @roadsides, ignition)
+  @seen = proof_only(@seen + [ignition])
+}
+
+fn cross_triggers(
+  edit evacuation: Evacuation,
+  edit is_crossed: List<Bool>,
+  triggers: [Trigger],
+  zones: ZoneIndex,
+  ignition: Ignition,
+) {
+  proved require is_tally_of(is_crossed, triggers, evacuation.events)
+  claim is_tally_of(is_crossed, triggers, evacuation.events)
+  claim continues(old evacuation, evacuation)
+    and identical(evacuation.network, old evacuation.network)
+  claim adds_reports(old evacuation.events, evacuation.events, ignition)
+  claim has_crossed(
+    old evacuation.events,
+    evacuation.events,
+    triggers,
+    zones,
+    filed_at(zones, ignition.cell),
+    ignition.cell,
+  )
+
+  for trigger in zones.candidates(ignition.cell) {
+    if not is_crossed[trigger] and zones.zones[trigger].contains(ignition.cell) {
+      is_crossed[trigger] = true
+      evacuation.cross_trigger(trigger, triggers[trigger].neighborhoods, ignition)
     }
   }
+}
 
-  for road in @roadsides.candidates(ignition.cell) {
-    if @evacuation.network.is_open[road] and @roadsides.zones[road].contains(ignition.cell) {
-      @evacuation.close_road(road, ignition)
+fn close_roads(edit evacuation: Evacuation, roadsides: ZoneIndex, ignition: Ignition) {
+  claim continues(old evacuation, evacuation)
+  claim adds_reports(old evacuation.events, evacuation.events, ignition)
+  claim has_closed(
+    old evacuation.events,
+    evacuation.events,
+    roadsides,
+    filed_at(roadsides, ignition.cell),
+    ignition.cell,
+  )
+
+  nearby = roadsides.candidates(ignition.cell)
+  for done, road in nearby {
+    invariant has_closed(
+      old evacuation.events,
+      evacuation.events,
+      roadsides,
+      nearby[..done],
+      ignition.cell,
+    )
+
+    if evacuation.network.is_open[road] and roadsides.zones[road].contains(ignition.cell) {
+      evacuation.close_road(road, ignition)
     }
   }
 }

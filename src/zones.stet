@@ -3,7 +3,11 @@
 import ./grid { Cell, Grid }
 
 // All that's within `reach` cells of a line, measured between the cells' centers.
-pub type Zone { line: List<Cell>, reach: F64, is_filled: Bool }
+pub type Zone {
+  pub readonly line: List<Cell>,
+  pub readonly reach: F64,
+  pub readonly is_filled: Bool,
+} where line.size > 0
 
 pub fn Zone.along(take line: List<Cell>, reach: F64) -> Zone {
   require not line.is_empty()
@@ -22,6 +26,8 @@ pub fn Zone.inside(outline: [Cell]) -> Zone {
 }
 
 pub fn Zone.contains(self, cell: Cell) -> Bool {
+  claim never panics
+
   var previous = @line[0], turns = 0
   for point in @line {
     if is_near_segment(cell, previous, point, @reach) { return true }
@@ -55,6 +61,8 @@ const tile_size = 8
 pub type ZoneIndex { pub readonly zones: List<Zone>, tiling: Grid, tiles: List<List<Int>> }
 
 pub fn ZoneIndex.new(grid: Grid, take zones: List<Zone>) -> ZoneIndex {
+  claim identical(result.zones, zones)
+
   tiling = Grid { columns: grid.columns.ceil_div(tile_size), rows: grid.rows.ceil_div(tile_size) }
   var tiles = List.filled(tiling.columns * tiling.rows, List<Int>())
   for number, zone in zones {
@@ -76,7 +84,21 @@ fn tile_span(coordinates: [Int], reach: F64, tiles: Size) -> (Int, Int) {
   (max(low - margin, 0) / tile_size, min((high + margin) / tile_size, tiles - 1))
 }
 
+// Whether a zone is filed under a cell's tile, and contains the cell. Tests show that the first
+// follows from the second, and that `contains` has the right shape. Neither is proved.
+pub spec fn is_in_zone(index: ZoneIndex, number: Int, cell: Cell) -> Bool {
+  filed_at(index, cell).has(number)
+    and index.zones.get(number) is some(zone)
+    and zone.contains(cell)
+}
+
+pub spec fn filed_at(index: ZoneIndex, cell: Cell) -> [Int] {
+  index.tiles.get(cell.y / tile_size * index.tiling.columns + cell.x / tile_size) else []
+}
+
 // Returns, in order, the positions of the zones that may contain a cell. No other does.
 pub fn ZoneIndex.candidates(self, cell: Cell) -> [Int] {
+  claim result == filed_at(self, cell)
+
   @tiles[@tiling.index(Cell { x: cell.x / tile_size, y: cell.y / tile_size })]
 }
