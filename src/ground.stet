@@ -43,8 +43,9 @@ pub type Ground {
   // **Every cause is real.**
   claim every entry in 0..@ignitions.size { is_explained(@ignitions, entry) }
   // **The record is in order of time,** and nothing in it is in the future.
+  claim @now >= 0
   claim every later, ignition in @ignitions {
-    ignition.at <= @now and every earlier in 0..later { @ignitions[earlier].at <= ignition.at }
+    0 <= ignition.at <= @now and every earlier in 0..later { @ignitions[earlier].at <= ignition.at }
   }
   claim every index, state in @states {
     if state == :burned {

@@ -3,11 +3,12 @@
 part proofs/town
 
 import ./evacuation {
-  Evacuation, Event, EventKind, Neighborhood, adds_reports, continues, is_told, reports, told,
+  Evacuation, Event, EventKind, Neighborhood, adds_reports, can_leave, continues, is_told, reports,
+  told,
 }
 import ./grid { Cell, Grid }
 import ./ground { Ignition }
-import ./network { Link, Network }
+import ./network { Link, Network, has_fewer_roads }
 import ./problem { Problem }
 import ./zones { Zone, ZoneIndex, filed_at, is_in_zone }
 
@@ -42,6 +43,8 @@ pub type Town {
   is_crossed: List<Bool>,
   // Each ignition that it has noticed.
   pub readonly seen: ProofOnly<List<Ignition>> = proof_only([]),
+  // The roads as they were at first, and after each of those.
+  networks: ProofOnly<List<Network>>,
 }
   claim is_tally_of(@is_crossed, @triggers, @evacuation.events)
   // **No closure, crossing or warning is missed, late or made up.** Each is announced just when a
@@ -56,6 +59,27 @@ pub type Town {
           ),
         )
     }
+  }
+  claim @networks.size == @seen.size + 1 and identical(@networks[@seen.size], @evacuation.network)
+  claim every count, network in @networks {
+    has_fewer_roads(network, @evacuation.network) and every road, is_open in network.is_open {
+      is_open == not any entry in 0..count { is_in_zone(@roadsides, road, @seen[entry].cell) }
+    }
+  }
+  // **A cut-off is dated by the cell that closed the last way out,** or 0 if there never was one.
+  claim every number, neighborhood in @evacuation.neighborhoods {
+    event = told(@evacuation.events, :cut_off, number)
+    (can_leave(@networks[0], neighborhood) or event?.at == 0) and every entry, lit in @seen {
+      if can_leave(@networks[entry], neighborhood)
+          and not can_leave(@networks[entry + 1], neighborhood) {
+        reports(event, lit)
+      }
+    }
+  }
+  // **The events are in order of time.**
+  claim every later, event in @evacuation.events {
+    event.at <= (@seen.last()?.at else 0)
+      and every earlier in 0..later { @evacuation.events[earlier].at <= event.at }
   }
 
 // Whether a fire in a cell closes a road, crosses a trigger or warns a neighborhood.
@@ -124,8 +148,10 @@ pub fn Town.new(plan: TownPlan, grid: Grid, cell_size: F64) -> Town fails Proble
   network = Network(links, plan.junctions.map(junction => junction.is_safe))
   reach = max(plan.road_clearance / cell_size, min_road_reach)
   roadsides = plan.roads.map(road => Zone.along(course(road, plan.junctions), reach))
+  evacuation = Evacuation(network, plan.neighborhoods)
   Town {
-    evacuation: Evacuation(network, plan.neighborhoods),
+    networks: proof_only([evacuation.network]),
+    evacuation,
     roadsides: ZoneIndex(grid, roadsides),
     triggers: plan.triggers,
     trigger_zones: ZoneIndex(grid, plan.triggers.map(trigger => Zone.inside(trigger.outline))),
@@ -167,12 +193,14 @@ fn check_junctions(junctions: [Int], plan: TownPlan) fails Problem {
 
 // Call this with each ignition, in order.
 pub fn Town.notice(edit self, ignition: Ignition) {
+  proved require ignition.at >= (@seen.last()?.at else 0)
   claim continues(old @evacuation, @evacuation) and keeps_its_zones(old self, self)
   claim @seen == old @seen + [ignition]
 
   cross_triggers(edit @evacuation, edit @is_crossed, @triggers, @trigger_zones, ignition)
   close_roads(edit @evacuation, @roadsides, ignition)
   @seen = proof_only(@seen + [ignition])
+  @networks = proof_only(@networks + [@evacuation.network])
 }
 
 fn cross_triggers(
