@@ -11,9 +11,11 @@ import ./src/grid { Cell, cells_along }
 import ./src/ground { Ground, Ignition, State, follows, state_of }
 import ./src/perimeter { Ring, trace_perimeter }
 import ./src/problem { Problem }
-import ./src/terrain { Landscape, Terrain }
+import ./src/terrain { Landscape, Terrain, is_real_land }
 import ./src/timing { Millis, end_of_time }
-import ./src/town { Town, TownPlan, is_as_planned, keeps_its_zones, watches_as_planned }
+import ./src/town {
+  Town, TownPlan, is_as_planned, is_real_plan, keeps_its_zones, watches_as_planned,
+}
 import ./src/weather { Air, Weather, is_real_weather, is_same_air }
 
 // All that an exercise begins with. The library copies what it needs.
@@ -60,9 +62,23 @@ pub type Exercise { ground: Ground, fire: Fire, town: Town, crews: List<Crew> = 
 
 // Begins an exercise at time 0, with nothing burning.
 export fn Exercise.new(scenario: Scenario) -> Exercise fails Problem {
+  spec land = scenario.landscape
+  claim succeeds
+    == (is_real_land(land)
+      and is_real_weather(scenario.weather)
+      and is_real_plan(scenario.town, land.columns, land.rows))
+  claim if succeeds {
+    result.ground.now == 0
+      and result.crews.is_empty()
+      and result.ground.grid.columns == land.columns
+      and result.ground.states
+        == land.fuels.map(fuel => if fuel == :bare { State.barren } else { :unburned })
+      and identical(present_air(result.fire), Air(scenario.weather))
+  }
+
   claim if succeeds { is_as_planned(result.town, scenario.town) }
   claim if succeeds {
-    watches_as_planned(result.town, scenario.town, scenario.landscape.cell_size)
+    watches_as_planned(result.town, scenario.town, land.cell_size)
   }
 
   terrain = Terrain(scenario.landscape)

@@ -23,7 +23,17 @@ pub type Terrain {
   elevations: List<F32>,
 }
 
+pub spec fn is_real_land(land: Landscape) -> Bool {
+  land.columns >= 1
+    and land.rows >= 1
+    and land.fuels.size == land.elevations.size == land.columns * land.rows
+    and 1.0 <= land.cell_size <= 1000.0
+    and every meters in land.elevations { meters.abs() <= 10_000.0 }
+}
+
 pub fn Terrain.new(landscape: Landscape) -> Terrain fails Problem {
+  claim succeeds == is_real_land(landscape)
+
   Landscape { columns, rows, cell_size, fuels, elevations } = landscape
   if columns < 1 or rows < 1 or columns.checked_mul(rows) != fuels.size { fail :bad_map_size }
   if elevations.size != fuels.size { fail :bad_map_size }

@@ -138,7 +138,32 @@ pub spec fn is_as_planned(town: Town, plan: TownPlan) -> Bool {
     }
 }
 
+// Whether all of a plan is on the map, and it names nothing that isn't there.
+pub spec fn is_real_plan(plan: TownPlan, columns: Int, rows: Int) -> Bool {
+  junctions = plan.junctions.size
+  0.0 <= plan.road_clearance <= 10_000.0
+    and plan.junctions.all(junction => are_within([junction.cell], columns, rows))
+    and plan.roads.all(
+      road => are_below([road.from, road.to], junctions) and are_within(road.bends, columns, rows)
+    )
+    and plan.neighborhoods.all(neighborhood => are_below(neighborhood.exits, junctions))
+    and plan.triggers.all(
+      trigger => trigger.outline.size > 0
+        and are_within(trigger.outline, columns, rows)
+        and are_below(trigger.neighborhoods, plan.neighborhoods.size)
+    )
+}
+
+spec fn are_within(cells: [Cell], columns: Int, rows: Int) -> Bool {
+  every cell in cells { 0 <= cell.x < columns and 0 <= cell.y < rows }
+}
+
+spec fn are_below(numbers: [Int], count: Int) -> Bool {
+  every number in numbers { 0 <= number < count }
+}
+
 pub fn Town.new(plan: TownPlan, grid: Grid, cell_size: F64) -> Town fails Problem {
+  claim succeeds == is_real_plan(plan, grid.columns, grid.rows)
   claim if succeeds { is_as_planned(result, plan) and result.seen.is_empty() }
   claim if succeeds { watches_as_planned(result, plan, cell_size) }
 
