@@ -1,3 +1,5 @@
+import random
+
 type Coordinate = Int where 0 <= it < 27
 
 fn cells(points: [(Coordinate, Coordinate)]) -> List<Cell> { points.map(((x, y)) => Cell { x, y }) }
@@ -28,6 +30,11 @@ test "an outline has its inside but not its bays, in either direction" {
   expect picture(zone) == "ooo.ooo ooo.ooo ooooooo ooooooo ooooooo"
 }
 
+test "an outline that goes round twice still has its inside" {
+  ring = cells([(0, 0), (6, 0), (6, 4), (0, 4)])
+  expect picture(Zone.inside(ring + ring)) == "ooooooo ooooooo ooooooo ooooooo ooooooo"
+}
+
 test "an outline may be one cell, or a line with no diagonal gap" {
   expect picture(Zone.inside(cells([(1, 1)]))) == "....... .o..... ....... ....... ......."
   expect picture(Zone.inside(cells([(0, 0), (4, 4)]))) == "oo..... ooo.... .ooo... ..ooo.. ...oo.."
@@ -41,6 +48,29 @@ test "the index never misses a zone" (line: Line, reach: Tenths) {
   index = ZoneIndex(Grid { columns: 27, rows: 27 }, copy zones[..])
   for position in 0..27 * 27 {
     cell = Cell { x: position % 27, y: position / 27 }
+    for number, zone in zones {
+      expect not zone.contains(cell) or index.candidates(cell).has(number)
+    }
+  }
+}
+
+type Side = Int where 1 <= it <= 60
+
+test "the index misses none of several zones, on a map of any shape" (
+  columns: Side,
+  rows: Side,
+  seed: u64,
+) {
+  var rng = random.new(seed)
+  zones = List.filled_by(4, number => {
+    line =
+      List.filled_by(rng.between(1, 4), _ => Cell { x: rng.below(columns), y: rng.below(rows) })
+    if number % 2 == 0 { Zone.along(line, F64(rng.below(24)) / 2.0) } else { Zone.inside(line) }
+  })
+
+  index = ZoneIndex(Grid { columns, rows }, zones)
+  for position in 0..columns * rows {
+    cell = Cell { x: position % columns, y: position / columns }
     for number, zone in zones {
       expect not zone.contains(cell) or index.candidates(cell).has(number)
     }
