@@ -3,11 +3,12 @@ import ./weather { Weather }
 
 const origin = Cell { x: 20, y: 20 }
 
-// Returns the embers that one hectare throws, over a thousand seeds, in a wind from the north.
-fn thrown(fuel: Fuel, wind_speed: F64) -> List<Ember> {
+// Returns the embers that one cell throws, over a thousand seeds, in a wind from the north. It's a
+// hectare unless another size is given.
+fn thrown(fuel: Fuel, wind_speed: F64, cell_size: F64 = 100.0) -> List<Ember> {
   fuels = List.filled(41 * 200, fuel)
   elevations = List.filled(fuels.size, F32(0))
-  terrain = Terrain(Landscape { columns: 41, rows: 200, cell_size: 100.0, fuels, elevations })
+  terrain = Terrain(Landscape { columns: 41, rows: 200, cell_size, fuels, elevations })
   air = Air(Weather { wind_speed, wind_from: 0.0, moisture: 5 })
 
   var embers = List<Ember>()
@@ -52,6 +53,25 @@ test "embers fall downwind, and to both sides" {
   offsets = thrown(:chaparral, 60.0).map(ember => origin.offset_to(ember.to))
   expect offsets.all(offset => offset.y >= 0.0 and offset.x.abs() <= 0.27 * offset.y + 0.7)
   expect offsets.any(offset => offset.x < 0.0) and offsets.any(offset => offset.x > 0.0)
+}
+
+test "embers veer by up to 15 degrees" {
+  offsets = thrown(:chaparral, 165.0).map(ember => origin.offset_to(ember.to))
+  expect offsets.any(offset => offset.x.abs() > 0.2 * offset.y + 0.7)
+}
+
+test "smaller cells throw as many embers to the hectare, and just as far" {
+  embers = thrown(:chaparral, 165.0, cell_size: 50.0)
+  expect 425 < embers.size < 575
+  expect 820 < 50 * embers.sum(ember => ember.to.y - origin.y) / embers.size < 1100
+}
+
+test "the share of embers that catch is the square of the fuel's dryness" {
+  embers = thrown(:chaparral, 165.0)
+  (moisture, percent) = each((0, 100), (4, 64), (10, 25), (16, 4), (20, 0))
+  air = Air(Weather { wind_speed: 0.0, wind_from: 0.0, moisture })
+  expect (100 * embers.count(ember => ember.catches(:brush, air)) / embers.size - percent).abs()
+    <= 3
 }
 
 test "a damper fuel needs a stronger ember" {

@@ -23,6 +23,12 @@ test "wind drives the head faster than the flanks, and the back slower than in a
   expect speed(west, 20.0) < speed(west, 0.0)
 }
 
+test "in a gale a fire is four times as long as it's wide, and no more" {
+  wind_speed = each(40.0, 200.0)
+  (head, back) = (speed(east, wind_speed), speed(west, wind_speed))
+  expect ((head + back) / (2.0 * (head * back).sqrt()) - 4.0).abs() < 1e-9
+}
+
 test "a fire runs uphill and creeps downhill" {
   slope = south.scale(0.36)  // 20 degrees
   expect speed(south, 0.0, slope) > 4.0 * speed(south, 0.0)

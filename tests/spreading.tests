@@ -22,6 +22,16 @@ test "a fire spreads from cell to cell, and burns out behind its front" {
   expect picture(exercise, 4) == "xxxx"
 }
 
+test "a cell goes out soon after it has nowhere left to spread" {
+  moisture = each(0..15)
+  var exercise = meadow(2, 1).lit_at(cell(0, 0), Weather { ..calm, moisture })
+  spread = 6 * minute * 15 / (15 - moisture)
+  exercise.advance_to(spread - 1)
+  expect picture(exercise, 2) == "*."
+  exercise.advance_to(spread + spread / 4)
+  expect exercise.states()[0] == :burned
+}
+
 test "heavy fuel burns for longer" {
   var exercise = drawn([".#c"]).lit_at(cell(0, 0))
   exercise.ignite(cell(2, 0), 2)
@@ -86,6 +96,12 @@ test "the clock doesn't go back" {
   exercise.advance_to(5)
   expect exercise.advance_to(each(4, -1, Int.max_value())) fails :bad_time
   expect exercise.time() == 5
+}
+
+test "the clock runs for a hundred years" {
+  var exercise = meadow(1, 1).lit_at(cell(0, 0))
+  exercise.advance_to(100 * 365 * 24 * hour)
+  expect exercise.advance_to(exercise.time() + 1) fails :bad_time
 }
 
 test "the most extreme land and weather that are allowed still burn out" {
