@@ -28,7 +28,8 @@ pub data Scenario {
 }
 
 pub type Exercise { ground: Ground, fire: Fire, town: Town, crews: List<Crew> = [] }
-  // **Burned ground never burns again,** and no ignition's record is changed or lost.
+  // **Burned ground never burns again,** no ignition's record is changed or lost, and the front
+  // crosses no break.
   claim every method { follows(old @ground, @ground) }
   // **Nothing is overdue.** The fire and the crews have done all that was due by now.
   claim is_done_until(@fire, @ground.now) and is_same_land(@fire, @ground)

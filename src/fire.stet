@@ -128,9 +128,12 @@ pub fn Fire.advance_to(edit self, edit ground: Ground, time: Millis) {
   while @queue.peek() is some(next) and next.due <= time {
     invariant follows(old ground, ground) and identical(@terrain, old @terrain)
     invariant ground.now <= time and is_done_until(self, old ground.now)
-    invariant every pending in @queue.items() { pending.due >= ground.now }
+    invariant is_done_until(self, ground.now - 1)
 
     Pending { due, action, .. } = @queue.pop(is_sooner) else panic("the queue had an item")
+
+    // It was the soonest, so the clock passes nothing by.
+    prove is_done_until(self, due - 1)
     ground.wait_until(due)
     match action {
       :arrive(run) => @arrive(edit ground, run)
