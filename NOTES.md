@@ -1,14 +1,14 @@
 # Notes
 
 ## Rules that must always hold
-1. Every burning cell names the neighbor, ember or scripted start that lit it.
+1. Every burning cell names the neighbor, ember or scripted start that lit it. Ignitions are in order of time, and a neighbor that's named was still burning.
 2. Burned ground never burns again.
 3. A neighborhood is called cut off only when no open road connects it to a safe point, and it's called so as soon as that's true.
 4. No warning or road closure is missed or late: each is dated by the first cell that caught fire there.
 5. Only an ember gets across a finished firebreak.
 6. The same scenario and the same commands give the same fire, however the console divides up the time.
-7. A mistaken command is refused, and the exercise goes on unchanged.
-8. No crew is shown as working, finished or recalled once a cell has been alight while the crew worked in it.
+7. A mistaken command is refused, and the exercise goes on unchanged. Any other is carried out.
+8. No crew is shown as working, finished or recalled once a cell has been alight while the crew worked in it, and no other crew is shown as overrun.
 9. The front's speed in any direction depends on the fuel, the slope and the weather there and then. Neither a detour nor a change of weather lets it go much faster than a fresh fire would.
 
 ## Other rules

@@ -71,19 +71,44 @@ A percentage is of the time since the fire began. Within 10 cells of a start it 
 With both a barrier and a shift, early is judged against a fire that may cut the corners of the barrier's cells, and whose front is known to half a cell. Late is judged against a slower fire that may not. A barrier together with several shifts, or with a shift on a hill, hasn't been measured.
 
 ## What's proved
-- Every burning or burned cell has exactly one record of what lit it. A neighbor that's named is next to it, and a neighbor or an ember's source is earlier in the record. The record turns away any ignition that doesn't fit.
-- A cell whose state is burned, cleared or barren never burns afterward, and no record is changed or lost.
-- A neighborhood is called cut off exactly when no open roads lead from any of its exits to a safe point in the scenario's plan. No event says so of a neighborhood that isn't.
-- A closed road never reopens, and a neighborhood's times never change once they're set. Its time to leave is the gap from its warning to its cut-off, or 0 if no warning came first.
-- No crew is shown as working in a cell that's burning, or that has caught since the crew began it. Once a crew has stopped, its status never changes.
-- A command that's refused changes nothing.
+These hold after any series of calls that return. They say what a fire can't do, and would all hold of one that never spread. Each says where its proof stops.
+
+**The fire**
+- Every burning or burned cell has exactly one record of what lit it. The records are in order of time, and none is changed or lost.
+- A neighbor that's named is next to the cell, had caught earlier in the record, and hadn't gone out before that millisecond. An ember's source is earlier in the record.
+- A cell whose state is burned, cleared or barren never burns afterward.
+- The front never steps out of a cell with no fuel, or between two that meet at a corner, and each cell that a crew has finished has no fuel for good. That a crew's cells follow its path with no gap is only tested.
+
+**The town**
+- A road is closed, a trigger is crossed and a neighborhood is warned exactly when a cell in its zone has caught fire. Each is announced once, with the time and the place of the first such cell. The zones are made from the plan's roads, clearance and outlines, but which cells lie in a zone, and the index that finds them, are only tested.
+- A neighborhood is called cut off exactly when no open roads lead from any of its exits to a safe point in the plan. That's announced once, and dated by the cell that closed its last way out, or at 0 if it never had one.
+- The events are in order of time, and none is changed or lost. A closed road never reopens, and a neighborhood's times never change once they're set. Its time to leave is the gap from its warning to its cut-off, or 0 if no warning came first.
+
+**The crews**
+- A crew that's shown as working, finished or recalled met no flames in any cell while it worked there. A cell that caught in the millisecond of the recall isn't counted.
+- An overrun crew met none in its earlier cells, and is dated by the first moment that its last cell was alight with the crew in it. Only a test shows that it carries on if the cell went out in the millisecond that it arrived.
+- A crew is only recalled by `recall_crew`, and once it has stopped, its status never changes. How long it takes over a cell is only tested.
+
+**The commands**
+- A scenario or a command is refused exactly when a number is out of range, it names what isn't there, or a start has nothing to burn. A refused command changes nothing. Which reason is given is only tested.
+- An exercise begins at time 0 with the scenario's fuel, moisture and town, and nothing burning.
+- `advance_to` moves the clock, and leaves nothing undone that the fire or a crew had due by then.
+- `ignite` lights just that cell, now, with that number. `send_crew` adds one crew at the start of its path, and `recall_crew` stops just that crew.
+- `set_weather` makes its weather the present one, and no other call does. Turning degrees into a wind, and what the fire then does, are only tested.
+
+### Why the header says "not proved"
+A release's wildfire.h lists each `every method` claim of `Exercise` under "Claims stated in the Stet source, and not proved". **They are proved.** The prover checks each one on every method that it covers, a release fails if one is false, and `stet prove --list-claims` gives the verdict for each method. The header puts any claim of that form under that heading, even in a tiny library whose claim is proved.
+
+Such a claim does cover less than one about every value: a function in wildfire.stet that isn't a method could go around it. None edits an exercise, and C++ can only change one through the five commands.
 
 ## What's only tested
-- Which roads and triggers a fire touches, and so the times of warnings and closures, and that each is announced once. Random exercises are compared with a plain version.
-- The fire's speed and shape, embers, burning out, and that a firebreak holds the front.
-- A crew's pace, the time and cell of a burnover, and that a crew which met flames on its way is never shown as finished or further on. Random crews are compared with a plain version.
+- Which cells are within a road's clearance or a trigger's outline. Random exercises are compared with a plain version of the whole town.
+- The fire's speed and shape, each fuel's figures, and when a cell burns out.
+- How many embers fly, where they fall and which catch, and that they go by the weather of the moment.
+- A crew's pace and path. Random crews are compared with a plain version, and random breaks are cut in mid-fire.
 - That the perimeter encloses just what has caught fire.
 - That a run repeats exactly, however the time is divided up.
-- Which inputs are refused, and the C++ wrapper.
+- That each call ends, that `states`, `ignitions`, `ignition_of`, `events`, `open_roads` and `crews` hand back what's proved above, and the C++ wrapper.
 
-Indexes and arithmetic that aren't proved safe are checked at run time.
+## What's checked at run time
+Indexes and arithmetic that aren't proved safe are checked, and a failure ends the process.
