@@ -91,7 +91,7 @@ These hold after any series of calls that return. They say what a fire can't do,
 
 **The commands**
 - A scenario or a command is refused exactly when a number is out of range, it names what isn't there, or a start has nothing to burn. A refused command changes nothing. Which reason is given is only tested.
-- An exercise begins at time 0 with the scenario's fuel, moisture and town, and nothing burning.
+- An exercise begins at time 0, with no crews, the scenario's moisture and town, and each cell unburned unless it's bare.
 - `advance_to` moves the clock, and leaves nothing undone that the fire or a crew had due by then.
 - `ignite` lights just that cell, now, with that number. `send_crew` adds one crew at the start of its path, and `recall_crew` stops just that crew.
 - `set_weather` makes its weather the present one, and no other call does. Turning degrees into a wind, and what the fire then does, are only tested.
