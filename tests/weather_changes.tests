@@ -1,7 +1,7 @@
 import /src/timing { minute }
 import /src/weather { Weather }
 import /wildfire { Exercise }
-import ./maps { calm, cell, hour, lit_time, meadow, picture, west_wind }
+import ./maps { calm, cell, drawn, hour, lit_time, meadow, picture, west_wind }
 
 const rain = Weather { ..calm, moisture: 40 }
 
@@ -86,4 +86,18 @@ test "changing the wind every second doesn't make the front drift" {
   }
 
   expect lit_time(exercise, cell(10, 0)) is some(at) and (at - 100 * minute).abs() < 100
+}
+
+test "belts of damp brush hold the front for as long, however often the wind is updated" {
+  damp = Weather { ..west_wind(14.0), moisture: 18 }
+  var exercise = drawn(["ttttt" + "btttt".repeat(11)]).at_full_scale(damp)
+  exercise.ignite(cell(0, 0), 1)
+  period = each(24 * hour, 5 * minute, 30_000)
+  for update in 1..=24 * hour / period {
+    exercise.advance_to(update * period)
+    exercise.set_weather(Weather { ..damp, wind_speed: 14.0 - F64(update % 2) * 1e-6 })
+  }
+
+  // Each of 48 cells of grass takes 3.89 minutes, and each of 11 cells of brush takes 43.6.
+  expect lit_time(exercise, cell(59, 0))?.floor_div(minute) == 665
 }
