@@ -1,11 +1,11 @@
 // What each fuel does in an exercise. The figures are written out here, and not read from the
 // library's table, so that a slip in that table shows.
 
-import random
+import random { Rng }
 import /src/fuel { Fuel }
-import /src/timing { end_of_time, minute }
+import /src/timing { end_of_time, from_minutes, minute, to_minutes }
 import /src/weather { Weather }
-import ./maps { calm, cell, cell_size, drawn, lit_time, meadow, picture }
+import ./maps { Plot, calm, cell, cell_size, drawn, lit_time, meadow, picture }
 
 // Returns its meters a minute in a dry calm, and the moisture that stops it.
 table figures_of(fuel: Fuel) -> (F64, Int) {
@@ -50,27 +50,68 @@ fn minutes_to_cross(fuel: Fuel, moisture: Int, drive: F64) -> F64 {
   cell_size / if drive >= 0.0 { head } else { head * (1.0 - eccentricity) / (1.0 + eccentricity) }
 }
 
-test "along a rough strip, each cell is crossed at the pace of its own fuel and slope" (seed: u64) {
-  var rng = random.new(seed)
-  (length, is_east) = (20, rng.below(2) == 0)
-  var plot = if is_east { meadow(length, 1) } else { meadow(1, length) }
+const length = 20
+
+// Returns one row or one column, of every fuel and with steep slopes both ways.
+fn any_strip(edit rng: Rng) -> Plot {
+  var plot = if rng.below(2) == 0 { meadow(length, 1) } else { meadow(1, length) }
   for edit fuel in plot.fuels { fuel = Fuel.all[rng.between(1, 4)] }
   for edit meters in plot.elevations { meters = F32(rng.below(40)) }
+  plot
+}
 
-  // The wind is behind the fire, and too light for embers.
-  weather = Weather {
+// The wind is behind the fire, and too light for embers.
+fn any_breeze(edit rng: Rng, strip: Plot) -> Weather {
+  Weather {
     wind_speed: 14.0 * rng.float(),
-    wind_from: if is_east { 270.0 } else { 0.0 },
+    wind_from: if strip.rows == 1 { 270.0 } else { 0.0 },
     moisture: rng.below(15),
   }
+}
 
-  var exercise = plot.lit_at(cell(0, 0), weather), minutes = 0.0
+// Returns how long the front takes to reach a cell of a strip from the one before.
+fn minutes_into(strip: Plot, at: Int, weather: Weather) -> F64 {
+  next = min(at + 1, length - 1)
+  slope = F64(strip.elevations[next] - strip.elevations[at - 1]) / (F64(next - at + 1) * cell_size)
+  drive = weather.wind_speed + 25.0 * slope.clamp(-1.0, 1.0)
+  minutes_to_cross(strip.fuels[at], weather.moisture, drive)
+}
+
+test "along a rough strip, each cell is crossed at the pace of its own fuel and slope" (seed: u64) {
+  var rng = random.new(seed)
+  strip = any_strip(edit rng)
+  weather = any_breeze(edit rng, strip)
+  var exercise = strip.lit_at(cell(0, 0), weather), minutes = 0.0
   exercise.advance_to(end_of_time)
   for at in 1..length {
-    next = min(at + 1, length - 1)
-    slope = F64(plot.elevations[next] - plot.elevations[at - 1]) / (F64(next - at + 1) * cell_size)
-    drive = weather.wind_speed + 25.0 * slope.clamp(-1.0, 1.0)
-    minutes += minutes_to_cross(plot.fuels[at], weather.moisture, drive)
+    minutes += minutes_into(strip, at, weather)
     expect (F64(exercise.ignitions()[at].at) - minutes * F64(minute)).abs() <= F64(at)
+  }
+}
+
+test "however the weather changes, each cell of a strip is crossed at the pace of the moment" (
+  seed: u64,
+) {
+  var rng = random.new(seed)
+  strip = any_strip(edit rng)
+  var weather = any_breeze(edit rng, strip), exercise = strip.lit_at(cell(0, 0), weather)
+  longest_spell = 30.0.pow(rng.float())  // In minutes.
+
+  // How much of the way the front has made from the last cell that caught to the next.
+  var share = 0.0
+  loop {
+    var (since, goal) = (exercise.time(), exercise.ignitions().size)
+    exercise.advance_to(since + from_minutes(longest_spell * rng.float()))
+    for lit in exercise.ignitions()[goal..] {
+      share += to_minutes(lit.at - since) / minutes_into(strip, goal, weather)
+      expect (share - 1.0).abs() < 0.01
+      (share, since, goal) = (0.0, lit.at, goal + 1)
+    }
+
+    if goal == length { break }
+    share += to_minutes(exercise.time() - since) / minutes_into(strip, goal, weather)
+    expect share < 1.01
+    weather = any_breeze(edit rng, strip)
+    exercise.set_weather(weather)
   }
 }
