@@ -50,13 +50,13 @@ pub fn Scene.follow(self, start: Tracer, goal: Cell, until: F64, short_by: F64 =
       if not @has_fuel(here, tracer.minute) { return none }
 
       // It leans with each wind that won't last, and aims straight for the goal at the end.
-      step = if is_last or cells_left < 1.0 + hair {
-        first_step(way)
+      heading = if is_last or cells_left < 1.0 + hair {
+        way
       } else {
-        heading = best_heading(way, @terrain.slope(here), air.wind, usual_wind)
-        heading.scale(1.0 / extent(heading))
+        best_heading(way, @terrain.slope(here), air.wind, usual_wind)
       }
 
+      step = first_step(way, heading)
       next = Cell.nearest(tracer.place + step)
       if not @is_open(here, next, tracer.minute) { return none }
       minutes = @minutes_to_cross(next, step, air)
@@ -74,11 +74,14 @@ pub fn Scene.follow(self, start: Tracer, goal: Cell, until: F64, short_by: F64 =
 // Returns how many rows or columns a way crosses, whichever is more.
 fn extent(way: Vec2<F64>) -> F64 { max(way.x.abs(), way.y.abs()) }
 
-// Returns the part of a way that ends in the middle of the next row or column, so that a tracer
-// which is stopped and started crosses the same cells as one that isn't.
-fn first_step(way: Vec2<F64>) -> Vec2<F64> {
-  whole_steps_after = (extent(way) - 1.0 - hair).ceil()
-  way.scale(1.0 - whole_steps_after / extent(way))
+// Returns the step along `heading` that ends in the middle of the next row or column, given the way
+// to the middle of some cell. A step goes at the pace of the cell where it ends, so a tracer that's
+// stopped and started has to aim for the same place again, or it could skip a slow cell.
+fn first_step(way: Vec2<F64>, heading: Vec2<F64>) -> Vec2<F64> {
+  axis = heading.dominant_axis()
+  ahead = if heading.component(axis) > 0.0 { way.component(axis) } else { -way.component(axis) }
+  whole_steps_after = (ahead - 1.0 - hair).ceil()
+  heading.scale((ahead - whole_steps_after) / extent(heading))
 }
 
 fn Scene.minutes_to_cross(self, cell: Cell, step: Vec2<F64>, air: Air) -> F64 {
