@@ -28,3 +28,9 @@ test "an impossible cell size or elevation is refused" {
   elevations[4] = each(F32(-32768.0), F32(0.0 / 0.0))
   expect Terrain(Landscape { ..hillside(), elevations }) fails :bad_elevation(4)
 }
+
+test "an elevation file's usual mark for no data is refused" {
+  var elevations = ramp
+  elevations[4] = each(F32(-9999.0), F32(9999.0))
+  expect Terrain(Landscape { ..hillside(), elevations }) fails :bad_elevation(4)
+}
