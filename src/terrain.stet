@@ -23,12 +23,13 @@ pub type Terrain {
   elevations: List<F32>,
 }
 
+// No land is more than 9,000 meters from sea level.
 pub spec fn is_real_land(land: Landscape) -> Bool {
   land.columns >= 1
     and land.rows >= 1
     and land.fuels.size == land.elevations.size == land.columns * land.rows
     and 1.0 <= land.cell_size <= 1000.0
-    and every meters in land.elevations { meters.abs() <= 10_000.0 }
+    and every meters in land.elevations { -9000.0 <= meters <= 9000.0 }
 }
 
 pub fn Terrain.new(landscape: Landscape) -> Terrain fails Problem {

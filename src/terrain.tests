@@ -34,3 +34,9 @@ test "an elevation file's usual mark for no data is refused" {
   elevations[4] = each(F32(-9999.0), F32(9999.0))
   expect Terrain(Landscape { ..hillside(), elevations }) fails :bad_elevation(4)
 }
+
+test "the highest peak, the lowest shore and a deep sea floor are accepted" {
+  var elevations = ramp
+  elevations[4] = each(F32(8849.0), F32(-430.0), F32(-6000.0))
+  expect Terrain(Landscape { ..hillside(), elevations }) succeeds
+}
