@@ -12,7 +12,7 @@ pub data Landscape {
   // The width of a cell, from 1 to 1,000 meters.
   cell_size: F64,
   fuels: [Fuel],
-  // Meters above sea level.
+  // Meters above sea level, from -9,000 to 9,000. Any "no data" has to be filled in first.
   elevations: [F32],
 }
 
@@ -40,8 +40,8 @@ pub fn Terrain.new(landscape: Landscape) -> Terrain fails Problem {
   if elevations.size != fuels.size { fail :bad_map_size }
   if not 1.0 <= cell_size <= 1000.0 { fail :bad_cell_size }
 
-  // This also catches the large numbers that elevation files use for "no data".
-  if elevations.find_where(meters => not meters.abs() <= 10_000.0) is some(index) {
+  // This also catches the numbers that elevation files use for "no data", such as -9999.
+  if elevations.find_where(meters => not meters.abs() <= 9000.0) is some(index) {
     fail :bad_elevation(index)
   }
 

@@ -106,7 +106,7 @@ test "the clock runs for a hundred years" {
 
 test "the most extreme land and weather that are allowed still burn out" {
   var plot = drawn(["cb.", "tcb", ".tc"])
-  plot.elevations = List.filled_by(9, index => F32(if index % 3 == 0 { 10_000 } else { -10_000 }))
+  plot.elevations = List.filled_by(9, index => F32(if index % 3 == 0 { 9000 } else { -9000 }))
   weather = Weather {
     wind_speed: each(0.0, 200.0),
     wind_from: each(0.0, 360.0, 90.0),
