@@ -78,6 +78,17 @@ test "a fire that rain has put out doesn't come back when the grass dries" {
   expect picture(exercise, 4) == "xx.."
 }
 
+test "two hours of rain put out a fire that was creeping through damp brush" {
+  var exercise = drawn(["bbb"]).at_full_scale(Weather { ..calm, moisture: 19 })
+  exercise.ignite(cell(0, 0), 1)
+  exercise.advance_to(12 * hour)
+  exercise.set_weather(rain)
+  exercise.advance_to(14 * hour)
+  exercise.set_weather(calm)
+  exercise.advance_to(24 * hour)
+  expect picture(exercise, 3) == "x.."
+}
+
 test "changing the wind every second doesn't make the front drift" {
   var exercise = meadow(11, 1).lit_at(cell(0, 0))
   for second in 1..=7000 {
