@@ -19,7 +19,7 @@
 - The weather is the same all over the map. When it changes, the front keeps the ground that it has made, and an ember in the air keeps its course.
 - A slope drives a fire as a wind uphill would, and no harder beyond 45 degrees.
 - Short grass stops carrying a fire at 15% moisture, brush and chaparral at 20%, and tall grass at 25%. A scripted start lights even wet fuel.
-- A cell burns for at least 1 to 10 minutes, by its fuel, and goes out soon after it has nowhere left to spread.
+- A cell burns for at least 1 to 10 minutes, by its fuel, and goes out within 10 minutes of having nowhere left to spread. So 10 minutes of rain put out any fire, and a shorter shower may put out some cells and not others.
 - The front doesn't slip between two cells with no fuel that meet at a corner, and nothing burns beyond the map.
 - Embers fly in winds over 15 km/h, from any fuel but short grass, and are likelier to catch in drier fuel.
 - A crew clears a line one cell wide, at the same pace over any ground. It stops for good, as overrun, at the first moment that its cell is burning: when the cell catches, or when the crew begins one that's alight. The fire wins a tie, and a crew carries on through ground that has burned out.

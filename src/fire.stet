@@ -246,6 +246,9 @@ fn is_open(ground: Ground, from: Cell, to: Cell) -> Bool {
   from.corners_with(to).any(corner => ground.state(corner) is :unburned | :burning)
 }
 
+// A cell goes out within this time of having nowhere left to spread.
+const longest_smolder = 10 * minute
+
 // A cell stays alight for as long as the front is still creeping out of it.
 fn Fire.try_burning_out(edit self, edit ground: Ground, cell: Cell) {
   claim only_adds_after(old self, self, ground.now) and ground.now == old ground.now
@@ -262,5 +265,6 @@ fn Fire.try_burning_out(edit self, edit ground: Ground, cell: Cell) {
 
   // The wait grows with the fire's age, so that a slow one doesn't fill the time with these checks.
   ignition = ground.ignition_of(cell) else panic("only a burning cell is checked")
-  @schedule(ground.now + max(minute, (ground.now - ignition.at) / 4), :try_burning_out(cell))
+  wait = ((ground.now - ignition.at) / 4).clamp(minute, longest_smolder)
+  @schedule(ground.now + wait, :try_burning_out(cell))
 }
