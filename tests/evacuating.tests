@@ -1,7 +1,8 @@
 import /src/evacuation { Event, Neighborhood, NeighborhoodStatus }
 import /src/timing { minute }
 import /src/town { Junction, Road, TownPlan, Trigger }
-import ./maps { cell, drawn, hour, meadow }
+import /wildfire { Exercise, Scenario }
+import ./maps { calm, cell, drawn, hour, meadow }
 
 // A fire that starts at the west end runs along the top row, at a cell every ten minutes.
 const hillside = [
@@ -45,6 +46,23 @@ test "a wider clearance closes roads sooner" {
   exercise.ignite(cell(0, 0), 1)
   exercise.advance_to(9 * hour)
   expect exercise.events().map(event => event.at / minute) == [10, 50, 50]
+}
+
+// Returns whether a straight road is closed by a fire that's this many cells from it.
+fn is_closed_by_fire(cells_away: Int, cell_size: F64, road_clearance: F64) -> Bool {
+  junctions = [0, 2].map(x => Junction { cell: cell(x, 0), is_safe: true })
+  town = TownPlan { junctions: junctions[..], roads: [Road { from: 0, to: 1 }], road_clearance }
+  plot = meadow(3, cells_away + 1)
+  var scenario = Scenario { ..plot.scenario(calm), town }
+  scenario.landscape.cell_size = cell_size
+
+  var exercise = Exercise(scenario)
+  exercise.ignite(cell(1, cells_away), 1)
+  exercise.open_roads() == [false]
+}
+
+test "a clearance of 30.9 meters takes in three cells of 10.3" {
+  expect is_closed_by_fire(3, cell_size: 10.3, road_clearance: 30.9)
 }
 
 test "a scripted start beside a road closes it at once" {
