@@ -65,6 +65,18 @@ test "a clearance of 30.9 meters takes in three cells of 10.3" {
   expect is_closed_by_fire(3, cell_size: 10.3, road_clearance: 30.9)
 }
 
+type Centimeters = Int where 100 <= it <= 50_000
+
+test "a road closes for a fire at just its clearance, and not a centimeter beyond" (
+  width: Centimeters,
+) {
+  for cells_away in 2..=20 {
+    (cell_size, clearance) = (F64(width) / 100.0, cells_away * width)
+    expect is_closed_by_fire(cells_away, cell_size, F64(clearance) / 100.0)
+    expect not is_closed_by_fire(cells_away, cell_size, F64(clearance - 1) / 100.0)
+  }
+}
+
 test "a scripted start beside a road closes it at once" {
   var exercise = drawn(hillside).with_town(two_exits())
   exercise.ignite(cell(7, 0), 1)
