@@ -25,12 +25,15 @@ pub fn Zone.inside(outline: [Cell]) -> Zone {
   Zone { line: outline + [outline[0]], reach: outline_reach, is_filled: true }
 }
 
+// A reach is meters divided by a cell's width, so it may fall just short of a cell at its limit.
+const hair = 1e-9
+
 pub fn Zone.contains(self, cell: Cell) -> Bool {
   claim never panics
 
   var previous = @line[0], turns = 0
   for point in @line {
-    if is_near_segment(cell, previous, point, @reach) { return true }
+    if is_near_segment(cell, previous, point, @reach + hair) { return true }
     turns += crossing(cell, previous, point)
     previous = point
   }
@@ -38,7 +41,6 @@ pub fn Zone.contains(self, cell: Cell) -> Bool {
   @is_filled and turns != 0
 }
 
-// Nothing is divided, so a cell that's exactly at the limit isn't lost to rounding.
 fn is_near_segment(cell: Cell, from: Cell, to: Cell, reach: F64) -> Bool {
   (way, offset) = (from.offset_to(to), from.offset_to(cell))
   along = way.dot(offset)
