@@ -75,7 +75,7 @@ These hold after any series of calls that return. They say what a fire can't do,
 
 **The fire**
 - Every burning or burned cell has exactly one record of what lit it. The records are in order of time, and none is changed or lost.
-- A neighbor that's named is next to the cell, had caught earlier in the record, and hadn't gone out before that millisecond. An ember's source is earlier in the record.
+- A neighbor that's named is next to the cell, had caught earlier in the record, and hadn't gone out before that millisecond. An ember's source is earlier in the record. Only `ignite` makes a scripted start.
 - A cell whose state is burned, cleared or barren never burns afterward.
 - The front never steps out of a cell with no fuel, or between two that meet at a corner, and each cell that a crew has finished has no fuel for good. That a crew's cells follow its path with no gap is only tested.
 

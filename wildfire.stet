@@ -8,7 +8,7 @@ import ./src/crew {
 import ./src/evacuation { Event, NeighborhoodStatus, can_leave, continues }
 import ./src/fire { Fire, is_done_until, is_same_land, present_air }
 import ./src/grid { Cell, cells_along }
-import ./src/ground { Ground, Ignition, State, follows, state_of }
+import ./src/ground { Ground, Ignition, State, adds_no_start, follows, state_of }
 import ./src/perimeter { Ring, trace_perimeter }
 import ./src/problem { Problem }
 import ./src/terrain { Landscape, Terrain, is_real_land }
@@ -31,6 +31,8 @@ pub type Exercise { ground: Ground, fire: Fire, town: Town, crews: List<Crew> = 
   // **Burned ground never burns again,** no ignition's record is changed or lost, and the front
   // crosses no break.
   claim every method { follows(old @ground, @ground) }
+  // **Only the console starts a fire.** Any other cell names a neighbor or an ember.
+  claim every method except [ignite] { adds_no_start(old @ground, @ground) }
   // **Nothing is overdue.** The fire and the crews have done all that was due by now.
   claim is_done_until(@fire, @ground.now) and is_same_land(@fire, @ground)
   claim every crew in @crews { crew.status.phase != :working or crew.done_at > @ground.now }

@@ -4,7 +4,9 @@
 import ./embers { Ember, loft }
 import ./fuel { traits }
 import ./grid { Cell }
-import ./ground { Cause, Ground, Ignition, follows, is_all_later, is_clear_of_breaks, state_of }
+import ./ground {
+  Cause, Ground, Ignition, adds_no_start, follows, is_all_later, is_clear_of_breaks, state_of,
+}
 import ./terrain { Terrain }
 import ./timing { Millis, from_minutes, minute, to_minutes }
 import ./tracer { Scene, Tracer }
@@ -124,6 +126,7 @@ pub fn Fire.advance_to(edit self, edit ground: Ground, time: Millis) {
   claim follows(old ground, ground) and identical(@terrain, old @terrain)
   claim ground.now == time and is_done_until(self, time)
   claim is_all_later(old ground, ground)
+  claim adds_no_start(old ground, ground)
 
   while @queue.peek() is some(next) and next.due <= time {
     invariant follows(old ground, ground) and identical(@terrain, old @terrain)

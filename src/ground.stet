@@ -140,6 +140,13 @@ pub spec fn is_all_later(before: Ground, after: Ground) -> Bool {
   }
 }
 
+// Whether each new ignition names a neighbor or an ember.
+pub spec fn adds_no_start(before: Ground, after: Ground) -> Bool {
+  every entry in before.ignitions.size..after.ignitions.size {
+    after.ignitions[entry].cause is not :start(_)
+  }
+}
+
 pub fn Ground.new(grid: Grid, has_fuel: [Bool]) -> Ground {
   require has_fuel.size == grid.columns * grid.rows
 
