@@ -156,6 +156,35 @@ fn under_shifting_winds(shifts: Shifts, seed: u64, radius: Int) -> List<F64> {
   }
 }
 
+// Returns when a fire first reaches the east edge, as a share of what a straight front needs. It
+// crosses tall grass with belts of brush one cell wide, in winds that are too light for embers.
+fn across_belts(seed: u64) -> F64 {
+  var rng = random.new(seed), plot = meadow(16, side)
+  is_belt = List.filled_by(plot.columns, x => 0 < x < plot.columns - 1 and rng.below(4) == 0)
+  for index in 0..plot.fuels.size {
+    plot.fuels[index] = if is_belt[index % plot.columns] { :brush } else { :tall_grass }
+  }
+
+  // Each fuel's pace is a share of dry short grass's.
+  moisture = rng.below(20)
+  (grass_pace, brush_pace) = (1.2 - 1.2 * F64(moisture) / 25.0, 0.3 - 0.3 * F64(moisture) / 20.0)
+  needed = is_belt[1..].sum(is_brush => 1.0 / if is_brush { brush_pace } else { grass_pace })
+
+  // `made` is how far a straight front would have gone in dry short grass.
+  var exercise = plot.lit_at(cell(0, middle)), made = 0.0
+  longest_spell = 1000.0.pow(rng.float())  // In minutes.
+  loop {
+    wind = Weather { wind_speed: 15.0 * rng.float(), wind_from: 360.0 * rng.float(), moisture: 0 }
+    exercise.set_weather(Weather { ..wind, moisture })
+    (since, seen) = (exercise.time(), exercise.ignitions().size)
+    exercise.advance_to(since + from_minutes(longest_spell * rng.float()))
+
+    arrival = exercise.ignitions()[seen..].first_where(lit => lit.cell.x == plot.columns - 1)?.at
+    made += front_speed(toward(90.0), wind) * to_minutes((arrival else exercise.time()) - since)
+    if arrival is not none { return made / needed }
+  }
+}
+
 // The weather changes at about the time when the fire meets a barrier. Each cell has to catch
 // between two ideal fires. The quick one goes round a fence, and the slow one goes round whole
 // squares, at a share of the true speed.
@@ -212,4 +241,8 @@ test "no change of weather puts the front ahead of the ideal, or far behind" (
   seed: u64,
 ) {
   for cells in under_shifting_winds(shifts, seed, radius: 30) { expect -0.01 < cells < 10.0 }
+}
+
+test "a belt of slow fuel holds the front for at least half as long as it should" (seed: u64) {
+  expect across_belts(seed) > 0.5
 }
