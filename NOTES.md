@@ -1,5 +1,11 @@
 # Notes
 
+## Open questions about the spec
+- **Must a belt of slow or wet fuel that's one cell wide hold the front for its full time?** Today it may hold for half of that, and a diagonal one not at all (README.md). Timing each part of a path by the cell that it lies in would mend the first, but would move the times in every mixed fuel. Treating wet fuel as bare at a corner would mend the second.
+- **Will the console send a new wind more than about once a second?** We assume not, and keep every change. The library could merge changes that come close together, and the fire would then follow the wind a little less exactly.
+- **Will a town have much more than 20,000 roads, or outlines with thousands of corners?** We assume not. They give the right answers, but can take minutes, and would need a better search and index.
+- **Should ground far below sea level be refused?** We accept down to -9,000 meters, so that a map can include the sea floor. So a file that marks "no data" as -999, or as 0, isn't caught, and makes a cliff that speeds the fire beside it.
+
 ## Rules that must always hold
 1. Every burning cell names the neighbor, ember or scripted start that lit it. Ignitions are in order of time, and a neighbor that's named was still burning.
 2. Burned ground never burns again.

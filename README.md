@@ -50,9 +50,11 @@ A place is a cell, with x counting east and y south. Times are milliseconds sinc
 | `events`, `open_roads` | List the triggers crossed, warnings, closures and cut-offs, and the roads that are left |
 | `neighborhoods` | Says when each was warned and cut off, and the time that it had between |
 
-A mistake, such as a start in a lake, throws `wildfire::Refused` with a message for the facilitator. Use an exercise from one thread at a time. Running out of memory during an exercise ends the process.
+A mistake, such as a start in a lake, throws `wildfire::Refused` with a message for the facilitator. A byte that isn't a fuel throws a plain `std::runtime_error`. Use an exercise from one thread at a time. Running out of memory during an exercise ends the process.
 
-Burning the whole of a 2,000 by 2,000 map, with 19,800 roads, takes 20 to 30 seconds and 310 MB (hosts/cpp/county.cpp). Repeating the same weather costs nothing, but each real change is kept and slows the fire's work for a while. Three hours of a 10,000-cell fire take 0.2 seconds with a new wind every minute, and 10 seconds with one every second.
+Burning the whole of a 2,000 by 2,000 map, with 19,800 roads, takes 20 to 30 seconds and 310 MB (hosts/cpp/county.cpp). Repeating the same weather costs nothing, but each real change is kept and slows the fire's work for a while. Three hours of a 10,000-cell fire take 0.2 seconds with a new wind every minute, and 10 seconds with one every second. So **don't send a new wind with every frame:** at 60 a second, the first hour alone takes about two minutes, and later hours take longer.
+
+Each closure searches all the roads again, so closing every one of 80,000 takes over a minute. An outline of 5,000 corners adds about 40 seconds for each million cells that burn in its bounding box before it's crossed.
 
 ## How early and how late the fire can be
 Embers apart, the ideal is a fire that spreads from every point of its edge by the ellipse that a fresh start there would have. The grid blurs that. These figures compare each cell with the ideal, over some 90,000 fires, in winds up to 50 km/h. The limits are what the tests enforce (tests/against_the_ideal.tests and tests/spreading.tests), and aren't proved.
@@ -62,13 +64,16 @@ Embers apart, the ideal is a fire that spreads from every point of its edge by t
 | Even ground in a steady wind up to 40 km/h, 40 or more cells out | On time | The head 4% late, and the shoulders 32% | | Never early. 5% and 35% late |
 | Round a bent line of rock, firebreak or old scar, in a wind or on a hill, 10 or more cells out | 16% early | 89% late | At most 1.1% early, and at most 9% late | 20% early, and 100% late |
 | From grass into brush, 10 or more cells out | 0.5% early | 41% late | At most 12% late | 5% early, and 50% late |
+| Across belts of brush one cell wide, in changing winds up to 15 km/h, at the first cell beyond them (20,000 fires) | 34% early | 18% late | At most 17% early, and at most 8% late | 50% early |
 | After one wind shift, on open ground, up to 60 cells out | On time | 7.4 cells behind | At most 1.7 cells behind | Never early. 10 cells behind |
 | The same, in a wind that keeps shifting or swinging | On time | 9 cells behind | At most 4.3 cells behind | Never early. 10 cells behind |
 | Round a bent barrier, with one wind shift as the fire meets it (20,000 fires) | On time | Just behind a fire at half speed | Ahead of a fire at 80% speed | Never early. From 10 cells out, not behind a fire at 45% speed |
 
 A percentage is of the time since the fire began. Within 10 cells of a start it can be larger, since a cell is then much of the way. After a shift the error is given as a distance behind the ideal front, because the time that it stands for depends on the new wind. The tests of shifts stop 30 cells out, and the lag grows with the distance while the wind keeps shifting.
 
-With both a barrier and a shift, early is judged against a fire that may cut the corners of the barrier's cells, and whose front is known to half a cell. Late is judged against a slower fire that may not. A barrier together with several shifts, or with a shift on a hill, hasn't been measured.
+With both a barrier and a shift, early is judged against a fire that may cut the corners of the barrier's cells, and whose front is known to half a cell. Late is judged against a slower fire that may not. A barrier with a dozen shifts, or with shifts on a hill, has no test. In one trial of 900 such fires, against an ideal that may not cut corners, no cell 10 or more out was behind a fire at half speed, and fewer than 1 in 1,000 were ahead of one at 110%.
+
+**A belt of slow fuel that's one cell wide may hold the front for only half its time,** if the front meets it at a slant. One that runs diagonally, with its cells meeting only at their corners, doesn't hold it at all, even if it's too wet to burn. A line of bare or cleared cells stops the front at any angle.
 
 ## What's proved
 These hold after any series of calls that return. They say what a fire can't do, and would all hold of one that never spread. Each says where its proof stops.
@@ -90,9 +95,9 @@ These hold after any series of calls that return. They say what a fire can't do,
 - A crew is only recalled by `recall_crew`, and once it has stopped, its status never changes. How long it takes over a cell is only tested.
 
 **The commands**
-- A scenario or a command is refused exactly when a number is out of range, it names what isn't there, or a start has nothing to burn. A refused command changes nothing. Which reason is given is only tested.
+- A scenario or a command is refused exactly when a number is out of range, it names what isn't there, a path is empty, or a start has nothing to burn. A refused command changes nothing. Which reason is given is only tested.
 - An exercise begins at time 0, with no crews, the scenario's moisture and town, and each cell unburned unless it's bare.
-- `advance_to` moves the clock, and leaves nothing undone that the fire or a crew had due by then.
+- `advance_to` moves the clock, and leaves nothing waiting that the fire or a crew had due by then. That it was carried out, and not dropped or put off, is only tested.
 - `ignite` lights just that cell, now, with that number. `send_crew` adds one crew at the start of its path, and `recall_crew` stops just that crew.
 - `set_weather` makes its weather the present one, and no other call does. Turning degrees into a wind, and what the fire then does, are only tested.
 
@@ -103,7 +108,7 @@ Such a claim does cover less than one about every value: a function in wildfire.
 
 ## What's only tested
 - Which cells are within a road's clearance or a trigger's outline. Random exercises are compared with a plain version of the whole town.
-- The fire's speed and shape, each fuel's figures, and when a cell burns out.
+- The fire's speed and shape, that a change of weather gains it no ground, each fuel's figures, and when a cell burns out.
 - How many embers fly, where they fall and which catch, and that they go by the weather of the moment.
 - A crew's pace and path. Random crews are compared with a plain version, and random breaks are cut in mid-fire.
 - That the perimeter encloses just what has caught fire.
