@@ -1,21 +1,21 @@
 # Notes
 
 ## Open questions about the spec
-- **Must a belt of slow or wet fuel that's one cell wide hold the front for its full time?** Today it may hold for half of that, and a diagonal one not at all (README.md). Timing each part of a path by the cell that it lies in would mend the first, but would move the times in every mixed fuel. Treating wet fuel as bare at a corner would mend the second.
-- **Will the console send a new wind more than about once a second?** We assume not, and keep every change. The library could merge changes that come close together, and the fire would then follow the wind a little less exactly.
-- **Will a town have much more than 20,000 roads, or outlines with thousands of corners?** We assume not. They give the right answers, but can take minutes, and would need a better search and index.
-- **Should ground far below sea level be refused?** We accept down to -9,000 meters, so that a map can include the sea floor. So a file that marks "no data" as -999, or as 0, isn't caught, and makes a cliff that speeds the fire beside it.
+None.
 
 ## Rules that must always hold
 1. Every burning cell names the neighbor, ember or scripted start that lit it. Ignitions are in order of time, and a neighbor that's named was still burning.
 2. Burned ground never burns again.
 3. A neighborhood is called cut off only when no open road connects it to a safe point, and it's called so as soon as that's true.
-4. No warning or road closure is missed or late: each is dated by the first cell that caught fire there.
+4. No warning or road closure is missed or late: each is dated by the first cell that caught fire there, unless an order gave the warning first.
 5. Only an ember gets across a finished firebreak.
 6. The same scenario and the same commands give the same fire, however the console divides up the time.
 7. A mistaken command is refused, and the exercise goes on unchanged. Any other is carried out.
 8. No crew is shown as working, finished or recalled once a cell has been alight while the crew worked in it, and no other crew is shown as overrun.
 9. The front's speed in any direction depends on the fuel, the slope and the weather there and then. Neither a detour nor a change of weather lets it go much faster than a fresh fire would.
+10. Every vehicle is counted exactly once, and one that's safe, caught or trapped stays so.
+11. No vehicle drives on a closed road, and none is trapped while open roads lead from it to a safe point.
+12. The traffic is the same however the time is divided up, and events stay in order of time.
 
 ## Other rules
 - A neighborhood's time counts from its first warning to the closing of its last exit. If no warning came first, it had no time.
@@ -32,5 +32,13 @@
 - Roads are two-way. A whole road closes when a cell within the clearance of any part of it catches fire. The clearance is measured between cells' centers, and is at least 1.5 cells.
 - A road is only a firebreak where the console marks its cells as bare.
 - A safe point is always safe, so a neighborhood that has one as an exit is never cut off. One with no way out to begin with is cut off at time 0.
-- A trigger is crossed once, and a neighborhood is warned once, by the first of its triggers.
+- A trigger is crossed once. A neighborhood is warned once, by an order or the first of its triggers, whichever comes first. A later order is accepted and changes nothing, and a later trigger is still reported as crossed.
+- A neighborhood's vehicles all begin waiting at its warning plus its time to get ready, and are at home until they enter a road.
+- A vehicle takes the quickest open route to any safe point, by driving time alone, from the best of its exits. It chooses afresh at each junction and, while waiting, whenever a road closes. Ties go to the exit listed first, and then the lowest-numbered road.
+- A road's driving time is its length, through its bends, over its speed. Vehicles enter from each end at least an hour divided by its capacity apart. Both are rounded to the nearest millisecond, with a half going up, and to at least 1.
+- Whoever has waited longest, at that junction or at home, enters first, and then the lowest-numbered neighborhood. Choosing another road or exit doesn't restart the wait. Any number can wait.
+- A vehicle is safe on reaching a safe point, or once ready if an exit is one.
+- Every vehicle on a road when it closes is caught. One at a junction with no open route is trapped, and so are those at home when their neighborhood is cut off, warned or not. One on an open road drives on to its end, even if there's no way out from there.
+- Within a millisecond, the fire goes before the traffic. A command comes after all that was due, and what it makes due happens at once.
+- An event says when a neighborhood that has vehicles has all of them safe. Those that the traffic brings about together are in order of neighborhood.
 - A number that no real place could have is refused. The header gives the range beside each field.
