@@ -52,9 +52,11 @@ A place is a cell, with x counting east and y south. Times are milliseconds sinc
 
 A mistake, such as a start in a lake, throws `wildfire::Refused` with a message for the facilitator. A byte that isn't a fuel throws a plain `std::runtime_error`. Use an exercise from one thread at a time. Running out of memory during an exercise ends the process.
 
-Burning the whole of a 2,000 by 2,000 map, with 19,800 roads, takes 20 to 30 seconds and 310 MB (hosts/cpp/county.cpp). Repeating the same weather costs nothing, but each real change is kept and slows the fire's work for a while. Three hours of a 10,000-cell fire take 0.2 seconds with a new wind every minute, and 10 seconds with one every second. So **don't send a new wind with every frame:** at 60 a second, the first hour alone takes about two minutes, and later hours take longer.
+Burning the whole of a 2,000 by 2,000 map, with 19,800 roads, takes 20 to 30 seconds and 310 MB (hosts/cpp/county.cpp). Repeating the same weather costs nothing, but each real change is kept and slows the fire's work for a while. Three hours of a 10,000-cell fire take 0.2 seconds with a new wind every minute, and 10 seconds with one every second. So **don't send a new wind more than about once a second.** At 60 a second, the first hour alone takes about two minutes, and later hours take longer.
 
-Each closure searches all the roads again, so closing every one of 80,000 takes over a minute. An outline of 5,000 corners adds about 40 seconds for each million cells that burn in its bounding box before it's crossed.
+**A town with much more than 20,000 roads, or outlines with thousands of corners, is slow,** though its answers are right. Each closure searches all the roads again, so closing every one of 80,000 takes over a minute. An outline of 5,000 corners adds about 40 seconds for each million cells that burn in its bounding box before it's crossed.
+
+**Fill in missing elevations first.** Ground is accepted down to 9,000 meters below sea level, so that a map can include the sea floor. So "no data" that's marked as -9999 is refused, but -999 or 0 isn't, and makes a cliff that speeds the fire beside it.
 
 ## How early and how late the fire can be
 Embers apart, the ideal is a fire that spreads from every point of its edge by the ellipse that a fresh start there would have. The grid blurs that. These figures compare each cell with the ideal, over some 90,000 fires, in winds up to 50 km/h. The limits are what the tests enforce (tests/against_the_ideal.tests and tests/spreading.tests), and aren't proved.
