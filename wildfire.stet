@@ -5,7 +5,7 @@ import ./src/crew {
   Assignment, Crew, CrewPhase, CrewStatus, is_out_of_the_fire, is_real_assignment, is_truthful,
   is_truthful_so_far,
 }
-import ./src/evacuation { Event, NeighborhoodStatus, can_leave, continues }
+import ./src/evacuation { Event, NeighborhoodStatus, adds_no_order, can_leave, continues, is_told }
 import ./src/fire { Fire, is_done_until, is_same_land, present_air }
 import ./src/grid { Cell, cells_along }
 import ./src/ground { Ground, Ignition, State, adds_no_start, follows, state_of }
@@ -37,7 +37,11 @@ pub type Exercise { ground: Ground, fire: Fire, town: Town, crews: List<Crew> = 
   claim is_done_until(@fire, @ground.now) and is_same_land(@fire, @ground)
   claim every crew in @crews { crew.status.phase != :working or crew.done_at > @ground.now }
   // **The town has seen every ignition,** so its own claims are about the whole fire.
-  claim @town.seen == @ground.ignitions
+  claim @town.seen == @ground.ignitions and @town.now <= @ground.now
+  // **Only the console gives an order.** Any other warning names a fire.
+  claim every method except [order_evacuation] {
+    adds_no_order(old @town.evacuation.events, @town.evacuation.events)
+  }
   // **What's lost stays lost,** and the town keeps its layout.
   claim every method { continues(old @town.evacuation, @town.evacuation) }
   claim every method { keeps_its_zones(old @town, @town) }
@@ -204,6 +208,25 @@ export fn Exercise.recall_crew(edit self, crew: Int) fails Problem {
 
   if not 0 <= crew < @crews.size { fail :unknown_crew(crew) }
   @crews[crew].recall(@ground.now)
+}
+
+// Orders a neighborhood to leave, which warns it now. If it has been warned, nothing changes.
+export fn Exercise.order_evacuation(edit self, neighborhood: Int) fails Problem {
+  claim succeeds == (0 <= neighborhood < old @town.evacuation.neighborhoods.size)
+  claim if fails or is_told(old @town.evacuation.events, :warned, neighborhood) {
+    identical(self, old self)
+  } else {
+    @town.evacuation.events
+      == old @town.evacuation.events
+        + [Event { at: @ground.now, kind: :warned, subject: neighborhood, fire: none }]
+  }
+
+  claim identical(self, Exercise { ..old self, town: @town })
+
+  milestones =
+    @town.evacuation.milestones.get(neighborhood) else fail :unknown_neighborhood(neighborhood)
+  if milestones.warned_at is not none { return }
+  @town.order_evacuation(neighborhood, @ground.now)
 }
 
 // Returns the milliseconds since the exercise began.

@@ -13,7 +13,7 @@ pub data Neighborhood {
 pub data Milestones { warned_at: Millis? = none, cut_off_at: Millis? = none }
 
 pub data NeighborhoodStatus {
-  // When the fire first crossed one of its triggers.
+  // When it was ordered to leave, or the fire crossed one of its triggers, whichever came first.
   warned_at: Millis?,
   // When its last way out closed.
   cut_off_at: Millis?,
@@ -36,7 +36,7 @@ pub fn Milestones.status(self) -> NeighborhoodStatus {
   NeighborhoodStatus { warned_at: @warned_at, cut_off_at: @cut_off_at, time_to_leave }
 }
 
-// A neighborhood is `warned` once, by the first of its triggers to be crossed.
+// A neighborhood is `warned` once, by an order or the first of its triggers to be crossed.
 pub type EventKind = trigger_crossed | warned | road_closed | cut_off
 
 pub data Event {
@@ -44,7 +44,8 @@ pub data Event {
   kind: EventKind,
   // The position in the town's plan of the trigger, the road or the neighborhood.
   subject: Int,
-  // The cell whose catching fire caused it. There's none if a neighborhood never had a way out.
+  // The cell whose catching fire caused it. There's none for an order, or if a neighborhood never
+  // had a way out.
   fire: Cell?,
 }
 
@@ -98,6 +99,13 @@ pub spec fn adds_reports(before: [Event], after: [Event], cause: Ignition) -> Bo
 
 pub spec fn is_told(events: [Event], kind: EventKind, subject: Int) -> Bool {
   told(events, kind, subject) is not none
+}
+
+// Whether each new warning names a fire, and so none is an order.
+pub spec fn adds_no_order(before: [Event], after: [Event]) -> Bool {
+  every index in before.size..after.size {
+    after[index].kind != :warned or after[index].fire is not none
+  }
 }
 
 pub spec fn can_leave(network: Network, neighborhood: Neighborhood) -> Bool {
@@ -162,11 +170,18 @@ pub fn Evacuation.cross_trigger(edit self, trigger: Int, neighborhoods: [Int], c
   }
 
   @events.push(Event { at: cause.at, kind: :trigger_crossed, subject: trigger, fire: cause.cell })
-  for number in neighborhoods { @warn(number, cause) }
+  for number in neighborhoods { @warn(number, cause.at, cause.cell) }
 }
 
-fn Evacuation.warn(edit self, number: Int, cause: Ignition) {
-  claim adds_reports(old @events, @events, cause) and identical(@network, old @network)
+// Warns a neighborhood, unless it has been warned already. An order has no fire.
+pub fn Evacuation.warn(edit self, number: Int, at: Millis, fire: Cell?) {
+  claim identical(@network, old @network)
+  claim if is_told(old @events, :warned, number) {
+    identical(self, old self)
+  } else {
+    @events == old @events + [Event { at, kind: :warned, subject: number, fire }]
+  }
+
   claim every kind: EventKind {
     every subject: Int {
       is_told(@events, kind, subject)
@@ -175,8 +190,8 @@ fn Evacuation.warn(edit self, number: Int, cause: Ignition) {
   }
 
   if @milestones[number].warned_at is not none { return }
-  @milestones[number].warned_at = cause.at
-  @events.push(Event { at: cause.at, kind: :warned, subject: number, fire: cause.cell })
+  @milestones[number].warned_at = at
+  @events.push(Event { at, kind: :warned, subject: number, fire })
 }
 
 fn mark_cut_off(

@@ -3,13 +3,14 @@
 part proofs/town
 
 import ./evacuation {
-  Evacuation, Event, EventKind, Neighborhood, adds_reports, can_leave, continues, is_told, reports,
-  told,
+  Evacuation, Event, EventKind, Neighborhood, adds_no_order, adds_reports, can_leave, continues,
+  is_told, reports, told,
 }
 import ./grid { Cell, Grid }
 import ./ground { Ignition }
 import ./network { Link, Network, has_fewer_roads }
 import ./problem { Problem }
+import ./timing { Millis }
 import ./zones { Zone, ZoneIndex, filed_at, is_in_zone }
 
 pub data Junction { cell: Cell, is_safe: Bool }
@@ -41,6 +42,8 @@ pub type Town {
   triggers: List<Trigger>,
   trigger_zones: ZoneIndex,
   is_crossed: List<Bool>,
+  // The time of the latest thing that it was told.
+  pub readonly now: Millis = 0,
   // Each ignition that it has noticed.
   pub readonly seen: ProofOnly<List<Ignition>> = proof_only([]),
   // The roads as they were at first, and after each of those.
@@ -48,16 +51,15 @@ pub type Town {
 }
   claim is_tally_of(@is_crossed, @triggers, @evacuation.events)
   // **No closure, crossing or warning is missed, late or made up.** Each is announced just when a
-  // cell has caught fire there, and has the time and the place of the first.
+  // cell has caught fire there, and has the time and the place of the first, unless an order gave
+  // the warning before that.
   claim every kind: EventKind {
     every subject: Int {
-      kind == :cut_off
-        or reports(
-          told(@evacuation.events, kind, subject),
-          @seen.first_where(
-            lit => sets_off(@roadsides, @trigger_zones, @triggers, kind, subject, lit.cell)
-          ),
-        )
+      event = told(@evacuation.events, kind, subject)
+      cause = @seen.first_where(
+        lit => sets_off(@roadsides, @trigger_zones, @triggers, kind, subject, lit.cell)
+      )
+      kind == :cut_off or reports(event, cause) or is_earlier_order(event, cause)
     }
   }
   claim @networks.size == @seen.size + 1 and identical(@networks[@seen.size], @evacuation.network)
@@ -78,9 +80,12 @@ pub type Town {
   }
   // **The events are in order of time.**
   claim every later, event in @evacuation.events {
-    event.at <= (@seen.last()?.at else 0)
-      and every earlier in 0..later { @evacuation.events[earlier].at <= event.at }
+    event.at <= @now and every earlier in 0..later { @evacuation.events[earlier].at <= event.at }
   }
+
+spec fn is_earlier_order(event: Event?, cause: Ignition?) -> Bool {
+  event is some(Event { at, kind: :warned, fire: none, .. }) and at <= (cause?.at else at)
+}
 
 // Whether a fire in a cell closes a road, crosses a trigger or warns a neighborhood.
 spec fn sets_off(
@@ -164,7 +169,10 @@ spec fn are_below(numbers: [Int], count: Int) -> Bool {
 
 pub fn Town.new(plan: TownPlan, grid: Grid, cell_size: F64) -> Town fails Problem {
   claim succeeds == is_real_plan(plan, grid.columns, grid.rows)
-  claim if succeeds { is_as_planned(result, plan) and result.seen.is_empty() }
+  claim if succeeds {
+    is_as_planned(result, plan) and result.seen.is_empty() and result.now == 0
+  }
+
   claim if succeeds { watches_as_planned(result, plan, cell_size) }
 
   check(plan, grid)
@@ -218,14 +226,28 @@ fn check_junctions(junctions: [Int], plan: TownPlan) fails Problem {
 
 // Call this with each ignition, in order.
 pub fn Town.notice(edit self, ignition: Ignition) {
-  proved require ignition.at >= (@seen.last()?.at else 0)
+  proved require ignition.at >= @now
   claim continues(old @evacuation, @evacuation) and keeps_its_zones(old self, self)
-  claim @seen == old @seen + [ignition]
+  claim @seen == old @seen + [ignition] and @now == ignition.at
+  claim adds_no_order(old @evacuation.events, @evacuation.events)
 
   cross_triggers(edit @evacuation, edit @is_crossed, @triggers, @trigger_zones, ignition)
   close_roads(edit @evacuation, @roadsides, ignition)
+  @now = ignition.at
   @seen = proof_only(@seen + [ignition])
   @networks = proof_only(@networks + [@evacuation.network])
+}
+
+// Warns a neighborhood that hasn't been warned yet.
+pub fn Town.order_evacuation(edit self, neighborhood: Int, at: Millis) {
+  proved require at >= @now and not is_told(@evacuation.events, :warned, neighborhood)
+  claim continues(old @evacuation, @evacuation) and keeps_its_zones(old self, self)
+  claim @seen == old @seen and @now == at
+  claim @evacuation.events
+    == old @evacuation.events + [Event { at, kind: :warned, subject: neighborhood, fire: none }]
+
+  @evacuation.warn(neighborhood, at, none)
+  @now = at
 }
 
 fn cross_triggers(

@@ -150,6 +150,38 @@ test "a neighborhood that's warned as it's cut off, or later, or never, had no t
   expect exercise.neighborhoods()[0].time_to_leave == 0
 }
 
+test "an order warns a neighborhood once, and its trigger is still reported" {
+  var exercise = drawn(hillside).with_town(TownPlan { ..two_exits(), triggers: [east_of(1)] })
+  exercise.ignite(cell(0, 0), 1)
+  exercise.advance_to(5 * minute)
+  exercise.order_evacuation(0)
+  exercise.advance_to(15 * minute)
+  exercise.order_evacuation(0)
+  expect exercise.events() == [
+    Event { at: 5 * minute, kind: :warned, subject: 0, fire: none },
+    Event { at: 10 * minute, kind: :trigger_crossed, subject: 0, fire: cell(1, 0) },
+  ]
+
+  exercise.advance_to(9 * hour)
+  expect exercise.neighborhoods()[0].time_to_leave == 55 * minute
+}
+
+test "an order changes nothing after a trigger, even in the same millisecond" {
+  var exercise = drawn(hillside).with_town(TownPlan { ..two_exits(), triggers: [east_of(1)] })
+  exercise.ignite(cell(0, 0), 1)
+  exercise.advance_to(each(10 * minute, 15 * minute))
+  exercise.order_evacuation(0)
+  expect exercise.events()[1..]
+    == [Event { at: 10 * minute, kind: :warned, subject: 0, fire: cell(1, 0) }]
+}
+
+test "an order to an unknown neighborhood is refused" {
+  var exercise = drawn(hillside).with_town(two_exits())
+  number = each(-1, 1)
+  expect exercise.order_evacuation(number) fails :unknown_neighborhood(number)
+  expect exercise.events().is_empty()
+}
+
 test "a fire that begins well inside a trigger crosses it" {
   outline = [cell(0, 0), cell(4, 0), cell(4, 4), cell(0, 4)]
   plan = TownPlan { triggers: [Trigger { outline: copy outline[..], neighborhoods: [] }] }

@@ -76,6 +76,7 @@ class Exercise {
   void ignite(Cell cell, int64_t number) { check(wildfire_Exercise_ignite(&handle, &cell, number)); }
   void set_weather(Weather weather) { check(wildfire_Exercise_set_weather(&handle, &weather)); }
   void recall_crew(int64_t crew) { check(wildfire_Exercise_recall_crew(&handle, crew)); }
+  void order_evacuation(int64_t neighborhood) { check(wildfire_Exercise_order_evacuation(&handle, neighborhood)); }
 
   int64_t send_crew(const std::vector<Cell> &path, double meters_per_hour) {
     wildfire_Assignment assignment = {.path = {path.data(), path.size()}, .meters_per_hour = meters_per_hour};
