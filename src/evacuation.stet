@@ -8,6 +8,10 @@ import ./timing { Millis }
 pub data Neighborhood {
   // The junctions at which its people can get onto the roads.
   exits: List<Int>,
+  // From 0 to 100,000, and at most 1,000,000 in the whole town.
+  vehicles: Int = 0,
+  // How long after its warning they begin to leave, from 0 to 24 hours.
+  time_to_get_ready: Millis = 0,
 }
 
 pub data Milestones { warned_at: Millis? = none, cut_off_at: Millis? = none }

@@ -21,6 +21,11 @@ pub type Problem =
   | bad_road_clearance
   | unknown_junction(Int)
   | unknown_neighborhood(Int)
+  | bad_road_speed(Size)
+  | bad_road_capacity(Size)
+  | bad_vehicles(Size)
+  | bad_time_to_get_ready(Size)
+  | too_many_vehicles
 
 Problem is Shown {
   fn text(self) -> Text {
@@ -40,6 +45,13 @@ Problem is Shown {
       :bad_road_clearance => "the roads' clearance must be from 0 to 10,000 meters"
       :unknown_junction(junction) => "there's no junction {junction}"
       :unknown_neighborhood(number) => "there's no neighborhood {number}"
+      :bad_road_speed(road) => "road {road}'s speed must be from 1 to 200 km/h, or 0 for 50"
+      :bad_road_capacity(road) =>
+        "road {road}'s capacity must be from 1 to 20,000 vehicles an hour, or 0 for 600"
+      :bad_vehicles(number) => "neighborhood {number} must have from 0 to 100,000 vehicles"
+      :bad_time_to_get_ready(number) =>
+        "neighborhood {number}'s time to get ready must be from 0 to 24 hours"
+      :too_many_vehicles => "a town can have at most 1,000,000 vehicles"
     }
   }
 }

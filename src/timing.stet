@@ -4,9 +4,10 @@
 pub type Millis = Int
 
 pub const minute = 60_000
+pub const hour = 60 * minute
 
 // The clock stops at a hundred years, so that adding to a time can't overflow.
-pub const end_of_time = 100 * 365 * 24 * 60 * minute
+pub const end_of_time = 100 * 365 * 24 * hour
 
 pub fn to_minutes(time: Millis) -> F64 { F64(time) / F64(minute) }
 

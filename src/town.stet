@@ -10,13 +10,21 @@ import ./grid { Cell, Grid }
 import ./ground { Ignition }
 import ./network { Link, Network, has_fewer_roads }
 import ./problem { Problem }
-import ./timing { Millis }
+import ./timing { Millis, hour }
 import ./zones { Zone, ZoneIndex, filed_at, is_in_zone }
 
 pub data Junction { cell: Cell, is_safe: Bool }
 
 // A two-way road, in straight lines from one junction, through its bends, to another.
-pub data Road { from: Int, to: Int, bends: List<Cell> = [] }
+pub data Road {
+  from: Int,
+  to: Int,
+  bends: List<Cell> = [],
+  // From 1 to 200 km/h, or 0 for 50.
+  speed: F64 = 0.0,
+  // From 1 to 20,000 vehicles an hour each way, or 0 for 600.
+  capacity: Int = 0,
+}
 
 // Warns its neighborhoods when any cell on or inside its outline catches fire. The last corner
 // joins the first, so two corners make a line. An ember can jump a line, but not an area around the
@@ -143,7 +151,7 @@ pub spec fn is_as_planned(town: Town, plan: TownPlan) -> Bool {
     }
 }
 
-// Whether all of a plan is on the map, and it names nothing that isn't there.
+// Whether all of a plan is on the map and in range, and it names nothing that isn't there.
 pub spec fn is_real_plan(plan: TownPlan, columns: Int, rows: Int) -> Bool {
   junctions = plan.junctions.size
   0.0 <= plan.road_clearance <= 10_000.0
@@ -152,6 +160,14 @@ pub spec fn is_real_plan(plan: TownPlan, columns: Int, rows: Int) -> Bool {
       road => are_below([road.from, road.to], junctions) and are_within(road.bends, columns, rows)
     )
     and plan.neighborhoods.all(neighborhood => are_below(neighborhood.exits, junctions))
+    and plan.roads.all(
+      road => (road.speed == 0.0 or 1.0 <= road.speed <= 200.0) and 0 <= road.capacity <= 20_000
+    )
+    and plan.neighborhoods.all(
+      neighborhood => 0 <= neighborhood.vehicles <= 100_000
+        and 0 <= neighborhood.time_to_get_ready <= 86_400_000
+    )
+    and plan.neighborhoods.sum(neighborhood => neighborhood.vehicles) <= 1_000_000
     and plan.triggers.all(
       trigger => trigger.outline.size > 0
         and are_within(trigger.outline, columns, rows)
@@ -176,6 +192,7 @@ pub fn Town.new(plan: TownPlan, grid: Grid, cell_size: F64) -> Town fails Proble
   claim if succeeds { watches_as_planned(result, plan, cell_size) }
 
   check(plan, grid)
+  check_traffic(plan)
 
   links = plan.roads.map(road => Link { from: road.from, to: road.to })
   network = Network(links, plan.junctions.map(junction => junction.is_safe))
@@ -211,6 +228,22 @@ fn check(plan: TownPlan, grid: Grid) fails Problem {
     for number in trigger.neighborhoods {
       if not 0 <= number < plan.neighborhoods.size { fail :unknown_neighborhood(number) }
     }
+  }
+}
+
+fn check_traffic(plan: TownPlan) fails Problem {
+  for number, road in plan.roads {
+    if road.speed != 0.0 and not 1.0 <= road.speed <= 200.0 { fail :bad_road_speed(number) }
+    if not 0 <= road.capacity <= 20_000 { fail :bad_road_capacity(number) }
+  }
+
+  for number, neighborhood in plan.neighborhoods {
+    if not 0 <= neighborhood.vehicles <= 100_000 { fail :bad_vehicles(number) }
+    if not 0 <= neighborhood.time_to_get_ready <= 24 * hour { fail :bad_time_to_get_ready(number) }
+  }
+
+  if plan.neighborhoods.sum(neighborhood => neighborhood.vehicles) > 1_000_000 {
+    fail :too_many_vehicles
   }
 }
 

@@ -199,3 +199,32 @@ test "an impossible trigger is refused" {
     triggers: [Trigger { outline: [], neighborhoods: [] }],
   }) fails :empty_path
 }
+
+fn with_road(speed: F64, capacity: Int) -> Exercise {
+  var plan = two_exits()
+  plan.roads[1] = Road { ..plan.roads[1], speed, capacity }
+  drawn(hillside).with_town(plan)
+}
+
+test "a road's speed and capacity must be in range, or 0" {
+  _ = with_road(each(0.0, 1.0, 200.0), each(0, 1, 20_000))
+  expect with_road(each(-1.0, 0.5, 200.1, 201.0, 0.0 / 0.0), 0) fails :bad_road_speed(1)
+  expect with_road(0.0, each(-1, 20_001)) fails :bad_road_capacity(1)
+}
+
+fn with_vehicles(counts: [Int], time_to_get_ready: Int = 0) -> Exercise {
+  neighborhoods = counts.map(vehicles => Neighborhood { exits: [0], vehicles, time_to_get_ready })
+  drawn(hillside).with_town(TownPlan { ..two_exits(), neighborhoods })
+}
+
+test "a neighborhood's vehicles and its time to get ready must be in range" {
+  _ = with_vehicles([0, 1], each(0, 24 * hour))
+  expect with_vehicles([1, each(-1, 100_001, Int.max_value())]) fails :bad_vehicles(1)
+  expect with_vehicles([0], each(-1, 24 * hour + 1, 25 * hour)) fails :bad_time_to_get_ready(0)
+}
+
+test "a town may have a million vehicles, and no more" {
+  million = List.filled(10, 100_000)
+  _ = with_vehicles(million)
+  expect with_vehicles(million + [1]) fails :too_many_vehicles
+}

@@ -12,6 +12,10 @@
 
 #include "wildfire.h"
 
+// A console may leave out a road's speed and capacity, and a neighborhood's vehicles and time to get
+// ready. They're then 0, which is their default, but -Wextra would warn of each.
+#pragma GCC diagnostic ignored "-Wmissing-field-initializers"
+
 // The types in wildfire.h are hidden from other shared objects, so those that hold them must be too.
 namespace wildfire __attribute__((visibility("hidden"))) {
 
