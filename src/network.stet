@@ -5,6 +5,8 @@ part proofs/network
 // A two-way road between two junctions.
 pub data Link { from: Int, to: Int }
 
+pub fn Link.other_end(self, junction: Int) -> Int { if @from == junction { @to } else { @from } }
+
 pub type Network {
   pub readonly links: List<Link>,
   // For each junction, whether it's a safe point.
@@ -12,7 +14,7 @@ pub type Network {
   // For each road.
   pub readonly is_open: List<Bool>,
   // For each junction, the roads that end there.
-  roads_at: List<List<Int>>,
+  pub readonly roads_at: List<List<Int>>,
   // For each junction, how many roads it takes to reach a safe point, or none if it's cut off.
   distances: List<Int?>,
 }
@@ -132,7 +134,7 @@ fn search(links: [Link], roads_at: [List<Int>], is_open: [Bool], is_safe: [Bool]
         }
       }
 
-      other = if links[road].from == junction { links[road].to } else { links[road].from }
+      other = links[road].other_end(junction)
       if is_open[road] and distances[other] is none {
         distances[other] = distance + 1
         queue.push(other)
