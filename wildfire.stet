@@ -7,6 +7,7 @@ import ./src/crew {
 }
 import ./src/evacuation { Event, NeighborhoodStatus, adds_no_order, can_leave, continues, is_told }
 import ./src/fire { Fire, is_done_until, is_same_land, present_air }
+import ./src/fleet { Fleet, NeighborhoodTraffic, is_complete, is_count_of, total }
 import ./src/grid { Cell, cells_along }
 import ./src/ground { Ground, Ignition, State, adds_no_start, follows, state_of }
 import ./src/perimeter { Ring, trace_perimeter }
@@ -27,7 +28,7 @@ pub data Scenario {
   seed: u64 = 0,
 }
 
-pub type Exercise { ground: Ground, fire: Fire, town: Town, crews: List<Crew> = [] }
+pub type Exercise { ground: Ground, fire: Fire, town: Town, fleet: Fleet, crews: List<Crew> = [] }
   // **Burned ground never burns again,** no ignition's record is changed or lost, and the front
   // crosses no break.
   claim every method { follows(old @ground, @ground) }
@@ -45,6 +46,8 @@ pub type Exercise { ground: Ground, fire: Fire, town: Town, crews: List<Crew> = 
   // **What's lost stays lost,** and the town keeps its layout.
   claim every method { continues(old @town.evacuation, @town.evacuation) }
   claim every method { keeps_its_zones(old @town, @town) }
+  // **Each vehicle is in just one place.**
+  claim is_complete(@fleet, @town.evacuation.neighborhoods)
   // **No crew is shown as working in a fire,** or where one has been since it began that cell.
   claim every crew in @crews { is_out_of_the_fire(crew.status, @ground) }
   // **A crew is overrun just when the fire reaches it,** and gets no further.
@@ -92,7 +95,12 @@ export fn Exercise.new(scenario: Scenario) -> Exercise fails Problem {
   ground = Ground(terrain.grid, terrain.fuels.map(fuel => fuel != :bare))
   air = Air(scenario.weather)
   town = Town(scenario.town, terrain.grid, terrain.cell_size)
-  Exercise { ground, fire: Fire(terrain, air, scenario.seed), town }
+  Exercise {
+    ground,
+    fire: Fire(terrain, air, scenario.seed),
+    town,
+    fleet: Fleet(scenario.town.neighborhoods),
+  }
 }
 
 // Runs the exercise up to and including `time`, in milliseconds since it began.
@@ -265,6 +273,18 @@ export fn Exercise.neighborhoods(self) -> List<NeighborhoodStatus> {
   }
 
   @town.evacuation.milestones.map(milestones => milestones.status())
+}
+
+// Returns how each neighborhood's vehicles stand.
+export fn Exercise.neighborhood_traffic(self) -> List<NeighborhoodTraffic> {
+  // **Every vehicle is counted exactly once,** under its own fate.
+  claim result.size == @town.evacuation.neighborhoods.size
+  claim every number, counts in result {
+    total(counts) == @town.evacuation.neighborhoods[number].vehicles
+      and is_count_of(counts, @town.evacuation, number, @fleet.places[number])
+  }
+
+  List.filled_by(@fleet.places.size, number => @fleet.count(@town.evacuation, number))
 }
 
 // Returns how each crew is doing, in the order in which they were sent.

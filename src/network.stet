@@ -5,7 +5,9 @@ part proofs/network
 // A two-way road between two junctions.
 pub data Link { from: Int, to: Int }
 
-pub fn Link.other_end(self, junction: Int) -> Int { if @from == junction { @to } else { @from } }
+pub fn Link.other_end(self, junction: Int) -> Int {
+  if @from == junction { @to } else { @from }
+}
 
 pub type Network {
   pub readonly links: List<Link>,

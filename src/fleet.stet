@@ -1,0 +1,113 @@
+// The record of where each vehicle is. One that's caught or trapped just stays where it was, and
+// its fate is read from the roads, so a closure can't miss anyone.
+
+import ./evacuation { Evacuation, Neighborhood, can_leave }
+import ./network { has_way_out }
+
+// Each neighborhood numbers its own vehicles from 0.
+pub data Vehicle { neighborhood: Int, number: Int }
+
+pub type Place = home | junction(Int) | road(Int) | safe_point
+
+pub type Fate = at_home | on_the_way | safe | caught | trapped
+
+// A neighborhood's vehicles, each of which is in just one of these counts.
+pub data NeighborhoodTraffic {
+  // They haven't entered a road yet, and still have a way out.
+  at_home: Int = 0,
+  // They're driving, or waiting at a junction.
+  on_the_way: Int = 0,
+  safe: Int = 0,
+  // They were on a road when it closed.
+  caught: Int = 0,
+  // They're at home or at a junction, with no way out.
+  trapped: Int = 0,
+}
+
+pub type Fleet {
+  // For each vehicle of each neighborhood.
+  pub readonly places: List<List<Place>>,
+}
+
+// How a vehicle of this neighborhood stands, if it's in this place.
+pub spec fn fate_at(evacuation: Evacuation, neighborhood: Int, place: Place) -> Fate {
+  network = evacuation.network
+  match place {
+    :home if evacuation.neighborhoods.get(neighborhood) is some(own) and can_leave(network, own) =>
+      :at_home
+    :junction(junction) if has_way_out(network, junction) => :on_the_way
+    :home | :junction(_) => :trapped
+    :road(road) => if network.is_open.get(road) == true { :on_the_way } else { :caught }
+    :safe_point => :safe
+  }
+}
+
+fn fate(evacuation: Evacuation, neighborhood: Int, place: Place) -> Fate {
+  claim result == fate_at(evacuation, neighborhood, place)
+
+  network = evacuation.network
+  match place {
+    :home => if evacuation.milestones[neighborhood].cut_off_at is none {
+      :at_home
+    } else {
+      :trapped
+    }
+    :junction(junction) => if network.is_connected(junction) { :on_the_way } else { :trapped }
+    :road(road) => if network.is_open[road] { :on_the_way } else { :caught }
+    :safe_point => :safe
+  }
+}
+
+// Whether there's a place for each of the plan's vehicles, and no more.
+pub spec fn is_complete(fleet: Fleet, neighborhoods: [Neighborhood]) -> Bool {
+  fleet.places.size == neighborhoods.size
+    and every number, places in fleet.places { places.size == neighborhoods[number].vehicles }
+}
+
+// Whether each count is that of the vehicles with that fate.
+pub spec fn is_count_of(
+  counts: NeighborhoodTraffic,
+  evacuation: Evacuation,
+  neighborhood: Int,
+  places: [Place],
+) -> Bool {
+  counts.at_home == places.count(place => fate_at(evacuation, neighborhood, place) == :at_home)
+    and counts.on_the_way
+      == places.count(place => fate_at(evacuation, neighborhood, place) == :on_the_way)
+    and counts.safe == places.count(place => fate_at(evacuation, neighborhood, place) == :safe)
+    and counts.caught == places.count(place => fate_at(evacuation, neighborhood, place) == :caught)
+    and counts.trapped
+      == places.count(place => fate_at(evacuation, neighborhood, place) == :trapped)
+}
+
+pub spec fn total(counts: NeighborhoodTraffic) -> Int {
+  counts.at_home + counts.on_the_way + counts.safe + counts.caught + counts.trapped
+}
+
+pub fn Fleet.new(neighborhoods: [Neighborhood]) -> Fleet {
+  claim is_complete(result, neighborhoods)
+  claim every places in result.places {
+    every place in places { place == :home }
+  }
+
+  Fleet { places: neighborhoods.map(each => List.filled(each.vehicles, Place.home)) }
+}
+
+pub fn Fleet.count(self, evacuation: Evacuation, neighborhood: Int) -> NeighborhoodTraffic {
+  require 0 <= neighborhood < @places.size
+  claim is_count_of(result, evacuation, neighborhood, @places[neighborhood])
+  claim total(result) == @places[neighborhood].size
+
+  var counts = NeighborhoodTraffic {}
+  for place in @places[neighborhood] {
+    match fate(evacuation, neighborhood, place) {
+      :at_home => counts.at_home += 1
+      :on_the_way => counts.on_the_way += 1
+      :safe => counts.safe += 1
+      :caught => counts.caught += 1
+      :trapped => counts.trapped += 1
+    }
+  }
+
+  counts
+}
