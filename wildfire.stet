@@ -17,6 +17,7 @@ import ./src/timing { Millis, end_of_time }
 import ./src/town {
   Town, TownPlan, is_as_planned, is_real_plan, keeps_its_zones, watches_as_planned,
 }
+import ./src/traffic { Traffic }
 import ./src/weather { Air, Weather, is_real_weather, is_same_air }
 
 // All that an exercise begins with. The library copies what it needs.
@@ -28,7 +29,14 @@ pub data Scenario {
   seed: u64 = 0,
 }
 
-pub type Exercise { ground: Ground, fire: Fire, town: Town, fleet: Fleet, crews: List<Crew> = [] }
+pub type Exercise {
+  ground: Ground,
+  fire: Fire,
+  town: Town,
+  fleet: Fleet,
+  traffic: Traffic,
+  crews: List<Crew> = [],
+}
   // **Burned ground never burns again,** no ignition's record is changed or lost, and the front
   // crosses no break.
   claim every method { follows(old @ground, @ground) }
@@ -95,11 +103,13 @@ export fn Exercise.new(scenario: Scenario) -> Exercise fails Problem {
   ground = Ground(terrain.grid, terrain.fuels.map(fuel => fuel != :bare))
   air = Air(scenario.weather)
   town = Town(scenario.town, terrain.grid, terrain.cell_size)
+  traffic = Traffic(scenario.town, town, terrain.cell_size)
   Exercise {
     ground,
     fire: Fire(terrain, air, scenario.seed),
     town,
     fleet: Fleet(scenario.town.neighborhoods),
+    traffic,
   }
 }
 
@@ -122,7 +132,14 @@ export fn Exercise.advance_to(edit self, time: Millis) fails Problem {
 
   @fire.advance_to(edit @ground, time)
   for edit crew in @crews { crew.notice_fire(@ground) }
-  for ignition in @ground.ignitions[already_lit..] { @town.notice(ignition) }
+
+  // The fire goes before the traffic too, which never affects it and so can catch up afterward.
+  for ignition in @ground.ignitions[already_lit..] {
+    @traffic.advance_to(edit @fleet, @town, ignition.at - 1)
+    @town.notice(ignition)
+  }
+
+  @traffic.advance_to(edit @fleet, @town, time)
 }
 
 // Returns when a crew will next finish a cell, and which crew that is.
@@ -164,6 +181,7 @@ export fn Exercise.ignite(edit self, cell: Cell, number: Int) fails Problem {
   if not @fire.start(edit @ground, cell, number) { fail :nothing_to_burn(cell) }
   for edit crew in @crews { crew.notice_fire(@ground) }
   @town.notice(@ground.ignition_of(cell) else panic("it has just been lit"))
+  @traffic.advance_to(edit @fleet, @town, @ground.now)
 }
 
 // Changes the weather from now on.
@@ -229,12 +247,13 @@ export fn Exercise.order_evacuation(edit self, neighborhood: Int) fails Problem 
         + [Event { at: @ground.now, kind: :warned, subject: neighborhood, fire: none }]
   }
 
-  claim identical(self, Exercise { ..old self, town: @town })
+  claim identical(self, Exercise { ..old self, town: @town, fleet: @fleet, traffic: @traffic })
 
   milestones =
     @town.evacuation.milestones.get(neighborhood) else fail :unknown_neighborhood(neighborhood)
   if milestones.warned_at is not none { return }
   @town.order_evacuation(neighborhood, @ground.now)
+  @traffic.advance_to(edit @fleet, @town, @ground.now)
 }
 
 // Returns the milliseconds since the exercise began.

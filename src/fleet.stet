@@ -93,6 +93,17 @@ pub fn Fleet.new(neighborhoods: [Neighborhood]) -> Fleet {
   Fleet { places: neighborhoods.map(each => List.filled(each.vehicles, Place.home)) }
 }
 
+// Moves a vehicle that's at home or on the way, and never onto a closed road.
+pub fn Fleet.move(edit self, evacuation: Evacuation, vehicle: Vehicle, to: Place) {
+  edit place = @places[vehicle.neighborhood][vehicle.number]
+  if fate(evacuation, vehicle.neighborhood, place) is :safe | :caught | :trapped {
+    panic("a vehicle that's safe, caught or trapped stays so")
+  }
+
+  if fate(evacuation, vehicle.neighborhood, to) == :caught { panic("nobody enters a closed road") }
+  place = to
+}
+
 pub fn Fleet.count(self, evacuation: Evacuation, neighborhood: Int) -> NeighborhoodTraffic {
   require 0 <= neighborhood < @places.size
   claim is_count_of(result, evacuation, neighborhood, @places[neighborhood])

@@ -10,7 +10,7 @@ import ./grid { Cell, Grid }
 import ./ground { Ignition }
 import ./network { Link, Network, has_fewer_roads }
 import ./problem { Problem }
-import ./timing { Millis, hour }
+import ./timing { Millis, hour, nearest_millis }
 import ./zones { Zone, ZoneIndex, filed_at, is_in_zone }
 
 pub data Junction { cell: Cell, is_safe: Bool }
@@ -24,6 +24,21 @@ pub data Road {
   speed: F64 = 0.0,
   // From 1 to 20,000 vehicles an hour each way, or 0 for 600.
   capacity: Int = 0,
+}
+
+pub fn Road.driving_time(self, junctions: [Junction], cell_size: F64) -> Millis {
+  line = course(self, junctions)
+  var cells = 0.0
+  for leg in 1..line.size { cells += line[leg - 1].offset_to(line[leg]).length() }
+
+  // A meter takes 3,600 milliseconds at 1 km/h. Dividing last keeps an exact half exact.
+  speed = if @speed == 0.0 { 50.0 } else { @speed }
+  nearest_millis(cells * cell_size * 3600.0 / speed)
+}
+
+// Returns the least time between two vehicles that enter from the same end.
+pub fn Road.spacing(self) -> Millis {
+  nearest_millis(F64(hour) / F64(if @capacity == 0 { 600 } else { @capacity }))
 }
 
 // Warns its neighborhoods when any cell on or inside its outline catches fire. The last corner

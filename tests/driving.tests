@@ -1,8 +1,9 @@
 // Evacuations along a few straight roads, with times that can be worked out by hand.
 
 import /src/evacuation { Event, Neighborhood, NeighborhoodStatus }
+import /src/grid { Cell }
 import /src/timing { Millis, minute }
-import /src/town { Junction, Road, TownPlan }
+import /src/town { Junction, Road, TownPlan, Trigger }
 import /src/weather { Weather }
 import /wildfire { Exercise }
 import ./maps { calm, cell, hour, meadow }
@@ -26,15 +27,143 @@ fn one_way_out() -> TownPlan {
   }
 }
 
+// The road to the south takes 9 minutes.
+fn two_ways_out() -> TownPlan {
+  TownPlan { ..one_way_out(), roads: [road(0, 1), road(1, 2), road(0, 3)] }
+}
+
 // At 40% moisture, a start burns only its own cell.
 fn begin(plan: TownPlan, moisture: Int = 40) -> Exercise {
   meadow(201, 301).at_full_scale(Weather { ..calm, moisture }, plan)
+}
+
+// Returns an exercise at 5:00, in which neighborhood 0 has just been ordered to leave.
+fn ordered(plan: TownPlan, moisture: Int = 40, starts: [Cell] = []) -> Exercise {
+  var exercise = begin(plan, moisture)
+  for start in starts { exercise.ignite(start, 1) }
+  exercise.advance_to(clock(5))
+  exercise.order_evacuation(0)
+  exercise
 }
 
 // Returns how many are at home, on the way, safe, caught and trapped.
 fn counts(exercise: Exercise, neighborhood: Int = 0) -> [Int; 5] {
   own = exercise.neighborhood_traffic()[neighborhood]
   [own.at_home, own.on_the_way, own.safe, own.caught, own.trapped]
+}
+
+// Runs the exercise on to a time, at which just one more vehicle must arrive and make this many
+// safe.
+fn expect_arrival(edit exercise: Exercise, time: Millis, safe: Int, neighborhood: Int = 0) {
+  exercise.advance_to(time - 1)
+  expect exercise.neighborhood_traffic()[neighborhood].safe == safe - 1
+  exercise.advance_to(time)
+  expect exercise.neighborhood_traffic()[neighborhood].safe == safe
+}
+
+test "an order gets everyone out, and a second changes nothing" {
+  var exercise = ordered(one_way_out())
+  exercise.advance_to(clock(6))
+  exercise.order_evacuation(0)
+  expect exercise.events() == [Event { at: clock(5), kind: :warned, subject: 0, fire: none }]
+
+  exercise.advance_to(clock(22))
+  expect counts(exercise) == [29, 60, 11, 0, 0]
+  expect_arrival(edit exercise, clock(30, 54), safe: 100)
+}
+
+test "a speed of 0 means 50, and a capacity of 0 means 600" {
+  roads: List<Road> = [Road { from: 0, to: 1 }, Road { from: 1, to: 2 }]
+  var exercise = ordered(TownPlan { ..one_way_out(), roads })
+  expect_arrival(edit exercise, clock(32, 6), safe: 100)
+}
+
+test "vehicles wait at a junction for a narrower road" {
+  var plan = one_way_out()
+  plan.roads[1].capacity = 300
+  var exercise = ordered(plan)
+  exercise.advance_to(clock(28))
+  expect counts(exercise) == [0, 64, 36, 0, 0]
+  expect_arrival(edit exercise, clock(40, 48), safe: 100)
+}
+
+test "a closure catches those on the road, and traps those behind it as they reach a junction" {
+  var exercise = ordered(one_way_out())
+  exercise.advance_to(clock(22))
+  exercise.ignite(cell(150, 0), 1)
+  expect counts(exercise) == [0, 30, 11, 30, 29]
+  expect exercise.neighborhoods()
+    == [NeighborhoodStatus { warned_at: clock(5), cut_off_at: clock(22), time_to_leave: clock(17) }]
+
+  exercise.advance_to(clock(25))
+  expect counts(exercise) == [0, 0, 11, 30, 59]
+}
+
+test "with another way out, those behind a closure turn back and take it" {
+  var exercise = ordered(two_ways_out())
+  exercise.advance_to(clock(22))
+  exercise.ignite(cell(150, 0), 1)
+  expect counts(exercise) == [28, 31, 11, 30, 0]
+
+  expect_arrival(edit exercise, clock(37), safe: 70)
+  expect counts(exercise) == [0, 0, 70, 30, 0]
+}
+
+test "those at home change to the exit that's best after a closure" {
+  var plan = two_ways_out()
+  plan.neighborhoods[0].exits = [0, 1]
+  var exercise = ordered(plan)
+  exercise.advance_to(clock(20))
+  exercise.ignite(cell(150, 0), 1)
+  expect counts(exercise) == [48, 1, 21, 30, 0]
+
+  expect_arrival(edit exercise, clock(33, 48), safe: 70)
+}
+
+test "a trigger sets a neighborhood off at once, and whoever has waited longest goes first" {
+  var plan = one_way_out()
+  plan.neighborhoods.push(Neighborhood { exits: [1], vehicles: 50 })
+  plan.triggers.push(Trigger { outline: [cell(100, 100)], neighborhoods: [1] })
+  var exercise = ordered(plan)
+  exercise.advance_to(clock(17))
+  exercise.ignite(cell(100, 100), 1)
+  expect counts(exercise, neighborhood: 1) == [49, 1, 0, 0, 0]
+
+  expect_arrival(edit exercise, clock(24, 54), safe: 50, neighborhood: 1)
+  expect_arrival(edit exercise, clock(34, 54), safe: 100)
+}
+
+test "within a millisecond the fire goes first, in one step or in steps of a second" {
+  var leaping = ordered(one_way_out(), moisture: 6, starts: [cell(150, 2)])
+  var creeping = copy leaping
+  leaping.advance_to(hour)
+  expect leaping.events()[1]
+    == Event { at: clock(25), kind: :road_closed, subject: 1, fire: cell(150, 1) }
+  expect counts(leaping) == [0, 0, 40, 30, 30]
+
+  while creeping.time() < hour { creeping.advance_to(creeping.time() + 1000) }
+  expect counts(creeping) == counts(leaping) and creeping.events() == leaping.events()
+}
+
+test "those with a safe point as an exit are safe once they're ready" {
+  var plan = one_way_out()
+  plan.neighborhoods[0].exits = [0, 3]
+  var exercise = ordered(plan)
+  exercise.advance_to(clock(15) - 1)
+  expect counts(exercise) == [100, 0, 0, 0, 0]
+  exercise.advance_to(clock(15))
+  expect counts(exercise) == [0, 0, 100, 0, 0]
+}
+
+test "a road's times are rounded to the nearest millisecond, and to at least 1" {
+  junctions = one_way_out().junctions
+  expect Road { from: 0, to: 0 }.driving_time(junctions, 30.0) == 1
+  expect Road { from: 0, to: 1, speed: 7.0 }.driving_time(junctions, 30.0) == 1_542_857
+  expect Road { from: 0, to: 1, speed: 11.0 }.driving_time(junctions, 10.0) == 327_273
+  expect Road { ..road(0, 0), bends: [cell(30, 40), cell(30, 0)] }.driving_time(junctions, 30.0)
+    == clock(3, 36)
+  expect [7, 11, 256].map(capacity => Road { from: 0, to: 1, capacity }.spacing())
+    == [514_286, 327_273, 14_063]
 }
 
 test "those who are cut off before any warning are trapped at once, and an order moves nobody" {

@@ -1,0 +1,218 @@
+// Moves the vehicles. As with the fire, all that's about to happen waits in order of time, so the
+// traffic is the same however the console divides up the time.
+
+import ./evacuation { Evacuation, Event }
+import ./fleet { Fleet, Vehicle }
+import ./routes { Routes }
+import ./timing { Millis }
+import ./town { Town, TownPlan }
+
+type Action = get_ready(Int) | arrive(Vehicle, Int, Int) | take_turn(Int)
+
+data Pending { due: Millis, action: Action }
+
+// All who get ready or arrive in a millisecond are in line before anyone enters a road.
+fn Pending.rank(self) -> Int {
+  match @action {
+    :get_ready(neighborhood) | :arrive(Vehicle { neighborhood, .. }, _, _) => neighborhood
+    :take_turn(_) => Int.max_value()
+  }
+}
+
+fn is_sooner(a: Pending, b: Pending) -> Bool {
+  a.due < b.due or (a.due == b.due and a.rank() < b.rank())
+}
+
+// A vehicle at a junction. With no number, it stands for all of the neighborhood's that are at
+// home.
+data Waiter { since: Millis, neighborhood: Int, number: Int? }
+
+fn is_ahead(a: Waiter, b: Waiter) -> Bool { (a.since, a.neighborhood) < (b.since, b.neighborhood) }
+
+// All at a junction want the same road, so they have one line, which a closure leaves in order.
+data Line {
+  waiters: Heap<Waiter> = Heap(),
+  // When the next may go. Any other turn that's pending was for a route that has since been lost.
+  turn_at: Millis? = none,
+}
+
+data Home {
+  ready_at: Millis = 0,
+  // The exit that they're waiting to leave by, if any are.
+  exit: Int? = none,
+  departed: Int = 0,
+}
+
+pub type Traffic {
+  routes: Routes,
+  // For each road, the least time between two vehicles that enter from the same end.
+  spacings: List<Millis>,
+  // For each road, when it will next admit a vehicle at its `from` end, and at its `to` end.
+  free_at: List<[Millis; 2]>,
+  // For each junction.
+  lines: List<Line>,
+  // For each neighborhood.
+  homes: List<Home>,
+  queue: Heap<Pending> = Heap(),
+  has_vehicles: Bool,
+  events_seen: Size = 0,
+}
+
+pub fn Traffic.new(plan: TownPlan, town: Town, cell_size: F64) -> Traffic {
+  driving_times = plan.roads.map(road => road.driving_time(plan.junctions, cell_size))
+  Traffic {
+    routes: Routes(town.evacuation.network, driving_times),
+    spacings: plan.roads.map(road => road.spacing()),
+    free_at: List.filled(plan.roads.size, [0, 0]),
+    lines: List.filled(plan.junctions.size, Line {}),
+    homes: List.filled(plan.neighborhoods.size, Home {}),
+    has_vehicles: plan.neighborhoods.any(neighborhood => neighborhood.vehicles > 0),
+  }
+}
+
+// Acts on the town's latest news, and then does all that's due up to and including `time`. Call
+// this after each ignition or order that the town is told of.
+pub fn Traffic.advance_to(edit self, edit fleet: Fleet, town: Town, time: Millis) {
+  if not @has_vehicles { return }
+  @react(town.evacuation, town.evacuation.events[@events_seen..], town.now)
+  @events_seen = town.evacuation.events.size
+
+  while @queue.peek() is some(next) and next.due <= time {
+    Pending { due, action } = @queue.pop(is_sooner) else panic("the queue had an item")
+    evacuation = town.evacuation
+    match action {
+      :get_ready(neighborhood) => @get_ready(edit fleet, evacuation, neighborhood, due)
+      :arrive(vehicle, road, junction) =>
+        @arrive(edit fleet, evacuation, vehicle, road, junction, due)
+      :take_turn(junction) => @take_turn(edit fleet, evacuation, junction, due)
+    }
+  }
+}
+
+fn Traffic.schedule(edit self, due: Millis, action: Action) {
+  @queue.push(Pending { due, action }, is_sooner)
+}
+
+fn Traffic.react(edit self, evacuation: Evacuation, news: [Event], now: Millis) {
+  var closed = List<Int>()
+  for Event { kind, subject, .. } in news {
+    if kind == :road_closed { closed.push(subject) }
+    if kind == :warned and evacuation.neighborhoods[subject].vehicles > 0 {
+      @schedule(now + evacuation.neighborhoods[subject].time_to_get_ready, :get_ready(subject))
+    }
+  }
+
+  if not closed.is_empty() { @choose_afresh(evacuation, closed, now) }
+}
+
+fn Traffic.choose_afresh(edit self, evacuation: Evacuation, closed: [Int], now: Millis) {
+  rerouted = @routes.avoid(evacuation.network, closed)
+  for junction in rerouted { @call_next(evacuation, junction, now) }
+  for neighborhood in 0..@homes.size {
+    if @homes[neighborhood].exit is not none { @choose_exit(evacuation, neighborhood, now) }
+  }
+}
+
+fn Traffic.get_ready(
+  edit self,
+  edit fleet: Fleet,
+  evacuation: Evacuation,
+  neighborhood: Int,
+  now: Millis,
+) {
+  own = evacuation.neighborhoods[neighborhood]
+  if own.exits.any(exit => evacuation.network.is_safe[exit]) {
+    for number in 0..own.vehicles {
+      fleet.move(evacuation, Vehicle { neighborhood, number }, :safe_point)
+    }
+  } else {
+    @homes[neighborhood].ready_at = now
+    @choose_exit(evacuation, neighborhood, now)
+  }
+}
+
+// Puts those at home in line at their best exit. If they were in another, it drops them in its
+// turn.
+fn Traffic.choose_exit(edit self, evacuation: Evacuation, neighborhood: Int, now: Millis) {
+  best = @routes.best_exit(evacuation.neighborhoods[neighborhood].exits)
+  if replace(edit @homes[neighborhood].exit, best) == best { return }
+  exit = best else return
+  waiter = Waiter { since: @homes[neighborhood].ready_at, neighborhood, number: none }
+  @lines[exit].waiters.push(waiter, is_ahead)
+  @call_next(evacuation, exit, now)
+}
+
+fn Traffic.arrive(
+  edit self,
+  edit fleet: Fleet,
+  evacuation: Evacuation,
+  vehicle: Vehicle,
+  road: Int,
+  junction: Int,
+  now: Millis,
+) {
+  if not evacuation.network.is_open[road] { return }  // It was caught on the way.
+  if evacuation.network.is_safe[junction] {
+    fleet.move(evacuation, vehicle, :safe_point)
+    return
+  }
+
+  fleet.move(evacuation, vehicle, :junction(junction))
+  waiter = Waiter { since: now, neighborhood: vehicle.neighborhood, number: vehicle.number }
+  @lines[junction].waiters.push(waiter, is_ahead)
+  @call_next(evacuation, junction, now)
+}
+
+// Gives a junction's line its next turn, as soon as its road will admit a vehicle.
+fn Traffic.call_next(edit self, evacuation: Evacuation, junction: Int, now: Millis) {
+  road = @routes.road_from(junction) else return
+  due = max(now, @free_at[road][end_of(evacuation, road, junction)])
+  if @lines[junction].waiters.is_empty() or @lines[junction].turn_at == due { return }
+  @lines[junction].turn_at = due
+  @schedule(due, :take_turn(junction))
+}
+
+fn end_of(evacuation: Evacuation, road: Int, junction: Int) -> Int {
+  if evacuation.network.links[road].from == junction { 0 } else { 1 }
+}
+
+fn Traffic.take_turn(
+  edit self,
+  edit fleet: Fleet,
+  evacuation: Evacuation,
+  junction: Int,
+  now: Millis,
+) {
+  if @lines[junction].turn_at != now { return }
+  @lines[junction].turn_at = none
+  road = @routes.road_from(junction) else return
+  vehicle = @take_first_in_line(evacuation, junction) else return
+
+  fleet.move(evacuation, vehicle, :road(road))
+  far_end = evacuation.network.links[road].other_end(junction)
+  @schedule(now + @routes.driving_times[road], :arrive(vehicle, road, far_end))
+  @free_at[road][end_of(evacuation, road, junction)] = now + @spacings[road]
+  @call_next(evacuation, junction, now)
+}
+
+fn Traffic.take_first_in_line(edit self, evacuation: Evacuation, junction: Int) -> Vehicle? {
+  edit waiters = @lines[junction].waiters
+  while waiters.pop(is_ahead) is some(waiter) {
+    neighborhood = waiter.neighborhood
+    if waiter.number is some(number) { return Vehicle { neighborhood, number } }
+
+    edit home = @homes[neighborhood]
+    if home.exit != junction { continue }
+    vehicle = Vehicle { neighborhood, number: home.departed }
+    home.departed += 1
+    if home.departed < evacuation.neighborhoods[neighborhood].vehicles {
+      waiters.push(waiter, is_ahead)
+    } else {
+      home.exit = none
+    }
+
+    return vehicle
+  }
+
+  none
+}
