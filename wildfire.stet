@@ -17,7 +17,7 @@ import ./src/timing { Millis, end_of_time }
 import ./src/town {
   Town, TownPlan, is_as_planned, is_real_plan, keeps_its_zones, watches_as_planned,
 }
-import ./src/traffic { Traffic }
+import ./src/traffic { RoadTraffic, Traffic }
 import ./src/weather { Air, Weather, is_real_weather, is_same_air }
 
 // All that an exercise begins with. The library copies what it needs.
@@ -304,6 +304,16 @@ export fn Exercise.neighborhood_traffic(self) -> List<NeighborhoodTraffic> {
   }
 
   List.filled_by(@fleet.places.size, number => @fleet.count(@town.evacuation, number))
+}
+
+// Returns how many vehicles are on each road, or waiting for it.
+export fn Exercise.road_traffic(self) -> List<RoadTraffic> {
+  @traffic.count_on_roads(@fleet, @town.evacuation)
+}
+
+// Returns how many vehicles are trapped at each junction, leaving out those at home.
+export fn Exercise.trapped_at_junctions(self) -> List<Int> {
+  @fleet.count_trapped_at_junctions(@town.evacuation)
 }
 
 // Returns how each crew is doing, in the order in which they were sent.

@@ -122,3 +122,16 @@ pub fn Fleet.count(self, evacuation: Evacuation, neighborhood: Int) -> Neighborh
 
   counts
 }
+
+pub fn Fleet.count_trapped_at_junctions(self, evacuation: Evacuation) -> List<Int> {
+  var counts = List.filled(evacuation.network.is_safe.size, 0)
+  for neighborhood, places in @places {
+    for place in places {
+      if place is :junction(junction) and fate(evacuation, neighborhood, place) == :trapped {
+        counts[junction] += 1
+      }
+    }
+  }
+
+  counts
+}

@@ -2,10 +2,19 @@
 // traffic is the same however the console divides up the time.
 
 import ./evacuation { Evacuation, Event }
-import ./fleet { Fleet, Vehicle }
+import ./fleet { Fleet, Place, Vehicle }
 import ./routes { Routes }
 import ./timing { Millis }
 import ./town { Town, TownPlan }
+
+pub data RoadTraffic {
+  // In both directions.
+  driving: Int = 0,
+  // To enter at either end, from a junction or from home.
+  waiting: Int = 0,
+  // They were on it when it closed.
+  caught: Int = 0,
+}
 
 type Action = get_ready(Int) | arrive(Vehicle, Int, Int) | take_turn(Int)
 
@@ -67,6 +76,30 @@ pub fn Traffic.new(plan: TownPlan, town: Town, cell_size: F64) -> Traffic {
     lines: List.filled(plan.junctions.size, Line {}),
     homes: List.filled(plan.neighborhoods.size, Home {}),
     has_vehicles: plan.neighborhoods.any(neighborhood => neighborhood.vehicles > 0),
+  }
+}
+
+pub fn Traffic.count_on_roads(self, fleet: Fleet, evacuation: Evacuation) -> List<RoadTraffic> {
+  is_open = evacuation.network.is_open
+  var counts = List.filled(is_open.size, RoadTraffic {})
+  for neighborhood, places in fleet.places {
+    for place in places {
+      if place is :road(road) {
+        if is_open[road] { counts[road].driving += 1 } else { counts[road].caught += 1 }
+      } else if @road_awaited(neighborhood, place) is some(road) {
+        counts[road].waiting += 1
+      }
+    }
+  }
+
+  counts
+}
+
+fn Traffic.road_awaited(self, neighborhood: Int, place: Place) -> Int? {
+  match place {
+    :home => @routes.road_from(try @homes[neighborhood].exit)
+    :junction(junction) => @routes.road_from(junction)
+    :road(_) | :safe_point => none
   }
 }
 

@@ -52,6 +52,11 @@ fn counts(exercise: Exercise, neighborhood: Int = 0) -> [Int; 5] {
   [own.at_home, own.on_the_way, own.safe, own.caught, own.trapped]
 }
 
+// Returns how many are driving, waiting and caught, for each road.
+fn on_roads(exercise: Exercise) -> List<(Int, Int, Int)> {
+  exercise.road_traffic().map(each => (each.driving, each.waiting, each.caught))
+}
+
 // Runs the exercise on to a time, at which just one more vehicle must arrive and make this many
 // safe.
 fn expect_arrival(edit exercise: Exercise, time: Millis, safe: Int, neighborhood: Int = 0) {
@@ -66,9 +71,10 @@ test "an order gets everyone out, and a second changes nothing" {
   exercise.advance_to(clock(6))
   exercise.order_evacuation(0)
   expect exercise.events() == [Event { at: clock(5), kind: :warned, subject: 0, fire: none }]
+  expect on_roads(exercise) == [(0, 0, 0), (0, 0, 0)]
 
   exercise.advance_to(clock(22))
-  expect counts(exercise) == [29, 60, 11, 0, 0]
+  expect counts(exercise) == [29, 60, 11, 0, 0] and on_roads(exercise) == [(30, 29, 0), (30, 0, 0)]
   expect_arrival(edit exercise, clock(30, 54), safe: 100)
 }
 
@@ -83,7 +89,8 @@ test "vehicles wait at a junction for a narrower road" {
   plan.roads[1].capacity = 300
   var exercise = ordered(plan)
   exercise.advance_to(clock(28))
-  expect counts(exercise) == [0, 64, 36, 0, 0]
+  expect counts(exercise) == [0, 64, 36, 0, 0] and on_roads(exercise)[1] == (15, 49, 0)
+  expect exercise.trapped_at_junctions() == [0, 0, 0, 0]
   expect_arrival(edit exercise, clock(40, 48), safe: 100)
 }
 
@@ -91,12 +98,12 @@ test "a closure catches those on the road, and traps those behind it as they rea
   var exercise = ordered(one_way_out())
   exercise.advance_to(clock(22))
   exercise.ignite(cell(150, 0), 1)
-  expect counts(exercise) == [0, 30, 11, 30, 29]
+  expect counts(exercise) == [0, 30, 11, 30, 29] and on_roads(exercise) == [(30, 0, 0), (0, 0, 30)]
   expect exercise.neighborhoods()
     == [NeighborhoodStatus { warned_at: clock(5), cut_off_at: clock(22), time_to_leave: clock(17) }]
 
   exercise.advance_to(clock(25))
-  expect counts(exercise) == [0, 0, 11, 30, 59]
+  expect counts(exercise) == [0, 0, 11, 30, 59] and exercise.trapped_at_junctions() == [0, 30, 0, 0]
 }
 
 test "with another way out, those behind a closure turn back and take it" {
@@ -104,6 +111,7 @@ test "with another way out, those behind a closure turn back and take it" {
   exercise.advance_to(clock(22))
   exercise.ignite(cell(150, 0), 1)
   expect counts(exercise) == [28, 31, 11, 30, 0]
+  expect on_roads(exercise) == [(30, 0, 0), (0, 0, 30), (1, 28, 0)]
 
   expect_arrival(edit exercise, clock(37), safe: 70)
   expect counts(exercise) == [0, 0, 70, 30, 0]
@@ -114,8 +122,13 @@ test "those at home change to the exit that's best after a closure" {
   plan.neighborhoods[0].exits = [0, 1]
   var exercise = ordered(plan)
   exercise.advance_to(clock(20))
+  expect on_roads(exercise) == [(0, 0, 0), (30, 49, 0), (0, 0, 0)]
   exercise.ignite(cell(150, 0), 1)
   expect counts(exercise) == [48, 1, 21, 30, 0]
+  while exercise.time() < clock(33) {
+    expect on_roads(exercise)[0] == (0, 0, 0)
+    exercise.advance_to(exercise.time() + minute)
+  }
 
   expect_arrival(edit exercise, clock(33, 48), safe: 70)
 }
@@ -128,6 +141,7 @@ test "a trigger sets a neighborhood off at once, and whoever has waited longest 
   exercise.advance_to(clock(17))
   exercise.ignite(cell(100, 100), 1)
   expect counts(exercise, neighborhood: 1) == [49, 1, 0, 0, 0]
+    and on_roads(exercise)[1] == (1, 49, 0)
 
   expect_arrival(edit exercise, clock(24, 54), safe: 50, neighborhood: 1)
   expect_arrival(edit exercise, clock(34, 54), safe: 100)
@@ -139,10 +153,12 @@ test "within a millisecond the fire goes first, in one step or in steps of a sec
   leaping.advance_to(hour)
   expect leaping.events()[1]
     == Event { at: clock(25), kind: :road_closed, subject: 1, fire: cell(150, 1) }
-  expect counts(leaping) == [0, 0, 40, 30, 30]
+  expect counts(leaping) == [0, 0, 40, 30, 30] and leaping.trapped_at_junctions() == [0, 30, 0, 0]
 
   while creeping.time() < hour { creeping.advance_to(creeping.time() + 1000) }
   expect counts(creeping) == counts(leaping) and creeping.events() == leaping.events()
+  expect on_roads(creeping) == on_roads(leaping)
+  expect creeping.trapped_at_junctions() == leaping.trapped_at_junctions()
 }
 
 test "those with a safe point as an exit are safe once they're ready" {
