@@ -5,7 +5,9 @@ import ./src/crew {
   Assignment, Crew, CrewPhase, CrewStatus, is_out_of_the_fire, is_real_assignment, is_truthful,
   is_truthful_so_far,
 }
-import ./src/evacuation { Event, NeighborhoodStatus, adds_no_order, can_leave, continues, is_told }
+import ./src/evacuation {
+  Event, NeighborhoodStatus, adds_no_order, can_leave, continues, is_told, only_adds_all_safe,
+}
 import ./src/fire { Fire, is_done_until, is_same_land, present_air }
 import ./src/fleet { Fleet, NeighborhoodTraffic, is_complete, is_count_of, total }
 import ./src/grid { Cell, cells_along }
@@ -135,11 +137,11 @@ export fn Exercise.advance_to(edit self, time: Millis) fails Problem {
 
   // The fire goes before the traffic too, which never affects it and so can catch up afterward.
   for ignition in @ground.ignitions[already_lit..] {
-    @traffic.advance_to(edit @fleet, @town, ignition.at - 1)
+    @traffic.advance_to(edit @fleet, edit @town, ignition.at - 1)
     @town.notice(ignition)
   }
 
-  @traffic.advance_to(edit @fleet, @town, time)
+  @traffic.advance_to(edit @fleet, edit @town, time)
 }
 
 // Returns when a crew will next finish a cell, and which crew that is.
@@ -181,7 +183,7 @@ export fn Exercise.ignite(edit self, cell: Cell, number: Int) fails Problem {
   if not @fire.start(edit @ground, cell, number) { fail :nothing_to_burn(cell) }
   for edit crew in @crews { crew.notice_fire(@ground) }
   @town.notice(@ground.ignition_of(cell) else panic("it has just been lit"))
-  @traffic.advance_to(edit @fleet, @town, @ground.now)
+  @traffic.advance_to(edit @fleet, edit @town, @ground.now)
 }
 
 // Changes the weather from now on.
@@ -242,9 +244,8 @@ export fn Exercise.order_evacuation(edit self, neighborhood: Int) fails Problem 
   claim if fails or is_told(old @town.evacuation.events, :warned, neighborhood) {
     identical(self, old self)
   } else {
-    @town.evacuation.events
-      == old @town.evacuation.events
-        + [Event { at: @ground.now, kind: :warned, subject: neighborhood, fire: none }]
+    order = Event { at: @ground.now, kind: :warned, subject: neighborhood, fire: none }
+    only_adds_all_safe(old @town.evacuation.events + [order], @town.evacuation.events)
   }
 
   claim identical(self, Exercise { ..old self, town: @town, fleet: @fleet, traffic: @traffic })
@@ -253,7 +254,7 @@ export fn Exercise.order_evacuation(edit self, neighborhood: Int) fails Problem 
     @town.evacuation.milestones.get(neighborhood) else fail :unknown_neighborhood(neighborhood)
   if milestones.warned_at is not none { return }
   @town.order_evacuation(neighborhood, @ground.now)
-  @traffic.advance_to(edit @fleet, @town, @ground.now)
+  @traffic.advance_to(edit @fleet, edit @town, @ground.now)
 }
 
 // Returns the milliseconds since the exercise began.

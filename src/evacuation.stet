@@ -40,16 +40,17 @@ pub fn Milestones.status(self) -> NeighborhoodStatus {
   NeighborhoodStatus { warned_at: @warned_at, cut_off_at: @cut_off_at, time_to_leave }
 }
 
-// A neighborhood is `warned` once, by an order or the first of its triggers to be crossed.
-pub type EventKind = trigger_crossed | warned | road_closed | cut_off
+// A neighborhood is `warned` once, by an order or the first of its triggers to be crossed. One that
+// has vehicles is `all_safe` when the last of them is safe.
+pub type EventKind = trigger_crossed | warned | road_closed | cut_off | all_safe
 
 pub data Event {
   at: Millis,
   kind: EventKind,
   // The position in the town's plan of the trigger, the road or the neighborhood.
   subject: Int,
-  // The cell whose catching fire caused it. There's none for an order, or if a neighborhood never
-  // had a way out.
+  // The cell whose catching fire caused it. There's none for an order or `all_safe`, or if a
+  // neighborhood never had a way out.
   fire: Cell?,
 }
 
@@ -112,6 +113,11 @@ pub spec fn adds_no_order(before: [Event], after: [Event]) -> Bool {
   }
 }
 
+pub spec fn only_adds_all_safe(before: [Event], after: [Event]) -> Bool {
+  before.is_prefix_of(after)
+    and every index in before.size..after.size { after[index].kind == :all_safe }
+}
+
 pub spec fn can_leave(network: Network, neighborhood: Neighborhood) -> Bool {
   any exit in neighborhood.exits { has_way_out(network, exit) }
 }
@@ -125,6 +131,12 @@ pub spec fn continues(before: Evacuation, after: Evacuation) -> Bool {
       (was.warned_at is none or after.milestones[number].warned_at == was.warned_at)
         and (was.cut_off_at is none or after.milestones[number].cut_off_at == was.cut_off_at)
     }
+}
+
+pub spec fn differs_only_in_events(before: Evacuation, after: Evacuation) -> Bool {
+  identical(after.network, before.network)
+    and identical(after.neighborhoods, before.neighborhoods)
+    and identical(after.milestones, before.milestones)
 }
 
 pub fn Evacuation.new(take network: Network, take neighborhoods: List<Neighborhood>) -> Evacuation {
@@ -196,6 +208,14 @@ pub fn Evacuation.warn(edit self, number: Int, at: Millis, fire: Cell?) {
   if @milestones[number].warned_at is not none { return }
   @milestones[number].warned_at = at
   @events.push(Event { at, kind: :warned, subject: number, fire })
+}
+
+pub fn Evacuation.announce_all_safe(edit self, number: Int, at: Millis) {
+  proved require not is_told(@events, :all_safe, number)
+  claim differs_only_in_events(old self, self)
+  claim @events == old @events + [Event { at, kind: :all_safe, subject: number, fire: none }]
+
+  @events.push(Event { at, kind: :all_safe, subject: number, fire: none })
 }
 
 fn mark_cut_off(

@@ -27,7 +27,13 @@ pub data NeighborhoodTraffic {
 pub type Fleet {
   // For each vehicle of each neighborhood.
   pub readonly places: List<List<Place>>,
+  // For each neighborhood, how many have reached a safe point.
+  arrivals: List<Int>,
 }
+  claim @arrivals.size == @places.size
+  claim every number, own in @places {
+    @arrivals[number] == own.count(place => place == :safe_point)
+  }
 
 // How a vehicle of this neighborhood stands, if it's in this place.
 pub spec fn fate_at(evacuation: Evacuation, neighborhood: Int, place: Place) -> Fate {
@@ -90,7 +96,8 @@ pub fn Fleet.new(neighborhoods: [Neighborhood]) -> Fleet {
     every place in places { place == :home }
   }
 
-  Fleet { places: neighborhoods.map(each => List.filled(each.vehicles, Place.home)) }
+  places = neighborhoods.map(each => List.filled(each.vehicles, Place.home))
+  Fleet { places, arrivals: List.filled(neighborhoods.size, 0) }
 }
 
 // Moves a vehicle that's at home or on the way, and never onto a closed road.
@@ -102,6 +109,12 @@ pub fn Fleet.move(edit self, evacuation: Evacuation, vehicle: Vehicle, to: Place
 
   if fate(evacuation, vehicle.neighborhood, to) == :caught { panic("nobody enters a closed road") }
   place = to
+  if to == :safe_point { @arrivals[vehicle.neighborhood] += 1 }
+}
+
+// Returns whether a neighborhood has vehicles, and all of them are safe.
+pub fn Fleet.is_all_safe(self, neighborhood: Int) -> Bool {
+  @arrivals[neighborhood] > 0 and @arrivals[neighborhood] == @places[neighborhood].size
 }
 
 pub fn Fleet.count(self, evacuation: Evacuation, neighborhood: Int) -> NeighborhoodTraffic {

@@ -4,7 +4,7 @@ part proofs/town
 
 import ./evacuation {
   Evacuation, Event, EventKind, Neighborhood, adds_no_order, adds_reports, can_leave, continues,
-  is_told, reports, told,
+  differs_only_in_events, is_told, reports, told,
 }
 import ./grid { Cell, Grid }
 import ./ground { Ignition }
@@ -82,7 +82,7 @@ pub type Town {
       cause = @seen.first_where(
         lit => sets_off(@roadsides, @trigger_zones, @triggers, kind, subject, lit.cell)
       )
-      kind == :cut_off or reports(event, cause) or is_earlier_order(event, cause)
+      kind is :cut_off | :all_safe or reports(event, cause) or is_earlier_order(event, cause)
     }
   }
   claim @networks.size == @seen.size + 1 and identical(@networks[@seen.size], @evacuation.network)
@@ -125,7 +125,7 @@ spec fn sets_off(
     :warned => any number, trigger in triggers {
       trigger.neighborhoods.has(subject) and is_in_zone(trigger_zones, number, cell)
     }
-    :cut_off => false
+    :cut_off | :all_safe => false
   }
 }
 
@@ -295,6 +295,17 @@ pub fn Town.order_evacuation(edit self, neighborhood: Int, at: Millis) {
     == old @evacuation.events + [Event { at, kind: :warned, subject: neighborhood, fire: none }]
 
   @evacuation.warn(neighborhood, at, none)
+  @now = at
+}
+
+pub fn Town.announce_all_safe(edit self, neighborhood: Int, at: Millis) {
+  proved require at >= @now and not is_told(@evacuation.events, :all_safe, neighborhood)
+  claim identical(self, Town { ..old self, evacuation: @evacuation, now: at })
+  claim differs_only_in_events(old @evacuation, @evacuation)
+  claim @evacuation.events
+    == old @evacuation.events + [Event { at, kind: :all_safe, subject: neighborhood, fire: none }]
+
+  @evacuation.announce_all_safe(neighborhood, at)
   @now = at
 }
 

@@ -20,7 +20,8 @@ type Action = get_ready(Int) | arrive(Vehicle, Int, Int) | take_turn(Int)
 
 data Pending { due: Millis, action: Action }
 
-// All who get ready or arrive in a millisecond are in line before anyone enters a road.
+// All who get ready or arrive in a millisecond are in line before anyone enters a road. They go by
+// neighborhood, which puts their events in that order.
 fn Pending.rank(self) -> Int {
   match @action {
     :get_ready(neighborhood) | :arrive(Vehicle { neighborhood, .. }, _, _) => neighborhood
@@ -105,19 +106,18 @@ fn Traffic.road_awaited(self, neighborhood: Int, place: Place) -> Int? {
 
 // Acts on the town's latest news, and then does all that's due up to and including `time`. Call
 // this after each ignition or order that the town is told of.
-pub fn Traffic.advance_to(edit self, edit fleet: Fleet, town: Town, time: Millis) {
+pub fn Traffic.advance_to(edit self, edit fleet: Fleet, edit town: Town, time: Millis) {
   if not @has_vehicles { return }
   @react(town.evacuation, town.evacuation.events[@events_seen..], town.now)
   @events_seen = town.evacuation.events.size
 
   while @queue.peek() is some(next) and next.due <= time {
     Pending { due, action } = @queue.pop(is_sooner) else panic("the queue had an item")
-    evacuation = town.evacuation
     match action {
-      :get_ready(neighborhood) => @get_ready(edit fleet, evacuation, neighborhood, due)
+      :get_ready(neighborhood) => @get_ready(edit fleet, edit town, neighborhood, due)
       :arrive(vehicle, road, junction) =>
-        @arrive(edit fleet, evacuation, vehicle, road, junction, due)
-      :take_turn(junction) => @take_turn(edit fleet, evacuation, junction, due)
+        @arrive(edit fleet, edit town, vehicle, road, junction, due)
+      :take_turn(junction) => @take_turn(edit fleet, town.evacuation, junction, due)
     }
   }
 }
@@ -149,23 +149,27 @@ fn Traffic.choose_afresh(edit self, evacuation: Evacuation, closed: [Int], now: 
 fn Traffic.get_ready(
   edit self,
   edit fleet: Fleet,
-  evacuation: Evacuation,
+  edit town: Town,
   neighborhood: Int,
   now: Millis,
 ) {
-  own = evacuation.neighborhoods[neighborhood]
-  if own.exits.any(exit => evacuation.network.is_safe[exit]) {
+  own = town.evacuation.neighborhoods[neighborhood]
+  if own.exits.any(exit => town.evacuation.network.is_safe[exit]) {
     for number in 0..own.vehicles {
-      fleet.move(evacuation, Vehicle { neighborhood, number }, :safe_point)
+      reach_safety(edit fleet, edit town, Vehicle { neighborhood, number }, now)
     }
   } else {
     @homes[neighborhood].ready_at = now
-    @choose_exit(evacuation, neighborhood, now)
+    @choose_exit(town.evacuation, neighborhood, now)
   }
 }
 
-// Puts those at home in line at their best exit. If they were in another, it drops them in its
-// turn.
+fn reach_safety(edit fleet: Fleet, edit town: Town, vehicle: Vehicle, now: Millis) {
+  fleet.move(town.evacuation, vehicle, :safe_point)
+  if fleet.is_all_safe(vehicle.neighborhood) { town.announce_all_safe(vehicle.neighborhood, now) }
+}
+
+// Puts those at home in line at their best exit. A line that they've left skips them later.
 fn Traffic.choose_exit(edit self, evacuation: Evacuation, neighborhood: Int, now: Millis) {
   best = @routes.best_exit(evacuation.neighborhoods[neighborhood].exits)
   if replace(edit @homes[neighborhood].exit, best) == best { return }
@@ -178,22 +182,22 @@ fn Traffic.choose_exit(edit self, evacuation: Evacuation, neighborhood: Int, now
 fn Traffic.arrive(
   edit self,
   edit fleet: Fleet,
-  evacuation: Evacuation,
+  edit town: Town,
   vehicle: Vehicle,
   road: Int,
   junction: Int,
   now: Millis,
 ) {
-  if not evacuation.network.is_open[road] { return }  // It was caught on the way.
-  if evacuation.network.is_safe[junction] {
-    fleet.move(evacuation, vehicle, :safe_point)
+  if not town.evacuation.network.is_open[road] { return }  // It was caught on the way.
+  if town.evacuation.network.is_safe[junction] {
+    reach_safety(edit fleet, edit town, vehicle, now)
     return
   }
 
-  fleet.move(evacuation, vehicle, :junction(junction))
+  fleet.move(town.evacuation, vehicle, :junction(junction))
   waiter = Waiter { since: now, neighborhood: vehicle.neighborhood, number: vehicle.number }
   @lines[junction].waiters.push(waiter, is_ahead)
-  @call_next(evacuation, junction, now)
+  @call_next(town.evacuation, junction, now)
 }
 
 // Gives a junction's line its next turn, as soon as its road will admit a vehicle.

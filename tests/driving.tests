@@ -2,7 +2,7 @@
 
 import /src/evacuation { Event, Neighborhood, NeighborhoodStatus }
 import /src/grid { Cell }
-import /src/timing { Millis, minute }
+import /src/timing { Millis, end_of_time, minute }
 import /src/town { Junction, Road, TownPlan, Trigger }
 import /src/weather { Weather }
 import /wildfire { Exercise }
@@ -57,13 +57,18 @@ fn on_roads(exercise: Exercise) -> List<(Int, Int, Int)> {
   exercise.road_traffic().map(each => (each.driving, each.waiting, each.caught))
 }
 
-// Runs the exercise on to a time, at which just one more vehicle must arrive and make this many
-// safe.
+// Runs the exercise on to a time, at which just one more vehicle must make this many safe.
 fn expect_arrival(edit exercise: Exercise, time: Millis, safe: Int, neighborhood: Int = 0) {
   exercise.advance_to(time - 1)
   expect exercise.neighborhood_traffic()[neighborhood].safe == safe - 1
   exercise.advance_to(time)
   expect exercise.neighborhood_traffic()[neighborhood].safe == safe
+}
+
+// Runs the exercise to its end, and returns each neighborhood that's all safe, and since when.
+fn all_safe(edit exercise: Exercise) -> List<(Int, Millis)> {
+  exercise.advance_to(end_of_time)
+  exercise.events().filter(event => event.kind == :all_safe).map(event => (event.subject, event.at))
 }
 
 test "an order gets everyone out, and a second changes nothing" {
@@ -76,12 +81,15 @@ test "an order gets everyone out, and a second changes nothing" {
   exercise.advance_to(clock(22))
   expect counts(exercise) == [29, 60, 11, 0, 0] and on_roads(exercise) == [(30, 29, 0), (30, 0, 0)]
   expect_arrival(edit exercise, clock(30, 54), safe: 100)
+  expect exercise.events()[1..]
+    == [Event { at: clock(30, 54), kind: :all_safe, subject: 0, fire: none }]
 }
 
 test "a speed of 0 means 50, and a capacity of 0 means 600" {
   roads: List<Road> = [Road { from: 0, to: 1 }, Road { from: 1, to: 2 }]
   var exercise = ordered(TownPlan { ..one_way_out(), roads })
   expect_arrival(edit exercise, clock(32, 6), safe: 100)
+  expect all_safe(edit exercise) == [(0, clock(32, 6))]
 }
 
 test "vehicles wait at a junction for a narrower road" {
@@ -92,6 +100,7 @@ test "vehicles wait at a junction for a narrower road" {
   expect counts(exercise) == [0, 64, 36, 0, 0] and on_roads(exercise)[1] == (15, 49, 0)
   expect exercise.trapped_at_junctions() == [0, 0, 0, 0]
   expect_arrival(edit exercise, clock(40, 48), safe: 100)
+  expect all_safe(edit exercise) == [(0, clock(40, 48))]
 }
 
 test "a closure catches those on the road, and traps those behind it as they reach a junction" {
@@ -104,6 +113,7 @@ test "a closure catches those on the road, and traps those behind it as they rea
 
   exercise.advance_to(clock(25))
   expect counts(exercise) == [0, 0, 11, 30, 59] and exercise.trapped_at_junctions() == [0, 30, 0, 0]
+  expect all_safe(edit exercise).is_empty()
 }
 
 test "with another way out, those behind a closure turn back and take it" {
@@ -114,7 +124,7 @@ test "with another way out, those behind a closure turn back and take it" {
   expect on_roads(exercise) == [(30, 0, 0), (0, 0, 30), (1, 28, 0)]
 
   expect_arrival(edit exercise, clock(37), safe: 70)
-  expect counts(exercise) == [0, 0, 70, 30, 0]
+  expect counts(exercise) == [0, 0, 70, 30, 0] and all_safe(edit exercise).is_empty()
 }
 
 test "those at home change to the exit that's best after a closure" {
@@ -145,6 +155,7 @@ test "a trigger sets a neighborhood off at once, and whoever has waited longest 
 
   expect_arrival(edit exercise, clock(24, 54), safe: 50, neighborhood: 1)
   expect_arrival(edit exercise, clock(34, 54), safe: 100)
+  expect all_safe(edit exercise) == [(1, clock(24, 54)), (0, clock(34, 54))]
 }
 
 test "within a millisecond the fire goes first, in one step or in steps of a second" {
@@ -168,7 +179,17 @@ test "those with a safe point as an exit are safe once they're ready" {
   exercise.advance_to(clock(15) - 1)
   expect counts(exercise) == [100, 0, 0, 0, 0]
   exercise.advance_to(clock(15))
-  expect counts(exercise) == [0, 0, 100, 0, 0]
+  expect counts(exercise) == [0, 0, 100, 0, 0] and all_safe(edit exercise) == [(0, clock(15))]
+}
+
+test "those that are all safe at once are announced after the fire, and an empty one never is" {
+  var plan = one_way_out()
+  plan.neighborhoods = [1, 0, 2].map(vehicles => Neighborhood { exits: [3], vehicles })
+  plan.triggers.push(Trigger { outline: [cell(50, 0)], neighborhoods: [2, 1, 0] })
+  var exercise = begin(plan)
+  exercise.ignite(cell(50, 0), 1)
+  expect exercise.events()[4..].map(event => (event.kind, event.subject))
+    == [(:road_closed, 0), (:all_safe, 0), (:all_safe, 2)]
 }
 
 test "a road's times are rounded to the nearest millisecond, and to at least 1" {
