@@ -30,9 +30,13 @@ fn any_town(edit rng: Rng) -> TownPlan {
       from: rng.below(6),
       to: rng.below(6),
       bends: any_cells(edit rng, number % 2),
+      speed: 1.0 + 199.0 * rng.float().powi(8),
+      capacity: rng.between(1, 200),
     }),
     neighborhoods: List.filled_by(3, number => Neighborhood {
       exits: [number + 2, rng.between(1, 5)],
+      vehicles: rng.below(30),
+      time_to_get_ready: rng.below(10 * minute),
     }),
     triggers: List.filled_by(3, number => Trigger {
       outline: any_cells(edit rng, number + 1),
@@ -42,13 +46,19 @@ fn any_town(edit rng: Rng) -> TownPlan {
   }
 }
 
-type Command = ignite(Cell) | set_weather(Weather) | send_crew(List<Cell>) | recall_crew(Int)
+type Command =
+  | ignite(Cell)
+  | set_weather(Weather)
+  | send_crew(List<Cell>)
+  | recall_crew(Int)
+  | order(Int)
 
 fn any_command(edit rng: Rng) -> Command {
-  match rng.below(7) {
+  match rng.below(8) {
     0..=2 => :ignite(any_cell(edit rng))
     3..=4 => :set_weather(any_weather(edit rng))
     5 => :send_crew(any_cells(edit rng, 3))
+    6 => :order(rng.below(4))
     else => :recall_crew(rng.below(3))
   }
 }
@@ -61,6 +71,7 @@ fn obey(edit exercise: Exercise, command: Command) -> Bool {
       :set_weather(weather) => exercise.set_weather(weather)
       :send_crew(path) => _ = exercise.send_crew(Assignment { path, meters_per_hour: 600.0 })
       :recall_crew(crew) => exercise.recall_crew(crew)
+      :order(neighborhood) => exercise.order_evacuation(neighborhood)
     }
   } catch _ {
     return false
@@ -120,13 +131,16 @@ fn can_get_out(plan: TownPlan, exits: [Int], closings: [Millis?], time: Millis) 
   reached.any(junction => plan.junctions[junction].is_safe)
 }
 
-fn expect_true_town(exercise: Exercise, plan: TownPlan) {
+// `orders` has the neighborhood and the time of each order.
+fn expect_true_town(exercise: Exercise, plan: TownPlan, orders: [(Int, Millis)]) {
   closings = plan.roads.map(road => closing_time(plan, road, exercise.ignitions()))
   crossings = plan.triggers.map(trigger => crossing_time(trigger, exercise.ignitions()))
   var warnings = List<Millis?>(), cuts = List<Millis?>()
   for number, neighborhood in plan.neighborhoods {
     own = plan.triggers.filter(trigger => trigger.neighborhoods.has(number))
-    warnings.push(own.filter_map(trigger => crossing_time(trigger, exercise.ignitions())).min())
+    crossed = own.filter_map(trigger => crossing_time(trigger, exercise.ignitions()))
+    ordered = orders.filter(order => order.0 == number).map(order => order.1)
+    warnings.push((crossed + ordered).min())
     moments = [0] + closings.filter_map(time => time)
     cuts.push(
       moments.filter(time => not can_get_out(plan, neighborhood.exits, closings, time)).min()
@@ -169,11 +183,16 @@ test "an exercise's reports agree with its history, after every command" (seed: 
   var rng = random.new(seed)
   (plot, town) = (any_plot(edit rng, side, side), any_town(edit rng))
   var exercise = Exercise(Scenario { ..plot.scenario(any_weather(edit rng)), town, seed })
-  for _ in 0..8 {
-    _ = obey(edit exercise, any_command(edit rng))
-    expect_true_town(exercise, town)
+  var orders = List<(Int, Millis)>()
+  for _ in 0..9 {
+    command = any_command(edit rng)
+    if obey(edit exercise, command) and command is :order(number) {
+      orders.push((number, exercise.time()))
+    }
+
+    expect_true_town(exercise, town, orders)
     exercise.advance_to(exercise.time() + rng.below(20 * minute))
-    expect_true_town(exercise, town)
+    expect_true_town(exercise, town, orders)
     expect_true_history(exercise)
   }
 
@@ -188,7 +207,7 @@ test "small steps, and repeating the weather, change nothing" (seed: u64) {
   var weather = any_weather(edit rng)
   scenario = Scenario { ..plot.scenario(weather), town, seed }
   var leaping = Exercise(scenario), creeping = Exercise(scenario)
-  for _ in 0..12 {
+  for _ in 0..14 {
     command = any_command(edit rng)
     if command is :set_weather(changed) { weather = changed }
     expect obey(edit leaping, command) == obey(edit creeping, command)
@@ -202,6 +221,9 @@ test "small steps, and repeating the weather, change nothing" (seed: u64) {
 
     expect leaping.ignitions() == creeping.ignitions() and leaping.states() == creeping.states()
     expect leaping.events() == creeping.events() and leaping.crews() == creeping.crews()
+    expect leaping.neighborhood_traffic() == creeping.neighborhood_traffic()
+    expect leaping.road_traffic() == creeping.road_traffic()
+    expect leaping.trapped_at_junctions() == creeping.trapped_at_junctions()
   }
 }
 
