@@ -21,22 +21,29 @@ const std::vector<wildfire_Junction> junctions = {
     {{170, 0}, true},   {{299, 110}, true},  {{196, 199}, true},
 };
 
-struct Road { const char *name; int64_t from, to; std::vector<Cell> bends; };
+struct Road { const char *name; int64_t from, to; std::vector<Cell> bends; double speed; int64_t capacity; };
 const Road roads[] = {
-    {"Ridge Road", 0, 4, {{160, 44}, {164, 20}}},
-    {"Quail Lane", 0, 3, {{196, 74}}},
-    {"Mill Road", 1, 3, {{204, 124}}},
-    {"South Grade", 1, 6, {{176, 168}}},
-    {"the Main Street bridge", 3, 2, {}},
-    {"the highway", 2, 5, {}},
+    {"Ridge Road", 0, 4, {{160, 44}, {164, 20}}, 40, 400},
+    {"Quail Lane", 0, 3, {{196, 74}}, 40, 600},
+    {"Mill Road", 1, 3, {{204, 124}}, 50, 600},
+    {"South Grade", 1, 6, {{176, 168}}, 40, 600},
+    {"the Main Street bridge", 3, 2, {}, 50, 900},
+    {"the highway", 2, 5, {}, 90, 1800},
 };
 
 // Each neighborhood has one trigger here, which is an area around it that reaches out to the west.
-struct Neighborhood { const char *name; std::vector<int64_t> exits; std::vector<Cell> trigger; };
+struct Neighborhood {
+  const char *name;
+  std::vector<int64_t> exits;
+  std::vector<Cell> trigger;
+  int64_t vehicles;
+  Time time_to_get_ready;
+};
+
 const Neighborhood neighborhoods[] = {
-    {"Quail Heights", {0}, {{110, 30}, {200, 30}, {200, 95}, {110, 95}}},
-    {"Mill Flat", {1}, {{125, 112}, {210, 112}, {210, 175}, {125, 175}}},
-    {"Old Town", {2}, {{195, 60}, {290, 60}, {290, 150}, {195, 150}}},
+    {"Quail Heights", {0}, {{110, 30}, {200, 30}, {200, 95}, {110, 95}}, 220, 20min},
+    {"Mill Flat", {1}, {{125, 112}, {210, 112}, {210, 175}, {125, 175}}, 140, 5min},
+    {"Old Town", {2}, {{195, 60}, {290, 60}, {290, 150}, {195, 150}}, 900, 15min},
 };
 
 double elevation(int x, int y) {
@@ -65,13 +72,16 @@ Exercise begin_exercise() {
   }
 
   std::vector<wildfire_Road> plan_roads;
-  for (const Road &road : roads) plan_roads.push_back({road.from, road.to, lend<wildfire_CellList>(road.bends)});
+  for (const Road &road : roads) {
+    plan_roads.push_back({road.from, road.to, lend<wildfire_CellList>(road.bends), road.speed, road.capacity});
+  }
 
   const std::vector<int64_t> warned[] = {{0}, {1}, {2}};
   std::vector<wildfire_Neighborhood> plan_neighborhoods;
   std::vector<wildfire_Trigger> triggers;
   for (size_t i = 0; i < std::size(neighborhoods); i++) {
-    plan_neighborhoods.push_back({lend<wildfire_IntList>(neighborhoods[i].exits)});
+    plan_neighborhoods.push_back({lend<wildfire_IntList>(neighborhoods[i].exits), neighborhoods[i].vehicles,
+                                  neighborhoods[i].time_to_get_ready.count()});
     triggers.push_back({lend<wildfire_CellList>(neighborhoods[i].trigger), lend<wildfire_IntList>(warned[i])});
   }
 
@@ -104,6 +114,9 @@ void follow_script(Exercise &exercise) {
   } else if (now == 20min) {
     log(now, "A dozer starts a break west of Mill Flat.");
     exercise.send_crew({{166, 112}, {164, 140}, {168, 170}}, 900);
+  } else if (now == 130min) {
+    log(now, "The team orders Old Town to leave.");
+    exercise.order_evacuation(2);
   } else if (now == 150min) {
     log(now, "The wind turns NW, and rises to 42 km/h.");
     exercise.set_weather({.wind_speed = 42, .wind_from = 305, .moisture = 5});
@@ -120,6 +133,7 @@ std::string headline(const Event &event) {
     case wildfire_EventKind_trigger_crossed: return "Trigger " + std::to_string(event.subject) + " is crossed.";
     case wildfire_EventKind_warned: return std::string("EVACUATE ") + neighborhoods[event.subject].name + ".";
     case wildfire_EventKind_road_closed: return std::string("Fire closes ") + roads[event.subject].name + ".";
+    case wildfire_EventKind_all_safe: return std::string("Everyone from ") + neighborhoods[event.subject].name + " is safe.";
     default: return std::string(neighborhoods[event.subject].name) + " is CUT OFF.";
   }
 }
@@ -133,10 +147,18 @@ void debrief(const Exercise &exercise) {
   std::printf("The dozer %s.\n", phases[exercise.crews()[0].phase]);
 
   auto statuses = exercise.neighborhoods();
+  auto traffic = exercise.neighborhood_traffic();
   for (size_t i = 0; i < statuses.size(); i++) {
     auto time = statuses[i].time_to_leave;
     if (time.is_some) std::printf("%s had %ld minutes to leave.\n", neighborhoods[i].name, long(Time(time.value) / 1min));
     else std::printf("%s still has a way out.\n", neighborhoods[i].name);
+
+    std::printf("  %ld of its %ld vehicles got out", long(traffic[i].safe), long(neighborhoods[i].vehicles));
+    if (traffic[i].caught) std::printf(", %ld caught on the road", long(traffic[i].caught));
+    if (traffic[i].trapped) std::printf(", %ld trapped", long(traffic[i].trapped));
+    if (traffic[i].on_the_way) std::printf(", %ld on the way", long(traffic[i].on_the_way));
+    if (traffic[i].at_home) std::printf(", %ld still at home", long(traffic[i].at_home));
+    std::printf(".\n");
   }
 }
 

@@ -2,6 +2,8 @@
 12:20  A dozer starts a break west of Mill Flat.
 13:57  Trigger 0 is crossed.
 13:57  EVACUATE Quail Heights.
+14:10  The team orders Old Town to leave.
+14:10  EVACUATE Old Town.
 14:30  The wind turns NW, and rises to 42 km/h.
 14:31  Trigger 1 is crossed.
 14:31  EVACUATE Mill Flat.
@@ -9,7 +11,8 @@
 14:43  Fire closes South Grade.
 14:43  Mill Flat is CUT OFF.
 14:46  Trigger 2 is crossed.
-14:46  EVACUATE Old Town.
+14:53  Everyone from Quail Heights is safe.
+14:55  Everyone from Old Town is safe.
 15:50  The sea breeze comes in, light and damp.
 16:40  Fire closes Quail Lane.
 16:40  Fire closes the Main Street bridge.
@@ -17,5 +20,8 @@
 1992 hectares burned, with 66 spot fires.
 The dozer finished its break.
 Quail Heights still has a way out.
+  220 of its 220 vehicles got out.
 Mill Flat had 11 minutes to leave.
+  35 of its 140 vehicles got out, 30 caught on the road, 75 trapped.
 Old Town still has a way out.
+  900 of its 900 vehicles got out.

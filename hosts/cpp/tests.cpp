@@ -118,6 +118,41 @@ void a_neighborhood_is_warned_and_then_cut_off() {
   EXPECT(!exercise.open_roads()[0] && Time(exercise.neighborhoods()[0].time_to_leave.value) == 40min);
 }
 
+// Each road takes a minute. The first admits a vehicle every 30 seconds, and the second every minute.
+void an_order_gets_some_vehicles_out() {
+  std::vector<int64_t> far = {0}, safe = {2};
+  std::vector<wildfire_Junction> junctions = {{{9, 0}, false}, {{6, 0}, false}, {{3, 0}, true}};
+  std::vector<wildfire_Road> roads = {{.from = 0, .to = 1, .speed = 2.16, .capacity = 120},
+                                      {.from = 1, .to = 2, .speed = 2.16, .capacity = 60}};
+  std::vector<wildfire_Neighborhood> neighborhoods = {
+      {.exits = lend<wildfire_IntList>(far), .vehicles = 12, .time_to_get_ready = Time(1min).count()},
+      {.exits = lend<wildfire_IntList>(safe), .vehicles = 1}};
+
+  Scenario scenario = strip();
+  scenario.town.junctions = lend<wildfire_JunctionList>(junctions);
+  scenario.town.roads = lend<wildfire_RoadList>(roads);
+  scenario.town.neighborhoods = lend<wildfire_NeighborhoodList>(neighborhoods);
+  Exercise exercise(scenario);
+  EXPECT(refusal([&] { exercise.order_evacuation(2); }) == "there's no neighborhood 2");
+  exercise.order_evacuation(0);
+  exercise.order_evacuation(1);
+  auto events = exercise.events();
+  EXPECT(events.size() == 3 && events[0].kind == wildfire_EventKind_warned && !events[0].fire.is_some);
+  EXPECT(events[2].kind == wildfire_EventKind_all_safe && events[2].subject == 1);
+
+  exercise.advance_to(5min);
+  EXPECT(exercise.neighborhood_traffic()[0].at_home == 3);
+  EXPECT(exercise.road_traffic()[0].driving == 2 && exercise.road_traffic()[0].waiting == 3);
+
+  exercise.ignite({2, 0}, 1);
+  auto counts = exercise.neighborhood_traffic()[0];
+  EXPECT(counts.on_the_way == 2 && counts.safe == 3 && counts.caught == 1 && counts.trapped == 6);
+  EXPECT(exercise.road_traffic()[1].caught == 1 && exercise.trapped_at_junctions()[1] == 3);
+
+  roads[1].speed = 201;
+  EXPECT(refusal([&] { Exercise{scenario}; }) == "road 1's speed must be from 1 to 200 km/h, or 0 for 50");
+}
+
 }  // namespace
 
 int main() {
@@ -126,4 +161,5 @@ int main() {
   rain_puts_a_fire_out();
   a_crew_holds_the_fire();
   a_neighborhood_is_warned_and_then_cut_off();
+  an_order_gets_some_vehicles_out();
 }

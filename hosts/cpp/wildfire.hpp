@@ -24,6 +24,8 @@ using CrewStatus = wildfire_CrewStatus;
 using Event = wildfire_Event;
 using Ignition = wildfire_Ignition;
 using NeighborhoodStatus = wildfire_NeighborhoodStatus;
+using NeighborhoodTraffic = wildfire_NeighborhoodTraffic;
+using RoadTraffic = wildfire_RoadTraffic;
 using Scenario = wildfire_Scenario;
 using Weather = wildfire_Weather;
 
@@ -112,6 +114,18 @@ class Exercise {
 
   std::vector<NeighborhoodStatus> neighborhoods() const {
     return take(wildfire_Exercise_neighborhoods(&handle), wildfire_drop_NeighborhoodStatusList);
+  }
+
+  std::vector<NeighborhoodTraffic> neighborhood_traffic() const {
+    return take(wildfire_Exercise_neighborhood_traffic(&handle), wildfire_drop_NeighborhoodTrafficList);
+  }
+
+  std::vector<RoadTraffic> road_traffic() const {
+    return take(wildfire_Exercise_road_traffic(&handle), wildfire_drop_RoadTrafficList);
+  }
+
+  std::vector<int64_t> trapped_at_junctions() const {
+    return take(wildfire_Exercise_trapped_at_junctions(&handle), wildfire_drop_IntList);
   }
 
   std::vector<CrewStatus> crews() const {
