@@ -1,5 +1,5 @@
 // Burns a whole county, to show that a large exercise stays quick: 60 km square in four million
-// cells, with a grid of streets all over it.
+// cells, with a grid of streets all over it. An argument gives the vehicles in each neighborhood.
 #include <cmath>
 #include <vector>
 
@@ -13,7 +13,7 @@ namespace {
 
 constexpr int side = 2000, block = 20, streets = side / block, neighborhood_count = 400, crew_count = 20;
 
-Exercise begin_exercise() {
+Exercise begin_exercise(int64_t vehicles) {
   std::vector<wildfire_Fuel> fuels;
   std::vector<float> elevations;
   for (int y = 0; y < side; y++) {
@@ -41,7 +41,7 @@ Exercise begin_exercise() {
     warned[i] = {i};
     auto [x, y] = junctions[exits[i][0]].cell;
     outlines[i] = {{x - 40, y - 40}, {x + 40, y - 40}, {x + 40, y + 40}, {x - 40, y + 40}};
-    neighborhoods.push_back({lend<wildfire_IntList>(exits[i])});
+    neighborhoods.push_back({lend<wildfire_IntList>(exits[i]), vehicles});
     triggers.push_back({lend<wildfire_CellList>(outlines[i]), lend<wildfire_IntList>(warned[i])});
   }
 
@@ -60,8 +60,9 @@ Exercise begin_exercise() {
 
 }  // namespace
 
-int main() {
-  Exercise exercise = begin_exercise();
+int main(int argc, char **argv) {
+  int64_t vehicles = argc > 1 ? std::atoi(argv[1]) : 0;
+  Exercise exercise = begin_exercise(vehicles);
   exercise.ignite({10, 10}, 1);
   for (int i = 0; i < crew_count; i++) exercise.send_crew({{900 + 50 * i, 900}, {900 + 50 * i, 1100}}, 1000);
 
@@ -81,4 +82,19 @@ int main() {
   EXPECT(exercise.ignitions().size() + cleared == side * side);
   for (bool is_open : exercise.open_roads()) EXPECT(!is_open);
   for (auto status : exercise.neighborhoods()) EXPECT(status.warned_at.is_some && status.time_to_leave.is_some);
+
+  int64_t safe = 0, caught = 0;
+  for (auto counts : exercise.neighborhood_traffic()) {
+    EXPECT(counts.safe + counts.caught + counts.trapped == vehicles);
+    safe += counts.safe;
+    caught += counts.caught;
+  }
+
+  EXPECT(vehicles == 0 || (safe > 0 && caught > 0));
+  for (auto counts : exercise.road_traffic()) {
+    EXPECT(counts.driving == 0 && counts.waiting == 0);
+    caught -= counts.caught;
+  }
+
+  EXPECT(caught == 0);
 }
