@@ -9,9 +9,13 @@ import ./src/evacuation {
   Event, NeighborhoodStatus, adds_no_order, can_leave, continues, is_told, only_adds_all_safe,
 }
 import ./src/fire { Fire, is_done_until, is_same_land, present_air }
-import ./src/fleet { Fleet, NeighborhoodTraffic, is_complete, is_count_of, total }
+import ./src/fleet {
+  Fleet, NeighborhoodTraffic, closures_free_nobody, fate_at, is_announced, is_complete, is_count_of,
+  is_final, moves_lawfully, total,
+}
 import ./src/grid { Cell, cells_along }
 import ./src/ground { Ground, Ignition, State, adds_no_start, follows, state_of }
+import ./src/network { has_way_out }
 import ./src/perimeter { Ring, trace_perimeter }
 import ./src/problem { Problem }
 import ./src/terrain { Landscape, Terrain, is_real_land }
@@ -19,7 +23,7 @@ import ./src/timing { Millis, end_of_time }
 import ./src/town {
   Town, TownPlan, is_as_planned, is_real_plan, keeps_its_zones, watches_as_planned,
 }
-import ./src/traffic { RoadTraffic, Traffic }
+import ./src/traffic { RoadTraffic, Traffic, has_driven_until }
 import ./src/weather { Air, Weather, is_real_weather, is_same_air }
 
 // All that an exercise begins with. The library copies what it needs.
@@ -44,9 +48,10 @@ pub type Exercise {
   claim every method { follows(old @ground, @ground) }
   // **Only the console starts a fire.** Any other cell names a neighbor or an ember.
   claim every method except [ignite] { adds_no_start(old @ground, @ground) }
-  // **Nothing is overdue.** The fire and the crews have done all that was due by now.
+  // **Nothing is overdue.** The fire, the crews and the traffic have done all that was due by now.
   claim is_done_until(@fire, @ground.now) and is_same_land(@fire, @ground)
   claim every crew in @crews { crew.status.phase != :working or crew.done_at > @ground.now }
+  claim has_driven_until(@traffic, @ground.now)
   // **The town has seen every ignition,** so its own claims are about the whole fire.
   claim @town.seen == @ground.ignitions and @town.now <= @ground.now
   // **Only the console gives an order.** Any other warning names a fire.
@@ -58,6 +63,21 @@ pub type Exercise {
   claim every method { keeps_its_zones(old @town, @town) }
   // **Each vehicle is in just one place.**
   claim is_complete(@fleet, @town.evacuation.neighborhoods)
+  // **No vehicle enters or leaves a closed road.**
+  claim every method { moves_lawfully(old @fleet, @fleet, old @town.evacuation) }
+  // **A vehicle that's safe, caught or trapped stays so.**
+  claim every method {
+    every neighborhood, own in old @fleet.places {
+      every number, place in own {
+        was = fate_at(old @town.evacuation, neighborhood, place)
+        if is_final(was) {
+          fate_at(@town.evacuation, neighborhood, @fleet.places[neighborhood][number]) == was
+        }
+      }
+    }
+  }
+  // **"All safe" is announced just when it's true.**
+  claim is_announced(@fleet, @town.evacuation)
   // **No crew is shown as working in a fire,** or where one has been since it began that cell.
   claim every crew in @crews { is_out_of_the_fire(crew.status, @ground) }
   // **A crew is overrun just when the fire reaches it,** and gets no further.
@@ -98,6 +118,12 @@ export fn Exercise.new(scenario: Scenario) -> Exercise fails Problem {
 
   claim if succeeds { is_as_planned(result.town, scenario.town) }
   claim if succeeds {
+    every own in result.fleet.places {
+      every place in own { place == :home }
+    }
+  }
+
+  claim if succeeds {
     watches_as_planned(result.town, scenario.town, land.cell_size)
   }
 
@@ -136,11 +162,19 @@ export fn Exercise.advance_to(edit self, time: Millis) fails Problem {
   for edit crew in @crews { crew.notice_fire(@ground) }
 
   // The fire goes before the traffic too, which never affects it and so can catch up afterward.
-  for ignition in @ground.ignitions[already_lit..] {
+  lit = @ground.ignitions[already_lit..]
+  for done, ignition in lit {
+    invariant continues(old @town.evacuation, @town.evacuation)
+    invariant moves_lawfully(old @fleet, @fleet, old @town.evacuation)
+    invariant @town.now <= (lit.get(done)?.at else time)
+      and has_driven_until(@traffic, @town.now - 1)
+
+    proof closures_free_nobody(old @town.evacuation, @town.evacuation)
     @traffic.advance_to(edit @fleet, edit @town, ignition.at - 1)
     @town.notice(ignition)
   }
 
+  proof closures_free_nobody(old @town.evacuation, @town.evacuation)
   @traffic.advance_to(edit @fleet, edit @town, time)
 }
 
@@ -183,6 +217,7 @@ export fn Exercise.ignite(edit self, cell: Cell, number: Int) fails Problem {
   if not @fire.start(edit @ground, cell, number) { fail :nothing_to_burn(cell) }
   for edit crew in @crews { crew.notice_fire(@ground) }
   @town.notice(@ground.ignition_of(cell) else panic("it has just been lit"))
+  proof closures_free_nobody(old @town.evacuation, @town.evacuation)
   @traffic.advance_to(edit @fleet, edit @town, @ground.now)
 }
 
@@ -309,11 +344,22 @@ export fn Exercise.neighborhood_traffic(self) -> List<NeighborhoodTraffic> {
 
 // Returns how many vehicles are on each road, or waiting for it.
 export fn Exercise.road_traffic(self) -> List<RoadTraffic> {
+  // **Nobody is shown as driving on a closed road,** or as caught on an open one.
+  claim result.size == @town.evacuation.network.is_open.size
+  claim every road, is_open in @town.evacuation.network.is_open {
+    if is_open { result[road].caught == 0 } else { result[road].driving == 0 }
+  }
+
   @traffic.count_on_roads(@fleet, @town.evacuation)
 }
 
 // Returns how many vehicles are trapped at each junction, leaving out those at home.
 export fn Exercise.trapped_at_junctions(self) -> List<Int> {
+  // **Nobody is shown as trapped where there's a way out.**
+  claim every junction, trapped in result {
+    trapped == 0 or not has_way_out(@town.evacuation.network, junction)
+  }
+
   @fleet.count_trapped_at_junctions(@town.evacuation)
 }
 

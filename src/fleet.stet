@@ -1,8 +1,10 @@
 // The record of where each vehicle is. One that's caught or trapped just stays where it was, and
 // its fate is read from the roads, so a closure can't miss anyone.
 
-import ./evacuation { Evacuation, Neighborhood, can_leave }
-import ./network { has_way_out }
+part proofs/fleet
+
+import ./evacuation { Evacuation, Neighborhood, can_leave, continues, is_told }
+import ./network { closing_opens_nothing, has_way_out }
 
 // Each neighborhood numbers its own vehicles from 0.
 pub data Vehicle { neighborhood: Int, number: Int }
@@ -70,6 +72,34 @@ pub spec fn is_complete(fleet: Fleet, neighborhoods: [Neighborhood]) -> Bool {
     and every number, places in fleet.places { places.size == neighborhoods[number].vehicles }
 }
 
+pub spec fn is_final(fate: Fate) -> Bool { fate is :safe | :caught | :trapped }
+
+// Whether the vehicles are the same ones, and any that has moved was at home or on the way, and
+// isn't on a closed road.
+pub spec fn moves_lawfully(before: Fleet, after: Fleet, evacuation: Evacuation) -> Bool {
+  after.places.size == before.places.size and every neighborhood, own in before.places {
+    after.places[neighborhood].size == own.size and every number, was in own {
+      place = after.places[neighborhood][number]
+      place == was
+        or (not is_final(fate_at(evacuation, neighborhood, was))
+          and fate_at(evacuation, neighborhood, place) != :caught)
+    }
+  }
+}
+
+// Whether just those neighborhoods that have vehicles, all of them safe, have been announced so.
+pub spec fn is_announced(fleet: Fleet, evacuation: Evacuation) -> Bool {
+  every neighborhood: Int {
+    is_told(evacuation.events, :all_safe, neighborhood) == has_got_out(fleet, neighborhood)
+  }
+}
+
+pub spec fn has_got_out(fleet: Fleet, neighborhood: Int) -> Bool {
+  fleet.places.get(neighborhood) is some(own)
+    and own.size > 0
+    and every place in own { place == :safe_point }
+}
+
 // Whether each count is that of the vehicles with that fate.
 pub spec fn is_count_of(
   counts: NeighborhoodTraffic,
@@ -102,6 +132,13 @@ pub fn Fleet.new(neighborhoods: [Neighborhood]) -> Fleet {
 
 // Moves a vehicle that's at home or on the way, and never onto a closed road.
 pub fn Fleet.move(edit self, evacuation: Evacuation, vehicle: Vehicle, to: Place) {
+  claim moves_lawfully(old self, self, evacuation)
+  claim not has_got_out(old self, vehicle.neighborhood)
+  claim to == :safe_point or not has_got_out(self, vehicle.neighborhood)
+  claim every other: Int {
+    other == vehicle.neighborhood or has_got_out(self, other) == has_got_out(old self, other)
+  }
+
   edit place = @places[vehicle.neighborhood][vehicle.number]
   if fate(evacuation, vehicle.neighborhood, place) is :safe | :caught | :trapped {
     panic("a vehicle that's safe, caught or trapped stays so")
@@ -114,6 +151,8 @@ pub fn Fleet.move(edit self, evacuation: Evacuation, vehicle: Vehicle, to: Place
 
 // Returns whether a neighborhood has vehicles, and all of them are safe.
 pub fn Fleet.is_all_safe(self, neighborhood: Int) -> Bool {
+  claim result == has_got_out(self, neighborhood)
+
   @arrivals[neighborhood] > 0 and @arrivals[neighborhood] == @places[neighborhood].size
 }
 

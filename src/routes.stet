@@ -12,8 +12,11 @@ pub type Routes {
   // For each junction, or none if it's cut off.
   best: List<Route?>,
 }
+  claim every time in @driving_times { time > 0 }
 
 pub fn Routes.new(network: Network, take driving_times: List<Millis>) -> Routes {
+  proved require every time in driving_times { time > 0 }
+
   best: List<Route?> =
     network.is_safe.map(is_safe => if is_safe { Route { time: 0, road: none } } else { none })
   var routes = Routes { driving_times, best }

@@ -27,6 +27,8 @@ pub data Road {
 }
 
 pub fn Road.driving_time(self, junctions: [Junction], cell_size: F64) -> Millis {
+  claim result > 0
+
   line = course(self, junctions)
   var cells = 0.0
   for leg in 1..line.size { cells += line[leg - 1].offset_to(line[leg]).length() }
@@ -73,6 +75,7 @@ pub type Town {
   networks: ProofOnly<List<Network>>,
 }
   claim is_tally_of(@is_crossed, @triggers, @evacuation.events)
+  claim every neighborhood in @evacuation.neighborhoods { neighborhood.time_to_get_ready >= 0 }
   // **No closure, crossing or warning is missed, late or made up.** Each is announced just when a
   // cell has caught fire there, and has the time and the place of the first, unless an order gave
   // the warning before that.
@@ -168,6 +171,10 @@ pub spec fn is_as_planned(town: Town, plan: TownPlan) -> Bool {
 
 // Whether all of a plan is on the map and in range, and it names nothing that isn't there.
 pub spec fn is_real_plan(plan: TownPlan, columns: Int, rows: Int) -> Bool {
+  is_real_layout(plan, columns, rows) and is_real_traffic(plan)
+}
+
+spec fn is_real_layout(plan: TownPlan, columns: Int, rows: Int) -> Bool {
   junctions = plan.junctions.size
   0.0 <= plan.road_clearance <= 10_000.0
     and plan.junctions.all(junction => are_within([junction.cell], columns, rows))
@@ -175,19 +182,21 @@ pub spec fn is_real_plan(plan: TownPlan, columns: Int, rows: Int) -> Bool {
       road => are_below([road.from, road.to], junctions) and are_within(road.bends, columns, rows)
     )
     and plan.neighborhoods.all(neighborhood => are_below(neighborhood.exits, junctions))
-    and plan.roads.all(
-      road => (road.speed == 0.0 or 1.0 <= road.speed <= 200.0) and 0 <= road.capacity <= 20_000
-    )
-    and plan.neighborhoods.all(
-      neighborhood => 0 <= neighborhood.vehicles <= 100_000
-        and 0 <= neighborhood.time_to_get_ready <= 86_400_000
-    )
-    and plan.neighborhoods.sum(neighborhood => neighborhood.vehicles) <= 1_000_000
     and plan.triggers.all(
       trigger => trigger.outline.size > 0
         and are_within(trigger.outline, columns, rows)
         and are_below(trigger.neighborhoods, plan.neighborhoods.size)
     )
+}
+
+spec fn is_real_traffic(plan: TownPlan) -> Bool {
+  (every road in plan.roads {
+    (road.speed == 0.0 or 1.0 <= road.speed <= 200.0) and 0 <= road.capacity <= 20_000
+  })
+    and (every own in plan.neighborhoods {
+      0 <= own.vehicles <= 100_000 and 0 <= own.time_to_get_ready <= 86_400_000
+    })
+    and plan.neighborhoods.sum(neighborhood => neighborhood.vehicles) <= 1_000_000
 }
 
 spec fn are_within(cells: [Cell], columns: Int, rows: Int) -> Bool {
@@ -205,6 +214,9 @@ pub fn Town.new(plan: TownPlan, grid: Grid, cell_size: F64) -> Town fails Proble
   }
 
   claim if succeeds { watches_as_planned(result, plan, cell_size) }
+  claim if succeeds {
+    every event in result.evacuation.events { event.kind == :cut_off }
+  }
 
   check(plan, grid)
   check_traffic(plan)
@@ -229,6 +241,8 @@ fn course(road: Road, junctions: [Junction]) -> List<Cell> {
 }
 
 fn check(plan: TownPlan, grid: Grid) fails Problem {
+  claim succeeds == is_real_layout(plan, grid.columns, grid.rows)
+
   if not 0.0 <= plan.road_clearance <= 10_000.0 { fail :bad_road_clearance }
   check_on_map(plan.junctions.map(junction => junction.cell), grid)
   for road in plan.roads {
@@ -247,6 +261,8 @@ fn check(plan: TownPlan, grid: Grid) fails Problem {
 }
 
 fn check_traffic(plan: TownPlan) fails Problem {
+  claim succeeds == is_real_traffic(plan)
+
   for number, road in plan.roads {
     if road.speed != 0.0 and not 1.0 <= road.speed <= 200.0 { fail :bad_road_speed(number) }
     if not 0 <= road.capacity <= 20_000 { fail :bad_road_capacity(number) }
@@ -278,6 +294,10 @@ pub fn Town.notice(edit self, ignition: Ignition) {
   claim continues(old @evacuation, @evacuation) and keeps_its_zones(old self, self)
   claim @seen == old @seen + [ignition] and @now == ignition.at
   claim adds_no_order(old @evacuation.events, @evacuation.events)
+  claim every subject: Int {
+    is_told(@evacuation.events, :all_safe, subject)
+      == is_told(old @evacuation.events, :all_safe, subject)
+  }
 
   cross_triggers(edit @evacuation, edit @is_crossed, @triggers, @trigger_zones, ignition)
   close_roads(edit @evacuation, @roadsides, ignition)

@@ -1,11 +1,13 @@
 // Moves the vehicles. As with the fire, all that's about to happen waits in order of time, so the
 // traffic is the same however the console divides up the time.
 
-import ./evacuation { Evacuation, Event }
-import ./fleet { Fleet, Place, Vehicle }
+part proofs/traffic
+
+import ./evacuation { Evacuation, Event, differs_only_in_events, only_adds_all_safe }
+import ./fleet { Fleet, Place, Vehicle, is_announced, moves_lawfully }
 import ./routes { Routes }
 import ./timing { Millis }
-import ./town { Town, TownPlan }
+import ./town { Town, TownPlan, keeps_its_zones }
 
 pub data RoadTraffic {
   // In both directions.
@@ -67,8 +69,24 @@ pub type Traffic {
   has_vehicles: Bool,
   events_seen: Size = 0,
 }
+  claim is_heap(@queue.items(), is_sooner)
+
+// Whether the traffic has done all that was due by a time.
+pub spec fn has_driven_until(traffic: Traffic, time: Millis) -> Bool {
+  every pending in traffic.queue.items() { pending.due > time }
+}
+
+// Whether all that has happened to a town is that neighborhoods have been announced as safe.
+pub spec fn only_hears_of_safety(before: Town, after: Town) -> Bool {
+  differs_only_in_events(before.evacuation, after.evacuation)
+    and only_adds_all_safe(before.evacuation.events, after.evacuation.events)
+    and keeps_its_zones(before, after)
+    and after.seen == before.seen
+}
 
 pub fn Traffic.new(plan: TownPlan, town: Town, cell_size: F64) -> Traffic {
+  claim has_driven_until(result, 0)
+
   driving_times = plan.roads.map(road => road.driving_time(plan.junctions, cell_size))
   Traffic {
     routes: Routes(town.evacuation.network, driving_times),
@@ -107,12 +125,27 @@ fn Traffic.road_awaited(self, neighborhood: Int, place: Place) -> Int? {
 // Acts on the town's latest news, and then does all that's due up to and including `time`. Call
 // this after each ignition or order that the town is told of.
 pub fn Traffic.advance_to(edit self, edit fleet: Fleet, edit town: Town, time: Millis) {
-  if not @has_vehicles { return }
-  @react(town.evacuation, town.evacuation.events[@events_seen..], town.now)
+  proved require has_driven_until(self, town.now - 1) and is_announced(fleet, town.evacuation)
+  claim has_driven_until(self, time) and town.now <= max(old town.now, time)
+  claim has_driven_until(self, town.now - 1) and is_announced(fleet, town.evacuation)
+  claim moves_lawfully(old fleet, fleet, old town.evacuation)
+    and only_hears_of_safety(old town, town)
+
+  if @has_vehicles {
+    @react(town.evacuation, town.evacuation.events[@events_seen..], town.now)
+  }
+
   @events_seen = town.evacuation.events.size
 
   while @queue.peek() is some(next) and next.due <= time {
+    invariant town.now <= max(old town.now, time) and has_driven_until(self, town.now - 1)
+    invariant is_announced(fleet, town.evacuation) and only_hears_of_safety(old town, town)
+    invariant moves_lawfully(old fleet, fleet, old town.evacuation)
+
     Pending { due, action } = @queue.pop(is_sooner) else panic("the queue had an item")
+
+    // It was the soonest, so the events stay in order of time.
+    prove has_driven_until(self, due - 1)
     match action {
       :get_ready(neighborhood) => @get_ready(edit fleet, edit town, neighborhood, due)
       :arrive(vehicle, road, junction) =>
@@ -120,6 +153,8 @@ pub fn Traffic.advance_to(edit self, edit fleet: Fleet, edit town: Town, time: M
       :take_turn(junction) => @take_turn(edit fleet, town.evacuation, junction, due)
     }
   }
+
+  proof heap_root_is_minimum(@queue.items(), is_sooner)
 }
 
 fn Traffic.schedule(edit self, due: Millis, action: Action) {
@@ -127,6 +162,9 @@ fn Traffic.schedule(edit self, due: Millis, action: Action) {
 }
 
 fn Traffic.react(edit self, evacuation: Evacuation, news: [Event], now: Millis) {
+  proved require every own in evacuation.neighborhoods { own.time_to_get_ready >= 0 }
+  claim adds_nothing_past(old self, self, now)
+
   var closed = List<Int>()
   for Event { kind, subject, .. } in news {
     if kind == :road_closed { closed.push(subject) }
@@ -139,6 +177,8 @@ fn Traffic.react(edit self, evacuation: Evacuation, news: [Event], now: Millis) 
 }
 
 fn Traffic.choose_afresh(edit self, evacuation: Evacuation, closed: [Int], now: Millis) {
+  claim adds_nothing_past(old self, self, now)
+
   rerouted = @routes.avoid(evacuation.network, closed)
   for junction in rerouted { @call_next(evacuation, junction, now) }
   for neighborhood in 0..@homes.size {
@@ -153,6 +193,11 @@ fn Traffic.get_ready(
   neighborhood: Int,
   now: Millis,
 ) {
+  proved require is_up_to_date(fleet, town, now)
+  claim is_up_to_date(fleet, town, now) and only_hears_of_safety(old town, town)
+  claim moves_lawfully(old fleet, fleet, old town.evacuation)
+  claim adds_nothing_past(old self, self, now)
+
   own = town.evacuation.neighborhoods[neighborhood]
   if own.exits.any(exit => town.evacuation.network.is_safe[exit]) {
     for number in 0..own.vehicles {
@@ -165,12 +210,18 @@ fn Traffic.get_ready(
 }
 
 fn reach_safety(edit fleet: Fleet, edit town: Town, vehicle: Vehicle, now: Millis) {
+  proved require is_up_to_date(fleet, town, now)
+  claim is_up_to_date(fleet, town, now) and only_hears_of_safety(old town, town)
+  claim moves_lawfully(old fleet, fleet, old town.evacuation)
+
   fleet.move(town.evacuation, vehicle, :safe_point)
   if fleet.is_all_safe(vehicle.neighborhood) { town.announce_all_safe(vehicle.neighborhood, now) }
 }
 
 // Puts those at home in line at their best exit. A line that they've left skips them later.
 fn Traffic.choose_exit(edit self, evacuation: Evacuation, neighborhood: Int, now: Millis) {
+  claim adds_nothing_past(old self, self, now)
+
   best = @routes.best_exit(evacuation.neighborhoods[neighborhood].exits)
   if replace(edit @homes[neighborhood].exit, best) == best { return }
   exit = best else return
@@ -188,6 +239,11 @@ fn Traffic.arrive(
   junction: Int,
   now: Millis,
 ) {
+  proved require is_up_to_date(fleet, town, now)
+  claim is_up_to_date(fleet, town, now) and only_hears_of_safety(old town, town)
+  claim moves_lawfully(old fleet, fleet, old town.evacuation)
+  claim adds_nothing_past(old self, self, now)
+
   if not town.evacuation.network.is_open[road] { return }  // It was caught on the way.
   if town.evacuation.network.is_safe[junction] {
     reach_safety(edit fleet, edit town, vehicle, now)
@@ -202,6 +258,8 @@ fn Traffic.arrive(
 
 // Gives a junction's line its next turn, as soon as its road will admit a vehicle.
 fn Traffic.call_next(edit self, evacuation: Evacuation, junction: Int, now: Millis) {
+  claim adds_nothing_past(old self, self, now)
+
   road = @routes.road_from(junction) else return
   due = max(now, @free_at[road][end_of(evacuation, road, junction)])
   if @lines[junction].waiters.is_empty() or @lines[junction].turn_at == due { return }
@@ -220,6 +278,10 @@ fn Traffic.take_turn(
   junction: Int,
   now: Millis,
 ) {
+  proved require is_announced(fleet, evacuation)
+  claim is_announced(fleet, evacuation) and moves_lawfully(old fleet, fleet, evacuation)
+  claim adds_nothing_past(old self, self, now)
+
   if @lines[junction].turn_at != now { return }
   @lines[junction].turn_at = none
   road = @routes.road_from(junction) else return

@@ -117,7 +117,7 @@ proof fn can_follow_distances(network: Network, junction: Int, moves: Int) {
   }
 }
 
-proof fn closing_opens_nothing(before: Network, after: Network) {
+pub proof fn closing_opens_nothing(before: Network, after: Network) {
   require has_fewer_roads(before, after)
   claim every junction: Int {
     if has_way_out(after, junction) { has_way_out(before, junction) }

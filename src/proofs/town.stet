@@ -22,6 +22,7 @@ spec fn has_crossed(
 ) -> Bool {
   every subject: Int {
     is_told(after, :road_closed, subject) == is_told(before, :road_closed, subject)
+      and is_told(after, :all_safe, subject) == is_told(before, :all_safe, subject)
       and is_told(after, :trigger_crossed, subject)
         == (is_told(before, :trigger_crossed, subject)
           or (done.has(subject) and is_in_zone(zones, subject, cell)))
@@ -45,6 +46,7 @@ spec fn has_closed(
   every subject: Int {
     is_told(after, :trigger_crossed, subject) == is_told(before, :trigger_crossed, subject)
       and is_told(after, :warned, subject) == is_told(before, :warned, subject)
+      and is_told(after, :all_safe, subject) == is_told(before, :all_safe, subject)
       and is_told(after, :road_closed, subject)
         == (is_told(before, :road_closed, subject)
           or (done.has(subject) and is_in_zone(roadsides, subject, cell)))
