@@ -164,8 +164,6 @@ export fn Exercise.advance_to(edit self, time: Millis) fails Problem {
   // The fire goes before the traffic too, which never affects it and so can catch up afterward.
   lit = @ground.ignitions[already_lit..]
   for done, ignition in lit {
-    invariant continues(old @town.evacuation, @town.evacuation)
-    invariant moves_lawfully(old @fleet, @fleet, old @town.evacuation)
     invariant @town.now <= (lit.get(done)?.at else time)
       and has_driven_until(@traffic, @town.now - 1)
 

@@ -11,7 +11,11 @@ pub const end_of_time = 100 * 365 * 24 * hour
 
 pub fn to_minutes(time: Millis) -> F64 { F64(time) / F64(minute) }
 
-pub fn from_minutes(minutes: F64) -> Millis { nearest_millis(minutes * F64(minute)) }
+pub fn from_minutes(minutes: F64) -> Millis {
+  claim result > 0
+
+  nearest_millis(minutes * F64(minute))
+}
 
 // Rounds to the nearest millisecond, but never to 0, so that an effect comes after its cause.
 pub fn nearest_millis(exact: F64) -> Millis {
