@@ -1,5 +1,5 @@
 # Wildfire
-A grass and brush fire for a tabletop exercise, as a library that a C++ console calls. The console supplies the land, the town, the weather and the crews, and moves the clock. The library spreads the front with wind and slope, lofts embers and burns out the fuel. It reports the perimeter, the road closures, the warnings, and how long each neighborhood had before its last exit closed.
+A grass and brush fire for a tabletop exercise, as a library that a C++ console calls. The console supplies the land, the town, the weather and the crews, orders evacuations and moves the clock. The library spreads the front with wind and slope, lofts embers, burns out the fuel and drives the town's vehicles out. It reports the perimeter, the road closures, the warnings, how long each neighborhood had before its last exit closed, and who got out.
 
 The speeds are plausible but not calibrated. **It's for rehearsal, and not for forecasting a real fire.**
 
@@ -14,6 +14,9 @@ That plays an afternoon in an invented town, prints its log and debrief, and dra
     14:43  Fire closes Mill Road.
     14:43  Fire closes South Grade.
     14:43  Mill Flat is CUT OFF.
+    ...
+    Mill Flat had 11 minutes to leave.
+      35 of its 140 vehicles got out, 30 caught on the road, 75 trapped.
 
 ## Calling it
 Include hosts/cpp/wildfire.hpp, a thin wrapper for the generated out/wildfire.h, which documents each call and field. Build as above, with `-Ihosts/cpp`.
@@ -45,10 +48,13 @@ A place is a cell, with x counting east and y south. Times are milliseconds sinc
 | `advance_to` | Runs the exercise up to a time. The commands take effect at the present time |
 | `ignite`, `set_weather` | Make a scripted start, or change the wind and the fuel's moisture |
 | `send_crew`, `recall_crew`, `crews` | Cut a firebreak along a path, stop, and see how each crew is doing |
+| `order_evacuation` | Warns a neighborhood now, unless it has been warned already |
 | `states`, `perimeter` | Give each cell's state, and the outlines of all that has caught fire |
 | `ignitions`, `ignition_of` | Say when each cell caught fire, and what lit it |
-| `events`, `open_roads` | List the triggers crossed, warnings, closures and cut-offs, and the roads that are left |
+| `events`, `open_roads` | List the triggers crossed, warnings, closures, cut-offs and neighborhoods that are all safe, and the roads that are left |
 | `neighborhoods` | Says when each was warned and cut off, and the time that it had between |
+| `neighborhood_traffic` | Counts each one's vehicles that are at home, on the way, safe, caught and trapped |
+| `road_traffic`, `trapped_at_junctions` | Count those driving, waiting for and caught on each road, and those trapped at each junction |
 
 A mistake, such as a start in a lake, throws `wildfire::Refused` with a message for the facilitator. A byte that isn't a fuel throws a plain `std::runtime_error`. Use an exercise from one thread at a time. Running out of memory during an exercise ends the process.
 
@@ -57,6 +63,22 @@ Burning the whole of a 2,000 by 2,000 map, with 19,800 roads, takes 20 to 30 sec
 **A town with much more than 20,000 roads, or outlines with thousands of corners, is slow,** though its answers are right. Each closure searches all the roads again, so closing every one of 80,000 takes over a minute. An outline of 5,000 corners adds about 40 seconds for each million cells that burn in its bounding box before it's crossed.
 
 **Fill in missing elevations first.** Ground is accepted down to 9,000 meters below sea level, so that a map can include the sea floor. So "no data" that's marked as -9999 is refused, but -999 or 0 isn't, and makes a cliff that speeds the fire beside it.
+
+## Evacuating
+Give each neighborhood its `vehicles` and its `time_to_get_ready`, and each road its `speed` and `capacity`. Once a neighborhood has been warned, by an order or a trigger, and has had that time, its vehicles leave by the quickest open route to any safe point. NOTES.md has the rules in full.
+
+| Field | Range | If it's 0 or left out |
+|-|-|-|
+| `vehicles` | 0 to 100,000, and 1,000,000 in the whole town | None |
+| `time_to_get_ready` | 0 to 24 hours, in milliseconds | They leave at once |
+| `speed` | 1 to 200 km/h | 50 |
+| `capacity` | 1 to 20,000 vehicles an hour, each way | 600 |
+
+- **Drivers ignore queues when choosing.** They go by driving time alone, so all will wait for the quickest road while a slightly slower one stands empty.
+- **A long road is best split,** at junctions along it, since all on it are caught when any part of it closes.
+- **A console with no vehicles or orders builds unchanged,** and gets the same answers. So that it can leave these fields out under `-Wextra -Werror`, wildfire.hpp turns off `-Wmissing-field-initializers` in the files that include it. One that includes only wildfire.h needs `-Wno-missing-field-initializers` with those flags.
+
+The county takes about as long with 250 vehicles in each neighborhood as with none, and up to a quarter longer with a million in all. The traffic's work goes by the roads driven: a million vehicles that all get out across its 100 by 100 streets take 30 to 70 seconds. Each report of counts looks at every vehicle, which takes about 3 milliseconds for a million.
 
 ## How early and how late the fire can be
 Embers apart, the ideal is a fire that spreads from every point of its edge by the ellipse that a fresh start there would have. The grid blurs that. These figures compare each cell with the ideal, over some 90,000 fires, in winds up to 50 km/h. The limits are what the tests enforce (tests/against_the_ideal.tests and tests/spreading.tests), and aren't proved.
@@ -78,7 +100,7 @@ With both a barrier and a shift, early is judged against a fire that may cut the
 **A belt of slow fuel that's one cell wide may hold the front for only half its time,** if the front meets it at a slant. One that runs diagonally, with its cells meeting only at their corners, doesn't hold it at all, even if it's too wet to burn. A line of bare or cleared cells stops the front at any angle.
 
 ## What's proved
-These hold after any series of calls that return. They say what a fire can't do, and would all hold of one that never spread. Each says where its proof stops.
+These hold after any series of calls that return. They say what a fire and the traffic can't do, and would all hold of a fire that never spread, or of vehicles that never left home. Each says where its proof stops.
 
 **The fire**
 - Every burning or burned cell has exactly one record of what lit it. The records are in order of time, and none is changed or lost.
@@ -87,9 +109,15 @@ These hold after any series of calls that return. They say what a fire can't do,
 - The front never steps out of a cell with no fuel, or between two that meet at a corner, and each cell that a crew has finished has no fuel for good. That a crew's cells follow its path with no gap is only tested.
 
 **The town**
-- A road is closed, a trigger is crossed and a neighborhood is warned exactly when a cell in its zone has caught fire. Each is announced once, with the time and the place of the first such cell. The zones are made from the plan's roads, clearance and outlines, but which cells lie in a zone, and the index that finds them, are only tested.
+- A road is closed, a trigger is crossed and a neighborhood is warned exactly when a cell in its zone has caught fire. Each is announced once, with the time and the place of the first such cell. The one exception is a warning that an order gave first, which names no fire. The zones are made from the plan's roads, clearance and outlines, but which cells lie in a zone, and the index that finds them, are only tested.
 - A neighborhood is called cut off exactly when no open roads lead from any of its exits to a safe point in the plan. That's announced once, and dated by the cell that closed its last way out, or at 0 if it never had one.
 - The events are in order of time, and none is changed or lost. A closed road never reopens, and a neighborhood's times never change once they're set. Its time to leave is the gap from its warning to its cut-off, or 0 if no warning came first.
+
+**The vehicles**
+- Each of the plan's vehicles begins at home, and is always in exactly one place. A neighborhood's five counts are of its vehicles with each fate, and add up to its number of vehicles.
+- A vehicle is counted as trapped exactly when it's at home or at a junction, and no open roads lead from there to a safe point. It's counted as caught exactly when it's on a closed road. No road's report has anyone driving if it's closed or caught if it's open, and no junction's has anyone trapped if it has a way out. The rest of those two reports is only tested.
+- A vehicle that's safe, caught or trapped stays so, and none enters or leaves a closed road. The proof rests on a check that's made on every move, and would end the process. That the check never fails is only tested.
+- A neighborhood is announced as all safe, once, exactly when it has vehicles and all of them are safe. That event's date is only tested.
 
 **The crews**
 - A crew that's shown as working, finished or recalled met no flames in any cell while it worked there. A cell that caught in the millisecond of the recall isn't counted.
@@ -99,22 +127,24 @@ These hold after any series of calls that return. They say what a fire can't do,
 **The commands**
 - A scenario or a command is refused exactly when a number is out of range, it names what isn't there, a path is empty, or a start has nothing to burn. A refused command changes nothing. Which reason is given is only tested.
 - An exercise begins at time 0, with no crews, the scenario's moisture and town, and each cell unburned unless it's bare.
-- `advance_to` moves the clock, and leaves nothing waiting that the fire or a crew had due by then. That it was carried out, and not dropped or put off, is only tested.
+- `advance_to` moves the clock, and leaves nothing waiting that the fire, a crew or the traffic had due by then. That it was carried out, and not dropped or put off, is only tested.
 - `ignite` lights just that cell, now, with that number. `send_crew` adds one crew at the start of its path, and `recall_crew` stops just that crew.
+- `order_evacuation` warns just that neighborhood, now, or changes nothing if it has been warned. No other call makes a warning that names no fire.
 - `set_weather` makes its weather the present one, and no other call does. Turning degrees into a wind, and what the fire then does, are only tested.
 
 ### Why the header says "not proved"
 A release's wildfire.h lists each `every method` claim of `Exercise` under "Claims stated in the Stet source, and not proved". **They are proved.** The prover checks each one on every method that it covers, a release fails if one is false, and `stet prove --list-claims` gives the verdict for each method. The header puts any claim of that form under that heading, even in a tiny library whose claim is proved.
 
-Such a claim does cover less than one about every value: a function in wildfire.stet that isn't a method could go around it. None edits an exercise, and C++ can only change one through the five commands.
+Such a claim does cover less than one about every value: a function in wildfire.stet that isn't a method could go around it. None edits an exercise, and C++ can only change one through the six commands.
 
 ## What's only tested
 - Which cells are within a road's clearance or a trigger's outline. Random exercises are compared with a plain version of the whole town.
 - The fire's speed and shape, that a change of weather gains it no ground, each fuel's figures, and when a cell burns out.
 - How many embers fly, where they fall and which catch, and that they go by the weather of the moment.
 - A crew's pace and path. Random crews are compared with a plain version, and random breaks are cut in mid-fire.
+- When each vehicle moves and where it goes: driving times, routes, queues and ties, and that the fire goes first within a millisecond. Random evacuations are compared with a plain version after every call.
 - That the perimeter encloses just what has caught fire.
-- That a run repeats exactly, however the time is divided up.
+- That a run repeats exactly, traffic and all, however the time is divided up.
 - That each call ends, that `states`, `ignitions`, `ignition_of`, `events`, `open_roads` and `crews` hand back what's proved above, and the C++ wrapper.
 
 ## What's checked at run time
