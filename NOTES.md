@@ -1,7 +1,7 @@
 # Notes
 
 ## Open questions about the spec
-None.
+- What should happen when blocks leave people no route, though the fire has left them one? The ticket doesn't say. Being cut off or trapped is final (rule 10), and a block can be cleared, so for now a blocked road counts as open. They wait where they are, and don't drive up to the block. No event or count singles them out.
 
 ## Rules that must always hold
 1. Every burning cell names the neighbor, ember or scripted start that lit it. Ignitions are in order of time, and a neighbor that's named was still burning.
@@ -16,6 +16,8 @@ None.
 10. Every vehicle is counted exactly once, and one that's safe, caught or trapped stays so.
 11. No vehicle drives on a closed road, and none is trapped while open roads lead from it to a safe point.
 12. The traffic is the same however the time is divided up, and events stay in order of time.
+13. No vehicle enters a road while it's blocked.
+14. Blocking and clearing never change how the fire spreads.
 
 ## Other rules
 - A neighborhood's time counts from its first warning to the closing of its last exit. If no warning came first, it had no time.
@@ -34,11 +36,15 @@ None.
 - A safe point is always safe, so a neighborhood that has one as an exit is never cut off. One with no way out to begin with is cut off at time 0.
 - A trigger is crossed once. A neighborhood is warned once, by an order or the first of its triggers, whichever comes first. A later order is accepted and changes nothing, and a later trigger is still reported as crossed.
 - A neighborhood's vehicles all begin waiting at its warning plus its time to get ready, and are at home until they enter a road.
-- A vehicle takes the quickest open route to any safe point, by driving time alone, from the best of its exits. It chooses afresh at each junction and, while waiting, whenever a road closes. Ties go to the exit listed first, and then the lowest-numbered road.
+- A vehicle takes the quickest route to any safe point that's open and not blocked, by driving time alone, from the best of its exits. It chooses afresh at each junction and, while waiting, whenever a road is closed, blocked or cleared. Ties go to the exit listed first, and then the lowest-numbered road.
 - A road's driving time is its length, through its bends, over its speed. Vehicles enter from each end at least an hour divided by its capacity apart. Both are rounded to the nearest millisecond, with a half going up, and to at least 1.
 - Whoever has waited longest, at that junction or at home, enters first, and then the lowest-numbered neighborhood. Choosing another road or exit doesn't restart the wait. Any number can wait.
 - A vehicle is safe on reaching a safe point, or once ready if an exit is one.
 - Every vehicle on a road when it closes is caught. One at a junction with no open route is trapped, and so are those at home when their neighborhood is cut off, warned or not. One on an open road drives on to its end, even if there's no way out from there.
+- The console can block and clear a road any number of times, and each makes an event that names the road and no fire. Blocking one that's blocked, or clearing one that isn't, is accepted and changes nothing.
+- A block stops vehicles entering from either end, and those already on the road drive on. A clearing admits the next no sooner than the road's capacity allows.
+- Only the fire closes a road, so a block cuts nobody off and traps nobody. Those whom it leaves with no route are still counted as at home or on the way, wait for no road, and keep their turn.
+- A road can be both blocked and closed, in either order. The fire still catches those on a blocked road, which is shown as blocked until it's cleared. Clearing doesn't reopen a closed road.
 - Within a millisecond, the fire goes before the traffic. A command comes after all that was due, and what it makes due happens at once.
 - An event says when a neighborhood that has vehicles has all of them safe. Those that the traffic brings about together are in order of neighborhood.
 - A number that no real place could have is refused. The header gives the range beside each field.
