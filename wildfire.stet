@@ -290,6 +290,20 @@ export fn Exercise.order_evacuation(edit self, neighborhood: Int) fails Problem 
   @traffic.advance_to(edit @fleet, edit @town, @ground.now)
 }
 
+// Blocks a road now, as a crash would, so that no vehicle enters it until it's cleared. It still
+// counts as open. If it's blocked already, nothing changes.
+export fn Exercise.block_road(edit self, road: Int) fails Problem { @set_blocked(road, true) }
+
+// Clears a road's block now. If it has none, nothing changes. A closed road stays closed.
+export fn Exercise.clear_road(edit self, road: Int) fails Problem { @set_blocked(road, false) }
+
+fn Exercise.set_blocked(edit self, road: Int, is_blocked: Bool) fails Problem {
+  was_blocked = @town.evacuation.is_blocked.get(road) else fail :unknown_road(road)
+  if was_blocked == is_blocked { return }
+  @town.set_blocked(road, is_blocked, @ground.now)
+  @traffic.advance_to(edit @fleet, edit @town, @ground.now)
+}
+
 // Returns the milliseconds since the exercise began.
 export fn Exercise.time(self) -> Millis { @ground.now }
 
@@ -310,8 +324,11 @@ export fn Exercise.perimeter(self) -> List<Ring> { trace_perimeter(@ground) }
 // Returns all that has happened to the town, oldest first. This list only grows too.
 export fn Exercise.events(self) -> [Event] { @town.evacuation.events }
 
-// Returns whether each road is still open.
+// Returns whether each road is still open. Only the fire closes one, so a blocked road may be open.
 export fn Exercise.open_roads(self) -> [Bool] { @town.evacuation.network.is_open }
+
+// Returns whether each road is blocked now.
+export fn Exercise.blocked_roads(self) -> [Bool] { @town.evacuation.is_blocked }
 
 // Returns how each neighborhood stands.
 export fn Exercise.neighborhoods(self) -> List<NeighborhoodStatus> {

@@ -1,4 +1,5 @@
-// Which neighborhoods have been warned, and what the fire has done to their ways out.
+// Which neighborhoods have been warned, and what the fire and the console have done to their ways
+// out.
 
 import ./grid { Cell }
 import ./ground { Ignition }
@@ -41,33 +42,43 @@ pub fn Milestones.status(self) -> NeighborhoodStatus {
 }
 
 // A neighborhood is `warned` once, by an order or the first of its triggers to be crossed. One that
-// has vehicles is `all_safe` when the last of them is safe.
-pub type EventKind = trigger_crossed | warned | road_closed | cut_off | all_safe
+// has vehicles is `all_safe` when the last of them is safe. Only `road_blocked` and `road_cleared`
+// can happen to the same subject again.
+pub type EventKind =
+  | trigger_crossed
+  | warned
+  | road_closed
+  | cut_off
+  | all_safe
+  | road_blocked
+  | road_cleared
 
 pub data Event {
   at: Millis,
   kind: EventKind,
   // The position in the town's plan of the trigger, the road or the neighborhood.
   subject: Int,
-  // The cell whose catching fire caused it. There's none for an order or `all_safe`, or if a
-  // neighborhood never had a way out.
+  // The cell whose catching fire caused it. There's none for an order, a block, a clearing or
+  // `all_safe`, or if a neighborhood never had a way out.
   fire: Cell?,
 }
 
 pub type Evacuation {
   pub readonly network: Network,
+  // For each road. A block can be cleared, so it leaves the road open and cuts nobody off.
+  pub readonly is_blocked: List<Bool>,
   pub readonly neighborhoods: List<Neighborhood>,
   pub readonly milestones: List<Milestones>,
   pub readonly events: List<Event>,
 }
-  claim @milestones.size == @neighborhoods.size
+  claim @milestones.size == @neighborhoods.size and @is_blocked.size == @network.links.size
   // **Cut off means cut off.** A neighborhood is called so exactly when it has no way out.
   claim every number, reached in @milestones {
     (reached.cut_off_at is none) == can_leave(@network, @neighborhoods[number])
   }
   // **No false alarm.** An event that says so agrees with the neighborhood's own record.
   claim tells_no_lie(@events, @milestones)
-  // **Each closure, warning and cut-off is announced,** and nothing is announced twice.
+  // **Each closure, warning and cut-off is announced,** and only blocks and clearings are repeated.
   claim is_told_once(@events)
   claim every road, is_open in @network.is_open {
     is_open == (told(@events, :road_closed, road) is none)
@@ -85,7 +96,7 @@ pub spec fn told(events: [Event], kind: EventKind, subject: Int) -> Event? {
 
 spec fn is_told_once(events: [Event]) -> Bool {
   every later, event in events {
-    every earlier in 0..later {
+    event.kind is :road_blocked | :road_cleared or every earlier in 0..later {
       events[earlier].kind != event.kind or events[earlier].subject != event.subject
     }
   }
@@ -135,6 +146,7 @@ pub spec fn continues(before: Evacuation, after: Evacuation) -> Bool {
 
 pub spec fn differs_only_in_events(before: Evacuation, after: Evacuation) -> Bool {
   identical(after.network, before.network)
+    and identical(after.is_blocked, before.is_blocked)
     and identical(after.neighborhoods, before.neighborhoods)
     and identical(after.milestones, before.milestones)
 }
@@ -146,7 +158,8 @@ pub fn Evacuation.new(take network: Network, take neighborhoods: List<Neighborho
 
   var milestones = List.filled(neighborhoods.size, Milestones {}), events = List<Event>()
   mark_cut_off(network, neighborhoods, edit milestones, edit events, 0, none)
-  Evacuation { network, neighborhoods, milestones, events }
+  is_blocked = List.filled(network.links.size, false)
+  Evacuation { network, is_blocked, neighborhoods, milestones, events }
 }
 
 // Closes a road that's open, for good, because of a fire beside it.
@@ -216,6 +229,12 @@ pub fn Evacuation.announce_all_safe(edit self, number: Int, at: Millis) {
   claim @events == old @events + [Event { at, kind: :all_safe, subject: number, fire: none }]
 
   @events.push(Event { at, kind: :all_safe, subject: number, fire: none })
+}
+
+pub fn Evacuation.set_blocked(edit self, road: Int, is_blocked: Bool, at: Millis) {
+  @is_blocked[road] = is_blocked
+  kind = if is_blocked { EventKind.road_blocked } else { :road_cleared }
+  @events.push(Event { at, kind, subject: road, fire: none })
 }
 
 fn mark_cut_off(

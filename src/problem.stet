@@ -26,6 +26,7 @@ pub type Problem =
   | bad_vehicles(Size)
   | bad_time_to_get_ready(Size)
   | too_many_vehicles
+  | unknown_road(Int)
 
 Problem is Shown {
   fn text(self) -> Text {
@@ -52,6 +53,7 @@ Problem is Shown {
       :bad_time_to_get_ready(number) =>
         "neighborhood {number}'s time to get ready must be from 0 to 24 hours"
       :too_many_vehicles => "a town can have at most 1,000,000 vehicles"
+      :unknown_road(road) => "there's no road {road}"
     }
   }
 }

@@ -85,7 +85,9 @@ pub type Town {
       cause = @seen.first_where(
         lit => sets_off(@roadsides, @trigger_zones, @triggers, kind, subject, lit.cell)
       )
-      kind is :cut_off | :all_safe or reports(event, cause) or is_earlier_order(event, cause)
+      kind is :cut_off | :all_safe | :road_blocked | :road_cleared
+        or reports(event, cause)
+        or is_earlier_order(event, cause)
     }
   }
   claim @networks.size == @seen.size + 1 and identical(@networks[@seen.size], @evacuation.network)
@@ -128,7 +130,7 @@ spec fn sets_off(
     :warned => any number, trigger in triggers {
       trigger.neighborhoods.has(subject) and is_in_zone(trigger_zones, number, cell)
     }
-    :cut_off | :all_safe => false
+    :cut_off | :all_safe | :road_blocked | :road_cleared => false
   }
 }
 
@@ -315,6 +317,14 @@ pub fn Town.order_evacuation(edit self, neighborhood: Int, at: Millis) {
     == old @evacuation.events + [Event { at, kind: :warned, subject: neighborhood, fire: none }]
 
   @evacuation.warn(neighborhood, at, none)
+  @now = at
+}
+
+// Blocks a road that's clear, or clears one that's blocked.
+pub fn Town.set_blocked(edit self, road: Int, is_blocked: Bool, at: Millis) {
+  proved require at >= @now
+
+  @evacuation.set_blocked(road, is_blocked, at)
   @now = at
 }
 

@@ -223,3 +223,48 @@ test "those who are cut off before any warning are trapped at once, and an order
 test "those who never had a way out are trapped from the start" {
   expect counts(begin(TownPlan { ..one_way_out(), roads: [road(0, 1)] })) == [0, 0, 0, 0, 100]
 }
+
+fn blocked(road: Int, at: Millis) -> Event {
+  Event { at, kind: :road_blocked, subject: road, fire: none }
+}
+
+fn cleared(road: Int, at: Millis) -> Event {
+  Event { at, kind: :road_cleared, subject: road, fire: none }
+}
+
+fn block_at(edit exercise: Exercise, time: Millis, road: Int) {
+  exercise.advance_to(time)
+  exercise.block_road(road)
+}
+
+fn clear_at(edit exercise: Exercise, time: Millis, road: Int) {
+  exercise.advance_to(time)
+  exercise.clear_road(road)
+}
+
+test "a repeated block or clearing changes nothing, and a road that isn't there is refused" {
+  var exercise = ordered(two_ways_out())
+  expect exercise.blocked_roads() == [false, false, false]
+  for time in [clock(6), clock(7)] { block_at(edit exercise, time, road: 2) }
+  for time in [clock(8), clock(8, 30)] { clear_at(edit exercise, time, road: 2) }
+  block_at(edit exercise, clock(9), road: 2)
+  for unknown in [3, -1] {
+    expect exercise.block_road(unknown) fails :unknown_road(named) and named == unknown
+    expect exercise.clear_road(unknown) fails :unknown_road(named) and named == unknown
+  }
+
+  expect exercise.events()[1..]
+    == [blocked(2, clock(6)), cleared(2, clock(8)), blocked(2, clock(9))]
+  expect exercise.blocked_roads() == [false, false, true]
+  expect all_safe(edit exercise) == [(0, clock(30, 54))]
+}
+
+test "the fire closes a road that has been cleared, as if it had never been blocked" {
+  var exercise = ordered(two_ways_out())
+  block_at(edit exercise, clock(6), road: 1)
+  clear_at(edit exercise, clock(8), road: 1)
+  exercise.advance_to(clock(22))
+  exercise.ignite(cell(150, 0), 1)
+  exercise.advance_to(hour)
+  expect counts(exercise) == [0, 0, 70, 30, 0] and on_roads(exercise)[1] == (0, 0, 30)
+}
