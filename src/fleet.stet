@@ -130,7 +130,7 @@ pub fn Fleet.new(neighborhoods: [Neighborhood]) -> Fleet {
   Fleet { places, arrivals: List.filled(neighborhoods.size, 0) }
 }
 
-// Moves a vehicle that's at home or on the way, and never onto a closed road.
+// Moves a vehicle that's at home or on the way, and never onto a closed or blocked road.
 pub fn Fleet.move(edit self, evacuation: Evacuation, vehicle: Vehicle, to: Place) {
   claim moves_lawfully(old self, self, evacuation)
   claim not has_got_out(old self, vehicle.neighborhood)
@@ -145,6 +145,7 @@ pub fn Fleet.move(edit self, evacuation: Evacuation, vehicle: Vehicle, to: Place
   }
 
   if fate(evacuation, vehicle.neighborhood, to) == :caught { panic("nobody enters a closed road") }
+  if to is :road(road) and evacuation.is_blocked[road] { panic("nobody enters a blocked road") }
   place = to
   if to == :safe_point { @arrivals[vehicle.neighborhood] += 1 }
 }

@@ -41,10 +41,10 @@ data Waiter { since: Millis, neighborhood: Int, number: Int? }
 
 fn is_ahead(a: Waiter, b: Waiter) -> Bool { (a.since, a.neighborhood) < (b.since, b.neighborhood) }
 
-// All at a junction want the same road, so they have one line, which a closure leaves in order.
+// All at a junction want the same road, so they have one line, which a new route leaves in order.
 data Line {
   waiters: Heap<Waiter> = Heap(),
-  // When the next may go. Any other turn that's pending was for a route that has since been lost.
+  // When the next may go. Any other turn that's pending was for a route that has since changed.
   turn_at: Millis? = none,
 }
 
@@ -89,7 +89,7 @@ pub fn Traffic.new(plan: TownPlan, town: Town, cell_size: F64) -> Traffic {
 
   driving_times = plan.roads.map(road => road.driving_time(plan.junctions, cell_size))
   Traffic {
-    routes: Routes(town.evacuation.network, driving_times),
+    routes: Routes(town.evacuation.network, town.evacuation.is_blocked, driving_times),
     spacings: plan.roads.map(road => road.spacing()),
     free_at: List.filled(plan.roads.size, [0, 0]),
     lines: List.filled(plan.junctions.size, Line {}),
@@ -123,7 +123,7 @@ fn Traffic.road_awaited(self, neighborhood: Int, place: Place) -> Int? {
 }
 
 // Acts on the town's latest news, and then does all that's due up to and including `time`. Call
-// this after each ignition or order that the town is told of.
+// this after each ignition, order, block or clearing that the town is told of.
 pub fn Traffic.advance_to(edit self, edit fleet: Fleet, edit town: Town, time: Millis) {
   proved require has_driven_until(self, town.now - 1) and is_announced(fleet, town.evacuation)
   claim has_driven_until(self, time) and town.now <= max(old town.now, time)
@@ -165,21 +165,28 @@ fn Traffic.react(edit self, evacuation: Evacuation, news: [Event], now: Millis) 
   proved require every own in evacuation.neighborhoods { own.time_to_get_ready >= 0 }
   claim adds_nothing_past(old self, self, now)
 
-  var closed = List<Int>()
+  var lost = List<Int>(), is_any_cleared = false
   for Event { kind, subject, .. } in news {
-    if kind == :road_closed { closed.push(subject) }
+    if kind is :road_closed | :road_blocked { lost.push(subject) }
+    if kind == :road_cleared { is_any_cleared = true }
     if kind == :warned and evacuation.neighborhoods[subject].vehicles > 0 {
       @schedule(now + evacuation.neighborhoods[subject].time_to_get_ready, :get_ready(subject))
     }
   }
 
-  if not closed.is_empty() { @choose_afresh(evacuation, closed, now) }
+  if is_any_cleared {
+    // Any route may be quicker now, so all are found again.
+    @routes = Routes(evacuation.network, evacuation.is_blocked, @routes.driving_times)
+    @choose_afresh(evacuation, List.filled_by(@lines.size, junction => junction), now)
+  } else if not lost.is_empty() {
+    rerouted = @routes.avoid(evacuation.network, evacuation.is_blocked, lost)
+    @choose_afresh(evacuation, rerouted, now)
+  }
 }
 
-fn Traffic.choose_afresh(edit self, evacuation: Evacuation, closed: [Int], now: Millis) {
+fn Traffic.choose_afresh(edit self, evacuation: Evacuation, rerouted: [Int], now: Millis) {
   claim adds_nothing_past(old self, self, now)
 
-  rerouted = @routes.avoid(evacuation.network, closed)
   for junction in rerouted { @call_next(evacuation, junction, now) }
   for neighborhood in 0..@homes.size {
     if @homes[neighborhood].exit is not none { @choose_exit(evacuation, neighborhood, now) }
@@ -222,7 +229,11 @@ fn reach_safety(edit fleet: Fleet, edit town: Town, vehicle: Vehicle, now: Milli
 fn Traffic.choose_exit(edit self, evacuation: Evacuation, neighborhood: Int, now: Millis) {
   claim adds_nothing_past(old self, self, now)
 
-  best = @routes.best_exit(evacuation.neighborhoods[neighborhood].exits)
+  exits = evacuation.neighborhoods[neighborhood].exits
+  var best = @routes.best_exit(exits)
+
+  // Those who are only blocked in go on waiting. Any exit will do, since none has a route.
+  if best is none and evacuation.milestones[neighborhood].cut_off_at is none { best = exits[0] }
   if replace(edit @homes[neighborhood].exit, best) == best { return }
   exit = best else return
   waiter = Waiter { since: @homes[neighborhood].ready_at, neighborhood, number: none }
