@@ -1,6 +1,6 @@
 // Compares random evacuations with a slow, plain version of the rules, which looks at every vehicle
-// at every moment. It takes the warnings and closures from the exercise, and works out all the
-// rest.
+// at every moment. It takes the warnings, closures, blocks and clearings from the exercise, and
+// works out all the rest.
 
 import random { Rng }
 import /src/evacuation { Event, Neighborhood }
@@ -28,7 +28,10 @@ data Model {
   cars: List<Car>,
   // For each junction, how long it takes to drive to safety.
   to_safety: List<Millis?> = [],
+  // The junctions that would have a route if every block were cleared.
+  connected: Set<Int> = Set(),
   closed: Set<Int> = Set(),
+  blocked: Set<Int> = Set(),
   ready_at: Map<Int, Millis> = Map(),
   // By road and junction.
   free_at: Map<(Int, Int), Millis> = Map(),
@@ -57,10 +60,11 @@ fn Model.driving_time(self, road: Road) -> Millis {
   rounded(meters / 1000.0 / (if road.speed == 0.0 { 50.0 } else { road.speed }) * 3_600_000.0)
 }
 
-// Returns the time to safety, the road and its far end, for the best open road from a junction.
+// Returns the time to safety, the road and its far end, for the best road from a junction.
 fn Model.best_road(self, junction: Int) -> (Millis, Int, Int)? {
   var choices = List<(Millis, Int, Int)>()
   for number, road in @plan.roads {
+    if @blocked.has(number) { continue }
     for (near, far) in [(road.from, road.to), (road.to, road.from)] {
       if near == junction and not @closed.has(number) and @to_safety[far] is some(rest) {
         choices.push((@driving_time(road) + rest, number, far))
@@ -76,6 +80,20 @@ fn Model.measure(edit self) {
   for _ in 0..@plan.junctions.size {
     for junction in 0..@plan.junctions.size {
       if not @plan.junctions[junction].is_safe { @to_safety[junction] = @best_road(junction)?.0 }
+    }
+  }
+
+  @connected = Set()
+  for number, junction in @plan.junctions {
+    if junction.is_safe { @connected.add(number) }
+  }
+
+  for _ in 0..@plan.junctions.size {
+    for number, road in @plan.roads {
+      ends = [road.from, road.to]
+      if not @closed.has(number) and ends.any(end => @connected.has(end)) {
+        @connected.extend(ends)
+      }
     }
   }
 }
@@ -99,10 +117,11 @@ fn Model.wait_of(self, car: Car) -> (Millis, Int)? {
 
 fn Model.next_stage(self, car: Car) -> Stage {
   if car.stage is :driving(road, _) and @closed.has(road) { return :caught(road) }
-  if car.stage == :home and @best_exit(car.neighborhood) is none { return :trapped_at_home }
+  exits = @plan.neighborhoods[car.neighborhood].exits
+  if car.stage == :home and not exits.any(exit => @connected.has(exit)) { return :trapped_at_home }
   if @wait_of(car) is some((_, junction)) {
     if @plan.junctions[junction].is_safe { return :safe }
-    if @to_safety[junction] is none { return :trapped(junction) }
+    if not @connected.has(junction) { return :trapped(junction) }
   }
 
   if car.stage is :driving(_, far) and car.time == @now {
@@ -119,7 +138,7 @@ fn Model.let_in(edit self) {
   }
 
   for (_, neighborhood, index, junction) in line.sorted() {
-    (_, number, far) = @best_road(junction) else panic("it isn't trapped")
+    (_, number, far) = @best_road(junction) else continue  // It's blocked in.
     if (@free_at.get((number, junction)) else 0) > @now { continue }
     road = @plan.roads[number]
     capacity = if road.capacity == 0 { 600 } else { road.capacity }
@@ -137,12 +156,18 @@ fn Model.step(edit self, news: [Event]) {
   for event in news {
     @events.push(event)
     if event.kind == :road_closed { @closed.add(event.subject) }
+    if event.kind == :road_blocked { @blocked.add(event.subject) }
+    if event.kind == :road_cleared { @blocked.retain(road => road != event.subject) }
     if event.kind == :warned {
       @ready_at[event.subject] = @now + @plan.neighborhoods[event.subject].time_to_get_ready
     }
   }
 
-  if @to_safety.is_empty() or news.any(event => event.kind == :road_closed) { @measure() }
+  if @to_safety.is_empty()
+      or news.any(event => event.kind is :road_closed | :road_blocked | :road_cleared) {
+    @measure()
+  }
+
   @cars = @cars.map(car => Car { ..car, stage: @next_stage(car) })
   @let_in()
   for subject in 0..@plan.neighborhoods.size {
@@ -169,6 +194,7 @@ fn Model.follow(edit self, exercise: Exercise) {
 
   @now = exercise.time()
   expect exercise.events() == @events
+  expect exercise.blocked_roads() == List.filled_by(@plan.roads.size, road => @blocked.has(road))
   @expect_counts(exercise)
 }
 
@@ -260,6 +286,41 @@ test "the traffic agrees with the plain version after every call" (seed: u64) {
       else => exercise.advance_to(exercise.time() + rng.below(5) * minute)
     }
 
+    model.follow(exercise)
+  }
+
+  exercise.advance_to(exercise.time() + 60 * minute)
+  model.follow(exercise)
+}
+
+// Returns a road that some are waiting for, or else any road.
+fn busy_road(edit rng: Rng, exercise: Exercise) -> Int {
+  roads = exercise.road_traffic()
+  busy = List.filled_by(roads.size, road => road).filter(road => roads[road].waiting > 0)
+  rng.choice(busy) else rng.below(roads.size)
+}
+
+test "it agrees too while roads are blocked and cleared" (seed: u64) {
+  var rng = random.new(seed), plan = any_town(edit rng)
+  plan.roads.push(any_road(edit rng, 0, 1))
+  var exercise = meadow(17, 17).with_town(plan), model = Model(plan)
+  model.follow(exercise)
+  for _ in 0..60 {
+    any_one = rng.below(plan.roads.size)
+    match rng.below(16) {
+      0 => exercise.ignite(cell(rng.below(17), rng.below(17)), 1) catch :nothing_to_burn(_) {}
+      1..=2 => exercise.order_evacuation(rng.below(4))
+      3 => exercise.block_road(any_one)
+      4..=6 => exercise.block_road(busy_road(edit rng, exercise))
+      7..=10 => exercise.clear_road(rng.choice(model.blocked.keys()) else any_one)
+      else => exercise.advance_to(exercise.time() + rng.below(4) * minute)
+    }
+
+    model.follow(exercise)
+  }
+
+  for road in 0..plan.roads.size {
+    exercise.clear_road(road)
     model.follow(exercise)
   }
 

@@ -52,6 +52,8 @@ type Command =
   | send_crew(List<Cell>)
   | recall_crew(Int)
   | order(Int)
+  | block(Int)
+  | clear(Int)
 
 fn any_command(edit rng: Rng) -> Command {
   match rng.below(8) {
@@ -63,6 +65,11 @@ fn any_command(edit rng: Rng) -> Command {
   }
 }
 
+// There's no road 9.
+fn any_block_or_clearing(edit rng: Rng) -> Command {
+  if rng.below(2) == 0 { :block(rng.below(10)) } else { :clear(rng.below(10)) }
+}
+
 // Returns false if it's refused, as a start on bare ground is.
 fn obey(edit exercise: Exercise, command: Command) -> Bool {
   {
@@ -72,6 +79,8 @@ fn obey(edit exercise: Exercise, command: Command) -> Bool {
       :send_crew(path) => _ = exercise.send_crew(Assignment { path, meters_per_hour: 600.0 })
       :recall_crew(crew) => exercise.recall_crew(crew)
       :order(neighborhood) => exercise.order_evacuation(neighborhood)
+      :block(road) => exercise.block_road(road)
+      :clear(road) => exercise.clear_road(road)
     }
   } catch _ {
     return false
@@ -210,7 +219,9 @@ test "small steps, and repeating the weather, change nothing" (seed: u64) {
   for _ in 0..14 {
     command = any_command(edit rng)
     if command is :set_weather(changed) { weather = changed }
-    expect obey(edit leaping, command) == obey(edit creeping, command)
+    for given in [command, any_block_or_clearing(edit rng)] {
+      expect obey(edit leaping, given) == obey(edit creeping, given)
+    }
 
     end = leaping.time() + rng.below(20 * minute)
     leaping.advance_to(end)
@@ -224,6 +235,28 @@ test "small steps, and repeating the weather, change nothing" (seed: u64) {
     expect leaping.neighborhood_traffic() == creeping.neighborhood_traffic()
     expect leaping.road_traffic() == creeping.road_traffic()
     expect leaping.trapped_at_junctions() == creeping.trapped_at_junctions()
+  }
+}
+
+test "blocks and clearings change neither the fire nor what it does to the town" (seed: u64) {
+  var rng = random.new(seed)
+  (plot, town) = (any_plot(edit rng, side, side), any_town(edit rng))
+  scenario = Scenario { ..plot.scenario(any_weather(edit rng)), town, seed }
+  var with_blocks = Exercise(scenario), without = Exercise(scenario)
+  for _ in 0..14 {
+    command = any_command(edit rng)
+    expect obey(edit with_blocks, command) == obey(edit without, command)
+    for _ in 0..3 {
+      _ = obey(edit with_blocks, any_block_or_clearing(edit rng))
+      with_blocks.advance_to(with_blocks.time() + rng.below(7 * minute))
+    }
+
+    without.advance_to(with_blocks.time())
+    expect with_blocks.ignitions() == without.ignitions()
+      and with_blocks.states() == without.states()
+    expect with_blocks.crews() == without.crews()
+      and with_blocks.open_roads() == without.open_roads()
+    expect with_blocks.neighborhoods() == without.neighborhoods()
   }
 }
 
