@@ -117,9 +117,15 @@ void follow_script(Exercise &exercise) {
   } else if (now == 130min) {
     log(now, "The team orders Old Town to leave.");
     exercise.order_evacuation(2);
+  } else if (now == 140min) {
+    log(now, "Two cars collide on the way out of Quail Heights.");
+    exercise.block_road(0);
   } else if (now == 150min) {
     log(now, "The wind turns NW, and rises to 42 km/h.");
     exercise.set_weather({.wind_speed = 42, .wind_from = 305, .moisture = 5});
+  } else if (now == 160min) {
+    log(now, "A tow truck hauls the wrecks away.");
+    exercise.clear_road(0);
   } else if (now == 230min) {
     log(now, "The sea breeze comes in, light and damp.");
     exercise.set_weather({.wind_speed = 8, .wind_from = 200, .moisture = 14});
@@ -133,6 +139,8 @@ std::string headline(const Event &event) {
     case wildfire_EventKind_trigger_crossed: return "Trigger " + std::to_string(event.subject) + " is crossed.";
     case wildfire_EventKind_warned: return std::string("EVACUATE ") + neighborhoods[event.subject].name + ".";
     case wildfire_EventKind_road_closed: return std::string("Fire closes ") + roads[event.subject].name + ".";
+    case wildfire_EventKind_road_blocked: return std::string("A crash blocks ") + roads[event.subject].name + ".";
+    case wildfire_EventKind_road_cleared: return std::string("The crash is cleared from ") + roads[event.subject].name + ".";
     case wildfire_EventKind_all_safe: return std::string("Everyone from ") + neighborhoods[event.subject].name + " is safe.";
     default: return std::string(neighborhoods[event.subject].name) + " is CUT OFF.";
   }

@@ -4,15 +4,19 @@
 13:57  EVACUATE Quail Heights.
 14:10  The team orders Old Town to leave.
 14:10  EVACUATE Old Town.
+14:20  Two cars collide on the way out of Quail Heights.
+14:20  A crash blocks Ridge Road.
 14:30  The wind turns NW, and rises to 42 km/h.
 14:31  Trigger 1 is crossed.
 14:31  EVACUATE Mill Flat.
+14:40  A tow truck hauls the wrecks away.
+14:40  The crash is cleared from Ridge Road.
 14:43  Fire closes Mill Road.
 14:43  Fire closes South Grade.
 14:43  Mill Flat is CUT OFF.
 14:46  Trigger 2 is crossed.
-14:53  Everyone from Quail Heights is safe.
 14:55  Everyone from Old Town is safe.
+15:02  Everyone from Quail Heights is safe.
 15:50  The sea breeze comes in, light and damp.
 16:40  Fire closes Quail Lane.
 16:40  Fire closes the Main Street bridge.

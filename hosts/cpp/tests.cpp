@@ -153,6 +153,33 @@ void an_order_gets_some_vehicles_out() {
   EXPECT(refusal([&] { Exercise{scenario}; }) == "road 1's speed must be from 1 to 200 km/h, or 0 for 50");
 }
 
+// The road takes a minute, and admits a vehicle every minute.
+void a_block_holds_the_vehicles_until_it_is_cleared() {
+  std::vector<int64_t> exits = {0};
+  std::vector<wildfire_Junction> junctions = {{{9, 0}, false}, {{6, 0}, true}};
+  std::vector<wildfire_Road> roads = {{.from = 0, .to = 1, .speed = 2.16, .capacity = 60}};
+  std::vector<wildfire_Neighborhood> neighborhoods = {{.exits = lend<wildfire_IntList>(exits), .vehicles = 2}};
+
+  Scenario scenario = strip();
+  scenario.town.junctions = lend<wildfire_JunctionList>(junctions);
+  scenario.town.roads = lend<wildfire_RoadList>(roads);
+  scenario.town.neighborhoods = lend<wildfire_NeighborhoodList>(neighborhoods);
+  Exercise exercise(scenario);
+  EXPECT(refusal([&] { exercise.block_road(1); }) == "there's no road 1");
+  EXPECT(refusal([&] { exercise.clear_road(-1); }) == "there's no road -1");
+  exercise.block_road(0);
+  exercise.order_evacuation(0);
+  exercise.advance_to(10min);
+  EXPECT(exercise.blocked_roads()[0] && exercise.open_roads()[0] && exercise.neighborhood_traffic()[0].at_home == 2);
+
+  exercise.clear_road(0);
+  exercise.advance_to(1h);
+  auto events = exercise.events();
+  EXPECT(events.size() == 4 && events[0].kind == wildfire_EventKind_road_blocked && !events[0].fire.is_some);
+  EXPECT(events[2].kind == wildfire_EventKind_road_cleared && Time(events[2].at) == 10min);
+  EXPECT(!exercise.blocked_roads()[0] && Time(events[3].at) == 12min);
+}
+
 }  // namespace
 
 int main() {
@@ -162,4 +189,5 @@ int main() {
   a_crew_holds_the_fire();
   a_neighborhood_is_warned_and_then_cut_off();
   an_order_gets_some_vehicles_out();
+  a_block_holds_the_vehicles_until_it_is_cleared();
 }

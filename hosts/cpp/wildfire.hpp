@@ -83,6 +83,8 @@ class Exercise {
   void set_weather(Weather weather) { check(wildfire_Exercise_set_weather(&handle, &weather)); }
   void recall_crew(int64_t crew) { check(wildfire_Exercise_recall_crew(&handle, crew)); }
   void order_evacuation(int64_t neighborhood) { check(wildfire_Exercise_order_evacuation(&handle, neighborhood)); }
+  void block_road(int64_t road) { check(wildfire_Exercise_block_road(&handle, road)); }
+  void clear_road(int64_t road) { check(wildfire_Exercise_clear_road(&handle, road)); }
 
   int64_t send_crew(const std::vector<Cell> &path, double meters_per_hour) {
     wildfire_Assignment assignment = {.path = {path.data(), path.size()}, .meters_per_hour = meters_per_hour};
@@ -96,6 +98,7 @@ class Exercise {
   std::span<const Ignition> ignitions() const { return view(wildfire_Exercise_ignitions(&handle)); }
   std::span<const Event> events() const { return view(wildfire_Exercise_events(&handle)); }
   std::span<const bool> open_roads() const { return view(wildfire_Exercise_open_roads(&handle)); }
+  std::span<const bool> blocked_roads() const { return view(wildfire_Exercise_blocked_roads(&handle)); }
 
   std::optional<Ignition> ignition_of(Cell cell) const {
     auto found = wildfire_Exercise_ignition_of(&handle, &cell);
