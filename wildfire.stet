@@ -6,12 +6,13 @@ import ./src/crew {
   is_truthful_so_far,
 }
 import ./src/evacuation {
-  Event, NeighborhoodStatus, adds_no_order, can_leave, continues, is_told, only_adds_all_safe,
+  Event, EventKind, NeighborhoodStatus, adds_no_order, can_leave, continues, is_told,
+  keeps_its_blocks, only_adds_all_safe,
 }
 import ./src/fire { Fire, is_done_until, is_same_land, present_air }
 import ./src/fleet {
-  Fleet, NeighborhoodTraffic, closures_free_nobody, fate_at, is_announced, is_complete, is_count_of,
-  is_final, moves_lawfully, total,
+  Fleet, NeighborhoodTraffic, closures_free_nobody, enters_no_block, fate_at, is_announced,
+  is_complete, is_count_of, is_final, moves_lawfully, total,
 }
 import ./src/grid { Cell, cells_along }
 import ./src/ground { Ground, Ignition, State, adds_no_start, follows, state_of }
@@ -65,6 +66,14 @@ pub type Exercise {
   claim is_complete(@fleet, @town.evacuation.neighborhoods)
   // **No vehicle enters or leaves a closed road.**
   claim every method { moves_lawfully(old @fleet, @fleet, old @town.evacuation) }
+  // **No vehicle enters a road while it's blocked.**
+  claim every method {
+    enters_no_block(old @fleet, @fleet, @town.evacuation.is_blocked)
+  }
+  // **Only the console blocks or clears a road.**
+  claim every method except [block_road, clear_road, set_blocked] {
+    keeps_its_blocks(old @town.evacuation, @town.evacuation)
+  }
   // **A vehicle that's safe, caught or trapped stays so.**
   claim every method {
     every neighborhood, own in old @fleet.places {
@@ -117,6 +126,7 @@ export fn Exercise.new(scenario: Scenario) -> Exercise fails Problem {
   }
 
   claim if succeeds { is_as_planned(result.town, scenario.town) }
+  claim if succeeds { not result.town.evacuation.is_blocked.has(true) }
   claim if succeeds {
     every own in result.fleet.places {
       every place in own { place == :home }
@@ -292,16 +302,46 @@ export fn Exercise.order_evacuation(edit self, neighborhood: Int) fails Problem 
 
 // Blocks a road now, as a crash would, so that no vehicle enters it until it's cleared. It still
 // counts as open. If it's blocked already, nothing changes.
-export fn Exercise.block_road(edit self, road: Int) fails Problem { @set_blocked(road, true) }
+export fn Exercise.block_road(edit self, road: Int) fails Problem {
+  claim succeeds == (0 <= road < old @town.evacuation.network.links.size)
+  claim if fails { identical(self, old self) } else { sets_block(old self, self, road, true) }
+
+  @set_blocked(road, true)
+}
 
 // Clears a road's block now. If it has none, nothing changes. A closed road stays closed.
-export fn Exercise.clear_road(edit self, road: Int) fails Problem { @set_blocked(road, false) }
+export fn Exercise.clear_road(edit self, road: Int) fails Problem {
+  claim succeeds == (0 <= road < old @town.evacuation.network.links.size)
+  claim if fails { identical(self, old self) } else { sets_block(old self, self, road, false) }
+
+  @set_blocked(road, false)
+}
 
 fn Exercise.set_blocked(edit self, road: Int, is_blocked: Bool) fails Problem {
   was_blocked = @town.evacuation.is_blocked.get(road) else fail :unknown_road(road)
   if was_blocked == is_blocked { return }
   @town.set_blocked(road, is_blocked, @ground.now)
   @traffic.advance_to(edit @fleet, edit @town, @ground.now)
+}
+
+// Whether just this road has been blocked or cleared, with an event, unless it was so already.
+// **The fire is untouched,** and no road is closed or reopened, so nobody is cut off or trapped.
+spec fn sets_block(before: Exercise, after: Exercise, road: Int, is_blocked: Bool) -> Bool {
+  (was, now) = (before.town.evacuation, after.town.evacuation)
+  if was.is_blocked.get(road) == is_blocked { return identical(after, before) }
+  kind = if is_blocked { EventKind.road_blocked } else { :road_cleared }
+  event = Event { at: before.ground.now, kind, subject: road, fire: none }
+  0 <= road < was.is_blocked.size
+    and now.is_blocked == was.is_blocked.with_item_at(road, is_blocked)
+    and only_adds_all_safe(was.events + [event], now.events)
+    and identical(now.network, was.network)
+    and identical(now.milestones, was.milestones)
+    and identical(after, Exercise {
+      ..before,
+      town: after.town,
+      fleet: after.fleet,
+      traffic: after.traffic,
+    })
 }
 
 // Returns the milliseconds since the exercise began.

@@ -124,6 +124,13 @@ pub spec fn adds_no_order(before: [Event], after: [Event]) -> Bool {
   }
 }
 
+// Whether the same roads are blocked, and no new event says otherwise.
+pub spec fn keeps_its_blocks(before: Evacuation, after: Evacuation) -> Bool {
+  after.is_blocked == before.is_blocked and every index in before.events.size..after.events.size {
+    after.events[index].kind is not :road_blocked | :road_cleared
+  }
+}
+
 pub spec fn only_adds_all_safe(before: [Event], after: [Event]) -> Bool {
   before.is_prefix_of(after)
     and every index in before.size..after.size { after[index].kind == :all_safe }
@@ -154,6 +161,7 @@ pub spec fn differs_only_in_events(before: Evacuation, after: Evacuation) -> Boo
 pub fn Evacuation.new(take network: Network, take neighborhoods: List<Neighborhood>) -> Evacuation {
   proved require network.is_open.all(is_open => is_open)
   claim result.network == network and result.neighborhoods == neighborhoods
+  claim not result.is_blocked.has(true)
   claim every event in result.events { event.kind == :cut_off and event.at == 0 }
 
   var milestones = List.filled(neighborhoods.size, Milestones {}), events = List<Event>()
@@ -166,7 +174,7 @@ pub fn Evacuation.new(take network: Network, take neighborhoods: List<Neighborho
 pub fn Evacuation.close_road(edit self, road: Int, cause: Ignition) {
   require @network.is_open[road]
 
-  claim adds_reports(old @events, @events, cause)
+  claim adds_reports(old @events, @events, cause) and keeps_its_blocks(old self, self)
   claim every kind: EventKind {
     every subject: Int {
       kind == :cut_off
@@ -189,6 +197,7 @@ pub fn Evacuation.close_road(edit self, road: Int, cause: Ignition) {
 pub fn Evacuation.cross_trigger(edit self, trigger: Int, neighborhoods: [Int], cause: Ignition) {
   proved require not is_told(@events, :trigger_crossed, trigger)
   claim adds_reports(old @events, @events, cause) and identical(@network, old @network)
+  claim keeps_its_blocks(old self, self)
   claim every kind: EventKind {
     every subject: Int {
       is_told(@events, kind, subject)
@@ -204,7 +213,7 @@ pub fn Evacuation.cross_trigger(edit self, trigger: Int, neighborhoods: [Int], c
 
 // Warns a neighborhood, unless it has been warned already. An order has no fire.
 pub fn Evacuation.warn(edit self, number: Int, at: Millis, fire: Cell?) {
-  claim identical(@network, old @network)
+  claim identical(@network, old @network) and keeps_its_blocks(old self, self)
   claim if is_told(old @events, :warned, number) {
     identical(self, old self)
   } else {

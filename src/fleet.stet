@@ -87,6 +87,16 @@ pub spec fn moves_lawfully(before: Fleet, after: Fleet, evacuation: Evacuation) 
   }
 }
 
+// Whether each vehicle that's on a blocked road was on it already.
+pub spec fn enters_no_block(before: Fleet, after: Fleet, is_blocked: [Bool]) -> Bool {
+  after.places.size == before.places.size and every neighborhood, own in before.places {
+    after.places[neighborhood].size == own.size and every number, was in own {
+      place = after.places[neighborhood][number]
+      if place is :road(road) and is_blocked.get(road) == true { place == was }
+    }
+  }
+}
+
 // Whether just those neighborhoods that have vehicles, all of them safe, have been announced so.
 pub spec fn is_announced(fleet: Fleet, evacuation: Evacuation) -> Bool {
   every neighborhood: Int {
@@ -133,6 +143,7 @@ pub fn Fleet.new(neighborhoods: [Neighborhood]) -> Fleet {
 // Moves a vehicle that's at home or on the way, and never onto a closed or blocked road.
 pub fn Fleet.move(edit self, evacuation: Evacuation, vehicle: Vehicle, to: Place) {
   claim moves_lawfully(old self, self, evacuation)
+  claim enters_no_block(old self, self, evacuation.is_blocked)
   claim not has_got_out(old self, vehicle.neighborhood)
   claim to == :safe_point or not has_got_out(self, vehicle.neighborhood)
   claim every other: Int {

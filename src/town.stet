@@ -4,7 +4,7 @@ part proofs/town
 
 import ./evacuation {
   Evacuation, Event, EventKind, Neighborhood, adds_no_order, adds_reports, can_leave, continues,
-  differs_only_in_events, is_told, reports, told,
+  differs_only_in_events, is_told, keeps_its_blocks, reports, told,
 }
 import ./grid { Cell, Grid }
 import ./ground { Ignition }
@@ -216,6 +216,7 @@ pub fn Town.new(plan: TownPlan, grid: Grid, cell_size: F64) -> Town fails Proble
   }
 
   claim if succeeds { watches_as_planned(result, plan, cell_size) }
+  claim if succeeds { not result.evacuation.is_blocked.has(true) }
   claim if succeeds {
     every event in result.evacuation.events { event.kind == :cut_off }
   }
@@ -296,6 +297,7 @@ pub fn Town.notice(edit self, ignition: Ignition) {
   claim continues(old @evacuation, @evacuation) and keeps_its_zones(old self, self)
   claim @seen == old @seen + [ignition] and @now == ignition.at
   claim adds_no_order(old @evacuation.events, @evacuation.events)
+  claim keeps_its_blocks(old @evacuation, @evacuation)
   claim every subject: Int {
     is_told(@evacuation.events, :all_safe, subject)
       == is_told(old @evacuation.events, :all_safe, subject)
@@ -312,7 +314,7 @@ pub fn Town.notice(edit self, ignition: Ignition) {
 pub fn Town.order_evacuation(edit self, neighborhood: Int, at: Millis) {
   proved require at >= @now and not is_told(@evacuation.events, :warned, neighborhood)
   claim continues(old @evacuation, @evacuation) and keeps_its_zones(old self, self)
-  claim @seen == old @seen and @now == at
+  claim @seen == old @seen and @now == at and keeps_its_blocks(old @evacuation, @evacuation)
   claim @evacuation.events
     == old @evacuation.events + [Event { at, kind: :warned, subject: neighborhood, fire: none }]
 
@@ -348,6 +350,7 @@ fn cross_triggers(
 ) {
   proved require is_tally_of(is_crossed, triggers, evacuation.events)
   claim is_tally_of(is_crossed, triggers, evacuation.events)
+  claim keeps_its_blocks(old evacuation, evacuation)
   claim continues(old evacuation, evacuation)
     and identical(evacuation.network, old evacuation.network)
   claim adds_reports(old evacuation.events, evacuation.events, ignition)
@@ -369,7 +372,7 @@ fn cross_triggers(
 }
 
 fn close_roads(edit evacuation: Evacuation, roadsides: ZoneIndex, ignition: Ignition) {
-  claim continues(old evacuation, evacuation)
+  claim continues(old evacuation, evacuation) and keeps_its_blocks(old evacuation, evacuation)
   claim adds_reports(old evacuation.events, evacuation.events, ignition)
   claim has_closed(
     old evacuation.events,
