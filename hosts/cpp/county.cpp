@@ -1,5 +1,7 @@
 // Burns a whole county, to show that a large exercise stays quick: 60 km square in four million
-// cells, with a grid of streets all over it. An argument gives the vehicles in each neighborhood.
+// cells, with a grid of streets all over it. An argument gives the vehicles in each neighborhood,
+// and a second gives how many of the busiest roads are blocked each hour, for that hour.
+#include <algorithm>
 #include <cmath>
 #include <vector>
 
@@ -58,16 +60,33 @@ Exercise begin_exercise(int64_t vehicles) {
   });
 }
 
+// Blocks the roads that the most are waiting for, one after another.
+void block_busiest_roads(Exercise &exercise, int count) {
+  for (int i = 0; i < count; i++) {
+    auto roads = exercise.road_traffic();
+    auto busiest = std::ranges::max_element(roads, {}, &RoadTraffic::waiting) - roads.begin();
+    exercise.block_road(busiest);
+    EXPECT(exercise.blocked_roads()[busiest] && exercise.road_traffic()[busiest].waiting == 0);
+  }
+}
+
+void clear_all_roads(Exercise &exercise) {
+  for (size_t road = 0; road < exercise.blocked_roads().size(); road++) exercise.clear_road(road);
+}
+
 }  // namespace
 
 int main(int argc, char **argv) {
   int64_t vehicles = argc > 1 ? std::atoi(argv[1]) : 0;
+  int crashes = argc > 2 ? std::atoi(argv[2]) : 0;
   Exercise exercise = begin_exercise(vehicles);
   exercise.ignite({10, 10}, 1);
   for (int i = 0; i < crew_count; i++) exercise.send_crew({{900 + 50 * i, 900}, {900 + 50 * i, 1100}}, 1000);
 
   for (int hour = 1; hour <= 24; hour++) {
+    block_busiest_roads(exercise, crashes);
     exercise.advance_to(hour * 1h);
+    clear_all_roads(exercise);
     exercise.set_weather({.wind_speed = 50, .wind_from = 315 + 40 * std::sin(hour), .moisture = 4});
     EXPECT(!exercise.perimeter().empty());
   }
