@@ -145,6 +145,7 @@ pub fn Fire.advance_to(edit self, edit ground: Ground, time: Millis) {
     }
   }
 
+  // The first in the queue isn't due yet, so nothing is.
   proof heap_root_is_minimum(@queue.items(), is_sooner)
   ground.wait_until(time)
 }
