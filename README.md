@@ -1,5 +1,5 @@
 # Wildfire
-A grass and brush fire for a tabletop exercise, as a library that a C++ console calls. The console supplies the land, the town, the weather and the crews, orders evacuations and moves the clock. The library spreads the front with wind and slope, lofts embers, burns out the fuel and drives the town's vehicles out. It reports the perimeter, the road closures, the warnings, how long each neighborhood had before its last exit closed, and who got out.
+A grass and brush fire for a tabletop exercise, as a library that a C++ console calls. The console supplies the land, the town, the weather and the crews, orders evacuations, blocks and clears roads, and moves the clock. The library spreads the front with wind and slope, lofts embers, burns out the fuel and drives the town's vehicles out. It reports the perimeter, the road closures, the warnings, how long each neighborhood had before its last exit closed, and who got out.
 
 The speeds are plausible but not calibrated. **It's for rehearsal, and not for forecasting a real fire.**
 
@@ -10,7 +10,11 @@ The speeds are plausible but not calibrated. **It's for rehearsal, and not for f
 
 That plays an afternoon in an invented town, prints its log and debrief, and draws the map.
 
+    14:20  A crash blocks Ridge Road.
+    ...
     14:31  EVACUATE Mill Flat.
+    ...
+    14:40  The crash is cleared from Ridge Road.
     14:43  Fire closes Mill Road.
     14:43  Fire closes South Grade.
     14:43  Mill Flat is CUT OFF.
@@ -49,9 +53,10 @@ A place is a cell, with x counting east and y south. Times are milliseconds sinc
 | `ignite`, `set_weather` | Make a scripted start, or change the wind and the fuel's moisture |
 | `send_crew`, `recall_crew`, `crews` | Cut a firebreak along a path, stop, and see how each crew is doing |
 | `order_evacuation` | Warns a neighborhood now, unless it has been warned already |
+| `block_road`, `clear_road`, `blocked_roads` | Block a road now, as a crash would, clear it, and say which are blocked |
 | `states`, `perimeter` | Give each cell's state, and the outlines of all that has caught fire |
 | `ignitions`, `ignition_of` | Say when each cell caught fire, and what lit it |
-| `events`, `open_roads` | List the triggers crossed, warnings, closures, cut-offs and neighborhoods that are all safe, and the roads that are left |
+| `events`, `open_roads` | List the triggers crossed, warnings, closures, cut-offs, blocks, clearings and neighborhoods that are all safe, and the roads that the fire has left open |
 | `neighborhoods` | Says when each was warned and cut off, and the time that it had between |
 | `neighborhood_traffic` | Counts each one's vehicles that are at home, on the way, safe, caught and trapped |
 | `road_traffic`, `trapped_at_junctions` | Count those driving, waiting for and caught on each road, and those trapped at each junction |
@@ -80,6 +85,14 @@ Give each neighborhood its `vehicles` and its `time_to_get_ready`, and each road
 
 The county takes about as long with 250 vehicles in each neighborhood as with none, and up to a quarter longer with a million in all. The traffic's work goes by the roads driven: a million vehicles that all get out across its 100 by 100 streets take 30 to 70 seconds. Each report of counts looks at every vehicle, which takes about 3 milliseconds for a million.
 
+## Blocking a road
+After `block_road`, no vehicle enters the road from either end until `clear_road`, and those already on it drive on. Each call adds an event, `road_blocked` or `road_cleared`, unless the road was so already. At each, all who are waiting choose their routes afresh.
+
+- **A blocked road still counts as open.** Only the fire closes one, so show `blocked_roads` beside `open_roads`. A road can be both blocked and closed, and clearing it doesn't reopen it.
+- **A block on the last way out cuts nobody off, and traps nobody.** They wait where they are until a clearing, or until the fire does cut them off. Meanwhile they're counted as at home or on the way, and aren't in any road's `waiting`.
+
+In the county, a block or a clearing takes about a millisecond.
+
 ## How early and how late the fire can be
 Embers apart, the ideal is a fire that spreads from every point of its edge by the ellipse that a fresh start there would have. The grid blurs that. These figures compare each cell with the ideal, over some 90,000 fires, in winds up to 50 km/h. The limits are what the tests enforce (tests/against_the_ideal.tests and tests/spreading.tests), and aren't proved.
 
@@ -100,7 +113,7 @@ With both a barrier and a shift, early is judged against a fire that may cut the
 **A belt of slow fuel that's one cell wide may hold the front for only half its time,** if the front meets it at a slant. One that runs diagonally, with its cells meeting only at their corners, doesn't hold it at all, even if it's too wet to burn. A line of bare or cleared cells stops the front at any angle.
 
 ## What's proved
-These hold after any series of calls that return. They say what a fire and the traffic can't do, and would all hold of a fire that never spread, or of vehicles that never left home. Each says where its proof stops.
+These hold after any series of calls that return. An open road is one that the fire hasn't closed, blocked or not. They say what a fire and the traffic can't do, and would all hold of a fire that never spread, or of vehicles that never left home. Each says where its proof stops.
 
 **The fire**
 - Every burning or burned cell has exactly one record of what lit it. The records are in order of time, and none is changed or lost.
@@ -117,6 +130,7 @@ These hold after any series of calls that return. They say what a fire and the t
 - Each of the plan's vehicles begins at home, and is always in exactly one place. A neighborhood's five counts are of its vehicles with each fate, and add up to its number of vehicles.
 - A vehicle is counted as trapped exactly when it's at home or at a junction, and no open roads lead from there to a safe point. It's counted as caught exactly when it's on a closed road. No road's report has anyone driving if it's closed or caught if it's open, and no junction's has anyone trapped if it has a way out. The rest of those two reports is only tested.
 - A vehicle that's safe, caught or trapped stays so, and none enters or leaves a closed road. The proof rests on a check that's made on every move, and would end the process. That the check never fails is only tested.
+- No vehicle enters a road while it's blocked. That too rests on a check on every move, and that the check never fails is only tested.
 - A neighborhood is announced as all safe, once, exactly when it has vehicles and all of them are safe. That event's date is only tested.
 
 **The crews**
@@ -130,22 +144,24 @@ These hold after any series of calls that return. They say what a fire and the t
 - `advance_to` moves the clock, and leaves nothing waiting that the fire, a crew or the traffic had due by then. That it was carried out, and not dropped or put off, is only tested.
 - `ignite` lights just that cell, now, with that number. `send_crew` adds one crew at the start of its path, and `recall_crew` stops just that crew.
 - `order_evacuation` warns just that neighborhood, now, or changes nothing if it has been warned. No other call makes a warning that names no fire.
+- `block_road` and `clear_road` block or clear just that road, with one event that has the present time and no fire, or change nothing if it was so already. No road begins blocked, and no other call blocks or clears one, or makes such an event.
+- Neither of those calls touches the fire, the ground or the crews, closes or reopens a road, or cuts off a neighborhood. That the fire then goes on as it would have is only tested.
 - `set_weather` makes its weather the present one, and no other call does. Turning degrees into a wind, and what the fire then does, are only tested.
 
 ### Why the header says "not proved"
 A release's wildfire.h lists each `every method` claim of `Exercise` under "Claims stated in the Stet source, and not proved". **They are proved.** The prover checks each one on every method that it covers, a release fails if one is false, and `stet prove --list-claims` gives the verdict for each method. The header puts any claim of that form under that heading, even in a tiny library whose claim is proved.
 
-Such a claim does cover less than one about every value: a function in wildfire.stet that isn't a method could go around it. None edits an exercise, and C++ can only change one through the six commands.
+Such a claim does cover less than one about every value: a function in wildfire.stet that isn't a method could go around it. None edits an exercise, and C++ can only change one through the eight commands.
 
 ## What's only tested
 - Which cells are within a road's clearance or a trigger's outline. Random exercises are compared with a plain version of the whole town.
 - The fire's speed and shape, that a change of weather gains it no ground, each fuel's figures, and when a cell burns out.
 - How many embers fly, where they fall and which catch, and that they go by the weather of the moment.
 - A crew's pace and path. Random crews are compared with a plain version, and random breaks are cut in mid-fire.
-- When each vehicle moves and where it goes: driving times, routes, queues and ties, and that the fire goes first within a millisecond. Random evacuations are compared with a plain version after every call.
+- When each vehicle moves and where it goes: driving times, routes, queues and ties, choosing afresh at a block or a clearing, and that the fire goes first within a millisecond. Random evacuations are compared with a plain version after every call.
 - That the perimeter encloses just what has caught fire.
 - That a run repeats exactly, traffic and all, however the time is divided up.
-- That each call ends, that `states`, `ignitions`, `ignition_of`, `events`, `open_roads` and `crews` hand back what's proved above, and the C++ wrapper.
+- That each call ends, that `states`, `ignitions`, `ignition_of`, `events`, `open_roads`, `blocked_roads` and `crews` hand back what's proved above, and the C++ wrapper.
 
 ## What's checked at run time
 Indexes and arithmetic that aren't proved safe are checked, and a failure ends the process.
