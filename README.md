@@ -113,7 +113,7 @@ With both a barrier and a shift, early is judged against a fire that may cut the
 **A belt of slow fuel that's one cell wide may hold the front for only half its time,** if the front meets it at a slant. One that runs diagonally, with its cells meeting only at their corners, doesn't hold it at all, even if it's too wet to burn. A line of bare or cleared cells stops the front at any angle.
 
 ## What's proved
-These hold after any series of calls that return. An open road is one that the fire hasn't closed, blocked or not. They say what a fire and the traffic can't do, and would all hold of a fire that never spread, or of vehicles that never left home. Each says where its proof stops.
+These hold after any series of calls that return. An open road is one that the fire hasn't closed, blocked or not. The proofs say what a fire and the traffic can't do. They would all hold of a fire that never spread, of vehicles that never left home, or of ones that jumped straight to safety. So **how fast the fire comes, and who gets out, are only tested.**
 
 **The fire**
 - Every burning or burned cell has exactly one record of what lit it. The records are in order of time, and none is changed or lost.
@@ -122,16 +122,22 @@ These hold after any series of calls that return. An open road is one that the f
 - The front never steps out of a cell with no fuel, or between two that meet at a corner, and each cell that a crew has finished has no fuel for good. That a crew's cells follow its path with no gap is only tested.
 
 **The town**
-- A road is closed, a trigger is crossed and a neighborhood is warned exactly when a cell in its zone has caught fire. Each is announced once, with the time and the place of the first such cell. The one exception is a warning that an order gave first, which names no fire. The zones are made from the plan's roads, clearance and outlines, but which cells lie in a zone, and the index that finds them, are only tested.
+- A road is closed exactly when a cell within its clearance has caught fire, and a trigger is crossed exactly when a cell on or inside its outline has. Finding which cells those are is only tested.
+- A neighborhood is warned by the first of its triggers to be crossed, unless an order came first.
+- Each closure, crossing and warning is announced once, with the time and the place of the first cell that caused it. An order names no fire.
 - A neighborhood is called cut off exactly when no open roads lead from any of its exits to a safe point in the plan. That's announced once, and dated by the cell that closed its last way out, or at 0 if it never had one.
 - The events are in order of time, and none is changed or lost. A closed road never reopens, and a neighborhood's times never change once they're set. Its time to leave is the gap from its warning to its cut-off, or 0 if no warning came first.
 
 **The vehicles**
-- Each of the plan's vehicles begins at home, and is always in exactly one place. A neighborhood's five counts are of its vehicles with each fate, and add up to its number of vehicles.
-- A vehicle is counted as trapped exactly when it's at home or at a junction, and no open roads lead from there to a safe point. It's counted as caught exactly when it's on a closed road. No road's report has anyone driving if it's closed or caught if it's open, and no junction's has anyone trapped if it has a way out. The rest of those two reports is only tested.
-- A vehicle that's safe, caught or trapped stays so, and none enters or leaves a closed road. The proof rests on a check that's made on every move, and would end the process. That the check never fails is only tested.
-- No vehicle enters a road while it's blocked. That too rests on a check on every move, and that the check never fails is only tested.
+- Each of the plan's vehicles begins at home, and is always in exactly one place. `neighborhood_traffic` counts each of them once, as at home, on the way, safe, caught or trapped. That a vehicle keeps to the roads, and is only called safe once it has reached a safe point, is only tested.
+- A vehicle is counted as trapped exactly when it's at home or at a junction, and no open roads lead from there to a safe point. It's counted as caught exactly when it's on a closed road.
+- `road_traffic` shows nobody driving on a closed road, or caught on an open one. `trapped_at_junctions` shows nobody where there's a way out. Otherwise, their numbers are only tested.
 - A neighborhood is announced as all safe, once, exactly when it has vehicles and all of them are safe. That event's date is only tested.
+
+Three more rules are **checked on every move,** and a move that broke one would end the process. That this never happens is only tested.
+- A vehicle that's safe, caught or trapped stays so.
+- No vehicle enters or leaves a closed road.
+- No vehicle enters a road while it's blocked.
 
 **The crews**
 - A crew that's shown as working, finished or recalled met no flames in any cell while it worked there. A cell that caught in the millisecond of the recall isn't counted.
@@ -140,7 +146,7 @@ These hold after any series of calls that return. An open road is one that the f
 
 **The commands**
 - A scenario or a command is refused exactly when a number is out of range, it names what isn't there, a path is empty, or a start has nothing to burn. A refused command changes nothing. Which reason is given is only tested.
-- An exercise begins at time 0, with no crews, the scenario's moisture and town, and each cell unburned unless it's bare.
+- An exercise begins at time 0, with no crews, and each cell unburned unless it's bare. It has the scenario's moisture, roads, safe points, neighborhoods and triggers. That it uses the slopes, kinds of fuel, and roads' speeds and capacities that were given is only tested.
 - `advance_to` moves the clock, and leaves nothing waiting that the fire, a crew or the traffic had due by then. That it was carried out, and not dropped or put off, is only tested.
 - `ignite` lights just that cell, now, with that number. `send_crew` adds one crew at the start of its path, and `recall_crew` stops just that crew.
 - `order_evacuation` warns just that neighborhood, now, or changes nothing if it has been warned. No other call makes a warning that names no fire.
@@ -164,4 +170,4 @@ Such a claim does cover less than one about every value: a function in wildfire.
 - That each call ends, that `states`, `ignitions`, `ignition_of`, `events`, `open_roads`, `blocked_roads` and `crews` hand back what's proved above, and the C++ wrapper.
 
 ## What's checked at run time
-Indexes and arithmetic that aren't proved safe are checked, and a failure ends the process.
+Besides the three rules of each vehicle's move, indexes and arithmetic that aren't proved safe are checked. A failure ends the process.
