@@ -1,0 +1,59 @@
+// No fire gets across a trigger unannounced, on the ground or by an ember.
+
+import /src/evacuation { Event, Neighborhood }
+import /src/fuel { Fuel }
+import /src/grid { Cell }
+import /src/timing { minute }
+import /src/town { Junction, Road, TownPlan, Trigger }
+import /src/weather { Weather }
+import /wildfire { Exercise, Scenario }
+import ./maps { cell, drawn, hour, west_wind }
+
+const highway_line: List<Cell> = [Cell { x: 100, y: 0 }, Cell { x: 100, y: 99 }]
+
+// Starts a fire in chaparral, upwind of a highway in column 100 and of the town beyond it.
+fn west_of_the_highway(outline: [Cell], highway: Str, wind_speed: F64, seed: u64) -> Exercise {
+  row = "c".repeat(100) + highway + "c".repeat(99)
+  plot = drawn(List.filled(100, row[..]))
+  town = TownPlan {
+    junctions: [
+      Junction { cell: cell(190, 50), is_safe: false },
+      Junction { cell: cell(199, 0), is_safe: true },
+    ],
+    roads: [Road { from: 0, to: 1 }],
+    neighborhoods: [Neighborhood { exits: [0], vehicles: 100 }],
+    triggers: [Trigger { outline, neighborhoods: [0] }],
+  }
+
+  weather = Weather { ..west_wind(wind_speed), moisture: 5 }
+  var scenario = Scenario { ..plot.scenario(weather), town, seed }
+  scenario.landscape.cell_size = 30.0
+
+  var exercise = Exercise(scenario)
+  exercise.ignite(cell(0, 50), 1)
+  exercise
+}
+
+test "a trigger on a highway warns as the first cell on it or beyond it catches" {
+  strip: List<Cell> = [cell(100, 0), cell(101, 0), cell(101, 99), cell(100, 99)]
+  (outline, highway) = each((highway_line, "#"), (highway_line, "c"), (strip, "#"))
+  var exercise = west_of_the_highway(outline, highway, 40.0, seed: u64(each(1..=20)))
+  exercise.advance_to(3 * hour)
+
+  first = exercise.ignitions().first_where(lit => lit.cell.x >= 100) else panic("it has jumped")
+  crossing = Event { at: first.at, kind: :trigger_crossed, subject: 0, fire: first.cell }
+  expect exercise.events().filter(event => event.kind is :trigger_crossed | :warned)
+    == [crossing, Event { ..crossing, kind: :warned }]
+  expect exercise.neighborhood_traffic()[0].safe == 100
+}
+
+test "neither a fire that the highway holds nor one that's started beyond it crosses its trigger" {
+  var exercise = west_of_the_highway(highway_line, "#", 15.0, seed: 1)
+  exercise.advance_to(100 * hour)
+  expect exercise.ignitions().size == 10_000 and exercise.events().is_empty()
+
+  exercise.ignite(cell(150, 50), 2)
+  exercise.advance_to(300 * hour)
+  expect exercise.ignitions().size == 19_900
+  expect exercise.events().map(event => event.kind) == [:road_closed, :cut_off]
+}
