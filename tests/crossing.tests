@@ -1,12 +1,13 @@
 // No fire gets across a trigger unannounced, on the ground or by an ember.
 
+import random
 import /src/evacuation { Event, Neighborhood }
-import /src/fuel { Fuel }
-import /src/grid { Cell }
+import /src/grid { Cell, cells_along }
 import /src/timing { minute }
 import /src/town { Junction, Road, TownPlan, Trigger }
 import /src/weather { Weather }
 import /wildfire { Exercise, Scenario }
+import ./chance { any_plot, any_weather }
 import ./maps { cell, drawn, hour, west_wind }
 
 const highway_line: List<Cell> = [Cell { x: 100, y: 0 }, Cell { x: 100, y: 99 }]
@@ -56,4 +57,39 @@ test "neither a fire that the highway holds nor one that's started beyond it cro
   exercise.advance_to(300 * hour)
   expect exercise.ignitions().size == 19_900
   expect exercise.events().map(event => event.kind) == [:road_closed, :cut_off]
+}
+
+const side = 16
+
+// The trigger runs from one edge of the map to the other, as a line or a bent strip, and may be on
+// a road. This only asks which side of it each burning cell is on, and not how the fire got there.
+test "no fire is ever beyond a trigger that hasn't been crossed" (
+  is_bent: Bool,
+  is_paved: Bool,
+  seed: u64,
+) {
+  var rng = random.new(seed), plot = any_plot(edit rng, side, side)
+  rows: List<Int> = if is_bent { [0, rng.between(1, side - 2), side - 1] } else { [0, side - 1] }
+  path = rows.map(y => cell(rng.between(3, side - 4), y))
+  outline = if is_bent { path + path.reversed().map(at => cell(at.x + 1, at.y)) } else { path }
+  road = cells_along(path)
+  if is_paved {
+    for place in road { plot.fuels[place.y * side + place.x] = :bare }
+  }
+
+  town = TownPlan { triggers: [Trigger { outline, neighborhoods: [] }] }
+  var scenario = Scenario { ..plot.scenario(any_weather(edit rng)), town, seed }
+  scenario.landscape.cell_size = 50.0 + 200.0 * rng.float()
+
+  var exercise = Exercise(scenario)
+  for _ in 0..12 {
+    exercise.ignite(cell(rng.below(2), rng.below(side)), 1) catch :nothing_to_burn(_) {}
+    exercise.advance_to(exercise.time() + rng.below(20 * minute))
+    exercise.set_weather(any_weather(edit rng))
+    beyond = exercise.ignitions()
+      .first_where(lit => road.all(place => place.y != lit.cell.y or place.x < lit.cell.x))
+    if beyond is some(lit) {
+      expect exercise.events().first() is some(crossing) and crossing.at <= lit.at
+    }
+  }
 }

@@ -107,15 +107,28 @@ fn is_within(point: Cell, line: [Cell], meters: F64) -> Bool {
   }
 }
 
+// Returns 1 or -1 for the side of a line that a point is on, or 0 if it's in line.
+fn side_of(point: Cell, a: Cell, b: Cell) -> Int {
+  ((b.x - a.x) * (point.y - a.y) - (b.y - a.y) * (point.x - a.x)).sign()
+}
+
 // An outline here has at most three corners, so its inside is on the same side of every edge.
 fn is_in_trigger(point: Cell, outline: [Cell]) -> Bool {
   ring = outline + [outline[0]]
-  sides = List.filled_by(outline.size, i => {
-    (a, b) = (ring[i], ring[i + 1])
-    ((b.x - a.x) * (point.y - a.y) - (b.y - a.y) * (point.x - a.x)).sign()
-  })
-
+  sides = List.filled_by(outline.size, i => side_of(point, ring[i], ring[i + 1]))
   sides.sum().abs() == 3 or is_within(point, ring, 0.71 * cell_size)
+}
+
+// An ember that lit a cell flew over a corner, or between two. If it began or ended on the outline,
+// then a cell there has caught.
+fn has_flown_over(lit: Ignition, outline: [Cell]) -> Bool {
+  :ember(source) = lit.cause else return false
+  any i, a in outline {
+    b = outline[(i + 1) % outline.size]
+    is_within(a, [source, lit.cell], 0.0)
+      or (side_of(a, source, lit.cell) * side_of(b, source, lit.cell) == -1
+        and side_of(source, a, b) * side_of(lit.cell, a, b) == -1)
+  }
 }
 
 fn closing_time(plan: TownPlan, road: Road, history: [Ignition]) -> Millis? {
@@ -125,7 +138,10 @@ fn closing_time(plan: TownPlan, road: Road, history: [Ignition]) -> Millis? {
 }
 
 fn crossing_time(trigger: Trigger, history: [Ignition]) -> Millis? {
-  history.filter(lit => is_in_trigger(lit.cell, trigger.outline)).map(lit => lit.at).min()
+  history
+    .filter(lit => is_in_trigger(lit.cell, trigger.outline) or has_flown_over(lit, trigger.outline))
+    .map(lit => lit.at)
+    .min()
 }
 
 fn can_get_out(plan: TownPlan, exits: [Int], closings: [Millis?], time: Millis) -> Bool {
@@ -208,6 +224,28 @@ test "an exercise's reports agree with its history, after every command" (seed: 
   exercise.advance_to(end_of_time)
   expect_true_history(exercise)
   expect not exercise.states().has(:burning)
+}
+
+// The cells are large and the wind is strong, so that many embers fall on the map.
+test "a trigger is crossed by the embers that fly over it and catch, and by no others" (seed: u64) {
+  var rng = random.new(seed)
+  triggers = List.filled_by(30, number => Trigger {
+    outline: any_cells(edit rng, number % 3 + 1),
+    neighborhoods: [],
+  })
+
+  (plot, town) = (any_plot(edit rng, side, side), TownPlan { triggers })
+  gale = Weather { wind_speed: 150.0, wind_from: 360.0 * rng.float(), moisture: rng.below(15) }
+  var scenario = Scenario { ..plot.scenario(gale), town, seed }
+  scenario.landscape.cell_size = 100.0
+
+  var exercise = Exercise(scenario)
+  for place in any_cells(edit rng, 3) {
+    exercise.ignite(place, 1) catch :nothing_to_burn(_) {}
+  }
+
+  exercise.advance_to(end_of_time)
+  expect_true_town(exercise, town, [])
 }
 
 test "small steps, and repeating the weather, change nothing" (seed: u64) {
