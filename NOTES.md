@@ -7,7 +7,7 @@
 1. Every burning cell names the neighbor, ember or scripted start that lit it. Ignitions are in order of time, and a neighbor that's named was still burning.
 2. Burned ground never burns again.
 3. A neighborhood is called cut off only when no open road connects it to a safe point, and it's called so as soon as that's true.
-4. No warning or road closure is missed or late: each is dated by the first cell that caught fire there, unless an order gave the warning first.
+4. No warning or road closure is missed or late: each is dated by the first cell that caught fire there, or from an ember that flew over the trigger, unless an order gave the warning first.
 5. Only an ember gets across a finished firebreak.
 6. The same scenario and the same commands give the same fire, however the console divides up the time.
 7. A mistaken command is refused, and the exercise goes on unchanged. Any other is carried out.
@@ -18,11 +18,12 @@
 12. The traffic is the same however the time is divided up, and events stay in order of time.
 13. No vehicle enters a road while it's blocked.
 14. Blocking and clearing never change how the fire spreads.
+15. No fire gets across a trigger, on the ground or by an ember, without the trigger being crossed at that moment or earlier.
 
 ## Other rules
 - A neighborhood's time counts from its first warning to the closing of its last exit. If no warning came first, it had no time.
 - A closed road stays closed, so a neighborhood that's cut off stays cut off.
-- A trigger is an outline with all that's inside it, so an ember can't jump it. Two corners make a plain line.
+- An ember whose flight only touches a trigger's outline, as at a line's very end, has flown over it.
 - The speeds are invented. They're plausible, but aren't calibrated, and are no forecast.
 - The weather is the same all over the map. When it changes, the front keeps the ground that it has made, and an ember in the air keeps its course.
 - A slope drives a fire as a wind uphill would, and no harder beyond 45 degrees.

@@ -69,6 +69,11 @@ Burning the whole of a 2,000 by 2,000 map, with 19,800 roads, takes 20 to 30 sec
 
 **Fill in missing elevations first.** Ground is accepted down to 9,000 meters below sea level, so that a map can include the sea floor. So "no data" that's marked as -9999 is refused, but -999 or 0 isn't, and makes a cliff that speeds the fire beside it.
 
+## Triggers
+A trigger is an outline with all that's inside it, and two corners make a plain line. It's crossed when a cell on or inside it catches fire, or when an ember flies over it and lights a cell. That is, the straight line from the middle of the cell that threw the ember to the middle of the cell that it lit meets the outline. The crossing and its warnings have the time of the cell that caught, and name it. So a line along a paved highway warns when the fire jumps it.
+
+**An ember that lights nothing crosses nothing. Nor does a fire that goes round a line's end, or is started beyond it.** To be warned of those too, draw an area around the neighborhood.
+
 ## Evacuating
 Give each neighborhood its `vehicles` and its `time_to_get_ready`, and each road its `speed` and `capacity`. Once a neighborhood has been warned, by an order or a trigger, and has had that time, its vehicles leave by the quickest open route to any safe point. NOTES.md has the rules in full.
 
@@ -122,7 +127,7 @@ These hold after any series of calls that return. An open road is one that the f
 - The front never steps out of a cell with no fuel, or between two that meet at a corner, and each cell that a crew has finished has no fuel for good. That a crew's cells follow its path with no gap is only tested.
 
 **The town**
-- A road is closed exactly when a cell within its clearance has caught fire, and a trigger is crossed exactly when a cell on or inside its outline has. Finding which cells those are is only tested.
+- A road is closed exactly when a cell within its clearance has caught fire, and a trigger is crossed exactly when a cell on or inside its outline has, or one has been lit by an ember that flew over it. Finding which cells and flights those are is only tested.
 - A neighborhood is warned by the first of its triggers to be crossed, unless an order came first.
 - Each closure, crossing and warning is announced once, with the time and the place of the first cell that caused it. An order names no fire.
 - A neighborhood is called cut off exactly when no open roads lead from any of its exits to a safe point in the plan. That's announced once, and dated by the cell that closed its last way out, or at 0 if it never had one.
@@ -160,7 +165,7 @@ A release's wildfire.h lists each `every method` claim of `Exercise` under "Clai
 Such a claim does cover less than one about every value: a function in wildfire.stet that isn't a method could go around it. None edits an exercise, and C++ can only change one through the eight commands.
 
 ## What's only tested
-- Which cells are within a road's clearance or a trigger's outline. Random exercises are compared with a plain version of the whole town.
+- Which cells are within a road's clearance or a trigger's outline, and which embers fly over a trigger. Random exercises are compared with a plain version of the whole town, and random fires are never beyond a trigger that hasn't been crossed.
 - The fire's speed and shape, that a change of weather gains it no ground, each fuel's figures, and when a cell burns out.
 - How many embers fly, where they fall and which catch, and that they go by the weather of the moment.
 - A crew's pace and path. Random crews are compared with a plain version, and random breaks are cut in mid-fire.

@@ -43,9 +43,9 @@ pub fn Road.spacing(self) -> Millis {
   nearest_millis(F64(hour) / F64(if @capacity == 0 { 600 } else { @capacity }))
 }
 
-// Warns its neighborhoods when any cell on or inside its outline catches fire. The last corner
-// joins the first, so two corners make a line. An ember can jump a line, but not an area around the
-// town.
+// Warns its neighborhoods when any cell on or inside its outline catches fire, or an ember flies
+// over it and lights a cell. The last corner joins the first, so two corners make a line. A fire
+// that goes round a line's end, or is started beyond it, doesn't cross it.
 pub data Trigger { outline: List<Cell>, neighborhoods: List<Int> }
 
 // Each thing is known by its position in its list, and the console keeps the names.
@@ -77,13 +77,13 @@ pub type Town {
   claim is_tally_of(@is_crossed, @triggers, @evacuation.events)
   claim every neighborhood in @evacuation.neighborhoods { neighborhood.time_to_get_ready >= 0 }
   // **No closure, crossing or warning is missed, late or made up.** Each is announced just when a
-  // cell has caught fire there, and has the time and the place of the first, unless an order gave
-  // the warning before that.
+  // cell has caught fire there, or from an ember that flew over the trigger. It has the time and
+  // the place of the first, unless an order gave the warning before that.
   claim every kind: EventKind {
     every subject: Int {
       event = told(@evacuation.events, kind, subject)
       cause = @seen.first_where(
-        lit => sets_off(@roadsides, @trigger_zones, @triggers, kind, subject, lit.cell)
+        lit => sets_off(@roadsides, @trigger_zones, @triggers, kind, subject, lit)
       )
       kind is :cut_off | :all_safe | :road_blocked | :road_cleared
         or reports(event, cause)
@@ -122,16 +122,24 @@ spec fn sets_off(
   triggers: [Trigger],
   kind: EventKind,
   subject: Int,
-  cell: Cell,
+  lit: Ignition,
 ) -> Bool {
   match kind {
-    :road_closed => is_in_zone(roadsides, subject, cell)
-    :trigger_crossed => is_in_zone(trigger_zones, subject, cell)
+    :road_closed => is_in_zone(roadsides, subject, lit.cell)
+    :trigger_crossed => crosses(trigger_zones, subject, lit)
     :warned => any number, trigger in triggers {
-      trigger.neighborhoods.has(subject) and is_in_zone(trigger_zones, number, cell)
+      trigger.neighborhoods.has(subject) and crosses(trigger_zones, number, lit)
     }
     :cut_off | :all_safe | :road_blocked | :road_cleared => false
   }
+}
+
+// Whether a cell is on or inside a trigger, or was lit by an ember that flew over it. That the
+// index finds each such trigger, and that the geometry is right, are only tested.
+spec fn crosses(zones: ZoneIndex, trigger: Int, lit: Ignition) -> Bool {
+  triggers_near(zones, lit).has(trigger)
+    and zones.zones.get(trigger) is some(zone)
+    and (zone.contains(lit.cell) or (lit.cause is :ember(source) and zone.is_met(source, lit.cell)))
 }
 
 // Whether a town watches the same places as before.
@@ -359,15 +367,26 @@ fn cross_triggers(
     evacuation.events,
     triggers,
     zones,
-    filed_at(zones, ignition.cell),
-    ignition.cell,
+    triggers_near(zones, ignition),
+    ignition,
   )
 
-  for trigger in zones.candidates(ignition.cell) {
-    if not is_crossed[trigger] and zones.zones[trigger].contains(ignition.cell) {
+  for trigger in triggers_near(zones, ignition) {
+    if is_crossed[trigger] { continue }
+    zone = zones.zones[trigger]
+    if zone.contains(ignition.cell)
+        or (ignition.cause is :ember(source) and zone.is_met(source, ignition.cell)) {
       is_crossed[trigger] = true
       evacuation.cross_trigger(trigger, triggers[trigger].neighborhoods, ignition)
     }
+  }
+}
+
+// Returns, in order, the triggers that an ignition may have crossed. It has crossed no other.
+fn triggers_near(zones: ZoneIndex, ignition: Ignition) -> List<Int> {
+  match ignition.cause {
+    :ember(source) => zones.candidates_between(source, ignition.cell)
+    else => zones.candidates(ignition.cell)
   }
 }
 

@@ -51,9 +51,35 @@ fn is_near_segment(cell: Cell, from: Cell, to: Cell, reach: F64) -> Bool {
 
 // Returns 1 or -1, by its direction, if a segment passes due east of the cell, and otherwise 0.
 fn crossing(cell: Cell, from: Cell, to: Cell) -> Int {
-  side = from.offset_to(to).cross(from.offset_to(cell))
+  side = side_of(cell, from, to)
   if from.y <= cell.y < to.y and side > 0.0 { return 1 }
   if to.y <= cell.y < from.y and side < 0.0 { -1 } else { 0 }
+}
+
+// Its sign says which side of a line a cell is on. It's exactly 0 for a cell that's in line.
+fn side_of(cell: Cell, from: Cell, to: Cell) -> F64 {
+  from.offset_to(to).cross(from.offset_to(cell))
+}
+
+// Returns whether the straight way between two cells' centers crosses or touches the zone's line.
+pub fn Zone.is_met(self, from: Cell, to: Cell) -> Bool {
+  claim never panics
+
+  var previous = @line[0]
+  for point in @line {
+    if segments_meet(from, to, previous, point) { return true }
+    previous = point
+  }
+
+  false
+}
+
+// Comparing their extents tells apart two that are in line, and have a gap between them.
+fn segments_meet(a: Cell, b: Cell, c: Cell, d: Cell) -> Bool {
+  max(min(a.x, b.x), min(c.x, d.x)) <= min(max(a.x, b.x), max(c.x, d.x))
+    and max(min(a.y, b.y), min(c.y, d.y)) <= min(max(a.y, b.y), max(c.y, d.y))
+    and side_of(a, c, d) * side_of(b, c, d) <= 0.0
+    and side_of(c, a, b) * side_of(d, a, b) <= 0.0
 }
 
 // In cells.
@@ -103,4 +129,16 @@ pub fn ZoneIndex.candidates(self, cell: Cell) -> [Int] {
   claim result == filed_at(self, cell)
 
   @tiles[@tiling.index(Cell { x: cell.x / tile_size, y: cell.y / tile_size })]
+}
+
+// The same, for the zones that may be met on the straight way between two cells.
+pub fn ZoneIndex.candidates_between(self, from: Cell, to: Cell) -> List<Int> {
+  var found = Set<Int>()
+  for y in min(from.y, to.y) / tile_size..=max(from.y, to.y) / tile_size {
+    for x in min(from.x, to.x) / tile_size..=max(from.x, to.x) / tile_size {
+      found.extend(@tiles[@tiling.index(Cell { x, y })])
+    }
+  }
+
+  found.keys().sorted()
 }

@@ -40,6 +40,21 @@ test "an outline may be one cell, or a line with no diagonal gap" {
   expect picture(Zone.inside(cells([(0, 0), (4, 4)]))) == "oo..... ooo.... .ooo... ..ooo.. ...oo.."
 }
 
+test "a way meets a line that it crosses or touches, but not one that it passes or stops short of" {
+  line = Zone.inside(cells([(4, 2), (4, 6)]))
+  (way, is_met) = each(
+    (cells([(0, 4), (9, 4)]), true),
+    (cells([(2, 0), (6, 4)]), true),
+    (cells([(0, 4), (4, 4)]), true),
+    (cells([(4, 0), (4, 9)]), true),
+    (cells([(2, 0), (7, 4)]), false),
+    (cells([(0, 4), (3, 4)]), false),
+    (cells([(4, 7), (4, 9)]), false),
+  )
+
+  expect line.is_met(way[0], way[1]) == is_met and line.is_met(way[1], way[0]) == is_met
+}
+
 type Line = List<(Coordinate, Coordinate)> where 1 <= it.size <= 5
 type Tenths = Int where 0 <= it <= 300
 
@@ -74,5 +89,18 @@ test "the index misses none of several zones, on a map of any shape" (
     for number, zone in zones {
       expect not zone.contains(cell) or index.candidates(cell).has(number)
     }
+  }
+}
+
+test "the index misses no zone on a way, and lists each once and in order" (
+  outlines: List<Line>,
+  way: [(Coordinate, Coordinate); 2],
+) {
+  (from, to) = (cells(way)[0], cells(way)[1])
+  zones = outlines.map(outline => Zone.inside(cells(outline)))
+  found = ZoneIndex(Grid { columns: 27, rows: 27 }, zones).candidates_between(from, to)
+  expect every i in 1..found.size { found[i - 1] < found[i] }
+  for number, zone in zones {
+    expect found.has(number) or not (zone.is_met(from, to) or zone.contains(to))
   }
 }

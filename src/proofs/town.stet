@@ -11,26 +11,26 @@ spec fn is_tally_of(is_crossed: [Bool], triggers: [Trigger], events: [Event]) ->
   }
 }
 
-// What's new is the crossings and warnings of those triggers in `done` that contain the cell.
+// What's new is the crossings and warnings of those triggers in `done` that the fire crosses.
 spec fn has_crossed(
   before: [Event],
   after: [Event],
   triggers: [Trigger],
   zones: ZoneIndex,
   done: [Int],
-  cell: Cell,
+  lit: Ignition,
 ) -> Bool {
   every subject: Int {
     is_told(after, :road_closed, subject) == is_told(before, :road_closed, subject)
       and is_told(after, :all_safe, subject) == is_told(before, :all_safe, subject)
       and is_told(after, :trigger_crossed, subject)
         == (is_told(before, :trigger_crossed, subject)
-          or (done.has(subject) and is_in_zone(zones, subject, cell)))
+          or (done.has(subject) and crosses(zones, subject, lit)))
       and is_told(after, :warned, subject)
         == (is_told(before, :warned, subject) or any number in done {
           triggers.get(number) is some(trigger)
             and trigger.neighborhoods.has(subject)
-            and is_in_zone(zones, number, cell)
+            and crosses(zones, number, lit)
         })
   }
 }
