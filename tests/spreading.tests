@@ -1,5 +1,5 @@
 import /src/ground { Ignition }
-import /src/timing { end_of_time, minute }
+import /src/timing { end_of_time, minute, to_minutes }
 import /src/weather { Weather }
 import /wildfire { Exercise }
 import ./ideal { fresh_minutes }
@@ -81,6 +81,24 @@ test "a fire keeps close to its ellipse, whichever way the wind crosses the grid
   // The shoulders of a narrow fire lag the most, and the head hardly at all.
   expect times.all(((ideal, actual)) => 0.999 * ideal < actual < 1.35 * ideal)
   expect times.min_by(((ideal, _)) => ideal) is some((ideal, actual)) and actual < 1.05 * ideal
+}
+
+test "the shoulder of a narrow fire keeps up with its ellipse, 1,000 cells out" {
+  set_time_limit(120s)
+  weather = Weather { wind_speed: 40.0, wind_from: 298.0, moisture: 5 }
+  var exercise = meadow(1001, 1001).at_full_scale(weather)
+  exercise.ignite(cell(0, 0), 1)
+
+  // Each cell, with its minutes by the ellipse and at the latest.
+  for (place, ideal, limit) in [
+    (cell(100, 31), 70.2, 94.8),
+    (cell(200, 64), 136.1, 183.9),
+    (cell(400, 130), 268.2, 362.3),
+    (cell(1000, 330), 660.9, 892.3),
+  ] {
+    while lit_time(exercise, place) is none { exercise.advance_to(exercise.time() + minute) }
+    expect lit_time(exercise, place) is some(at) and ideal <= to_minutes(at) <= limit
+  }
 }
 
 test "a start needs unburned fuel on the map" {
