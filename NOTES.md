@@ -19,6 +19,7 @@
 13. No vehicle enters a road while it's blocked.
 14. Blocking and clearing never change how the fire spreads.
 15. No fire gets across a trigger, on the ground or by an ember, without the trigger being crossed at that moment or earlier.
+16. The fire's speed keeps within README.md's limits, whichever way the map's grid lies, and at every size of cell that's accepted.
 
 ## Other rules
 - A neighborhood's time counts from its first warning to the closing of its last exit. If no warning came first, it had no time.

@@ -33,6 +33,16 @@ fn Trip.updated(self, scene: Scene, goal: Cell, now: Millis) -> Trip? {
   Trip { start: @start, latest, arrival: end.minute }
 }
 
+// Returns the tail of the cell that a trip has reached. On a narrow fire's shoulder, the cells
+// nearer the head catch first, so tails that were only handed on would all drift to the head's side
+// of the true way. A cell that caught beside the tail takes its place, if it gives a quicker line.
+fn Trip.tail(self, scene: Scene, goal: Cell, now: Millis) -> Tracer? {
+  tail = try scene.follow(@start, goal, to_minutes(now), short_by: tail_cells)
+  other = scene.likeliest_start_beside(tail, goal) else return tail
+  line = Trip(other).updated(scene, goal, now) else return tail
+  if line.arrival + to_minutes(1) < @arrival { other } else { tail }
+}
+
 // The front, on its way from a burning cell to a neighbor. It goes both by a step from the middle
 // of that cell, and by a line from the cell's tail, and the first to arrive lights the neighbor.
 data Run { from: Cell, to: Cell, step: Trip, line: Trip? }
@@ -158,7 +168,7 @@ pub fn Fire.change_weather(edit self, ground: Ground, air: Air) {
 
   // Timing the runs again would reorder ties, and a console may well repeat the weather each frame.
   if air.wind == @air().wind and air.moisture == @air().moisture { return }
-  @spells.push(Spell { air, since: to_minutes(ground.now) })
+  @spells.push(@spells[@spells.size - 1].followed_by(air, to_minutes(ground.now)))
 
   var runs = replace(edit @stalled, [])
   for pending in @queue.unordered() {
@@ -229,8 +239,7 @@ fn Fire.arrive(edit self, edit ground: Ground, run: Run) {
   claim follows(old ground, ground)
 
   if not is_open(ground, run.from, run.to) { return }
-  until = to_minutes(ground.now)
-  tail = @scene(ground).follow(run.winner().start, run.to, until, short_by: tail_cells)
+  tail = run.winner().tail(@scene(ground), run.to, ground.now)
   _ = @light(edit ground, run.to, :neighbor(run.from), tail)
 }
 

@@ -71,6 +71,29 @@ pub fn Scene.follow(self, start: Tracer, goal: Cell, until: F64, short_by: F64 =
   tracer
 }
 
+// Returns the cell beside a tracer, as it caught, from which a line looks to reach a goal soonest,
+// or none if the tracer looks better. It's only a guess, from the goal's own fuel, slope and wind.
+pub fn Scene.likeliest_start_beside(self, tracer: Tracer, goal: Cell) -> Tracer? {
+  present = @spells[@spells.size - 1]
+  spread = try Spread.of(@terrain.fuel(goal), @terrain.slope(goal), present.air)
+
+  var best: Tracer? = none, soonest = @arrival_by(spread, tracer, goal)
+  for cell in Cell.nearest(tracer.place).neighbors() {
+    start = Tracer.at(cell, @ground.ignition_of(cell)?.at else continue)
+
+    // An earlier fire may have been put out by the damp, and a line mustn't bring it back to life.
+    if start.minute < present.moisture_since { continue }
+    arrival = @arrival_by(spread, start, goal)
+    if arrival < soonest { (best, soonest) = (start, arrival) }
+  }
+
+  best
+}
+
+fn Scene.arrival_by(self, spread: Spread, start: Tracer, goal: Cell) -> F64 {
+  start.minute + spread.minutes_to((goal.center() - start.place).scale(@terrain.cell_size))
+}
+
 // Returns how many rows or columns a way crosses, whichever is more.
 fn extent(way: Vec2<F64>) -> F64 { max(way.x.abs(), way.y.abs()) }
 

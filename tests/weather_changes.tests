@@ -1,6 +1,7 @@
-import /src/timing { minute }
+import /src/timing { minute, to_minutes }
 import /src/weather { Weather }
 import /wildfire { Exercise }
+import ./ideal { fresh_minutes }
 import ./maps { calm, cell, drawn, hour, lit_time, meadow, picture, west_wind }
 
 const rain = Weather { ..calm, moisture: 40 }
@@ -76,6 +77,31 @@ test "a fire that rain has put out doesn't come back when the grass dries" {
   exercise.set_weather(west_wind(60.0))
   exercise.advance_to(9 * hour)
   expect picture(exercise, 4) == "xx.."
+}
+
+type Second = Int where 60 <= it <= 300
+type Degrees = Int where 270 <= it <= 315
+
+test "a fire that's started beside one that rain has put out gains nothing from it" (
+  rain_at: Second,
+  wind_from: Degrees,
+) {
+  wind = Weather { ..west_wind(25.0), wind_from: F64(wind_from) }
+  var exercise = meadow(30, 30).lit_at(cell(0, 0), wind)
+  exercise.advance_to(rain_at * 1000)
+  exercise.set_weather(rain)
+  exercise.advance_to(hour)
+  exercise.set_weather(wind)
+  exercise.advance_to(2 * hour)
+
+  scar = exercise.ignitions().map(lit => lit.cell)
+  tip = scar.max_by(place => (place.x, place.y)) else panic("the first fire was lit")
+  origin = cell(tip.x + 1, tip.y)
+  exercise.ignite(origin, 2)
+  exercise.advance_to(3 * hour)
+  for lit in exercise.ignitions()[scar.size..] {
+    expect to_minutes(lit.at - 2 * hour) >= 0.999 * fresh_minutes(origin.offset_to(lit.cell), wind)
+  }
 }
 
 test "two hours of rain put out a fire that was creeping through damp brush" {
