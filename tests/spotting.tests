@@ -3,11 +3,11 @@ import /src/embers { Ember, loft }
 import /src/fuel { Fuel }
 import /src/ground { Ignition }
 import /src/terrain { Terrain }
-import /src/timing { Millis, minute }
+import /src/timing { Millis, minute, to_minutes }
 import /src/weather { Air, Weather }
 import /wildfire { Exercise, Scenario }
 import ./chance { any_plot, any_weather }
-import ./maps { calm, cell, drawn, hour, lit_time, west_wind }
+import ./maps { calm, cell, drawn, hour, lit_time, meadow, west_wind }
 
 // Burns chaparral on the west bank of a river, and returns what catches on the east bank. The
 // exercise may begin in other weather, which changes before the fire starts.
@@ -95,4 +95,45 @@ test "spot fires are just those of embers thrown in one weather and landing in t
     weather = any_weather(edit rng)
     exercise.set_weather(weather)
   }
+}
+
+// Returns the median, over some seeds, of the minutes that a fire takes to go 12 km downwind.
+fn minutes_to_12_km(fuel: Fuel, wind_speed: F64, cell_size: Int, seeds: Int = 21) -> F64 {
+  per_km = 1000 / cell_size
+  var plot = meadow(13 * per_km + 1, 6 * per_km + 1)
+  plot.fuels = List.filled(plot.fuels.size, fuel)
+  var scenario = plot.scenario(Weather { ..west_wind(wind_speed), moisture: 5 })
+  scenario.landscape.cell_size = F64(cell_size)
+
+  times = List.filled_by(seeds, number => {
+    var exercise = Exercise(Scenario { ..scenario, seed: u64(number + 1) })
+    exercise.ignite(cell(0, 3 * per_km), 1)
+    time_to_column(edit exercise, 12 * per_km)
+  })
+
+  to_minutes(times.sorted()[seeds / 2])
+}
+
+fn time_to_column(edit exercise: Exercise, column: Int) -> Millis {
+  loop {
+    seen = exercise.ignitions().size
+    exercise.advance_to(exercise.time() + minute)
+    arrival = exercise.ignitions()[seen..].first_where(lit => lit.cell.x >= column)
+    if arrival is some(lit) { return lit.at }
+  }
+}
+
+test "embers carry a fire about as fast over large cells as over small ones" {
+  set_time_limit(120s)
+  (fuel, wind_speed, minutes) =
+    each((Fuel.chaparral, 50.0, 91.0), (:chaparral, 30.0, 264.0), (:brush, 50.0, 291.0))
+  fine = minutes_to_12_km(fuel, wind_speed, 50)
+  expect 0.9 < fine / minutes < 1.1
+  for cell_size in [100, 250] {
+    expect 0.75 < minutes_to_12_km(fuel, wind_speed, cell_size) / fine < 1.25
+  }
+}
+
+test "with no embers, the size of the cells makes no difference" {
+  expect minutes_to_12_km(:chaparral, 15.0, each(50, 100, 250), seeds: 1).round() == 906.0
 }
