@@ -32,6 +32,7 @@
 - A cell burns for at least 1 to 10 minutes, by its fuel, and goes out within 10 minutes of having nowhere left to spread. So 10 minutes of rain put out any fire, and a shorter shower may put out some cells and not others.
 - The front doesn't slip between two cells with no fuel that meet at a corner, and nothing burns beyond the map.
 - Embers fly in winds over 15 km/h, from any fuel but short grass, and are likelier to catch in drier fuel.
+- A cell up to 50 meters wide throws its embers as it catches. A wider one holds them until the fire has had time to cross most of it, or until it goes out. They go by the weather then, and it throws none if it has become too wet to burn.
 - A crew clears a line one cell wide, at the same pace over any ground. It stops for good, as overrun, at the first moment that its cell is burning: when the cell catches, or when the crew begins one that's alight. The fire wins a tie, and a crew carries on through ground that has burned out.
 - Roads are two-way. A whole road closes when a cell within the clearance of any part of it catches fire. The clearance is measured between cells' centers, and is at least 1.5 cells.
 - A road is only a firebreak where the console marks its cells as bare.

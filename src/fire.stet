@@ -1,7 +1,7 @@
 // Moves the fire. Everything that it's about to do waits in a queue, in order of time, so there's
 // no time step, and the fire is the same however the console divides up the time.
 
-import ./embers { Ember, loft }
+import ./embers { Ember, holding_time, loft }
 import ./fuel { traits }
 import ./grid { Cell }
 import ./ground {
@@ -52,7 +52,7 @@ fn Run.winner(self) -> Trip {
   if @line is some(line) and line.arrival < @step.arrival + to_minutes(1) { line } else { @step }
 }
 
-type Action = arrive(Run) | land(Ember) | try_burning_out(Cell)
+type Action = arrive(Run) | release_embers(Cell) | land(Ember) | try_burning_out(Cell)
 
 // `serial` breaks ties, in favor of what was scheduled first. The queue is most of the work in a
 // large fire, and the Box makes its items quick to move.
@@ -68,6 +68,8 @@ pub type Fire {
   queue: Heap<Pending> = Heap(),
   // Runs into fuel that's too wet, which go on if it dries before their cells burn out.
   stalled: List<Run> = [],
+  // Burning cells that have yet to throw their embers.
+  holding_embers: Set<Cell> = Set(),
   next_serial: Int = 0,
 }
   claim is_heap(@queue.items(), is_sooner)
@@ -150,6 +152,7 @@ pub fn Fire.advance_to(edit self, edit ground: Ground, time: Millis) {
     ground.wait_until(due)
     match action {
       :arrive(run) => @arrive(edit ground, run)
+      :release_embers(cell) => @release_embers(cell, due)
       :land(ember) => @land(edit ground, ember)
       :try_burning_out(cell) => @try_burning_out(edit ground, cell)
     }
@@ -212,7 +215,13 @@ fn Fire.light(edit self, edit ground: Ground, cell: Cell, cause: Cause, tail: Tr
     }
   }
 
-  for ember in loft(@terrain, cell, @air(), @seed) { @schedule(at + ember.delay, :land(ember)) }
+  if holding_time(@terrain, cell, @air()) is some(wait) {
+    _ = @holding_embers.add(cell)
+    @schedule(at + wait, :release_embers(cell))
+  } else {
+    @throw_embers(cell, at)
+  }
+
   @schedule(at + traits(@terrain.fuel(cell)).flame_minutes * minute, :try_burning_out(cell))
   true
 }
@@ -241,6 +250,20 @@ fn Fire.arrive(edit self, edit ground: Ground, run: Run) {
   if not is_open(ground, run.from, run.to) { return }
   tail = run.winner().tail(@scene(ground), run.to, ground.now)
   _ = @light(edit ground, run.to, :neighbor(run.from), tail)
+}
+
+fn Fire.throw_embers(edit self, cell: Cell, now: Millis) {
+  claim only_adds_after(old self, self, now)
+
+  for ember in loft(@terrain, cell, @air(), @seed) { @schedule(now + ember.delay, :land(ember)) }
+}
+
+// Throws any embers that a cell still holds, unless it has become too wet to burn.
+fn Fire.release_embers(edit self, cell: Cell, now: Millis) {
+  claim only_adds_after(old self, self, now)
+
+  was_holding = @holding_embers.swap_remove(cell)
+  if was_holding and @terrain.fuel(cell).dryness(@air().moisture) > 0.0 { @throw_embers(cell, now) }
 }
 
 fn Fire.land(edit self, edit ground: Ground, ember: Ember) {
@@ -272,6 +295,7 @@ fn Fire.try_burning_out(edit self, edit ground: Ground, cell: Cell) {
   })
 
   if not is_spreading {
+    @release_embers(cell, ground.now)
     ground.burn_out(cell)
     return
   }

@@ -48,6 +48,9 @@ pub fn Spread.minutes_to(self, offset: Vec2<F64>) -> F64 {
   (offset.length() - offset.dot(@lean)) / @side_speed
 }
 
+// In meters a minute.
+pub fn Spread.head_speed(self) -> F64 { @side_speed / (1.0 - @lean.length()) }
+
 // In a wind that swings, a fire's quickest path isn't straight: it leans with each gust. This
 // returns the direction that gains the most ground along `way` in `wind`, for a front that has been
 // shaped by `usual_wind`. If the two winds are the same, that's the direction of `way` itself.

@@ -1,13 +1,17 @@
 import random
+import vectors { vec2 }
 import /src/embers { Ember, loft }
+import /src/fire { Fire }
 import /src/fuel { Fuel }
-import /src/ground { Ignition }
-import /src/terrain { Terrain }
-import /src/timing { Millis, minute, to_minutes }
+import /src/grid { Cell }
+import /src/ground { Ground, Ignition }
+import /src/spread { Spread }
+import /src/terrain { Landscape, Terrain }
+import /src/timing { Millis, from_minutes, minute, to_minutes }
 import /src/weather { Air, Weather }
 import /wildfire { Exercise, Scenario }
 import ./chance { any_plot, any_weather }
-import ./maps { calm, cell, drawn, hour, lit_time, meadow, west_wind }
+import ./maps { calm, cell, drawn, hour, meadow, west_wind }
 
 // Burns chaparral on the west bank of a river, and returns what catches on the east bank. The
 // exercise may begin in other weather, which changes before the fire starts.
@@ -59,42 +63,92 @@ fn is_dry_enough(ember: Ember, fuel: Fuel, moisture: Int) -> Bool {
   ember.feebleness.sqrt() < 1.0 - F64(moisture) / too_wet
 }
 
+// Returns how long a cell of 150 meters holds its embers, which is as long as the head takes to go
+// 80 meters, or none if it has no head.
+fn wait_for_the_head(terrain: Terrain, place: Cell, air: Air) -> Millis? {
+  (fuel, slope) = (terrain.fuel(place), terrain.slope(place))
+  spread = try Spread.of(fuel, slope, air)
+  heading = (air.wind + slope.scale(25.0)).normalize() else vec2(1.0, 0.0)
+  from_minutes(spread.minutes_to(heading.scale(80.0)))
+}
+
+// This drives the fire without an exercise, which doesn't say when a cell went out.
 test "spot fires are just those of embers thrown in one weather and landing in the next" (
+  is_large: Bool,
   seed: u64,
 ) {
-  var rng = random.new(seed), weather = any_weather(edit rng)
+  var rng = random.new(seed), air = Air(any_weather(edit rng))
   plot = any_plot(edit rng, 20, 14)
-  var scenario = Scenario { ..plot.scenario(weather), seed }
-  scenario.landscape.cell_size = 150.0  // A large cell throws many embers.
-  terrain = Terrain(scenario.landscape)
+  cell_size = if is_large { 150.0 } else { 50.0 }
+  terrain = Terrain(Landscape { ..plot.scenario(calm).landscape, cell_size })
+  var fire = Fire(terrain, air, seed)
+  var ground = Ground(terrain.grid, terrain.fuels.map(fuel => fuel != :bare))
 
-  // Each ember that's in the air, with the time when it will land.
-  var exercise = Exercise(scenario), aloft = List<(Millis, Ember)>()
+  // Each cell that holds embers, and each ember that's in the air, with the time when it's due.
+  var holding = Map<Cell, Millis>(), aloft = List<(Millis, Ember)>()
   for _ in 0..30 {
-    seen = exercise.ignitions().size
-    exercise.ignite(cell(rng.below(20), rng.below(14)), 1) catch :nothing_to_burn(_) {}
-    exercise.advance_to(exercise.time() + rng.below(3 * minute))
-    for lit in exercise.ignitions()[seen..] {
-      aloft.append(loft(terrain, lit.cell, Air(weather), seed).map(e => (lit.at + e.delay, e)))
+    seen = ground.ignitions.size
+    _ = fire.start(edit ground, cell(rng.below(20), rng.below(14)), 1)
+    fire.advance_to(edit ground, ground.now + rng.below(3 * minute))
+
+    var throws = List<(Millis, Cell)>()
+    for lit in ground.ignitions[seen..] {
+      if is_large and wait_for_the_head(terrain, lit.cell, air) is some(wait) {
+        holding[lit.cell] = lit.at + wait
+      } else {
+        throws.push((lit.at, lit.cell))
+      }
+    }
+
+    for place, due in copy holding {
+      is_out = ground.state(place) == :burned
+      at = if is_out { min(due, ground.went_out_at[ground.grid.index(place)]) } else { due }
+      if at > ground.now { continue }
+      _ = holding.swap_remove(place)
+      if terrain.fuel(place).dryness(air.moisture) > 0.0 { throws.push((at, place)) }
+    }
+
+    for (at, place) in throws {
+      aloft.append(loft(terrain, place, air, seed).map(ember => (at + ember.delay, ember)))
     }
 
     live = aloft.filter(((at, ember)) => {
-      at <= exercise.time() and is_dry_enough(ember, terrain.fuel(ember.to), weather.moisture)
+      at <= ground.now and is_dry_enough(ember, terrain.fuel(ember.to), air.moisture)
     })
 
     for (at, ember) in live {
-      expect lit_time(exercise, ember.to) is some(lit) and lit <= at
+      expect ground.ignition_of(ember.to) is some(lit) and lit.at <= at
     }
 
-    for lit in exercise.ignitions()[seen..] {
+    for lit in ground.ignitions[seen..] {
       :ember(source) = lit.cause else continue
       expect live.any(((at, ember)) => (at, ember.from, ember.to) == (lit.at, source, lit.cell))
     }
 
-    aloft.retain(((at, _)) => at > exercise.time())
-    weather = any_weather(edit rng)
-    exercise.set_weather(weather)
+    aloft.retain(((at, _)) => at > ground.now)
+    air = Air(any_weather(edit rng))
+    fire.change_weather(ground, air)
   }
+}
+
+// The fire is lit in a calm, so the cell goes out long before its head could have crossed it.
+test "a large cell throws its embers as it goes out, unless rain has put it out" {
+  plot = drawn(["c#" + "c".repeat(20)])
+  var scenario = plot.scenario(calm)
+  scenario.landscape.cell_size = 250.0
+  (moisture, has_jumped) = each((0, true), (40, false))
+
+  var exercise = Exercise(scenario)
+  exercise.ignite(cell(0, 0), 1)
+  exercise.set_weather(Weather { ..west_wind(200.0), moisture })
+  exercise.advance_to(10 * minute)
+  expect exercise.ignitions().size == 1
+
+  exercise.set_weather(Weather { ..west_wind(200.0), moisture: 0 })
+  exercise.advance_to(20 * minute)
+  expect (exercise.ignitions().size > 1) == has_jumped
+  exercise.advance_to(24 * hour)
+  expect (exercise.ignitions().size > 1) == has_jumped
 }
 
 // Returns the median, over some seeds, of the minutes that a fire takes to go 12 km downwind.
