@@ -32,7 +32,7 @@ Problem is Shown {
   fn text(self) -> Text {
     match self {
       :bad_map_size => "the map needs at least one cell, and a fuel and an elevation for each"
-      :bad_cell_size => "a cell must be from 1 to 1,000 meters wide"
+      :bad_cell_size => "a cell must be from 1 to 250 meters wide"
       :bad_elevation(index) => "elevation {index} isn't within 9,000 meters of sea level"
       :bad_wind_speed => "the wind's speed must be from 0 to 200 km/h"
       :bad_wind_direction => "the wind's direction must be from 0 to 360 degrees"

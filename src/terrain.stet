@@ -9,7 +9,7 @@ import ./problem { Problem }
 pub data Landscape {
   columns: Int,
   rows: Int,
-  // The width of a cell, from 1 to 1,000 meters.
+  // The width of a cell, from 1 to 250 meters. Few embers could fly clear of a wider one.
   cell_size: F64,
   fuels: [Fuel],
   // Meters above sea level, from -9,000 to 9,000. Any "no data" has to be filled in first.
@@ -28,7 +28,7 @@ pub spec fn is_real_land(land: Landscape) -> Bool {
   land.columns >= 1
     and land.rows >= 1
     and land.fuels.size == land.elevations.size == land.columns * land.rows
-    and 1.0 <= land.cell_size <= 1000.0
+    and 1.0 <= land.cell_size <= 250.0
     and every meters in land.elevations { -9000.0 <= meters <= 9000.0 }
 }
 
@@ -38,7 +38,7 @@ pub fn Terrain.new(landscape: Landscape) -> Terrain fails Problem {
   Landscape { columns, rows, cell_size, fuels, elevations } = landscape
   if columns < 1 or rows < 1 or columns.checked_mul(rows) != fuels.size { fail :bad_map_size }
   if elevations.size != fuels.size { fail :bad_map_size }
-  if not 1.0 <= cell_size <= 1000.0 { fail :bad_cell_size }
+  if not 1.0 <= cell_size <= 250.0 { fail :bad_cell_size }
 
   // This also catches the numbers that elevation files use for "no data", such as -9999.
   if elevations.find_where(meters => not meters.abs() <= 9000.0) is some(index) {

@@ -21,7 +21,7 @@ test "a map whose sizes disagree is refused" {
 }
 
 test "an impossible cell size or elevation is refused" {
-  cell_size = each(0.0, 1001.0, 0.0 / 0.0)
+  cell_size = each(0.0, 250.1, 500.0, 1000.0, 1001.0, 0.0 / 0.0)
   expect Terrain(Landscape { ..hillside(), cell_size }) fails :bad_cell_size
 
   var elevations = ramp

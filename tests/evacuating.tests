@@ -65,7 +65,7 @@ test "a clearance of 30.9 meters takes in three cells of 10.3" {
   expect is_closed_by_fire(3, cell_size: 10.3, road_clearance: 30.9)
 }
 
-type Centimeters = Int where 100 <= it <= 50_000
+type Centimeters = Int where 100 <= it <= 25_000
 
 test "a road closes for a fire at just its clearance, and not a centimeter beyond" (
   width: Centimeters,

@@ -132,7 +132,7 @@ test "the most extreme land and weather that are allowed still burn out" {
   }
 
   var scenario = plot.scenario(weather)
-  scenario.landscape.cell_size = each(1.0, 1000.0)
+  scenario.landscape.cell_size = each(1.0, 250.0)
 
   var exercise = Exercise(scenario)
   exercise.ignite(cell(1, 1), 1)
