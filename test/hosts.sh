@@ -14,6 +14,9 @@ compile() {
 compile tests
 dist/tests
 
+compile holder
+dist/holder
+
 compile console
 dist/console dist/map.svg > dist/log.txt
 diff hosts/cpp/console.expected dist/log.txt
