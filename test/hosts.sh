@@ -14,8 +14,21 @@ compile() {
 compile tests
 dist/tests
 
-compile holder
+# The flags in README.md's build line.
+flags=$(sed -n 's/^    c++ \(.*\) -Iout .*/\1/p' README.md)
+compile holder $flags
 dist/holder
+
+# A console's class may hold any type in either header.
+{
+  echo '#include "wildfire.hpp"'
+  sed -nE 's/^(using|struct|class) ([A-Z][A-Za-z]*).*/struct Holds\2 { wildfire::\2 *held; };/p' hosts/cpp/wildfire.hpp
+  sed -nE 's/.*\} (wildfire_[A-Za-z0-9]*);$/struct Holds_\1 { \1 *held; };/p' dist/c/wildfire.h
+} > dist/holders.cpp
+grep -q HoldsExercise dist/holders.cpp
+grep -q Holds_wildfire_TownPlan dist/holders.cpp
+
+c++ $flags -Wall -Wextra -Werror -Idist/c -Ihosts/cpp -fsyntax-only dist/holders.cpp
 
 compile console
 dist/console dist/map.svg > dist/log.txt
