@@ -5,7 +5,7 @@ The speeds are plausible but not calibrated. **It's for rehearsal, and not for f
 
 ## Trying it
     stet release wildfire.stet --lib c -o out
-    c++ -std=c++20 -O2 -Iout hosts/cpp/console.cpp out/libwildfire.a -pthread -o out/console
+    c++ -std=c++20 -O2 -fvisibility=hidden -Iout hosts/cpp/console.cpp out/libwildfire.a -pthread -o out/console
     out/console out/map.svg
 
 That plays an afternoon in an invented town, prints its log and debrief, and draws the map.
@@ -24,6 +24,8 @@ That plays an afternoon in an invented town, prints its log and debrief, and dra
 
 ## Calling it
 Include hosts/cpp/wildfire.hpp, a thin wrapper for the generated out/wildfire.h, which documents each call and field. Build as above, with `-Ihosts/cpp`.
+
+**Keep `-fvisibility=hidden` in the build line.** The generated header hides its types from other shared objects, and the flag hides the console's classes too. Without it, a class that holds an `Exercise` or a `Cell` gets the warning "declared with greater visibility than the type of its field".
 ```cpp
 #include <cstdio>
 #include "wildfire.hpp"

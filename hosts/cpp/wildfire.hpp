@@ -17,6 +17,7 @@
 #pragma GCC diagnostic ignored "-Wmissing-field-initializers"
 
 // The types in wildfire.h are hidden from other shared objects, so those that hold them must be too.
+// So must a console's own, which is why README.md builds with -fvisibility=hidden.
 namespace wildfire __attribute__((visibility("hidden"))) {
 
 using Cell = wildfire_Cell;
