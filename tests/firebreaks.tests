@@ -28,6 +28,21 @@ test "a crew clears one cell after another, and a diagonal takes longer" {
     == [CrewStatus { phase: :finished, cell: cell(3, 1), since: hour + 3 * minute + 84_853 }]
 }
 
+test "breaks of the same length take the same time, straight, slanting or bent" {
+  var exercise = meadow(261, 101).at_full_scale(calm)
+  _ = exercise.send_crew(line([cell(0, 0), cell(260, 0)], 900.0))
+  _ = exercise.send_crew(line([cell(0, 0), cell(240, 100)], 900.0))
+  _ = exercise.send_crew(line([cell(0, 0), cell(120, 50), cell(0, 100)], 900.0))
+
+  exercise.advance_to(262 * minute)
+  for crew in exercise.crews()[1..] { expect crew.cell.offset_to(cell(120, 50)).length() <= 2.0 }
+
+  exercise.advance_to(10 * hour)
+  for crew in exercise.crews() {
+    expect crew.phase == :finished and (crew.since - 522 * minute).abs() <= 1000
+  }
+}
+
 type Column = Int where 1 <= it <= 14
 type Degrees = Int where 0 <= it <= 360
 
