@@ -1,7 +1,7 @@
 import random { Rng }
 import /src/crew { Assignment, CrewStatus }
 import /src/grid { Cell, cells_along }
-import /src/timing { end_of_time, minute }
+import /src/timing { end_of_time, minute, nearest_millis }
 import /src/weather { Weather }
 import /wildfire { Exercise, Scenario }
 import ./chance { any_plot, any_weather }
@@ -40,6 +40,40 @@ test "breaks of the same length take the same time, straight, slanting or bent" 
   exercise.advance_to(10 * hour)
   for crew in exercise.crews() {
     expect crew.phase == :finished and (crew.since - 522 * minute).abs() <= 1000
+  }
+}
+
+// A point may be repeated, and a path may double back. The times are right to the millisecond.
+test "a crew keeps its pace all along any path" (seed: u64) {
+  var rng = random.new(seed)
+  (width, meters_per_hour) = (250.0.pow(rng.float()), 100_000.0.pow(rng.float()))
+  reach = rng.between(1, 40)
+  path = List.filled_by(rng.between(1, 6), _ => cell(rng.below(reach), rng.below(reach)))
+  plot = meadow(reach, reach)
+  var scenario = plot.scenario(calm)
+  scenario.landscape.cell_size = width
+
+  var exercise = Exercise(scenario)
+  exercise.advance_to(hour)
+  _ = exercise.send_crew(line(path, meters_per_hour))
+
+  // `due` is when it should have cleared the start of each leg, and at last the end of the path.
+  time_per_cell = F64(hour) * width / meters_per_hour
+  var due = F64(hour) + time_per_cell
+  for leg in 1..path.size {
+    (way, share) = (path[leg - 1].offset_to(path[leg]), rng.float())
+    exercise.advance_to(nearest_millis(due + share * way.length() * time_per_cell))
+    place = path[leg - 1].center() + way.scale(share)
+    expect (exercise.crews()[0].cell.center() - place).length() < 2.0
+    due += way.length() * time_per_cell
+  }
+
+  exercise.advance_to(end_of_time)
+  expect exercise.crews()[0].phase == :finished
+  expect (F64(exercise.crews()[0].since) - due).abs() < 1.0
+  cut = cells_along(path)
+  for index, state in exercise.states() {
+    expect (state == :cleared) == cut.has(cell(index % reach, index / reach))
   }
 }
 
