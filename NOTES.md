@@ -20,6 +20,7 @@
 14. Blocking and clearing never change how the fire spreads.
 15. No fire gets across a trigger, on the ground or by an ember, without the trigger being crossed at that moment or earlier.
 16. The fire's speed keeps within README.md's limits, whichever way the map's grid lies, and at every size of cell that's accepted.
+17. A crew's time depends on its path's length, and not on its direction.
 
 ## Other rules
 - A neighborhood's time counts from its first warning to the closing of its last exit. If no warning came first, it had no time.
@@ -33,7 +34,7 @@
 - The front doesn't slip between two cells with no fuel that meet at a corner, and nothing burns beyond the map.
 - Embers fly in winds over 15 km/h, from any fuel but short grass, and are likelier to catch in drier fuel.
 - A cell up to 50 meters wide throws its embers as it catches. A wider one holds them until the fire has had time to cross most of it, or until it goes out. They go by the weather then, and it throws none if it has become too wet to burn.
-- A crew clears a line one cell wide, at the same pace over any ground. It stops for good, as overrun, at the first moment that its cell is burning: when the cell catches, or when the crew begins one that's alight. The fire wins a tie, and a crew carries on through ground that has burned out.
+- A crew clears a line one cell wide, at the same pace over any ground. It takes one cell's time over its first cell, and then each leg's straight length over its pace, shared evenly among the leg's cells. It stops for good, as overrun, at the first moment that its cell is burning: when the cell catches, or when the crew begins one that's alight. The fire wins a tie, and a crew carries on through ground that has burned out.
 - Roads are two-way. A whole road closes when a cell within the clearance of any part of it catches fire. The clearance is measured between cells' centers, and is at least 1.5 cells.
 - A road is only a firebreak where the console marks its cells as bare.
 - A safe point is always safe, so a neighborhood that has one as an exit is never cut off. One with no way out to begin with is cut off at time 0.

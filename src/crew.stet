@@ -2,10 +2,10 @@
 
 part proofs/crew
 
-import ./grid { Cell, Grid, cells_along, is_on }
+import ./grid { Cell, Grid, cells_along, distances_along, is_on }
 import ./ground { Ground, follows, lit_at, out_at, state_of, was_alight }
 import ./problem { Problem }
-import ./timing { Millis, from_minutes }
+import ./timing { Millis, hour, nearest_millis }
 
 // A firebreak to cut, in straight lines from each point of `path` to the next.
 pub data Assignment {
@@ -38,7 +38,8 @@ pub type Crew {
   pub readonly cells: List<Cell>,
   // How many of those it has finished.
   pub readonly current: Size = 0,
-  minutes_per_cell: F64,
+  // When it's to be done with each cell. These aren't rounded, so that no error builds up.
+  timetable: List<F64>,
   // When it will be done with its present cell.
   pub readonly done_at: Millis,
   // When it set out, and then when it finished each cell.
@@ -99,12 +100,12 @@ pub fn Crew.new(assignment: Assignment, grid: Grid, cell_size: F64, now: Millis)
   if grid.first_outside(path) is some(cell) { fail :off_map(cell) }
   if not 1.0 <= meters_per_hour <= 100_000.0 { fail :bad_crew_speed }
 
-  minutes_per_cell = 60.0 * cell_size / meters_per_hour
+  time_per_cell = F64(hour) * cell_size / meters_per_hour
   Crew {
     status: CrewStatus { phase: :working, cell: path[0], since: now },
     cells: cells_along(path),
-    minutes_per_cell,
-    done_at: now + from_minutes(minutes_per_cell),
+    timetable: distances_along(path).map(cells => F64(now) + (1.0 + cells) * time_per_cell),
+    done_at: now + nearest_millis(time_per_cell),
     began: proof_only([now]),
   }
 }
@@ -136,7 +137,7 @@ pub fn Crew.finish_cell(edit self, edit ground: Ground) {
     return
   }
 
-  @done_at = ground.now + from_minutes(@status.cell.offset_to(next).length() * @minutes_per_cell)
+  @done_at = ground.now + nearest_millis(@timetable[@current] - F64(ground.now))
   @status.cell = next
   @notice_fire(ground)
 }

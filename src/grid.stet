@@ -65,7 +65,7 @@ pub fn cells_along(path: [Cell]) -> List<Cell> {
   for leg in 1..path.size {
     from = path[leg - 1]
     (east, south) = (path[leg].x - from.x, path[leg].y - from.y)
-    steps = max(east.abs(), south.abs())
+    steps = steps_between(from, path[leg])
     for step in 1..=steps {
       cells.push(Cell {
         x: from.x + nearest(east * step, steps),
@@ -76,6 +76,21 @@ pub fn cells_along(path: [Cell]) -> List<Cell> {
 
   cells
 }
+
+// Returns how far along a path each of those cells is, in cells, measured on its straight lines.
+pub fn distances_along(path: [Cell]) -> List<F64> {
+  var distances = path.first_items(1).map(_ => 0.0), total = 0.0
+  for leg in 1..path.size {
+    length = path[leg - 1].offset_to(path[leg]).length()
+    steps = steps_between(path[leg - 1], path[leg])
+    for step in 1..=steps { distances.push(total + length * F64(step) / F64(steps)) }
+    total += length
+  }
+
+  distances
+}
+
+fn steps_between(from: Cell, to: Cell) -> Int { max((to.x - from.x).abs(), (to.y - from.y).abs()) }
 
 fn nearest(numerator: Int, denominator: Int) -> Int {
   (2 * numerator + denominator).floor_div(2 * denominator)
