@@ -12,15 +12,15 @@ That plays an afternoon in an invented town, prints its log and debrief, and dra
 
     14:20  A crash blocks Ridge Road.
     ...
-    14:31  EVACUATE Mill Flat.
+    14:30  EVACUATE Mill Flat.
     ...
     14:40  The crash is cleared from Ridge Road.
-    14:43  Fire closes Mill Road.
-    14:43  Fire closes South Grade.
-    14:43  Mill Flat is CUT OFF.
+    14:42  Fire closes Mill Road.
+    14:42  Fire closes South Grade.
+    14:42  Mill Flat is CUT OFF.
     ...
     Mill Flat had 11 minutes to leave.
-      35 of its 140 vehicles got out, 30 caught on the road, 75 trapped.
+      34 of its 140 vehicles got out, 30 caught on the road, 76 trapped.
 
 ## Calling it
 Include hosts/cpp/wildfire.hpp, a thin wrapper for the generated out/wildfire.h, which documents each call and field. Build as above, with `-Ihosts/cpp`.
@@ -65,7 +65,7 @@ A place is a cell, with x counting east and y south. Times are milliseconds sinc
 
 A mistake, such as a start in a lake, throws `wildfire::Refused` with a message for the facilitator. A byte that isn't a fuel throws a plain `std::runtime_error`. Use an exercise from one thread at a time. Running out of memory during an exercise ends the process.
 
-Burning the whole of a 2,000 by 2,000 map, with 19,800 roads, takes 20 to 30 seconds and 310 MB (hosts/cpp/county.cpp). Repeating the same weather costs nothing, but each real change is kept and slows the fire's work for a while. Three hours of a 10,000-cell fire take 0.2 seconds with a new wind every minute, and 10 seconds with one every second. So **don't send a new wind more than about once a second.** At 60 a second, the first hour alone takes about two minutes, and later hours take longer.
+Burning the whole of a 2,000 by 2,000 map, with 19,800 roads, takes 25 to 45 seconds and 310 MB (hosts/cpp/county.cpp). Repeating the same weather costs nothing, but each real change is kept and slows the fire's work for a while. Three hours of a 10,000-cell fire take 0.2 seconds with a new wind every minute, and 10 seconds with one every second. So **don't send a new wind more than about once a second.** At 60 a second, the first hour alone takes about two minutes, and later hours take longer.
 
 **A town with much more than 20,000 roads, or outlines with thousands of corners, is slow,** though its answers are right. Each closure searches all the roads again, so closing every one of 80,000 takes over a minute. An outline of 5,000 corners adds about 40 seconds for each million cells that burn in its bounding box before it's crossed.
 
@@ -101,21 +101,23 @@ After `block_road`, no vehicle enters the road from either end until `clear_road
 In the county, a block or a clearing takes about a millisecond.
 
 ## How early and how late the fire can be
-Embers apart, the ideal is a fire that spreads from every point of its edge by the ellipse that a fresh start there would have. The grid blurs that. These figures compare each cell with the ideal, over some 90,000 fires, in winds up to 50 km/h. The limits are what the tests enforce (tests/against_the_ideal.tests and tests/spreading.tests), and aren't proved.
+Embers apart, the ideal is a fire that spreads from every point of its edge by the ellipse that a fresh start there would have. The grid blurs that. These figures compare each cell with the ideal, over some 100,000 fires, in winds up to 50 km/h from any direction, and with cells of 1 to 250 meters (200 where there are hills). The limits are what the tests enforce (tests/against_the_ideal.tests, tests/spreading.tests and test/ellipses.sh), and aren't proved. Nothing is promised beyond the distance that was measured.
 
-| Where | Earliest seen | Latest seen | 99 cells in 100 | Limits |
-|-|-|-|-|-|
-| Even ground in a steady wind up to 40 km/h, 40 or more cells out | On time | The head 4% late, and the shoulders 32% | | Never early. 5% and 35% late |
-| Round a bent line of rock, firebreak or old scar, in a wind or on a hill, 10 or more cells out | 16% early | 89% late | At most 1.1% early, and at most 9% late | 20% early, and 100% late |
-| From grass into brush, 10 or more cells out | 0.5% early | 41% late | At most 12% late | 5% early, and 50% late |
-| Across belts of brush one cell wide, in changing winds up to 15 km/h, at the first cell beyond them (20,000 fires) | 34% early | 18% late | At most 17% early, and at most 8% late | 50% early |
-| After one wind shift, on open ground, up to 60 cells out | On time | 7.4 cells behind | At most 1.7 cells behind | Never early. 10 cells behind |
-| The same, in a wind that keeps shifting or swinging | On time | 9 cells behind | At most 4.3 cells behind | Never early. 10 cells behind |
-| Round a bent barrier, with one wind shift as the fire meets it (20,000 fires) | On time | Just behind a fire at half speed | Ahead of a fire at 80% speed | Never early. From 10 cells out, not behind a fire at 45% speed |
+| Where | How far out it was measured | Earliest seen | Latest seen | 99 cells in 100 | Limits |
+|-|-|-|-|-|-|
+| Even ground in a steady wind up to 40 km/h | From 40 cells to 1,000 | On time | The head 4% late, and the shoulders 5% | | Never early. 5% and 10% late |
+| Round a bent line of rock, firebreak or old scar, in a wind or on a hill | From 10 cells to the edge of a map 31 across, or 161 in 200 fires | 17% early | 92% late | At most 1.4% early, and at most 8% late | 20% early, and 100% late |
+| From grass into brush | From 10 cells to the edge of a map 31 across, or 161 in 500 fires | 2% early | 45% late | At most 9% late | 5% early, and 50% late |
+| Across belts of brush one cell wide, in changing winds up to 15 km/h (23,000 fires) | At the first cell beyond them, 15 columns out | 36% early | 20% late | At most 18% early, and at most 7% late | 50% early |
+| After one wind shift, on open ground | Up to 60 cells | On time | 6.2 cells behind | At most 1.2 cells behind | Never early. 10 cells behind |
+| The same, in a wind that keeps shifting or swinging | Up to 60 cells | On time | 7.8 cells behind | At most 3.2 cells behind | Never early. 10 cells behind |
+| Round a bent barrier, with one wind shift as the fire meets it (2,800 fires) | To the edge of a map 31 across | On time | Ahead of a fire at half speed | Ahead of a fire at 80% speed | Never early. From 10 cells out, not behind a fire at 45% speed |
 
 A percentage is of the time since the fire began. Within 10 cells of a start it can be larger, since a cell is then much of the way. After a shift the error is given as a distance behind the ideal front, because the time that it stands for depends on the new wind. The tests of shifts stop 30 cells out, and the lag grows with the distance while the wind keeps shifting.
 
-With both a barrier and a shift, early is judged against a fire that may cut the corners of the barrier's cells, and whose front is known to half a cell. Late is judged against a slower fire that may not. A barrier with a dozen shifts, or with shifts on a hill, has no test. In one trial of 900 such fires, against an ideal that may not cut corners, no cell 10 or more out was behind a fire at half speed, and fewer than 1 in 1,000 were ahead of one at 110%.
+With both a barrier and a shift, early is judged against a fire that may cut the corners of the barrier's cells, and whose front is known to half a cell. Late is judged against a slower fire that may not. A barrier with a dozen shifts, or with shifts on a hill, has no test.
+
+**Cells may be from 1 to 250 meters wide,** and wider ones are refused, since few embers could fly clear of them. With embers, the median time to go 12 km downwind, over 21 seeds, is within a quarter of what it is with cells of 50 meters. That's the limit at every size that's accepted (tests/spotting.tests and test/cell_sizes.sh). In 180 weathers, with winds of 20 to 200 km/h and cells of 25 to 250 meters, it was from 10% less to 18% more. Cells of 1 and 5 meters, in a few runs, took up to 10% longer.
 
 **A belt of slow fuel that's one cell wide may hold the front for only half its time,** if the front meets it at a slant. One that runs diagonally, with its cells meeting only at their corners, doesn't hold it at all, even if it's too wet to burn. A line of bare or cleared cells stops the front at any angle.
 
@@ -169,7 +171,7 @@ Such a claim does cover less than one about every value: a function in wildfire.
 ## What's only tested
 - Which cells are within a road's clearance or a trigger's outline, and which embers fly over a trigger. Random exercises are compared with a plain version of the whole town, and random fires are never beyond a trigger that hasn't been crossed.
 - The fire's speed and shape, that a change of weather gains it no ground, each fuel's figures, and when a cell burns out.
-- How many embers fly, where they fall and which catch, and that they go by the weather of the moment.
+- How many embers fly, when a large cell throws them, where they fall and which catch, and that they go by the weather of the moment.
 - A crew's pace and path. Random crews are compared with a plain version, and random breaks are cut in mid-fire.
 - When each vehicle moves and where it goes: driving times, routes, queues and ties, choosing afresh at a block or a clearing, and that the fire goes first within a millisecond. Random evacuations are compared with a plain version after every call.
 - That the perimeter encloses just what has caught fire.

@@ -78,8 +78,8 @@ test "a fire keeps close to its ellipse, whichever way the wind crosses the grid
     times.push((fresh_minutes(offset, weather), F64(ignition.at) / F64(minute)))
   }
 
-  // The shoulders of a narrow fire lag the most, and the head hardly at all.
-  expect times.all(((ideal, actual)) => 0.999 * ideal < actual < 1.35 * ideal)
+  // The shoulders of a narrow fire lag the most.
+  expect times.all(((ideal, actual)) => 0.999 * ideal < actual < 1.1 * ideal)
   expect times.min_by(((ideal, _)) => ideal) is some((ideal, actual)) and actual < 1.05 * ideal
 }
 

@@ -17,7 +17,7 @@ namespace {
 constexpr int side = 1001;
 
 // The limits in README.md, as shares of the ellipse's time. The first allows for the clock's rounding.
-constexpr double earliest = 0.999, latest_head = 1.05, latest = 1.35;
+constexpr double earliest = 0.999, latest_head = 1.05, latest = 1.10;
 
 void burn_and_compare(int number) {
   std::mt19937 engine(number);
