@@ -1,7 +1,7 @@
 # Notes
 
 ## Open questions about the spec
-- What should happen when blocks leave people no route, though the fire has left them one? The ticket doesn't say. Being cut off or trapped is final (rule 10), and a block can be cleared, so for now a blocked road counts as open. They wait where they are, and don't drive up to the block. No event or count singles them out.
+None.
 
 ## Rules that must always hold
 1. Every burning cell names the neighbor, ember or scripted start that lit it. Ignitions are in order of time, and a neighbor that's named was still burning.
@@ -47,7 +47,7 @@
 - Every vehicle on a road when it closes is caught. One at a junction with no open route is trapped, and so are those at home when their neighborhood is cut off, warned or not. One on an open road drives on to its end, even if there's no way out from there.
 - The console can block and clear a road any number of times, and each makes an event that names the road and no fire. Blocking one that's blocked, or clearing one that isn't, is accepted and changes nothing.
 - A block stops vehicles entering from either end, and those already on the road drive on. A clearing admits the next no sooner than the road's capacity allows.
-- Only the fire closes a road, so a block cuts nobody off and traps nobody. Those whom it leaves with no route are still counted as at home or on the way, wait for no road, and keep their turn.
+- Only the fire closes a road, so a block cuts nobody off and traps nobody. Those whom it leaves with no route wait where they are, and don't drive up to the block. They're still counted as at home or on the way, wait for no road, and keep their turn.
 - A road can be both blocked and closed, in either order. The fire still catches those on a blocked road, which is shown as blocked until it's cleared. Clearing doesn't reopen a closed road.
 - Within a millisecond, the fire goes before the traffic. A command comes after all that was due, and what it makes due happens at once.
 - An event says when a neighborhood that has vehicles has all of them safe. Those that the traffic brings about together are in order of neighborhood.

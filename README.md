@@ -97,6 +97,7 @@ After `block_road`, no vehicle enters the road from either end until `clear_road
 
 - **A blocked road still counts as open.** Only the fire closes one, so show `blocked_roads` beside `open_roads`. A road can be both blocked and closed, and clearing it doesn't reopen it.
 - **A block on the last way out cuts nobody off, and traps nobody.** They wait where they are until a clearing, or until the fire does cut them off. Meanwhile they're counted as at home or on the way, and aren't in any road's `waiting`.
+- **A neighborhood's time to leave includes any time that it spent blocked in.** It runs from the warning to the cut-off, whether or not anyone could move.
 
 In the county, a block or a clearing takes about a millisecond.
 
