@@ -144,6 +144,7 @@ pub fn Fire.advance_to(edit self, edit ground: Ground, time: Millis) {
     invariant follows(old ground, ground) and identical(@terrain, old @terrain)
     invariant ground.now <= time and is_done_until(self, old ground.now)
     invariant is_done_until(self, ground.now - 1)
+
     // The prover can find this one, but only by a long search.
     invariant adds_no_start(old ground, ground)
 
