@@ -1,8 +1,13 @@
 // A fire that the damp has put out stays out, though another part of it may still be alight.
 
-import /src/timing { end_of_time, minute }
+import random { Rng }
+import /src/fuel { Fuel }
+import /src/grid { Cell }
+import /src/timing { Millis, end_of_time, from_minutes, minute, to_minutes }
 import /src/weather { Weather }
-import ./maps { cell, lit_time, meadow, picture, west_wind }
+import /wildfire { Exercise }
+import ./ideal { downwind, fresh_minutes }
+import ./maps { Plot, cell, hour, lit_time, meadow, picture, west_wind }
 
 test "a flank that a shower has put out has to wait for the fire to creep back from the head" {
   wind = west_wind(10.0)
@@ -16,4 +21,77 @@ test "a flank that a shower has put out has to wait for the fire to creep back f
   // Even from the cell beside the one that's alight, that takes 56 minutes against the wind.
   exercise.advance_to(end_of_time)
   expect lit_time(exercise, cell(3, 3)) is some(at) and at > 740_000 + 56 * minute
+}
+
+const side = 16
+
+// It blows into the map from its northwest corner, and is too light for embers.
+fn any_breeze(edit rng: Rng) -> Weather {
+  Weather { ..west_wind(15.0 * rng.float()), wind_from: 270.0 + 90.0 * rng.float() }
+}
+
+// Burns from that corner for up to 10 cells, is too wet for short grass for a time, and then dries.
+fn after_damp(edit rng: Rng, plot: Plot, wind: Weather, length: Millis) -> Exercise {
+  var exercise = plot.lit_at(cell(0, 0), wind)
+  exercise.advance_to(from_minutes(10.0 * rng.float() * fresh_minutes(downwind(wind), wind)))
+  exercise.set_weather(Weather { ..wind, moisture: [15, 19, 20, 40][rng.below(4)] })
+  exercise.advance_to(exercise.time() + length)
+  exercise.set_weather(wind)
+  exercise
+}
+
+fn with_neighbors(cells: [Cell]) -> List<Cell> {
+  var all = Set.of(cells)
+  for place in cells { all.extend(place.neighbors()) }
+  all.keys()
+}
+
+test "after the damp, a fire spreads only from where it's still alight" (seed: u64) {
+  var rng = random.new(seed), plot = meadow(side, side)
+
+  // Brush is slower than the grass, and can stay alight while the grass goes out.
+  for _ in 0..rng.below(30) { plot.fuels[rng.below(side * side)] = :brush }
+  wind = any_breeze(edit rng)
+  longest = [minute, hour][rng.below(2)]
+  length = rng.below(longest)
+  var exercise = after_damp(edit rng, plot, wind, length)
+
+  (dried, caught) = (exercise.time(), exercise.ignitions().map(lit => lit.cell))
+  alight = caught.filter(place => exercise.states()[place.y * side + place.x] == :burning)
+
+  // The front can be most of the way to the next cell, and its tip can pass between two more.
+  front = with_neighbors(with_neighbors(alight))
+  exercise.advance_to(end_of_time)
+  for lit in exercise.ignitions()[caught.size..] {
+    minutes = to_minutes(lit.at - dried)
+    expect front.any(from => fresh_minutes(from.offset_to(lit.cell), wind) <= minutes)
+  }
+}
+
+test "a later fire burns beside one that was put out just as it would beside rock" (seed: u64) {
+  var rng = random.new(seed), plot = meadow(side, side)
+
+  // The fuel to the east may never have been too wet.
+  (edge, fuel) = (rng.between(4, 11), Fuel.all[rng.between(1, 4)])
+  for index in 0..side * side {
+    if index % side >= edge { plot.fuels[index] = fuel }
+  }
+
+  wind = any_breeze(edit rng)
+  exercise = after_damp(edit rng, plot, wind, 10 * minute)
+  if exercise.states().has(:burning) { return }
+
+  scar = exercise.ignitions().map(lit => lit.cell)
+  for place in scar { plot.fuels[place.y * side + place.x] = :bare }
+  tip = scar.max_by(place => (place.x, place.y)) else panic("the first fire was lit")
+  (origin, start) = (cell(tip.x + 1, tip.y), exercise.time() + rng.below(hour))
+
+  var fires: List<Exercise> = [exercise, Exercise(plot.scenario(wind))]
+  for edit fire in fires {
+    fire.advance_to(start)
+    fire.ignite(origin, 2)
+    fire.advance_to(end_of_time)
+  }
+
+  expect fires[0].ignitions()[scar.size..] == fires[1].ignitions()
 }
