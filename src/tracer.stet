@@ -28,14 +28,17 @@ pub data Scene {
 const hair = 1e-9
 
 // Moves a tracer toward a cell until it's there, or `short_by` cells from it, or the minute is
-// `until`. Returns none if it meets ground with nothing to burn. It waits at fuel that's too wet,
-// so if it has forever to get there, its minute may be infinite.
+// `until`. Returns none if it meets ground with nothing to burn, or passes where the fire was put
+// out. It waits at fuel that's too wet, so if it has forever, its minute may be infinite.
 pub fn Scene.follow(self, start: Tracer, goal: Cell, until: F64, short_by: F64 = 0.0) -> Tracer? {
   if start.minute >= until { return start }
 
   first = @spells.partition_point(spell => spell.since <= start.minute) - 1
   spells = @spells[first..@spells.partition_point(spell => spell.since < until)]
   usual_wind = if spells.size > 1 { mean_wind(spells, start.minute, until) } else { Vec2.zero() }
+
+  // Until the moisture changes, the wet fuel that stopped the fire stops a tracer too.
+  may_have_dried = start.minute < @spells[@spells.size - 1].moisture_since
 
   var tracer = start
   for index, Spell { air, .. } in spells {
@@ -65,6 +68,8 @@ pub fn Scene.follow(self, start: Tracer, goal: Cell, until: F64, short_by: F64 =
       } else {
         Tracer { place: tracer.place + step.scale((end - tracer.minute) / minutes), minute: end }
       }
+
+      if may_have_dried and @was_put_out_between(here, Cell.nearest(tracer.place)) { return none }
     }
   }
 
@@ -115,6 +120,13 @@ fn Scene.minutes_to_cross(self, cell: Cell, step: Vec2<F64>, air: Air) -> F64 {
 // Like the front, a tracer can't slip between two cells with no fuel that meet at a corner.
 fn Scene.is_open(self, from: Cell, to: Cell, minute: F64) -> Bool {
   @has_fuel(to, minute) and from.corners_with(to).any(corner => @has_fuel(corner, minute))
+}
+
+// A cell stays alight while it has a neighbor to light, unless that neighbor is too wet.
+fn Scene.was_put_out_between(self, from: Cell, to: Cell) -> Bool {
+  if @ground.state(from) != :burned { return false }
+  ignition = @ground.ignition_of(to) else return true
+  ignition.at > @ground.went_out_at[@ground.grid.index(from)]
 }
 
 // A tracer may be retracing the past, when a cell that has since burned out still had fuel.
