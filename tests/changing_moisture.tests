@@ -1,0 +1,122 @@
+// While the fuel stays dry enough to burn, the moisture changes the fire's speed and not its shape.
+
+import /src/evacuation { Neighborhood }
+import /src/fuel { Fuel }
+import /src/grid { Cell }
+import /src/timing { Millis, minute, to_minutes }
+import /src/town { Junction, Road, TownPlan }
+import /src/weather { Weather }
+import /wildfire { Exercise }
+import ./ideal { fresh_minutes }
+import ./maps { Plot, cell, hour, lit_time, meadow }
+
+const gale = Weather { wind_speed: 40.0, wind_from: 298.0, moisture: 5 }
+
+// A steady wind, with moistures that each last for a period, and then come round again.
+data Readings { wind: Weather = gale, moistures: List<Int>, period: Millis = minute }
+
+// Runs an exercise to the end of the present period.
+fn Readings.play_next(self, edit exercise: Exercise) {
+  index = exercise.time() / @period
+  exercise.set_weather(Weather { ..@wind, moisture: @moistures[index % @moistures.size] })
+  exercise.advance_to((index + 1) * @period)
+}
+
+fn lit_in_the_corner(plot: Plot, cell_size: F64) -> Exercise {
+  var scenario = plot.scenario(gale)
+  scenario.landscape.cell_size = cell_size
+  var exercise = Exercise(scenario)
+  exercise.ignite(cell(0, 0), 1)
+  exercise
+}
+
+// Takes each cell with its minutes by the ellipse, to the nearest tenth, and at the latest.
+fn expect_on_time(plot: Plot, cell_size: F64, readings: Readings, cells: [(Cell, F64, F64)]) {
+  var exercise = lit_in_the_corner(plot, cell_size)
+  for (place, ideal, limit) in cells {
+    while lit_time(exercise, place) is none and to_minutes(exercise.time()) < limit {
+      readings.play_next(edit exercise)
+    }
+
+    expect lit_time(exercise, place) is some(at) and ideal - 0.1 <= to_minutes(at) <= limit
+  }
+}
+
+test "the shoulder keeps up with its ellipse when the moisture flickers each minute" {
+  expect_on_time(meadow(401, 401), 30.0, Readings { moistures: [5, 6] }, [
+    (cell(100, 31), 73.9, 81.3),
+    (cell(200, 64), 143.3, 157.7),
+    (cell(400, 130), 282.4, 310.7),
+  ])
+}
+
+test "the shoulder keeps up when the moisture changes every five minutes" {
+  readings = Readings { moistures: [5, 6], period: 5 * minute }
+  expect_on_time(meadow(401, 401), 30.0, readings, [(cell(373, 84), 365.1, 401.7)])
+}
+
+test "the shoulder keeps up through a day's drying, on a coarse map" {
+  readings = Readings { moistures: [8, 7, 6, 5, 4, 3, 4, 5, 6, 7], period: 30 * minute }
+  expect_on_time(meadow(121, 61), 250.0, readings, [
+    (cell(60, 18), 395.2, 434.8),
+    (cell(100, 31), 621.5, 683.7),
+  ])
+}
+
+test "the shoulder keeps up in tall grass, at moistures that are too wet for short grass" {
+  var hill = meadow(201, 101)
+  hill.fuels = List.filled(201 * 101, Fuel.tall_grass)
+  hill.elevations = List.filled_by(201 * 101, i => F32(8.83 * F64(i % 201) + 4.695 * F64(i / 201)))
+  readings = Readings { wind: Weather { ..gale, wind_speed: 15.0 }, moistures: [16, 17] }
+  expect_on_time(hill, 10.0, readings, [(cell(100, 31), 38.2, 42.1), (cell(200, 64), 74.2, 81.6)])
+}
+
+test "a flickering moisture gives a neighborhood on the shoulder no more time to leave" {
+  town = TownPlan {
+    junctions: [
+      Junction { cell: cell(200, 64), is_safe: false },
+      Junction { cell: cell(210, 64), is_safe: true },
+    ],
+    roads: [Road { from: 0, to: 1 }],
+    neighborhoods: [Neighborhood { exits: [0], vehicles: 300, time_to_get_ready: 10 * minute }],
+  }
+
+  readings = Readings { moistures: [5, 6] }
+  var exercise = meadow(401, 401).at_full_scale(gale, town)
+  exercise.ignite(cell(0, 0), 1)
+  while exercise.time() < 3 * hour {
+    if exercise.time() == 2 * hour { exercise.order_evacuation(0) }
+    readings.play_next(edit exercise)
+  }
+
+  expect exercise.neighborhoods()[0].cut_off_at is some(at) and 139.8 <= to_minutes(at) <= 153.8
+  counts = exercise.neighborhood_traffic()[0]
+  expect counts.safe < 240 and counts.at_home == 0 and counts.on_the_way == 0
+}
+
+test "a start beside a fire that the damp put out in a gale gains nothing from it" {
+  var exercise = lit_in_the_corner(meadow(401, 401), 30.0)
+  exercise.advance_to(10 * minute)
+  scar_size = exercise.ignitions().size
+  exercise.set_weather(Weather { ..gale, moisture: each(40, 15) })
+  exercise.advance_to(hour)
+  exercise.set_weather(gale)
+  exercise.advance_to(2 * hour)
+  expect exercise.ignitions().size == scar_size
+
+  origin = cell(20, 11)
+  exercise.ignite(origin, 2)
+  exercise.advance_to(3 * hour)
+  expect exercise.ignitions().size > 2 * scar_size
+  for lit in exercise.ignitions()[scar_size..] {
+    expect to_minutes(lit.at - 2 * hour) >= 0.999 * fresh_minutes(origin.offset_to(lit.cell), gale)
+  }
+}
+
+test "in a steady moisture, the shoulder is within a minute of its ellipse" {
+  var exercise = lit_in_the_corner(meadow(401, 401), 30.0)
+  exercise.advance_to(270 * minute)
+  for (place, minutes) in [(cell(100, 31), 70.4), (cell(200, 64), 136.9), (cell(400, 130), 269.1)] {
+    expect lit_time(exercise, place) is some(at) and (to_minutes(at) - minutes).abs() <= 0.05
+  }
+}
