@@ -5,4 +5,4 @@ set -eu
 out=dist/ellipses
 stet build --lib c wildfire.stet -o $out
 c++ -std=c++20 -O2 -Wall -Wextra -Werror -I$out hosts/cpp/ellipses.cpp $out/libwildfire.a -pthread -o $out/ellipses
-$out/ellipses "${1:-5}"
+$out/ellipses "${1:-5}" steady

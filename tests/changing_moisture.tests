@@ -1,13 +1,14 @@
 // While the fuel stays dry enough to burn, the moisture changes the fire's speed and not its shape.
 
+import random
 import /src/evacuation { Neighborhood }
 import /src/fuel { Fuel }
 import /src/grid { Cell }
-import /src/timing { Millis, minute, to_minutes }
+import /src/timing { Millis, from_minutes, minute, to_minutes }
 import /src/town { Junction, Road, TownPlan }
 import /src/weather { Weather }
 import /wildfire { Exercise }
-import ./ideal { fresh_minutes }
+import ./ideal { downwind, fresh_minutes }
 import ./maps { Plot, cell, hour, lit_time, meadow }
 
 const gale = Weather { wind_speed: 40.0, wind_from: 298.0, moisture: 5 }
@@ -22,17 +23,17 @@ fn Readings.play_next(self, edit exercise: Exercise) {
   exercise.advance_to((index + 1) * @period)
 }
 
-fn lit_in_the_corner(plot: Plot, cell_size: F64) -> Exercise {
+fn started(plot: Plot, cell_size: F64, origin: Cell = Cell { x: 0, y: 0 }) -> Exercise {
   var scenario = plot.scenario(gale)
   scenario.landscape.cell_size = cell_size
   var exercise = Exercise(scenario)
-  exercise.ignite(cell(0, 0), 1)
+  exercise.ignite(origin, 1)
   exercise
 }
 
 // Takes each cell with its minutes by the ellipse, to the nearest tenth, and at the latest.
 fn expect_on_time(plot: Plot, cell_size: F64, readings: Readings, cells: [(Cell, F64, F64)]) {
-  var exercise = lit_in_the_corner(plot, cell_size)
+  var exercise = started(plot, cell_size)
   for (place, ideal, limit) in cells {
     while lit_time(exercise, place) is none and to_minutes(exercise.time()) < limit {
       readings.play_next(edit exercise)
@@ -95,7 +96,7 @@ test "a flickering moisture gives a neighborhood on the shoulder no more time to
 }
 
 test "a start beside a fire that the damp put out in a gale gains nothing from it" {
-  var exercise = lit_in_the_corner(meadow(401, 401), 30.0)
+  var exercise = started(meadow(401, 401), 30.0)
   exercise.advance_to(10 * minute)
   scar_size = exercise.ignitions().size
   exercise.set_weather(Weather { ..gale, moisture: each(40, 15) })
@@ -114,9 +115,88 @@ test "a start beside a fire that the damp put out in a gale gains nothing from i
 }
 
 test "in a steady moisture, the shoulder is within a minute of its ellipse" {
-  var exercise = lit_in_the_corner(meadow(401, 401), 30.0)
+  var exercise = started(meadow(401, 401), 30.0)
   exercise.advance_to(270 * minute)
   for (place, minutes) in [(cell(100, 31), 70.4), (cell(200, 64), 136.9), (cell(400, 130), 269.1)] {
     expect lit_time(exercise, place) is some(at) and (to_minutes(at) - minutes).abs() <= 0.05
+  }
+}
+
+// This has its own figures, and doesn't ask the library's table. A pace is a share of short
+// grass's.
+table Vegetation | fuel: Fuel   | pace: F64 | too_wet: Int {
+  short_grass    | :short_grass | 1.0       | 15
+  tall_grass     | :tall_grass  | 1.2       | 25
+  brush          | :brush       | 0.3       | 20
+  chaparral      | :chaparral   | 0.7       | 20
+}
+
+const side = 51
+
+// Returns an even hillside of one fuel, whose middle is at sea level. It rises with the wind.
+fn hillside(fuel: Fuel, wind: Weather, meters_a_cell: F64) -> Plot {
+  (middle, uphill) = (cell(side / 2, side / 2), downwind(wind).scale(meters_a_cell))
+  elevations =
+    List.filled_by(side * side, i => F32(middle.offset_to(cell(i % side, i / side)).dot(uphill)))
+  Plot { columns: side, rows: side, fuels: List.filled(side * side, fuel), elevations }
+}
+
+test "any fire keeps to its ellipse, however its moisture changes" (
+  vegetation: Vegetation,
+  seed: u64,
+) {
+  var rng = random.new(seed)
+  cell_size = 250.0.pow(rng.float())
+
+  // The narrowest fire is the hardest to follow, so half of them have the strongest drive. A hill
+  // does the part of the driving that would loft embers.
+  drive = Weather {
+    wind_speed: min(80.0 * rng.float(), 40.0),
+    wind_from: 360.0 * rng.float(),
+    moisture: 0,
+  }
+
+  wind_speed = if vegetation == :short_grass {
+    drive.wind_speed
+  } else {
+    min(drive.wind_speed, 15.0)
+  }
+
+  hill = hillside(vegetation.fuel, drive, cell_size * (drive.wind_speed - wind_speed) / 25.0)
+  ahead = downwind(drive)
+  origin = cell(if ahead.x < 0.0 { side - 1 } else { 0 }, if ahead.y < 0.0 { side - 1 } else { 0 })
+  var exercise = started(hill, cell_size, origin)
+
+  // `grown` is how long the ideal's bone-dry short grass would take to make the ellipse so far.
+  var grown = 0.0
+  one_cell = fresh_minutes(ahead, drive)
+  longest_spell = 0.5 * one_cell * 50.0.pow(rng.float())
+  swing = rng.between(1, vegetation.too_wet - 1)
+  driest = rng.below(vegetation.too_wet - swing)
+  while grown < 100.0 * one_cell {
+    moisture = driest + rng.below(swing + 1)
+    dryness = 1.0 - F64(moisture) / F64(vegetation.too_wet)
+    pace = vegetation.pace * dryness * maps.cell_size / cell_size
+    (since, seen) = (exercise.time(), exercise.ignitions().size)
+    exercise.set_weather(Weather { ..drive, wind_speed, moisture })
+    exercise.advance_to(since + from_minutes(longest_spell * rng.float() / pace))
+
+    for lit in exercise.ignitions()[seen..] {
+      offset = origin.offset_to(lit.cell)
+      if offset.length() < 40.0 { continue }
+
+      share = (grown + pace * to_minutes(lit.at - since)) / fresh_minutes(offset, drive)
+      limit = if offset.cross(ahead).abs() <= 0.5 { 1.05 } else { 1.1 }
+      expect 0.999 < share < limit
+    }
+
+    grown += pace * to_minutes(exercise.time() - since)
+  }
+
+  for index, state in exercise.states() {
+    offset = origin.offset_to(cell(index % side, index / side))
+    expect state != :unburned
+      or offset.length() < 40.0
+      or grown < 1.1 * fresh_minutes(offset, drive)
   }
 }

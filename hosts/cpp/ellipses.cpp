@@ -1,9 +1,11 @@
 // Compares every cell of large fires with the ellipse, out to 1,000 cells each way, in steady winds
-// from any direction and with cells of any size. The argument is how many fires to burn.
+// from any direction and with cells of any size. The arguments are how many fires to burn, and
+// whether their moisture is "steady" or "changing".
 #include <algorithm>
 #include <cmath>
 #include <numbers>
 #include <random>
+#include <string_view>
 #include <vector>
 
 #include "expect.hpp"
@@ -19,7 +21,7 @@ constexpr int side = 1001;
 // The limits in README.md, as shares of the ellipse's time. The first allows for the clock's rounding.
 constexpr double earliest = 0.999, latest_head = 1.05, latest = 1.10;
 
-void burn_and_compare(int number) {
+void burn_and_compare(int number, bool moisture_changes) {
   std::mt19937 engine(number);
   auto share = [&] { return engine() / 4294967296.0; };
 
@@ -43,10 +45,32 @@ void burn_and_compare(int number) {
       .weather = {.wind_speed = drive - 25 * slope, .wind_from = from, .moisture = 0},
   });
   exercise.ignite(origin, 1);
-  exercise.advance_to(100 * 365 * 24h);
+  double cells_a_minute = 2 * (1 + 0.2 * std::pow(drive, 1.5)) / cell_size;
+
+  // When each cell caught, with each minute counted at its share of the bone-dry speed.
+  std::vector<double> dry_minutes(side * side);
+  double grown = 0;
+  auto burn_for = [&](Time length, int moisture) {
+    Time since = exercise.time();
+    size_t seen = exercise.ignitions().size();
+    double pace = (1 - moisture / 15.0) / 60'000;
+    exercise.set_weather({.wind_speed = drive - 25 * slope, .wind_from = from, .moisture = moisture});
+    exercise.advance_to(since + length);
+    for (const Ignition &lit : exercise.ignitions().subspan(seen)) {
+      dry_minutes[lit.cell.y * side + lit.cell.x] = grown + pace * (lit.at - since.count());
+    }
+    grown += pace * length.count();
+  };
+
+  // The spells grow with the fire, whose back takes some 60 times as long as its head.
+  constexpr Time end = 100 * 365 * 24h;
+  while (moisture_changes && exercise.ignitions().size() < side * side) {
+    double minutes = share() * (8 / cells_a_minute + grown / 30);
+    burn_for(Time(std::llround(minutes * 60'000)), engine() % 15);
+  }
+  burn_for(end - exercise.time(), 0);
   EXPECT(exercise.ignitions().size() == side * side);
 
-  double cells_a_minute = 2 * (1 + 0.2 * std::pow(drive, 1.5)) / cell_size;
   double eccentricity = std::sqrt(1 - std::pow(1 + 0.075 * drive, -2));
   double least = INFINITY, most = 1, most_at_the_head = 1;
   for (const Ignition &lit : exercise.ignitions()) {
@@ -54,7 +78,7 @@ void burn_and_compare(int number) {
     if (std::hypot(x, y) < 40) continue;
 
     double ideal = (std::hypot(x, y) - eccentricity * ahead) / (cells_a_minute * (1 - eccentricity));
-    double taken = lit.at / 60'000.0 / ideal;
+    double taken = dry_minutes[lit.cell.y * side + lit.cell.x] / ideal;
     least = std::min(least, taken);
     most = std::max(most, taken);
     if (ahead > 0 && std::abs(x * south - y * east) <= 0.5) most_at_the_head = std::max(most_at_the_head, taken);
@@ -69,6 +93,7 @@ void burn_and_compare(int number) {
 }  // namespace
 
 int main(int argc, char **argv) {
-  EXPECT(argc == 2);
-  for (int number = 0; number < std::atoi(argv[1]); number++) burn_and_compare(number);
+  EXPECT(argc == 3);
+  bool moisture_changes = argv[2] == std::string_view("changing");
+  for (int number = 0; number < std::atoi(argv[1]); number++) burn_and_compare(number, moisture_changes);
 }
