@@ -22,6 +22,7 @@ None.
 16. The fire's speed keeps within README.md's limits, whichever way the map's grid lies, and at every size of cell that's accepted.
 17. A crew's time depends on its path's length, and not on its direction.
 18. A fire that the damp has put out never comes back, and a later fire gains nothing from it. Nor does a part of it that stayed alight.
+19. While the fuel stays dry enough to burn, a change of moisture changes the fire's speed and not its shape, within README.md's limits.
 
 ## Other rules
 - A neighborhood's time counts from its first warning to the closing of its last exit. If no warning came first, it had no time.

@@ -7,7 +7,7 @@ import ./ground { Ground }
 import ./spread { Spread, best_heading }
 import ./terrain { Terrain }
 import ./timing { Millis, to_minutes }
-import ./weather { Air, Spell, mean_wind }
+import ./weather { Air, Spell, at_present_moisture, mean_wind }
 
 // Where the point is, in cells, and when, in minutes since the exercise began.
 pub data Tracer { place: Vec2<F64>, minute: F64 }
@@ -82,12 +82,13 @@ pub fn Scene.likeliest_start_beside(self, tracer: Tracer, goal: Cell) -> Tracer?
   present = @spells[@spells.size - 1]
   spread = try Spread.of(@terrain.fuel(goal), @terrain.slope(goal), present.air)
 
+  here = Cell.nearest(tracer.place)
   var best: Tracer? = none, soonest = @arrival_by(spread, tracer, goal)
-  for cell in Cell.nearest(tracer.place).neighbors() {
+  for cell in here.neighbors() {
     start = Tracer.at(cell, @ground.ignition_of(cell)?.at else continue)
 
-    // An earlier fire may have been put out by the damp, and a line mustn't bring it back to life.
-    if start.minute < present.moisture_since { continue }
+    // A fire that was put out would look the soonest, though no line can leave it.
+    if start.minute < present.moisture_since and @was_put_out_between(cell, here) { continue }
     arrival = @arrival_by(spread, start, goal)
     if arrival < soonest { (best, soonest) = (start, arrival) }
   }
@@ -96,7 +97,8 @@ pub fn Scene.likeliest_start_beside(self, tracer: Tracer, goal: Cell) -> Tracer?
 }
 
 fn Scene.arrival_by(self, spread: Spread, start: Tracer, goal: Cell) -> F64 {
-  start.minute + spread.minutes_to((goal.center() - start.place).scale(@terrain.cell_size))
+  minute = at_present_moisture(@spells, @terrain.fuel(goal), start.minute)
+  minute + spread.minutes_to((goal.center() - start.place).scale(@terrain.cell_size))
 }
 
 // Returns how many rows or columns a way crosses, whichever is more.

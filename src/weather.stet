@@ -1,6 +1,7 @@
 // The weather, which is the same all over the map.
 
 import vectors { Vec2, vec2 }
+import ./fuel { Fuel }
 import ./problem { Problem }
 
 pub data Weather {
@@ -64,4 +65,20 @@ pub fn mean_wind(spells: [Spell], from: F64, until: F64) -> Vec2<F64> {
   }
 
   total.scale(1.0 / (until - from))
+}
+
+// Returns when a fire that set out at a minute would have had to, to have come as far with the
+// moisture always as it is now. The fuel has to be dry enough to burn now.
+pub fn at_present_moisture(spells: [Spell], fuel: Fuel, minute: F64) -> F64 {
+  present = spells[spells.size - 1]
+  if minute >= present.moisture_since { return minute }
+
+  var dry_minutes = 0.0, end = present.since
+  for _, spell in reverse spells {
+    dry_minutes += fuel.dryness(spell.air.moisture) * (end - max(spell.since, minute))
+    if spell.since <= minute { break }
+    end = spell.since
+  }
+
+  present.since - dry_minutes / fuel.dryness(present.air.moisture)
 }

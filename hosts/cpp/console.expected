@@ -21,7 +21,7 @@
 16:20  Fire closes Quail Lane.
 16:20  Fire closes the Main Street bridge.
 
-2036 hectares burned, with 70 spot fires.
+2037 hectares burned, with 70 spot fires.
 The dozer finished its break.
 Quail Heights still has a way out.
   220 of its 220 vehicles got out.
