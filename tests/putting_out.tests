@@ -40,13 +40,11 @@ fn after_damp(edit rng: Rng, plot: Plot, wind: Weather, length: Millis) -> Exerc
   exercise
 }
 
-fn with_neighbors(cells: [Cell]) -> List<Cell> {
-  var all = Set.of(cells)
-  for place in cells { all.extend(place.neighbors()) }
-  all.keys()
+fn within_two_cells(middle: Cell) -> List<Cell> {
+  List.filled_by(25, index => cell(middle.x + index % 5 - 2, middle.y + index / 5 - 2))
 }
 
-test "after the damp, a fire spreads only from where it's still alight" (seed: u64) {
+fn expect_spread_only_from_live_cells(seed: u64) {
   var rng = random.new(seed), plot = meadow(side, side)
 
   // Brush is slower than the grass, and can stay alight while the grass goes out.
@@ -56,16 +54,29 @@ test "after the damp, a fire spreads only from where it's still alight" (seed: u
   length = rng.below(longest)
   var exercise = after_damp(edit rng, plot, wind, length)
 
-  (dried, caught) = (exercise.time(), exercise.ignitions().map(lit => lit.cell))
-  alight = caught.filter(place => exercise.states()[place.y * side + place.x] == :burning)
+  // The front has been leaving each live cell since it caught, but for the time that was damp.
+  // It can be most of the way to the next cell by then, and its tip can pass between two more.
+  (dried, seen) = (exercise.time(), exercise.ignitions().size)
+  front = exercise.ignitions()
+    .filter(lit => exercise.states()[lit.cell.y * side + lit.cell.x] == :burning)
+    .flat_map(lit => within_two_cells(lit.cell).map(from => (from, min(lit.at + length, dried))))
 
-  // The front can be most of the way to the next cell, and its tip can pass between two more.
-  front = with_neighbors(with_neighbors(alight))
   exercise.advance_to(end_of_time)
-  for lit in exercise.ignitions()[caught.size..] {
-    minutes = to_minutes(lit.at - dried)
-    expect front.any(from => fresh_minutes(from.offset_to(lit.cell), wind) <= minutes)
+  for lit in exercise.ignitions()[seen..] {
+    expect front.any(((from, since)) => {
+      fresh_minutes(from.offset_to(lit.cell), wind) <= to_minutes(lit.at - since)
+    })
   }
+}
+
+test "after the damp, a fire spreads only from where it's still alight" (seed: u64) {
+  // Few fires are put out in just the part that matters, so each run burns several.
+  for index in 0..10 { expect_spread_only_from_live_cells(seed *% 10 +% u64(index)) }
+}
+
+// In each of these, the front had got past cells that were still waiting for a neighbor to catch.
+test "a front that's ahead of its live cells as the damp comes is within that limit" {
+  expect_spread_only_from_live_cells(each(1191, 1447, 5448, 11_076))
 }
 
 test "a later fire burns beside one that was put out just as it would beside rock" (seed: u64) {
