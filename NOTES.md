@@ -1,7 +1,9 @@
 # Notes
 
 ## Open questions about the spec
-None.
+**When the moisture changes, are the limits of 5% and 10% shares of the ellipse's growth, or of the time on the clock?** They're taken as shares of its growth. The two nearly agree unless the fire has slowed sharply, and then the clock's limit would break rule 9.
+
+For example, in short grass with cells of 30 meters, a wind of 40 km/h from 273 and a moisture of 5, a start at (0, 0) reaches (137, 7) at 61.9 minutes, and its ellipse at 59.8. If the moisture goes to 14 at minute 60, that cell catches at 79.5, which is 33% late by the clock. To be within 5%, the front would have to go seven times as fast as a fresh fire. The other way is a much truer fire in steady moisture, which would change those exercises' answers.
 
 ## Rules that must always hold
 1. Every burning cell names the neighbor, ember or scripted start that lit it. Ignitions are in order of time, and a neighbor that's named was still burning.
@@ -21,7 +23,7 @@ None.
 15. No fire gets across a trigger, on the ground or by an ember, without the trigger being crossed at that moment or earlier.
 16. The fire's speed keeps within README.md's limits, whichever way the map's grid lies, and at every size of cell that's accepted.
 17. A crew's time depends on its path's length, and not on its direction.
-18. A fire that the damp has put out never comes back, and a later fire gains nothing from it. Nor does a part of it that stayed alight.
+18. A fire that the damp has put out never comes back, and a later fire gains nothing from it. If only part of it was put out, it goes on only from the rest.
 19. While the fuel stays dry enough to burn, a change of moisture changes the fire's speed and not its shape, within README.md's limits.
 
 ## Other rules

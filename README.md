@@ -102,19 +102,23 @@ After `block_road`, no vehicle enters the road from either end until `clear_road
 In the county, a block or a clearing takes about a millisecond.
 
 ## How early and how late the fire can be
-Embers apart, the ideal is a fire that spreads from every point of its edge by the ellipse that a fresh start there would have. The grid blurs that. These figures compare each cell with the ideal, over some 100,000 fires, in winds up to 50 km/h from any direction, and with cells of 1 to 250 meters (200 where there are hills). The limits are what the tests enforce (tests/against_the_ideal.tests, tests/spreading.tests and test/ellipses.sh), and aren't proved. Nothing is promised beyond the distance that was measured.
+Embers apart, the ideal is a fire that spreads from every point of its edge by the ellipse that a fresh start there would have. The grid blurs that. These figures compare each cell with the ideal, over some 100,000 fires, in winds up to 50 km/h from any direction, and with cells of 1 to 250 meters (200 where there are hills). The limits are what the tests enforce (tests/against_the_ideal.tests, tests/spreading.tests, tests/changing_moisture.tests, test/ellipses.sh and test/moisture.sh), and aren't proved. Nothing is promised beyond the distance that was measured.
 
 | Where | How far out it was measured | Earliest seen | Latest seen | 99 cells in 100 | Limits |
 |-|-|-|-|-|-|
-| Even ground in a steady wind up to 40 km/h | From 40 cells to 1,000 | On time | The head 4% late, and the shoulders 5% | | Never early. 5% and 10% late |
+| Even ground in a steady wind up to 40 km/h, with steady or changing moisture | From 40 cells to 1,000 | On time | The head 4% late, and the shoulders 5% | | Never early. 5% and 10% late |
 | Round a bent line of rock, firebreak or old scar, in a wind or on a hill | From 10 cells to the edge of a map 31 across, or 161 in 200 fires | 17% early | 92% late | At most 1.4% early, and at most 8% late | 20% early, and 100% late |
 | From grass into brush | From 10 cells to the edge of a map 31 across, or 161 in 500 fires | 2% early | 45% late | At most 9% late | 5% early, and 50% late |
 | Across belts of brush one cell wide, in changing winds up to 15 km/h (23,000 fires) | At the first cell beyond them, 15 columns out | 36% early | 20% late | At most 18% early, and at most 7% late | 50% early |
-| After one wind shift, on open ground | Up to 60 cells | On time | 6.2 cells behind | At most 1.2 cells behind | Never early. 10 cells behind |
+| After one wind shift, on open ground | Up to 60 cells | On time | 6.5 cells behind | At most 1.2 cells behind | Never early. 10 cells behind |
 | The same, in a wind that keeps shifting or swinging | Up to 60 cells | On time | 7.8 cells behind | At most 3.2 cells behind | Never early. 10 cells behind |
 | Round a bent barrier, with one wind shift as the fire meets it (2,800 fires) | To the edge of a map 31 across | On time | Ahead of a fire at half speed | Ahead of a fire at 80% speed | Never early. From 10 cells out, not behind a fire at 45% speed |
 
 A percentage is of the time since the fire began. Within 10 cells of a start it can be larger, since a cell is then much of the way. After a shift the error is given as a distance behind the ideal front, because the time that it stands for depends on the new wind. The tests of shifts stop 30 cells out, and the lag grows with the distance while the wind keeps shifting.
+
+**The first row covers changing moisture,** however often it changes, in every fuel and at every size of cell, so long as the fuel stays dry enough to burn. The ideal is then the same ellipse, growing at each moment's speed, and each minute counts at that speed. So 5% late means that the ellipse has grown 5% past the cell. **The row doesn't cover a fire that has been through a spell too wet to burn,** which goes on only from the cells that stayed alight.
+
+**By the clock, a sharp rise in moisture stretches the lag,** since the fire makes up the same ground at its new speed. With readings that flicker by a point, or a day's drying between 8 and 3, the latest seen by the clock was 4% at the head and 5% on the shoulders. But short grass that goes from 5 to 14 is ten times slower, so a cell that would have been 2 minutes late after an hour is 20 minutes late.
 
 With both a barrier and a shift, early is judged against a fire that may cut the corners of the barrier's cells, and whose front is known to half a cell. Late is judged against a slower fire that may not. A barrier with a dozen shifts, or with shifts on a hill, has no test.
 
@@ -171,7 +175,7 @@ Such a claim does cover less than one about every value: a function in wildfire.
 
 ## What's only tested
 - Which cells are within a road's clearance or a trigger's outline, and which embers fly over a trigger. Random exercises are compared with a plain version of the whole town, and random fires are never beyond a trigger that hasn't been crossed.
-- The fire's speed and shape, that a change of weather gains it no ground, each fuel's figures, and when a cell burns out.
+- The fire's speed and shape, that a change of weather gains it no ground, each fuel's figures, when a cell burns out, and that a fire that the damp has put out stays out.
 - How many embers fly, when a large cell throws them, where they fall and which catch, and that they go by the weather of the moment.
 - A crew's pace and path. Random crews are compared with a plain version, and random breaks are cut in mid-fire.
 - When each vehicle moves and where it goes: driving times, routes, queues and ties, choosing afresh at a block or a clearing, and that the fire goes first within a millisecond. Random evacuations are compared with a plain version after every call.

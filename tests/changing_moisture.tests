@@ -200,3 +200,16 @@ test "any fire keeps to its ellipse, however its moisture changes" (
       or grown < 1.1 * fresh_minutes(offset, drive)
   }
 }
+
+// By the ellipse, this cell catches at 59.8 minutes. NOTES.md has the question that it raises.
+test "a fire that the moisture has slowed doesn't hurry to make up its lag" {
+  (moisture, times_slower) = each((5, 1.0), (14, 10.0))
+  wind = Weather { ..gale, wind_from: 273.0 }
+  var exercise = meadow(201, 41).at_full_scale(wind)
+  exercise.ignite(cell(0, 0), 1)
+  exercise.advance_to(hour)
+  exercise.set_weather(Weather { ..wind, moisture })
+  exercise.advance_to(90 * minute)
+  expect lit_time(exercise, cell(137, 7)) is some(at)
+    and (to_minutes(at - hour) / times_slower - 1.95).abs() < 0.01
+}
