@@ -201,7 +201,7 @@ test "any fire keeps to its ellipse, however its moisture changes" (
   }
 }
 
-// By the ellipse, this cell catches at 59.8 minutes. NOTES.md has the question that it raises.
+// By the ellipse, this cell catches at 59.8 minutes, so by the clock a slowed fire is a third late.
 test "a fire that the moisture has slowed doesn't hurry to make up its lag" {
   (moisture, times_slower) = each((5, 1.0), (14, 10.0))
   wind = Weather { ..gale, wind_from: 273.0 }
