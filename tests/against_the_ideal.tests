@@ -4,11 +4,11 @@ import random { Rng }
 import vectors { vec2 }
 import /src/crew { Assignment }
 import /src/grid { Cell, cells_along }
-import /src/timing { end_of_time, from_minutes, minute, to_minutes }
+import /src/timing { end_of_time, from_minutes, hour, minute, to_minutes }
 import /src/weather { Weather }
 import /wildfire { Exercise }
 import ./ideal { Detours, downwind, fresh_minutes, front_spacing, front_speed, place_of, toward }
-import ./maps { Plot, calm, cell, cell_size, hour, lit_time, meadow }
+import ./maps { Plot, calm, cell, cell_size, lit_time, meadow }
 
 const side = 31
 const middle = 15
@@ -62,7 +62,7 @@ fn any_obstacle(edit rng: Rng, barrier: Barrier, has_hill: Bool) -> Obstacle {
     for place in blocked { plot.fuels[place.y * side + place.x] = :bare }
   }
 
-  var exercise = Exercise(plot.scenario(Weather { ..calm, moisture: 40 }))
+  var exercise = plot.begin(Weather { ..calm, moisture: 40 })
   match barrier {
     :rock => {}
     :firebreak => _ = exercise.send_crew(Assignment { path, meters_per_hour: 10_000.0 })
@@ -99,7 +99,7 @@ fn into_brush(seed: u64) -> List<F64> {
   edge = List
     .filled_by(4 * side - 3, step => vec2(F64(step) / 4.0, F64(middle) - 0.5))
     .map(point => (point, fresh_minutes(point - place_of(origin), drive)))
-  var exercise = Exercise(plot.scenario(weather))
+  var exercise = plot.begin(weather)
   burn_from(edit exercise, origin).map(((place, minutes)) => {
     if place.y < middle {
       return minutes / fresh_minutes(origin.offset_to(place), drive)

@@ -40,7 +40,7 @@ test "no cell stays alight for long once rain, a crew or the fire has left it no
   var rng = random.new(seed)
   plot = any_plot(edit rng, side, side)
   var weather = Weather { wind_speed: 0.0, wind_from: 0.0, moisture: rng.below(20) }
-  var exercise = plot.at_full_scale(weather)
+  var exercise = plot.with_cell_size(30.0).begin(weather)
 
   // For each cell, the end of the last minute that it began unlit or with somewhere to spread.
   var needed_until: List<Millis> = List.filled(side * side, 0)

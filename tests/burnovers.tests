@@ -4,14 +4,13 @@ import random { Rng }
 import /src/crew { Assignment, CrewStatus }
 import /src/fuel { Fuel }
 import /src/grid { Cell }
-import /src/timing { Millis, minute }
+import /src/timing { Millis, hour, minute }
 import /src/weather { Weather }
 import /wildfire { Exercise }
-import ./maps { cell, cell_size, hour, lit_time, meadow, west_wind }
+import ./maps { cell, cell_size, lit_time, meadow, west_wind }
 
 test "a crew is overrun when its cell catches, and a later recall changes nothing" {
-  var exercise = meadow(100, 60).at_full_scale(west_wind(25.0))
-  exercise.ignite(cell(5, 10), 1)
+  var exercise = meadow(100, 60).with_cell_size(30.0).lit_at(cell(5, 10), west_wind(25.0))
   crew =
     exercise.send_crew(Assignment { path: [cell(15, 10), cell(15, 20)], meters_per_hour: 60.0 })
   exercise.advance_to(15 * minute)
@@ -31,7 +30,8 @@ fn send_along_the_top(edit exercise: Exercise) {
 
 // Nothing spreads here, and the crew has been clearing a cell a minute for 30 seconds.
 fn crew_in_wet_grass() -> Exercise {
-  var exercise = meadow(100, 60).at_full_scale(Weather { ..west_wind(25.0), moisture: 40 })
+  var exercise =
+    meadow(100, 60).with_cell_size(30.0).begin(Weather { ..west_wind(25.0), moisture: 40 })
   send_along_the_top(edit exercise)
   exercise.advance_to(30_000)
   exercise
@@ -124,7 +124,7 @@ test "each crew's status is what a lookout who never leaves it would report" (se
   }
 
   // The lookout watches the first at every tick, and the second leaps from command to command.
-  var exercises = List.filled(2, Exercise(plot.scenario(weather)))
+  var exercises = List.filled(2, plot.begin(weather))
   for _ in 0..24 {
     give_any_command(edit rng, edit exercises, edit crews)
     for edit crew in crews { crew.watch(exercises[0]) }

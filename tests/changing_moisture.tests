@@ -4,12 +4,12 @@ import random
 import /src/evacuation { Neighborhood }
 import /src/fuel { Fuel }
 import /src/grid { Cell }
-import /src/timing { Millis, from_minutes, minute, to_minutes }
+import /src/timing { Millis, from_minutes, hour, minute, to_minutes }
 import /src/town { Junction, Road, TownPlan }
 import /src/weather { Weather }
 import /wildfire { Exercise }
 import ./ideal { downwind, fresh_minutes }
-import ./maps { Plot, cell, hour, lit_time, meadow }
+import ./maps { Plot, cell, lit_time, meadow }
 
 const gale = Weather { wind_speed: 40.0, wind_from: 298.0, moisture: 5 }
 
@@ -23,17 +23,9 @@ fn Readings.play_next(self, edit exercise: Exercise) {
   exercise.advance_to((index + 1) * @period)
 }
 
-fn started(plot: Plot, cell_size: F64, origin: Cell = Cell { x: 0, y: 0 }) -> Exercise {
-  var scenario = plot.scenario(gale)
-  scenario.landscape.cell_size = cell_size
-  var exercise = Exercise(scenario)
-  exercise.ignite(origin, 1)
-  exercise
-}
-
 // Takes each cell with its minutes by the ellipse, to the nearest tenth, and at the latest.
-fn expect_on_time(plot: Plot, cell_size: F64, readings: Readings, cells: [(Cell, F64, F64)]) {
-  var exercise = started(plot, cell_size)
+fn expect_on_time(plot: Plot, readings: Readings, cells: [(Cell, F64, F64)]) {
+  var exercise = plot.lit_at(cell(0, 0), gale)
   for (place, ideal, limit) in cells {
     while lit_time(exercise, place) is none and to_minutes(exercise.time()) < limit {
       readings.play_next(edit exercise)
@@ -44,7 +36,7 @@ fn expect_on_time(plot: Plot, cell_size: F64, readings: Readings, cells: [(Cell,
 }
 
 test "the shoulder keeps up with its ellipse when the moisture flickers each minute" {
-  expect_on_time(meadow(401, 401), 30.0, Readings { moistures: [5, 6] }, [
+  expect_on_time(meadow(401, 401).with_cell_size(30.0), Readings { moistures: [5, 6] }, [
     (cell(100, 31), 73.9, 81.3),
     (cell(200, 64), 143.3, 157.7),
     (cell(400, 130), 282.4, 310.7),
@@ -53,23 +45,23 @@ test "the shoulder keeps up with its ellipse when the moisture flickers each min
 
 test "the shoulder keeps up when the moisture changes every five minutes" {
   readings = Readings { moistures: [5, 6], period: 5 * minute }
-  expect_on_time(meadow(401, 401), 30.0, readings, [(cell(373, 84), 365.1, 401.7)])
+  expect_on_time(meadow(401, 401).with_cell_size(30.0), readings, [(cell(373, 84), 365.1, 401.7)])
 }
 
 test "the shoulder keeps up through a day's drying, on a coarse map" {
   readings = Readings { moistures: [8, 7, 6, 5, 4, 3, 4, 5, 6, 7], period: 30 * minute }
-  expect_on_time(meadow(121, 61), 250.0, readings, [
+  expect_on_time(meadow(121, 61).with_cell_size(250.0), readings, [
     (cell(60, 18), 395.2, 434.8),
     (cell(100, 31), 621.5, 683.7),
   ])
 }
 
 test "the shoulder keeps up in tall grass, at moistures that are too wet for short grass" {
-  var hill = meadow(201, 101)
+  var hill = meadow(201, 101).with_cell_size(10.0)
   hill.fuels = List.filled(201 * 101, Fuel.tall_grass)
   hill.elevations = List.filled_by(201 * 101, i => F32(8.83 * F64(i % 201) + 4.695 * F64(i / 201)))
   readings = Readings { wind: Weather { ..gale, wind_speed: 15.0 }, moistures: [16, 17] }
-  expect_on_time(hill, 10.0, readings, [(cell(100, 31), 38.2, 42.1), (cell(200, 64), 74.2, 81.6)])
+  expect_on_time(hill, readings, [(cell(100, 31), 38.2, 42.1), (cell(200, 64), 74.2, 81.6)])
 }
 
 test "a flickering moisture gives a neighborhood on the shoulder no more time to leave" {
@@ -83,7 +75,7 @@ test "a flickering moisture gives a neighborhood on the shoulder no more time to
   }
 
   readings = Readings { moistures: [5, 6] }
-  var exercise = meadow(401, 401).at_full_scale(gale, town)
+  var exercise = meadow(401, 401).with_cell_size(30.0).begin(gale, town)
   exercise.ignite(cell(0, 0), 1)
   while exercise.time() < 3 * hour {
     if exercise.time() == 2 * hour { exercise.order_evacuation(0) }
@@ -96,7 +88,7 @@ test "a flickering moisture gives a neighborhood on the shoulder no more time to
 }
 
 test "a start beside a fire that the damp put out in a gale gains nothing from it" {
-  var exercise = started(meadow(401, 401), 30.0)
+  var exercise = meadow(401, 401).with_cell_size(30.0).lit_at(cell(0, 0), gale)
   exercise.advance_to(10 * minute)
   scar_size = exercise.ignitions().size
   exercise.set_weather(Weather { ..gale, moisture: each(40, 15) })
@@ -115,7 +107,7 @@ test "a start beside a fire that the damp put out in a gale gains nothing from i
 }
 
 test "in a steady moisture, the shoulder is within a minute of its ellipse" {
-  var exercise = started(meadow(401, 401), 30.0)
+  var exercise = meadow(401, 401).with_cell_size(30.0).lit_at(cell(0, 0), gale)
   exercise.advance_to(270 * minute)
   for (place, minutes) in [(cell(100, 31), 70.4), (cell(200, 64), 136.9), (cell(400, 130), 269.1)] {
     expect lit_time(exercise, place) is some(at) and (to_minutes(at) - minutes).abs() <= 0.05
@@ -138,7 +130,7 @@ fn hillside(fuel: Fuel, wind: Weather, meters_a_cell: F64) -> Plot {
   (middle, uphill) = (cell(side / 2, side / 2), downwind(wind).scale(meters_a_cell))
   elevations =
     List.filled_by(side * side, i => F32(middle.offset_to(cell(i % side, i / side)).dot(uphill)))
-  Plot { columns: side, rows: side, fuels: List.filled(side * side, fuel), elevations }
+  Plot { ..meadow(side, side), fuels: List.filled(side * side, fuel), elevations }
 }
 
 test "any fire keeps to its ellipse, however its moisture changes" (
@@ -165,7 +157,7 @@ test "any fire keeps to its ellipse, however its moisture changes" (
   hill = hillside(vegetation.fuel, drive, cell_size * (drive.wind_speed - wind_speed) / 25.0)
   ahead = downwind(drive)
   origin = cell(if ahead.x < 0.0 { side - 1 } else { 0 }, if ahead.y < 0.0 { side - 1 } else { 0 })
-  var exercise = started(hill, cell_size, origin)
+  var exercise = hill.with_cell_size(cell_size).lit_at(origin, gale)
 
   // `grown` is how long the ideal's bone-dry short grass would take to make the ellipse so far.
   var grown = 0.0
@@ -205,8 +197,7 @@ test "any fire keeps to its ellipse, however its moisture changes" (
 test "a fire that the moisture has slowed doesn't hurry to make up its lag" {
   (moisture, times_slower) = each((5, 1.0), (14, 10.0))
   wind = Weather { ..gale, wind_from: 273.0 }
-  var exercise = meadow(201, 41).at_full_scale(wind)
-  exercise.ignite(cell(0, 0), 1)
+  var exercise = meadow(201, 41).with_cell_size(30.0).lit_at(cell(0, 0), wind)
   exercise.advance_to(hour)
   exercise.set_weather(Weather { ..wind, moisture })
   exercise.advance_to(90 * minute)

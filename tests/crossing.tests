@@ -3,12 +3,12 @@
 import random
 import /src/evacuation { Event, Neighborhood }
 import /src/grid { Cell, cells_along }
-import /src/timing { minute }
+import /src/timing { hour, minute }
 import /src/town { Junction, Road, TownPlan, Trigger }
 import /src/weather { Weather }
-import /wildfire { Exercise, Scenario }
+import /wildfire { Exercise }
 import ./chance { any_plot, any_weather }
-import ./maps { cell, drawn, hour, west_wind }
+import ./maps { cell, drawn, west_wind }
 
 const highway_line: List<Cell> = [Cell { x: 100, y: 0 }, Cell { x: 100, y: 99 }]
 
@@ -27,10 +27,7 @@ fn west_of_the_highway(outline: [Cell], highway: Str, wind_speed: F64, seed: u64
   }
 
   weather = Weather { ..west_wind(wind_speed), moisture: 5 }
-  var scenario = Scenario { ..plot.scenario(weather), town, seed }
-  scenario.landscape.cell_size = 30.0
-
-  var exercise = Exercise(scenario)
+  var exercise = plot.with_cell_size(30.0).begin(weather, town, seed)
   exercise.ignite(cell(0, 50), 1)
   exercise
 }
@@ -78,10 +75,8 @@ test "no fire is ever beyond a trigger that hasn't been crossed" (
   }
 
   town = TownPlan { triggers: [Trigger { outline, neighborhoods: [] }] }
-  var scenario = Scenario { ..plot.scenario(any_weather(edit rng)), town, seed }
-  scenario.landscape.cell_size = 50.0 + 200.0 * rng.float()
-
-  var exercise = Exercise(scenario)
+  weather = any_weather(edit rng)
+  var exercise = plot.with_cell_size(50.0 + 200.0 * rng.float()).begin(weather, town, seed)
   for _ in 0..12 {
     exercise.ignite(cell(rng.below(2), rng.below(side)), 1) catch :nothing_to_burn(_) {}
     exercise.advance_to(exercise.time() + rng.below(20 * minute))

@@ -2,11 +2,11 @@
 
 import /src/evacuation { Event, Neighborhood, NeighborhoodStatus }
 import /src/grid { Cell }
-import /src/timing { Millis, end_of_time, minute }
+import /src/timing { Millis, end_of_time, hour, minute }
 import /src/town { Junction, Road, TownPlan, Trigger }
 import /src/weather { Weather }
 import /wildfire { Exercise }
-import ./maps { calm, cell, hour, meadow }
+import ./maps { calm, cell, meadow }
 
 fn clock(minutes: Int, seconds: Int = 0) -> Millis { minutes * minute + seconds * 1000 }
 
@@ -34,7 +34,7 @@ fn two_ways_out() -> TownPlan {
 
 // At 40% moisture, a start burns only its own cell.
 fn begin(plan: TownPlan, moisture: Int = 40) -> Exercise {
-  meadow(201, 301).at_full_scale(Weather { ..calm, moisture }, plan)
+  meadow(201, 301).with_cell_size(30.0).begin(Weather { ..calm, moisture }, plan)
 }
 
 // Returns an exercise at 5:00, in which neighborhood 0 has just been ordered to leave.

@@ -1,8 +1,8 @@
 import /src/evacuation { Event, Neighborhood, NeighborhoodStatus }
-import /src/timing { minute }
+import /src/timing { hour, minute }
 import /src/town { Junction, Road, TownPlan, Trigger }
-import /wildfire { Exercise, Scenario }
-import ./maps { calm, cell, drawn, hour, meadow }
+import /wildfire { Exercise }
+import ./maps { calm, cell, drawn, meadow }
 
 // A fire that starts at the west end runs along the top row, at a cell every ten minutes.
 const hillside = [
@@ -27,7 +27,7 @@ fn two_exits() -> TownPlan {
 }
 
 test "a neighborhood is cut off when its last road closes, and stays so when the fire is out" {
-  var exercise = drawn(hillside).with_town(two_exits())
+  var exercise = drawn(hillside).begin(calm, two_exits())
   exercise.ignite(cell(0, 0), 1)
   exercise.advance_to(hour - 1)
   expect exercise.open_roads() == [false, true] and exercise.neighborhoods()[0].cut_off_at is none
@@ -42,7 +42,7 @@ test "a neighborhood is cut off when its last road closes, and stays so when the
 }
 
 test "a wider clearance closes roads sooner" {
-  var exercise = drawn(hillside).with_town(TownPlan { ..two_exits(), road_clearance: 30.0 })
+  var exercise = drawn(hillside).begin(calm, TownPlan { ..two_exits(), road_clearance: 30.0 })
   exercise.ignite(cell(0, 0), 1)
   exercise.advance_to(9 * hour)
   expect exercise.events().map(event => event.at / minute) == [10, 50, 50]
@@ -52,11 +52,7 @@ test "a wider clearance closes roads sooner" {
 fn is_closed_by_fire(cells_away: Int, cell_size: F64, road_clearance: F64) -> Bool {
   junctions = [0, 2].map(x => Junction { cell: cell(x, 0), is_safe: true })
   town = TownPlan { junctions: junctions[..], roads: [Road { from: 0, to: 1 }], road_clearance }
-  plot = meadow(3, cells_away + 1)
-  var scenario = Scenario { ..plot.scenario(calm), town }
-  scenario.landscape.cell_size = cell_size
-
-  var exercise = Exercise(scenario)
+  var exercise = meadow(3, cells_away + 1).with_cell_size(cell_size).begin(calm, town)
   exercise.ignite(cell(1, cells_away), 1)
   exercise.open_roads() == [false]
 }
@@ -78,7 +74,7 @@ test "a road closes for a fire at just its clearance, and not a centimeter beyon
 }
 
 test "a scripted start beside a road closes it at once" {
-  var exercise = drawn(hillside).with_town(two_exits())
+  var exercise = drawn(hillside).begin(calm, two_exits())
   exercise.ignite(cell(7, 0), 1)
   expect exercise.open_roads() == [true, false]
 }
@@ -87,33 +83,35 @@ test "one exit is enough, and a neighborhood with no way out is cut off from the
   var plan = two_exits()
   plan.junctions.push(Junction { cell: cell(9, 5), is_safe: false })
   plan.neighborhoods = [Neighborhood { exits: [3, 0] }, Neighborhood { exits: each([3], []) }]
-  exercise = drawn(hillside).with_town(plan)
+  exercise = drawn(hillside).begin(calm, plan)
   expect exercise.neighborhoods().map(status => status.cut_off_at) == [none, 0]
   expect exercise.events() == [Event { at: 0, kind: :cut_off, subject: 1, fire: none }]
 }
 
 test "a plan that names what isn't there is refused" {
   (map, plan, outside) = (drawn(hillside), two_exits(), cell(10, 0))
-  expect map.with_town(TownPlan {
+  expect map.begin(calm, TownPlan {
     ..plan,
     roads: [Road { from: 0, to: 3 }],
   }) fails :unknown_junction(3)
 
-  expect map.with_town(TownPlan {
+  expect map.begin(calm, TownPlan {
     ..plan,
     neighborhoods: [Neighborhood { exits: [-1] }],
   }) fails :unknown_junction(-1)
 
-  expect map.with_town(TownPlan {
+  expect map.begin(calm, TownPlan {
     ..plan,
     roads: [Road { from: 0, to: 1, bends: [outside] }],
   }) fails :off_map(outside)
 
-  expect map.with_town(TownPlan {
+  expect map.begin(calm, TownPlan {
     junctions: [Junction { cell: outside, is_safe: true }],
   }) fails :off_map(outside)
 
-  expect map.with_town(TownPlan { road_clearance: each(-1.0, 0.0 / 0.0) }) fails :bad_road_clearance
+  expect map.begin(calm, TownPlan {
+    road_clearance: each(-1.0, 0.0 / 0.0),
+  }) fails :bad_road_clearance
 }
 
 // Returns a trigger for the neighborhood, over all the map from this column eastward.
@@ -126,7 +124,7 @@ fn east_of(column: Int) -> Trigger {
 
 test "a neighborhood's time runs from its first warning to the closing of its last road" {
   var exercise =
-    drawn(hillside).with_town(TownPlan { ..two_exits(), triggers: [east_of(4), east_of(1)] })
+    drawn(hillside).begin(calm, TownPlan { ..two_exits(), triggers: [east_of(4), east_of(1)] })
   exercise.ignite(cell(0, 0), 1)
   exercise.advance_to(45 * minute)
   expect exercise.neighborhoods()
@@ -144,14 +142,14 @@ test "a neighborhood's time runs from its first warning to the closing of its la
 
 test "a neighborhood that's warned as it's cut off, or later, or never, had no time" {
   var exercise = drawn(hillside)
-    .with_town(TownPlan { ..two_exits(), triggers: each([east_of(6)], [east_of(8)], []) })
+    .begin(calm, TownPlan { ..two_exits(), triggers: each([east_of(6)], [east_of(8)], []) })
   exercise.ignite(cell(0, 0), 1)
   exercise.advance_to(9 * hour)
   expect exercise.neighborhoods()[0].time_to_leave == 0
 }
 
 test "an order warns a neighborhood once, and its trigger is still reported" {
-  var exercise = drawn(hillside).with_town(TownPlan { ..two_exits(), triggers: [east_of(1)] })
+  var exercise = drawn(hillside).begin(calm, TownPlan { ..two_exits(), triggers: [east_of(1)] })
   exercise.ignite(cell(0, 0), 1)
   exercise.advance_to(5 * minute)
   exercise.order_evacuation(0)
@@ -167,7 +165,7 @@ test "an order warns a neighborhood once, and its trigger is still reported" {
 }
 
 test "an order changes nothing after a trigger, even in the same millisecond" {
-  var exercise = drawn(hillside).with_town(TownPlan { ..two_exits(), triggers: [east_of(1)] })
+  var exercise = drawn(hillside).begin(calm, TownPlan { ..two_exits(), triggers: [east_of(1)] })
   exercise.ignite(cell(0, 0), 1)
   exercise.advance_to(each(10 * minute, 15 * minute))
   exercise.order_evacuation(0)
@@ -176,7 +174,7 @@ test "an order changes nothing after a trigger, even in the same millisecond" {
 }
 
 test "an order to an unknown neighborhood is refused" {
-  var exercise = drawn(hillside).with_town(two_exits())
+  var exercise = drawn(hillside).begin(calm, two_exits())
   number = each(-1, 1)
   expect exercise.order_evacuation(number) fails :unknown_neighborhood(number)
   expect exercise.events().is_empty()
@@ -185,7 +183,7 @@ test "an order to an unknown neighborhood is refused" {
 test "a fire that begins well inside a trigger crosses it" {
   outline = [cell(0, 0), cell(4, 0), cell(4, 4), cell(0, 4)]
   plan = TownPlan { triggers: [Trigger { outline: copy outline[..], neighborhoods: [] }] }
-  var exercise = meadow(5, 5).with_town(plan)
+  var exercise = meadow(5, 5).begin(calm, plan)
   exercise.ignite(cell(2, 2), 1)
   expect exercise.events()
     == [Event { at: 0, kind: :trigger_crossed, subject: 0, fire: cell(2, 2) }]
@@ -193,9 +191,9 @@ test "a fire that begins well inside a trigger crosses it" {
 
 test "an impossible trigger is refused" {
   map = drawn(hillside)
-  expect map.with_town(TownPlan { triggers: [east_of(1)] }) fails :unknown_neighborhood(0)
-  expect map.with_town(TownPlan { triggers: [east_of(-1)] }) fails :off_map(cell(-1, 0))
-  expect map.with_town(TownPlan {
+  expect map.begin(calm, TownPlan { triggers: [east_of(1)] }) fails :unknown_neighborhood(0)
+  expect map.begin(calm, TownPlan { triggers: [east_of(-1)] }) fails :off_map(cell(-1, 0))
+  expect map.begin(calm, TownPlan {
     triggers: [Trigger { outline: [], neighborhoods: [] }],
   }) fails :empty_path
 }
@@ -203,7 +201,7 @@ test "an impossible trigger is refused" {
 fn with_road(speed: F64, capacity: Int) -> Exercise {
   var plan = two_exits()
   plan.roads[1] = Road { ..plan.roads[1], speed, capacity }
-  drawn(hillside).with_town(plan)
+  drawn(hillside).begin(calm, plan)
 }
 
 test "a road's speed and capacity must be in range, or 0" {
@@ -214,7 +212,7 @@ test "a road's speed and capacity must be in range, or 0" {
 
 fn with_vehicles(counts: [Int], time_to_get_ready: Int = 0) -> Exercise {
   neighborhoods = counts.map(vehicles => Neighborhood { exits: [0], vehicles, time_to_get_ready })
-  drawn(hillside).with_town(TownPlan { ..two_exits(), neighborhoods })
+  drawn(hillside).begin(calm, TownPlan { ..two_exits(), neighborhoods })
 }
 
 test "a neighborhood's vehicles and its time to get ready must be in range" {

@@ -1,11 +1,10 @@
 import random { Rng }
 import /src/crew { Assignment, CrewStatus }
 import /src/grid { Cell, cells_along }
-import /src/timing { end_of_time, minute, nearest_millis }
+import /src/timing { end_of_time, hour, minute, nearest_millis }
 import /src/weather { Weather }
-import /wildfire { Exercise, Scenario }
 import ./chance { any_plot, any_weather }
-import ./maps { calm, cell, drawn, hour, lit_time, meadow, picture }
+import ./maps { calm, cell, drawn, lit_time, meadow, picture }
 
 // At 720 meters an hour, a crew clears a cell a minute.
 fn line(path: [Cell], meters_per_hour: F64 = 720.0) -> Assignment {
@@ -13,7 +12,7 @@ fn line(path: [Cell], meters_per_hour: F64 = 720.0) -> Assignment {
 }
 
 test "a crew clears one cell after another, and a diagonal takes longer" {
-  var exercise = Exercise(drawn([".#..", "...."]).scenario(calm))
+  var exercise = drawn([".#..", "...."]).begin()
   exercise.advance_to(hour)
   expect exercise.send_crew(line([cell(0, 0), cell(2, 0), cell(3, 1)])) == 0
 
@@ -29,7 +28,7 @@ test "a crew clears one cell after another, and a diagonal takes longer" {
 }
 
 test "breaks of the same length take the same time, straight, slanting or bent" {
-  var exercise = meadow(261, 101).at_full_scale(calm)
+  var exercise = meadow(261, 101).with_cell_size(30.0).begin()
   _ = exercise.send_crew(line([cell(0, 0), cell(260, 0)], 900.0))
   _ = exercise.send_crew(line([cell(0, 0), cell(240, 100)], 900.0))
   _ = exercise.send_crew(line([cell(0, 0), cell(120, 50), cell(0, 100)], 900.0))
@@ -49,11 +48,7 @@ test "a crew keeps its pace all along any path" (seed: u64) {
   (width, meters_per_hour) = (250.0.pow(rng.float()), 100_000.0.pow(rng.float()))
   reach = rng.between(1, 40)
   path = List.filled_by(rng.between(1, 6), _ => cell(rng.below(reach), rng.below(reach)))
-  plot = meadow(reach, reach)
-  var scenario = plot.scenario(calm)
-  scenario.landscape.cell_size = width
-
-  var exercise = Exercise(scenario)
+  var exercise = meadow(reach, reach).with_cell_size(width).begin()
   exercise.advance_to(hour)
   _ = exercise.send_crew(line(path, meters_per_hour))
 
@@ -86,8 +81,8 @@ test "the front never crosses a finished break" (
   bottom: Column,
   wind_from: Degrees,
 ) {
-  var exercise = Exercise(meadow(16, 16)
-    .scenario(Weather { ..calm, wind_speed: 60.0, wind_from: F64(wind_from) }))
+  var exercise =
+    meadow(16, 16).begin(Weather { ..calm, wind_speed: 60.0, wind_from: F64(wind_from) })
   _ = exercise.send_crew(line([cell(top, 0), cell(bend, 7), cell(bottom, 15)]))
   exercise.advance_to(hour)
   exercise.ignite(cell(0, 8), 1)
@@ -107,13 +102,12 @@ fn crosses(from: Cell, to: Cell, cut: [Cell]) -> Bool {
 // Cuts a break while fires start beside the crew and the weather changes. Returns how many cells
 // caught right beside a part that was finished.
 fn expect_a_hurried_break_to_hold(edit rng: Rng) -> Int {
-  plot = any_plot(edit rng, side, side)
-  var scenario = Scenario { ..plot.scenario(any_weather(edit rng)), seed: u64(rng.below(1000)) }
-  scenario.landscape.cell_size = 30.0
+  plot = any_plot(edit rng, side, side).with_cell_size(30.0)
+  var exercise = plot.begin(any_weather(edit rng), seed: u64(rng.below(1000)))
   path = [0, rng.below(side), side - 1].map(y => cell(rng.below(side), y))
   cells = cells_along(path)
 
-  var exercise = Exercise(scenario), pressed = 0
+  var pressed = 0
   _ = exercise.send_crew(line(path, 500.0 + 10_000.0 * rng.float()))
   for turn in 0..40 {
     (crew, seen) = (exercise.crews()[0], exercise.ignitions().size)
@@ -192,7 +186,7 @@ test "a crew carries on through ground that has burned out, but not through flam
 }
 
 test "crews work side by side, and one that's recalled leaves what it has cleared" {
-  var exercise = Exercise(meadow(4, 2).scenario(calm))
+  var exercise = meadow(4, 2).begin()
   slow = exercise.send_crew(line([cell(0, 0), cell(3, 0)]))
   fast = exercise.send_crew(line([cell(0, 1), cell(3, 1)], meters_per_hour: 1440.0))
   exercise.advance_to(2 * minute)
@@ -204,7 +198,7 @@ test "crews work side by side, and one that's recalled leaves what it has cleare
 }
 
 test "an impossible order is refused" {
-  var exercise = Exercise(meadow(2, 2).scenario(calm))
+  var exercise = meadow(2, 2).begin()
   expect exercise.send_crew(line([])) fails :empty_path
   expect exercise.send_crew(line([cell(0, 0), cell(0, 2)])) fails :off_map(cell(0, 2))
   expect exercise.send_crew(line([cell(0, 0)], each(0.0, 1e6, 0.0 / 0.0))) fails :bad_crew_speed

@@ -4,12 +4,10 @@ import /src/fuel { Fuel }
 import /src/grid { Cell }
 import /src/ground { State }
 import /src/terrain { Landscape }
-import /src/timing { Millis, minute }
+import /src/timing { Millis }
 import /src/town { TownPlan }
 import /src/weather { Weather }
 import /wildfire { Exercise, Scenario }
-
-pub const hour = 60 * minute
 
 // Short grass burns at 1.2 meters a minute in this, so it takes 10 minutes to cross a cell.
 pub const calm = Weather { wind_speed: 0.0, wind_from: 0.0, moisture: 6 }
@@ -20,7 +18,7 @@ pub fn cell(x: Int, y: Int) -> Cell { Cell { x, y } }
 pub fn west_wind(wind_speed: F64) -> Weather { Weather { ..calm, wind_speed, wind_from: 270.0 } }
 
 // A map that owns its lists.
-pub data Plot { columns: Int, rows: Int, fuels: List<Fuel>, elevations: List<F32> }
+pub data Plot { columns: Int, rows: Int, cell_size: F64, fuels: List<Fuel>, elevations: List<F32> }
 
 // Returns a flat field of short grass.
 pub fn meadow(columns: Int, rows: Int) -> Plot {
@@ -28,6 +26,7 @@ pub fn meadow(columns: Int, rows: Int) -> Plot {
   Plot {
     columns,
     rows,
+    cell_size,
     fuels: List.filled(size, Fuel.short_grass),
     elevations: List.filled(size, F32(0)),
   }
@@ -46,32 +45,31 @@ table fuel_of(symbol: u8) -> Fuel {
   else => :bare
 }
 
-pub fn Plot.scenario(self, weather: Weather) -> Scenario {
-  landscape = Landscape {
+pub fn Plot.with_cell_size(self, meters: F64) -> Plot { Plot { ..self, cell_size: meters } }
+
+pub fn Plot.landscape(self) -> Landscape {
+  Landscape {
     columns: @columns,
     rows: @rows,
-    cell_size,
+    cell_size: @cell_size,
     fuels: @fuels,
     elevations: @elevations,
   }
-
-  Scenario { landscape, weather }
 }
 
-// Returns an exercise with cells of 30 meters, as a console's map usually has.
-pub fn Plot.at_full_scale(self, weather: Weather, town: TownPlan = TownPlan {}) -> Exercise {
-  var scenario = Scenario { ..@scenario(weather), town }
-  scenario.landscape.cell_size = 30.0
-  Exercise(scenario)
-}
-
-pub fn Plot.with_town(self, town: TownPlan) -> Exercise {
-  Exercise(Scenario { ..@scenario(calm), town })
+// Returns an exercise at time 0, with nothing burning.
+pub fn Plot.begin(
+  self,
+  weather: Weather = calm,
+  town: TownPlan = TownPlan {},
+  seed: u64 = 0,
+) -> Exercise {
+  Exercise(Scenario { landscape: @landscape(), weather, town, seed })
 }
 
 // Returns an exercise in which a fire has just started.
 pub fn Plot.lit_at(self, origin: Cell, weather: Weather = calm) -> Exercise {
-  var exercise = Exercise(@scenario(weather))
+  var exercise = @begin(weather)
   exercise.ignite(origin, 1)
   exercise
 }

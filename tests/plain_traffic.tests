@@ -9,7 +9,7 @@ import /src/timing { Millis, minute }
 import /src/town { Junction, Road, TownPlan, Trigger }
 import /src/traffic { RoadTraffic }
 import /wildfire { Exercise }
-import ./maps { cell, cell_size, meadow }
+import ./maps { calm, cell, cell_size, meadow }
 
 type Stage =
   | home
@@ -277,7 +277,7 @@ fn any_road(edit rng: Rng, a: Int, b: Int) -> Road {
 test "the traffic agrees with the plain version after every call" (seed: u64) {
   var rng = random.new(seed)
   plan = any_town(edit rng)
-  var exercise = meadow(17, 17).with_town(plan), model = Model(plan)
+  var exercise = meadow(17, 17).begin(calm, plan), model = Model(plan)
   model.follow(exercise)
   for _ in 0..30 {
     match rng.below(6) {
@@ -303,7 +303,7 @@ fn busy_road(edit rng: Rng, exercise: Exercise) -> Int {
 test "it agrees too while roads are blocked and cleared" (seed: u64) {
   var rng = random.new(seed), plan = any_town(edit rng)
   plan.roads.push(any_road(edit rng, 0, 1))
-  var exercise = meadow(17, 17).with_town(plan), model = Model(plan)
+  var exercise = meadow(17, 17).begin(calm, plan), model = Model(plan)
   model.follow(exercise)
   for _ in 0..60 {
     any_one = rng.below(plan.roads.size)

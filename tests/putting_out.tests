@@ -3,11 +3,11 @@
 import random { Rng }
 import /src/fuel { Fuel }
 import /src/grid { Cell }
-import /src/timing { Millis, end_of_time, from_minutes, minute, to_minutes }
+import /src/timing { Millis, end_of_time, from_minutes, hour, minute, to_minutes }
 import /src/weather { Weather }
 import /wildfire { Exercise }
 import ./ideal { downwind, fresh_minutes }
-import ./maps { Plot, cell, hour, lit_time, meadow, picture, west_wind }
+import ./maps { Plot, cell, lit_time, meadow, picture, west_wind }
 
 test "a flank that a shower has put out has to wait for the fire to creep back from the head" {
   wind = west_wind(10.0)
@@ -97,7 +97,7 @@ test "a later fire burns beside one that was put out just as it would beside roc
   tip = scar.max_by(place => (place.x, place.y)) else panic("the first fire was lit")
   (origin, start) = (cell(tip.x + 1, tip.y), exercise.time() + rng.below(hour))
 
-  var fires: List<Exercise> = [exercise, Exercise(plot.scenario(wind))]
+  var fires: List<Exercise> = [exercise, plot.begin(wind)]
   for edit fire in fires {
     fire.advance_to(start)
     fire.ignite(origin, 2)

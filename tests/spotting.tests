@@ -6,19 +6,19 @@ import /src/fuel { Fuel }
 import /src/grid { Cell }
 import /src/ground { Ground, Ignition }
 import /src/spread { Spread }
-import /src/terrain { Landscape, Terrain }
-import /src/timing { Millis, from_minutes, minute, to_minutes }
+import /src/terrain { Terrain }
+import /src/timing { Millis, from_minutes, hour, minute, to_minutes }
 import /src/weather { Air, Weather }
-import /wildfire { Exercise, Scenario }
+import /wildfire { Exercise }
 import ./chance { any_plot, any_weather }
-import ./maps { calm, cell, drawn, hour, meadow, west_wind }
+import ./maps { calm, cell, drawn, meadow, west_wind }
 
 // Burns chaparral on the west bank of a river, and returns what catches on the east bank. The
 // exercise may begin in other weather, which changes before the fire starts.
 fn across_the_river(weather: Weather, seed: u64 = 0, earlier: Weather? = none) -> List<Ignition> {
   row = "c".repeat(40) + "###" + ".".repeat(40)
   plot = drawn(List.filled(40, row[..]))
-  var exercise = Exercise(Scenario { ..plot.scenario(earlier else weather), seed })
+  var exercise = plot.begin(earlier else weather, seed: seed)
   exercise.set_weather(weather)
   exercise.ignite(cell(0, 20), 1)
   exercise.advance_to(24 * hour)
@@ -78,9 +78,8 @@ test "spot fires are just those of embers thrown in one weather and landing in t
   seed: u64,
 ) {
   var rng = random.new(seed), air = Air(any_weather(edit rng))
-  plot = any_plot(edit rng, 20, 14)
-  cell_size = if is_large { 150.0 } else { 50.0 }
-  terrain = Terrain(Landscape { ..plot.scenario(calm).landscape, cell_size })
+  plot = any_plot(edit rng, 20, 14).with_cell_size(if is_large { 150.0 } else { 50.0 })
+  terrain = Terrain(plot.landscape())
   var fire = Fire(terrain, air, seed)
   var ground = Ground(terrain.grid, terrain.fuels.map(fuel => fuel != :bare))
 
@@ -133,13 +132,8 @@ test "spot fires are just those of embers thrown in one weather and landing in t
 
 // The fire is lit in a calm, so the cell goes out long before its head could have crossed it.
 test "a large cell throws its embers as it goes out, unless rain has put it out" {
-  plot = drawn(["c#" + "c".repeat(20)])
-  var scenario = plot.scenario(calm)
-  scenario.landscape.cell_size = 250.0
   (moisture, has_jumped) = each((0, true), (40, false))
-
-  var exercise = Exercise(scenario)
-  exercise.ignite(cell(0, 0), 1)
+  var exercise = drawn(["c#" + "c".repeat(20)]).with_cell_size(250.0).lit_at(cell(0, 0))
   exercise.set_weather(Weather { ..west_wind(200.0), moisture })
   exercise.advance_to(10 * minute)
   expect exercise.ignitions().size == 1
@@ -154,13 +148,12 @@ test "a large cell throws its embers as it goes out, unless rain has put it out"
 // Returns the median, over some seeds, of the minutes that a fire takes to go 12 km downwind.
 fn minutes_to_12_km(fuel: Fuel, wind_speed: F64, cell_size: Int, seeds: Int = 21) -> F64 {
   per_km = 1000 / cell_size
-  var plot = meadow(13 * per_km + 1, 6 * per_km + 1)
+  var plot = meadow(13 * per_km + 1, 6 * per_km + 1).with_cell_size(F64(cell_size))
   plot.fuels = List.filled(plot.fuels.size, fuel)
-  var scenario = plot.scenario(Weather { ..west_wind(wind_speed), moisture: 5 })
-  scenario.landscape.cell_size = F64(cell_size)
+  weather = Weather { ..west_wind(wind_speed), moisture: 5 }
 
   times = List.filled_by(seeds, number => {
-    var exercise = Exercise(Scenario { ..scenario, seed: u64(number + 1) })
+    var exercise = plot.begin(weather, seed: u64(number + 1))
     exercise.ignite(cell(0, 3 * per_km), 1)
     time_to_column(edit exercise, 12 * per_km)
   })

@@ -1,9 +1,8 @@
 import /src/ground { Ignition }
-import /src/timing { end_of_time, minute, to_minutes }
+import /src/timing { end_of_time, hour, minute, to_minutes }
 import /src/weather { Weather }
-import /wildfire { Exercise }
 import ./ideal { fresh_minutes }
-import ./maps { calm, cell, drawn, hour, lit_time, meadow, picture, west_wind }
+import ./maps { calm, cell, drawn, lit_time, meadow, picture }
 
 test "a fire spreads from cell to cell, and burns out behind its front" {
   var exercise = meadow(4, 1).lit_at(cell(0, 0))
@@ -86,8 +85,7 @@ test "a fire keeps close to its ellipse, whichever way the wind crosses the grid
 test "the shoulder of a narrow fire keeps up with its ellipse, 1,000 cells out" {
   set_time_limit(120s)
   weather = Weather { wind_speed: 40.0, wind_from: 298.0, moisture: 5 }
-  var exercise = meadow(1001, 1001).at_full_scale(weather)
-  exercise.ignite(cell(0, 0), 1)
+  var exercise = meadow(1001, 1001).with_cell_size(30.0).lit_at(cell(0, 0), weather)
 
   // Each cell, with its minutes by the ellipse and at the latest.
   for (place, ideal, limit) in [
@@ -131,11 +129,7 @@ test "the most extreme land and weather that are allowed still burn out" {
     moisture: each(0, 14),
   }
 
-  var scenario = plot.scenario(weather)
-  scenario.landscape.cell_size = each(1.0, 250.0)
-
-  var exercise = Exercise(scenario)
-  exercise.ignite(cell(1, 1), 1)
+  var exercise = plot.with_cell_size(each(1.0, 250.0)).lit_at(cell(1, 1), weather)
   exercise.advance_to(end_of_time)
   expect picture(exercise, 3) == "xxx xxx xxx"
 }

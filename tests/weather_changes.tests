@@ -1,8 +1,8 @@
-import /src/timing { minute, to_minutes }
+import /src/timing { hour, minute, to_minutes }
 import /src/weather { Weather }
 import /wildfire { Exercise }
 import ./ideal { fresh_minutes }
-import ./maps { calm, cell, drawn, hour, lit_time, meadow, picture, west_wind }
+import ./maps { calm, cell, drawn, lit_time, meadow, picture, west_wind }
 
 const rain = Weather { ..calm, moisture: 40 }
 
@@ -30,8 +30,7 @@ test "a wind shift turns a flank into a head" {
 
 // Burns for 40 minutes in a west wind, and then for hours in a wind from elsewhere.
 fn after_a_shift(wind_from: F64) -> Exercise {
-  var exercise = meadow(100, 60).at_full_scale(west_wind(25.0))
-  exercise.ignite(cell(20, 30), 1)
+  var exercise = meadow(100, 60).with_cell_size(30.0).lit_at(cell(20, 30), west_wind(25.0))
   exercise.advance_to(40 * minute)
   exercise.set_weather(Weather { ..west_wind(25.0), wind_from })
   exercise.advance_to(4 * hour)
@@ -105,8 +104,8 @@ test "a fire that's started beside one that rain has put out gains nothing from 
 }
 
 test "two hours of rain put out a fire that was creeping through damp brush" {
-  var exercise = drawn(["bbb"]).at_full_scale(Weather { ..calm, moisture: 19 })
-  exercise.ignite(cell(0, 0), 1)
+  var exercise =
+    drawn(["bbb"]).with_cell_size(30.0).lit_at(cell(0, 0), Weather { ..calm, moisture: 19 })
   exercise.advance_to(12 * hour)
   exercise.set_weather(rain)
   exercise.advance_to(14 * hour)
@@ -127,8 +126,7 @@ test "changing the wind every second doesn't make the front drift" {
 
 test "belts of damp brush hold the front for as long, however often the wind is updated" {
   damp = Weather { ..west_wind(14.0), moisture: 18 }
-  var exercise = drawn(["ttttt" + "btttt".repeat(11)]).at_full_scale(damp)
-  exercise.ignite(cell(0, 0), 1)
+  var exercise = drawn(["ttttt" + "btttt".repeat(11)]).with_cell_size(30.0).lit_at(cell(0, 0), damp)
   period = each(24 * hour, 5 * minute, 30_000)
   for update in 1..=24 * hour / period {
     exercise.advance_to(update * period)

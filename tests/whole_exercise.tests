@@ -2,13 +2,13 @@
 
 import random { Rng }
 import /src/crew { Assignment }
-import /src/evacuation { EventKind, Neighborhood, NeighborhoodStatus }
+import /src/evacuation { EventKind, Neighborhood }
 import /src/grid { Cell }
 import /src/ground { Ignition }
 import /src/timing { Millis, end_of_time, minute }
 import /src/town { Junction, Road, TownPlan, Trigger }
 import /src/weather { Weather }
-import /wildfire { Exercise, Scenario }
+import /wildfire { Exercise }
 import ./chance { any_plot, any_weather }
 import ./maps { calm, cell, cell_size }
 
@@ -207,7 +207,7 @@ fn expect_true_history(exercise: Exercise) {
 test "an exercise's reports agree with its history, after every command" (seed: u64) {
   var rng = random.new(seed)
   (plot, town) = (any_plot(edit rng, side, side), any_town(edit rng))
-  var exercise = Exercise(Scenario { ..plot.scenario(any_weather(edit rng)), town, seed })
+  var exercise = plot.begin(any_weather(edit rng), town, seed)
   var orders = List<(Int, Millis)>()
   for _ in 0..9 {
     command = any_command(edit rng)
@@ -236,10 +236,7 @@ test "a trigger is crossed by the embers that fly over it and catch, and by no o
 
   (plot, town) = (any_plot(edit rng, side, side), TownPlan { triggers })
   gale = Weather { wind_speed: 150.0, wind_from: 360.0 * rng.float(), moisture: rng.below(15) }
-  var scenario = Scenario { ..plot.scenario(gale), town, seed }
-  scenario.landscape.cell_size = 100.0
-
-  var exercise = Exercise(scenario)
+  var exercise = plot.with_cell_size(100.0).begin(gale, town, seed)
   for place in any_cells(edit rng, 3) {
     exercise.ignite(place, 1) catch :nothing_to_burn(_) {}
   }
@@ -252,8 +249,7 @@ test "small steps, and repeating the weather, change nothing" (seed: u64) {
   var rng = random.new(seed)
   (plot, town) = (any_plot(edit rng, side, side), any_town(edit rng))
   var weather = any_weather(edit rng)
-  scenario = Scenario { ..plot.scenario(weather), town, seed }
-  var leaping = Exercise(scenario), creeping = Exercise(scenario)
+  var leaping = plot.begin(weather, town, seed), creeping = plot.begin(weather, town, seed)
   for _ in 0..14 {
     command = any_command(edit rng)
     if command is :set_weather(changed) { weather = changed }
@@ -279,8 +275,8 @@ test "small steps, and repeating the weather, change nothing" (seed: u64) {
 test "blocks and clearings change neither the fire nor what it does to the town" (seed: u64) {
   var rng = random.new(seed)
   (plot, town) = (any_plot(edit rng, side, side), any_town(edit rng))
-  scenario = Scenario { ..plot.scenario(any_weather(edit rng)), town, seed }
-  var with_blocks = Exercise(scenario), without = Exercise(scenario)
+  weather = any_weather(edit rng)
+  var with_blocks = plot.begin(weather, town, seed), without = plot.begin(weather, town, seed)
   for _ in 0..14 {
     command = any_command(edit rng)
     expect obey(edit with_blocks, command) == obey(edit without, command)
