@@ -7,6 +7,7 @@ import /src/grid { Cell, cells_along }
 import /src/timing { end_of_time, from_minutes, hour, minute, to_minutes }
 import /src/weather { Weather }
 import /wildfire { Exercise }
+import ./figures { pace_of }
 import ./ideal { Detours, downwind, fresh_minutes, front_spacing, front_speed, place_of, toward }
 import ./maps { Plot, calm, cell, cell_size, lit_time, meadow }
 
@@ -95,7 +96,7 @@ fn into_brush(seed: u64) -> List<F64> {
   var plot = hill
   for index in middle * side..side * side { plot.fuels[index] = :brush }
 
-  brush_pace = 0.35  // As a share of the grass's, at this moisture.
+  brush_pace = pace_of(:brush, drive.moisture) / pace_of(:short_grass, drive.moisture)
   edge = List
     .filled_by(4 * side - 3, step => vec2(F64(step) / 4.0, F64(middle) - 0.5))
     .map(point => (point, fresh_minutes(point - place_of(origin), drive)))
@@ -165,9 +166,8 @@ fn across_belts(seed: u64) -> F64 {
     plot.fuels[index] = if is_belt[index % plot.columns] { :brush } else { :tall_grass }
   }
 
-  // Each fuel's pace is a share of dry short grass's.
   moisture = rng.below(20)
-  (grass_pace, brush_pace) = (1.2 - 1.2 * F64(moisture) / 25.0, 0.3 - 0.3 * F64(moisture) / 20.0)
+  (grass_pace, brush_pace) = (pace_of(:tall_grass, moisture), pace_of(:brush, moisture))
   needed = is_belt[1..].sum(is_brush => 1.0 / if is_brush { brush_pace } else { grass_pace })
 
   // `made` is how far a straight front would have gone in dry short grass.

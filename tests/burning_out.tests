@@ -2,24 +2,16 @@
 
 import random
 import /src/crew { Assignment }
-import /src/fuel { Fuel }
 import /src/grid { Cell }
 import /src/ground { State }
 import /src/timing { Millis, minute }
 import /src/weather { Weather }
 import /wildfire { Exercise }
 import ./chance { any_plot }
+import ./figures { too_wet }
 import ./maps { Plot, cell }
 
 const side = 5
-
-// This has its own figures, and doesn't ask the library's table.
-table too_wet(fuel: Fuel) -> Int {
-  :bare                => 0
-  :short_grass         => 15
-  :tall_grass          => 25
-  :brush or :chaparral => 20
-}
 
 fn state_at(exercise: Exercise, x: Int, y: Int) -> State {
   if 0 <= x < side and 0 <= y < side { exercise.states()[y * side + x] } else { :barren }

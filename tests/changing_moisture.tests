@@ -8,6 +8,7 @@ import /src/timing { Millis, from_minutes, hour, minute, to_minutes }
 import /src/town { Junction, Road, TownPlan }
 import /src/weather { Weather }
 import /wildfire { Exercise }
+import ./figures { pace_of, too_wet }
 import ./ideal { downwind, fresh_minutes }
 import ./maps { Plot, cell, lit_time, meadow }
 
@@ -114,14 +115,7 @@ test "in a steady moisture, the shoulder is within a minute of its ellipse" {
   }
 }
 
-// This has its own figures, and doesn't ask the library's table. A pace is a share of short
-// grass's.
-table Vegetation | fuel: Fuel   | pace: F64 | too_wet: Int {
-  short_grass    | :short_grass | 1.0       | 15
-  tall_grass     | :tall_grass  | 1.2       | 25
-  brush          | :brush       | 0.3       | 20
-  chaparral      | :chaparral   | 0.7       | 20
-}
+type Vegetation = Fuel where it != :bare
 
 const side = 51
 
@@ -133,10 +127,7 @@ fn hillside(fuel: Fuel, wind: Weather, meters_a_cell: F64) -> Plot {
   Plot { ..meadow(side, side), fuels: List.filled(side * side, fuel), elevations }
 }
 
-test "any fire keeps to its ellipse, however its moisture changes" (
-  vegetation: Vegetation,
-  seed: u64,
-) {
+test "any fire keeps to its ellipse, however its moisture changes" (fuel: Vegetation, seed: u64) {
   var rng = random.new(seed)
   cell_size = 250.0.pow(rng.float())
 
@@ -148,13 +139,8 @@ test "any fire keeps to its ellipse, however its moisture changes" (
     moisture: 0,
   }
 
-  wind_speed = if vegetation == :short_grass {
-    drive.wind_speed
-  } else {
-    min(drive.wind_speed, 15.0)
-  }
-
-  hill = hillside(vegetation.fuel, drive, cell_size * (drive.wind_speed - wind_speed) / 25.0)
+  wind_speed = if fuel == :short_grass { drive.wind_speed } else { min(drive.wind_speed, 15.0) }
+  hill = hillside(fuel, drive, cell_size * (drive.wind_speed - wind_speed) / 25.0)
   ahead = downwind(drive)
   origin = cell(if ahead.x < 0.0 { side - 1 } else { 0 }, if ahead.y < 0.0 { side - 1 } else { 0 })
   var exercise = hill.with_cell_size(cell_size).lit_at(origin, gale)
@@ -163,12 +149,11 @@ test "any fire keeps to its ellipse, however its moisture changes" (
   var grown = 0.0
   one_cell = fresh_minutes(ahead, drive)
   longest_spell = 0.5 * one_cell * 50.0.pow(rng.float())
-  swing = rng.between(1, vegetation.too_wet - 1)
-  driest = rng.below(vegetation.too_wet - swing)
+  swing = rng.between(1, too_wet(fuel) - 1)
+  driest = rng.below(too_wet(fuel) - swing)
   while grown < 100.0 * one_cell {
     moisture = driest + rng.below(swing + 1)
-    dryness = 1.0 - F64(moisture) / F64(vegetation.too_wet)
-    pace = vegetation.pace * dryness * maps.cell_size / cell_size
+    pace = pace_of(fuel, moisture) * maps.cell_size / cell_size
     (since, seen) = (exercise.time(), exercise.ignitions().size)
     exercise.set_weather(Weather { ..drive, wind_speed, moisture })
     exercise.advance_to(since + from_minutes(longest_spell * rng.float() / pace))

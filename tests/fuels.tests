@@ -1,33 +1,24 @@
-// What each fuel does in an exercise. The figures are written out here, and not read from the
-// library's table, so that a slip in that table shows.
+// What each fuel does in an exercise, by the tests' own figures.
 
 import random { Rng }
 import /src/fuel { Fuel }
 import /src/timing { end_of_time, from_minutes, minute, to_minutes }
 import /src/weather { Weather }
+import ./figures { calm_speed, dryness, too_wet }
 import ./maps { Plot, calm, cell, cell_size, drawn, lit_time, meadow, picture }
-
-// Returns its meters a minute in a dry calm, and the moisture that stops it.
-table figures_of(fuel: Fuel) -> (F64, Int) {
-  :bare        => (0.0, 0)
-  :short_grass => (2.0, 15)
-  :tall_grass  => (2.4, 25)
-  :brush       => (0.6, 20)
-  :chaparral   => (1.4, 20)
-}
 
 test "each fuel has its own speed, which falls evenly to nothing as it gets wetter" {
   plot = drawn([each("..", "tt", "bb", "cc")])
-  (meters_a_minute, too_wet) = figures_of(plot.fuels[0])
+  fuel = plot.fuels[0]
   for moisture in 0..=30 {
     var exercise = plot.lit_at(cell(0, 0), Weather { ..calm, moisture })
     exercise.advance_to(end_of_time)
-    if moisture >= too_wet {
+    if moisture >= too_wet(fuel) {
       expect picture(exercise, 2) == "x."
       continue
     }
 
-    minutes = cell_size / (meters_a_minute * (1.0 - F64(moisture) / F64(too_wet)))
+    minutes = cell_size / (calm_speed(fuel) * dryness(fuel, moisture))
     expect lit_time(exercise, cell(1, 0)) is some(at)
       and (F64(at) - minutes * F64(minute)).abs() < 1.0
   }
@@ -44,8 +35,7 @@ test "each fuel burns for its own time, when it has nowhere to spread" {
 
 // `drive` is the wind and the slope together, in km/h along the way that the fire is going.
 fn minutes_to_cross(fuel: Fuel, moisture: Int, drive: F64) -> F64 {
-  (calm_speed, too_wet) = figures_of(fuel)
-  head = calm_speed * (1.0 - F64(moisture) / F64(too_wet)) * (1.0 + 0.2 * drive.abs().pow(1.5))
+  head = calm_speed(fuel) * dryness(fuel, moisture) * (1.0 + 0.2 * drive.abs().pow(1.5))
   eccentricity = (1.0 - (1.0 + 0.075 * drive.abs()).powi(-2)).sqrt()
   cell_size / if drive >= 0.0 { head } else { head * (1.0 - eccentricity) / (1.0 + eccentricity) }
 }

@@ -11,6 +11,7 @@ import /src/timing { Millis, from_minutes, hour, minute, to_minutes }
 import /src/weather { Air, Weather }
 import /wildfire { Exercise }
 import ./chance { any_plot, any_weather }
+import ./figures { dryness }
 import ./maps { calm, cell, drawn, meadow, west_wind }
 
 // Burns chaparral on the west bank of a river, and returns what catches on the east bank. The
@@ -49,18 +50,6 @@ test "embers fly and catch by the present weather, and not by the exercise's fir
   other = each(calm, Weather { ..gale, moisture: 15 })
   expect across_the_river(gale, earlier: other) == across_the_river(gale)
   expect across_the_river(other, earlier: gale).is_empty()
-}
-
-// This has its own figures, and doesn't ask the library's table.
-fn is_dry_enough(ember: Ember, fuel: Fuel, moisture: Int) -> Bool {
-  too_wet = match fuel {
-    :bare => return false
-    :short_grass => 15.0
-    :tall_grass => 25.0
-    :brush | :chaparral => 20.0
-  }
-
-  ember.feebleness.sqrt() < 1.0 - F64(moisture) / too_wet
 }
 
 // Returns how long a cell of 150 meters holds its embers, which is as long as the head takes to go
@@ -112,7 +101,7 @@ test "spot fires are just those of embers thrown in one weather and landing in t
     }
 
     live = aloft.filter(((at, ember)) => {
-      at <= ground.now and is_dry_enough(ember, terrain.fuel(ember.to), air.moisture)
+      at <= ground.now and ember.feebleness.sqrt() < dryness(terrain.fuel(ember.to), air.moisture)
     })
 
     for (at, ember) in live {
