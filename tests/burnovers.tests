@@ -2,11 +2,11 @@
 
 import random { Rng }
 import /src/crew { Assignment, CrewStatus }
-import /src/fuel { Fuel }
 import /src/grid { Cell }
 import /src/timing { Millis, hour, minute }
 import /src/weather { Weather }
 import /wildfire { Exercise }
+import ./chance { any_plot, any_weather }
 import ./maps { cell, cell_size, lit_time, meadow, west_wind }
 
 test "a crew is overrun when its cell catches, and a later recall changes nothing" {
@@ -115,13 +115,8 @@ fn give_any_command(edit rng: Rng, edit exercises: [Exercise], edit crews: List<
 }
 
 test "each crew's status is what a lookout who never leaves it would report" (seed: u64) {
-  var rng = random.new(seed), plot = meadow(side, side), crews = List<PlainCrew>()
-  for edit fuel in plot.fuels { fuel = Fuel.all[rng.below(5)] }
-  weather = Weather {
-    wind_speed: 60.0 * rng.float().powi(2),
-    wind_from: 360.0 * rng.float(),
-    moisture: rng.below(27),
-  }
+  var rng = random.new(seed), crews = List<PlainCrew>()
+  (plot, weather) = (any_plot(edit rng, side, side), any_weather(edit rng))
 
   // The lookout watches the first at every tick, and the second leaps from command to command.
   var exercises = List.filled(2, plot.begin(weather))
