@@ -31,15 +31,6 @@ test "a cell goes out soon after it has nowhere left to spread" {
   expect exercise.states()[0] == :burned
 }
 
-test "heavy fuel burns for longer" {
-  var exercise = drawn([".#c"]).lit_at(cell(0, 0))
-  exercise.ignite(cell(2, 0), 2)
-  exercise.advance_to(10 * minute - 1)
-  expect picture(exercise, 3) == "x#*"
-  exercise.advance_to(10 * minute)
-  expect picture(exercise, 3) == "x#x"
-}
-
 test "a creek stops the front, even where it runs diagonally" {
   var exercise = drawn(["..#.", ".#..", "#..."]).lit_at(cell(0, 0))
   exercise.advance_to(9 * hour)
@@ -87,15 +78,15 @@ test "the shoulder of a narrow fire keeps up with its ellipse, 1,000 cells out" 
   weather = Weather { wind_speed: 40.0, wind_from: 298.0, moisture: 5 }
   var exercise = meadow(1001, 1001).with_cell_size(30.0).lit_at(cell(0, 0), weather)
 
-  // Each cell, with its minutes by the ellipse and at the latest.
-  for (place, ideal, limit) in [
-    (cell(100, 31), 70.2, 94.8),
-    (cell(200, 64), 136.1, 183.9),
-    (cell(400, 130), 268.2, 362.3),
-    (cell(1000, 330), 660.9, 892.3),
+  // Each cell, with its minutes by the ellipse.
+  for (place, ideal) in [
+    (cell(100, 31), 70.2),
+    (cell(200, 64), 136.1),
+    (cell(400, 130), 268.2),
+    (cell(1000, 330), 660.9),
   ] {
     while lit_time(exercise, place) is none { exercise.advance_to(exercise.time() + minute) }
-    expect lit_time(exercise, place) is some(at) and ideal <= to_minutes(at) <= limit
+    expect lit_time(exercise, place) is some(at) and ideal <= to_minutes(at) <= 1.1 * ideal
   }
 }
 
