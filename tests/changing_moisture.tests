@@ -88,25 +88,6 @@ test "a flickering moisture gives a neighborhood on the shoulder no more time to
   expect counts.safe < 240 and counts.at_home == 0 and counts.on_the_way == 0
 }
 
-test "a start beside a fire that the damp put out in a gale gains nothing from it" {
-  var exercise = meadow(401, 401).with_cell_size(30.0).lit_at(cell(0, 0), gale)
-  exercise.advance_to(10 * minute)
-  scar_size = exercise.ignitions().size
-  exercise.set_weather(Weather { ..gale, moisture: each(40, 15) })
-  exercise.advance_to(hour)
-  exercise.set_weather(gale)
-  exercise.advance_to(2 * hour)
-  expect exercise.ignitions().size == scar_size
-
-  origin = cell(20, 11)
-  exercise.ignite(origin, 2)
-  exercise.advance_to(3 * hour)
-  expect exercise.ignitions().size > 2 * scar_size
-  for lit in exercise.ignitions()[scar_size..] {
-    expect to_minutes(lit.at - 2 * hour) >= 0.999 * fresh_minutes(origin.offset_to(lit.cell), gale)
-  }
-}
-
 test "in a steady moisture, the shoulder is within a minute of its ellipse" {
   var exercise = meadow(401, 401).with_cell_size(30.0).lit_at(cell(0, 0), gale)
   exercise.advance_to(270 * minute)

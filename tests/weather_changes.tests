@@ -1,10 +1,9 @@
-import /src/timing { hour, minute, to_minutes }
+// Changes of wind and moisture that leave the fuel dry enough to burn. Rain is in rain.tests.
+
+import /src/timing { hour, minute }
 import /src/weather { Weather }
 import /wildfire { Exercise }
-import ./ideal { fresh_minutes }
-import ./maps { calm, cell, drawn, lit_time, meadow, picture, west_wind }
-
-const rain = Weather { ..calm, moisture: 40 }
+import ./maps { calm, cell, drawn, lit_time, meadow, west_wind }
 
 test "the front keeps the ground that it made before the weather changed" {
   var exercise = meadow(2, 1).lit_at(cell(0, 0))
@@ -56,62 +55,6 @@ test "a wind that swings from side to side hardly holds the head back" {
 
   // It takes 15.4 minutes in a steady wind, and about 16.3 at best in this one.
   expect lit_time(exercise, cell(40, 10)) is some(at) and 16 * minute < at < 18 * minute
-}
-
-test "a shower holds the front for as long as it lasts" {
-  var exercise = meadow(2, 1).lit_at(cell(0, 0))
-  exercise.advance_to(10_000)
-  exercise.set_weather(rain)
-  exercise.advance_to(40_000)
-  exercise.set_weather(calm)
-  exercise.advance_to(hour)
-  expect lit_time(exercise, cell(1, 0)) == 10 * minute + 30_000
-}
-
-test "a fire that rain has put out doesn't come back when the grass dries" {
-  var exercise = meadow(4, 1).lit_at(cell(0, 0))
-  exercise.advance_to(15 * minute)
-  exercise.set_weather(rain)
-  exercise.advance_to(hour)
-  exercise.set_weather(west_wind(60.0))
-  exercise.advance_to(9 * hour)
-  expect picture(exercise, 4) == "xx.."
-}
-
-type Second = Int where 60 <= it <= 300
-type Degrees = Int where 270 <= it <= 315
-
-test "a fire that's started beside one that rain has put out gains nothing from it" (
-  rain_at: Second,
-  wind_from: Degrees,
-) {
-  wind = Weather { ..west_wind(25.0), wind_from: F64(wind_from) }
-  var exercise = meadow(30, 30).lit_at(cell(0, 0), wind)
-  exercise.advance_to(rain_at * 1000)
-  exercise.set_weather(rain)
-  exercise.advance_to(hour)
-  exercise.set_weather(wind)
-  exercise.advance_to(2 * hour)
-
-  scar = exercise.ignitions().map(lit => lit.cell)
-  tip = scar.max_by(place => (place.x, place.y)) else panic("the first fire was lit")
-  origin = cell(tip.x + 1, tip.y)
-  exercise.ignite(origin, 2)
-  exercise.advance_to(3 * hour)
-  for lit in exercise.ignitions()[scar.size..] {
-    expect to_minutes(lit.at - 2 * hour) >= 0.999 * fresh_minutes(origin.offset_to(lit.cell), wind)
-  }
-}
-
-test "two hours of rain put out a fire that was creeping through damp brush" {
-  var exercise =
-    drawn(["bbb"]).with_cell_size(30.0).lit_at(cell(0, 0), Weather { ..calm, moisture: 19 })
-  exercise.advance_to(12 * hour)
-  exercise.set_weather(rain)
-  exercise.advance_to(14 * hour)
-  exercise.set_weather(calm)
-  exercise.advance_to(24 * hour)
-  expect picture(exercise, 3) == "x.."
 }
 
 test "changing the wind every second doesn't make the front drift" {

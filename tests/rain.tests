@@ -1,4 +1,5 @@
-// A fire that the damp has put out stays out, though another part of it may still be alight.
+// Weather that's too wet to burn. It holds the front, and a fire that it has put out stays out,
+// though another part of it may still be alight.
 
 import random { Rng }
 import /src/fuel { Fuel }
@@ -7,7 +8,40 @@ import /src/timing { Millis, end_of_time, from_minutes, hour, minute, to_minutes
 import /src/weather { Weather }
 import /wildfire { Exercise }
 import ./ideal { downwind, fresh_minutes }
-import ./maps { Plot, cell, lit_time, meadow, picture, west_wind }
+import ./maps { Plot, calm, cell, drawn, lit_time, meadow, picture, west_wind }
+
+const rain = Weather { ..calm, moisture: 40 }
+
+test "a shower holds the front for as long as it lasts" {
+  var exercise = meadow(2, 1).lit_at(cell(0, 0))
+  exercise.advance_to(10_000)
+  exercise.set_weather(rain)
+  exercise.advance_to(40_000)
+  exercise.set_weather(calm)
+  exercise.advance_to(hour)
+  expect lit_time(exercise, cell(1, 0)) == 10 * minute + 30_000
+}
+
+test "a fire that rain has put out doesn't come back when the grass dries" {
+  var exercise = meadow(4, 1).lit_at(cell(0, 0))
+  exercise.advance_to(15 * minute)
+  exercise.set_weather(rain)
+  exercise.advance_to(hour)
+  exercise.set_weather(west_wind(60.0))
+  exercise.advance_to(9 * hour)
+  expect picture(exercise, 4) == "xx.."
+}
+
+test "two hours of rain put out a fire that was creeping through damp brush" {
+  var exercise =
+    drawn(["bbb"]).with_cell_size(30.0).lit_at(cell(0, 0), Weather { ..calm, moisture: 19 })
+  exercise.advance_to(12 * hour)
+  exercise.set_weather(rain)
+  exercise.advance_to(14 * hour)
+  exercise.set_weather(calm)
+  exercise.advance_to(24 * hour)
+  expect picture(exercise, 3) == "x.."
+}
 
 test "a flank that a shower has put out has to wait for the fire to creep back from the head" {
   wind = west_wind(10.0)
@@ -21,6 +55,55 @@ test "a flank that a shower has put out has to wait for the fire to creep back f
   // Even from the cell beside the one that's alight, that takes 56 minutes against the wind.
   exercise.advance_to(end_of_time)
   expect lit_time(exercise, cell(3, 3)) is some(at) and at > 740_000 + 56 * minute
+}
+
+// Puts out a fire in short grass, and lets it dry. Returns the cells that it had burned.
+fn put_out(edit exercise: Exercise, damp: Weather, dry: Weather) -> List<Cell> {
+  scar = exercise.ignitions().map(lit => lit.cell)
+  exercise.set_weather(damp)
+  exercise.advance_to(hour)
+  exercise.set_weather(dry)
+  exercise.advance_to(2 * hour)
+  expect exercise.ignitions().size == scar.size
+  scar
+}
+
+fn just_east_of(scar: [Cell]) -> Cell {
+  tip = scar.max_by(place => (place.x, place.y)) else panic("the first fire was lit")
+  cell(tip.x + 1, tip.y)
+}
+
+// Starts a fire, and checks for an hour that it gets nowhere sooner than a fresh one would.
+fn expect_no_head_start(edit exercise: Exercise, origin: Cell, wind: Weather) {
+  (start, seen) = (exercise.time(), exercise.ignitions().size)
+  exercise.ignite(origin, 2)
+  exercise.advance_to(start + hour)
+  for lit in exercise.ignitions()[seen..] {
+    expect to_minutes(lit.at - start) >= 0.999 * fresh_minutes(origin.offset_to(lit.cell), wind)
+  }
+}
+
+type Second = Int where 60 <= it <= 300
+type Degrees = Int where 270 <= it <= 315
+
+test "a fire that's started beside one that rain has put out gains nothing from it" (
+  rain_at: Second,
+  wind_from: Degrees,
+) {
+  wind = Weather { ..west_wind(25.0), wind_from: F64(wind_from) }
+  var exercise = meadow(30, 30).lit_at(cell(0, 0), wind)
+  exercise.advance_to(rain_at * 1000)
+  scar = put_out(edit exercise, rain, wind)
+  expect_no_head_start(edit exercise, just_east_of(scar), wind)
+}
+
+test "a start beside a fire that the damp put out in a gale gains nothing from it" {
+  gale = Weather { wind_speed: 40.0, wind_from: 298.0, moisture: 5 }
+  var exercise = meadow(401, 401).with_cell_size(30.0).lit_at(cell(0, 0), gale)
+  exercise.advance_to(10 * minute)
+  scar = put_out(edit exercise, Weather { ..gale, moisture: each(40, 15) }, gale)
+  expect_no_head_start(edit exercise, cell(20, 11), gale)
+  expect exercise.ignitions().size > 2 * scar.size
 }
 
 const side = 16
@@ -94,8 +177,7 @@ test "a later fire burns beside one that was put out just as it would beside roc
 
   scar = exercise.ignitions().map(lit => lit.cell)
   for place in scar { plot.fuels[place.y * side + place.x] = :bare }
-  tip = scar.max_by(place => (place.x, place.y)) else panic("the first fire was lit")
-  (origin, start) = (cell(tip.x + 1, tip.y), exercise.time() + rng.below(hour))
+  (origin, start) = (just_east_of(scar), exercise.time() + rng.below(hour))
 
   var fires: List<Exercise> = [exercise, plot.begin(wind)]
   for edit fire in fires {
