@@ -1,6 +1,6 @@
 // Evacuations of the small town, while the console blocks and clears its roads.
 
-import /src/evacuation { Event, Neighborhood }
+import /src/evacuation { Event, Neighborhood, NeighborhoodStatus }
 import /src/timing { Millis, hour, minute }
 import /wildfire { Exercise }
 import ./maps { cell }
@@ -143,6 +143,30 @@ test "those who get ready while they're blocked in keep their turn" {
   exercise.order_evacuation(1)
   clear_at(edit exercise, clock(20), road: 0)
   expect all_safe(edit exercise) == [(1, clock(26, 54)), (0, clock(36, 54))]
+}
+
+test "those who are blocked in wait for no road, and then leave by whichever exit is cleared" {
+  var plan = two_ways_out()
+  plan.neighborhoods[0].exits = [0, 1]
+  var exercise = ordered(plan)
+  for road in [1, 2] { exercise.block_road(road) }
+  exercise.advance_to(clock(20))
+  expect counts(exercise) == [100, 0, 0, 0, 0]
+  expect on_roads(exercise) == [(0, 0, 0), (0, 0, 0), (0, 0, 0)]
+
+  exercise.clear_road(1)
+  expect on_roads(exercise) == [(0, 0, 0), (1, 99, 0), (0, 0, 0)]
+  expect all_safe(edit exercise) == [(0, clock(32, 54))]
+}
+
+test "a neighborhood's time to leave includes the time that it spent blocked in" {
+  var exercise = ordered(one_way_out())
+  exercise.block_road(0)
+  exercise.advance_to(clock(35))
+  exercise.ignite(cell(50, 0), 1)
+  expect counts(exercise) == [0, 0, 0, 0, 100]
+  expect exercise.neighborhoods()
+    == [NeighborhoodStatus { warned_at: clock(5), cut_off_at: clock(35), time_to_leave: clock(30) }]
 }
 
 test "the fire closes a blocked road like any other, and clearing it frees nobody" {

@@ -8,7 +8,7 @@ import /src/town { Junction, Road, TownPlan, Trigger }
 import /src/weather { Weather }
 import /wildfire { Exercise }
 import ./chance { any_plot, any_weather }
-import ./maps { cell, drawn, west_wind }
+import ./maps { calm, cell, drawn, west_wind }
 
 const highway_line: List<Cell> = [Cell { x: 100, y: 0 }, Cell { x: 100, y: 99 }]
 
@@ -54,6 +54,21 @@ test "neither a fire that the highway holds nor one that's started beyond it cro
   exercise.advance_to(300 * hour)
   expect exercise.ignitions().size == 19_900
   expect exercise.events().map(event => event.kind) == [:road_closed, :cut_off]
+}
+
+test "a fire that goes round a line's end doesn't cross it, but does cross an area beyond" {
+  triggers: List<Trigger> = [
+    Trigger { outline: [cell(2, 0), cell(2, 2)], neighborhoods: [] },
+    Trigger { outline: [cell(3, 0), cell(4, 0), cell(4, 1), cell(3, 1)], neighborhoods: [] },
+  ]
+
+  plot = drawn(["..#..", "..#..", "..#..", ".....", "....."])
+  var exercise = plot.begin(calm, TownPlan { triggers })
+  exercise.ignite(cell(0, 0), 1)
+  exercise.advance_to(9 * hour)
+  expect exercise.ignitions().size == 22
+  expect exercise.events().map(event => (event.kind, event.subject, event.fire))
+    == [(:trigger_crossed, 1, cell(3, 1))]
 }
 
 const side = 16

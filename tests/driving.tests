@@ -3,7 +3,7 @@
 import /src/evacuation { Event, Neighborhood, NeighborhoodStatus }
 import /src/timing { Millis, hour, minute }
 import /src/town { Road, TownPlan, Trigger }
-import /wildfire { Exercise }
+import /wildfire { Exercise, describe }
 import ./maps { cell }
 import ./small_town {
   all_safe, begin, clock, counts, on_roads, one_way_out, ordered, road, two_ways_out,
@@ -47,6 +47,16 @@ test "vehicles wait at a junction for a narrower road" {
   expect exercise.trapped_at_junctions() == [0, 0, 0, 0]
   expect_arrival(edit exercise, clock(40, 48), safe: 100)
   expect all_safe(edit exercise) == [(0, clock(40, 48))]
+}
+
+test "all wait for the quickest road, while one that's 4 seconds slower stands empty" {
+  var plan = two_ways_out()
+  plan.roads[0].capacity = 60
+  plan.roads[2].speed = 89.0
+  var exercise = ordered(plan)
+  exercise.advance_to(clock(15))
+  expect on_roads(exercise) == [(1, 99, 0), (0, 0, 0), (0, 0, 0)]
+  expect all_safe(edit exercise) == [(0, clock(120))]
 }
 
 test "a closure catches those on the road, and traps those behind it as they reach a junction" {
@@ -128,6 +138,17 @@ test "those with a safe point as an exit are safe once they're ready" {
   expect counts(exercise) == [0, 0, 100, 0, 0] and all_safe(edit exercise) == [(0, clock(15))]
 }
 
+test "a safe point is still safe once it has burned" {
+  var plan = two_ways_out()
+  plan.neighborhoods[0].exits = [2]
+  var exercise = ordered(plan)
+  exercise.ignite(cell(200, 0), 1)
+  expect exercise.events()[1..]
+    == [Event { at: clock(5), kind: :road_closed, subject: 1, fire: cell(200, 0) }]
+  expect all_safe(edit exercise) == [(0, clock(15))]
+  expect exercise.neighborhoods()[0].cut_off_at is none
+}
+
 test "those that are all safe at once are announced after the fire, and an empty one never is" {
   var plan = one_way_out()
   plan.neighborhoods = [1, 0, 2].map(vehicles => Neighborhood { exits: [3], vehicles })
@@ -168,4 +189,17 @@ test "those who are cut off before any warning are trapped at once, and an order
 
 test "those who never had a way out are trapped from the start" {
   expect counts(begin(TownPlan { ..one_way_out(), roads: [road(0, 1)] })) == [0, 0, 0, 0, 100]
+}
+
+fn refusal(plan: TownPlan) -> Text? {
+  _ = begin(plan) catch problem { return describe(problem) }
+  none
+}
+
+test "a mistake in a plan's layout is reported before one in its traffic" {
+  var plan = two_ways_out()
+  plan.roads[0].speed = 500.0
+  expect refusal(plan) == "road 0's speed must be from 1 to 200 km/h, or 0 for 50"
+  plan.triggers.push(Trigger { outline: [cell(5, 5)], neighborhoods: [3] })
+  expect refusal(plan) == "there's no neighborhood 3"
 }

@@ -37,6 +37,18 @@ test "a creek stops the front, even where it runs diagonally" {
   expect picture(exercise, 4) == "xx#. x#.. #..."
 }
 
+test "the front slips between two wet cells that meet at a corner, but not two bare ones" {
+  damp = Weather { ..calm, moisture: 15 }
+  var past_wet = drawn(["t.", ".t"]).lit_at(cell(0, 0), damp)
+  past_wet.advance_to(9 * hour)
+  expect picture(past_wet, 2) == "x. .x"
+  expect lit_time(past_wet, cell(1, 1)) is some(at) and (to_minutes(at) - 17.68).abs() <= 0.005
+
+  var past_bare = drawn(["t#", "#t"]).lit_at(cell(0, 0), damp)
+  past_bare.advance_to(9 * hour)
+  expect picture(past_bare, 2) == "x# #."
+}
+
 test "damp stops grass before it stops brush" {
   var exercise = drawn(["bb.b"]).lit_at(cell(0, 0), Weather { ..calm, moisture: 15 })
   exercise.advance_to(9 * hour)
