@@ -65,7 +65,7 @@ A place is a cell, with x counting east and y south. Times are milliseconds sinc
 
 A mistake, such as a start in a lake, throws `wildfire::Refused` with a message for the facilitator. A byte that isn't a fuel throws a plain `std::runtime_error`. Use an exercise from one thread at a time. Running out of memory during an exercise ends the process.
 
-Burning the whole of a 2,000 by 2,000 map, with 19,800 roads, takes 25 to 45 seconds and 310 MB (hosts/cpp/county.cpp). Repeating the same weather costs nothing, but each real change is kept and slows the fire's work for a while. Three hours of a 10,000-cell fire take 0.2 seconds with a new wind every minute, and 10 seconds with one every second. So **don't send a new wind more than about once a second.** At 60 a second, the first hour alone takes about two minutes, and later hours take longer.
+Burning the whole of a 2,000 by 2,000 map, with 19,800 roads, takes 25 to 45 seconds and 310 MB (test/cpp/county.cpp). Repeating the same weather costs nothing, but each real change is kept and slows the fire's work for a while. Three hours of a 10,000-cell fire take 0.2 seconds with a new wind every minute, and 10 seconds with one every second. So **don't send a new wind more than about once a second.** At 60 a second, the first hour alone takes about two minutes, and later hours take longer.
 
 **A town with much more than 20,000 roads, or outlines with thousands of corners, is slow,** though its answers are right. Each closure searches all the roads again, so closing every one of 80,000 takes over a minute. An outline of 5,000 corners adds about 40 seconds for each million cells that burn in its bounding box before it's crossed.
 
@@ -102,7 +102,7 @@ After `block_road`, no vehicle enters the road from either end until `clear_road
 In the county, a block or a clearing takes about a millisecond.
 
 ## How early and how late the fire can be
-Embers apart, the ideal is a fire that spreads from every point of its edge by the ellipse that a fresh start there would have. The grid blurs that. These figures compare each cell with the ideal, over some 100,000 fires, in winds up to 50 km/h from any direction, and with cells of 1 to 250 meters (200 where there are hills). The limits are what the tests enforce (tests/against_the_ideal.tests, tests/spreading.tests, tests/changing_moisture.tests, test/ellipses.sh and test/moisture.sh), and aren't proved. Nothing is promised beyond the distance that was measured.
+Embers apart, the ideal is a fire that spreads from every point of its edge by the ellipse that a fresh start there would have. The grid blurs that. These figures compare each cell with the ideal, over some 100,000 fires, in winds up to 50 km/h from any direction, and with cells of 1 to 250 meters (200 where there are hills). The limits are what the tests enforce (tests/against_the_ideal.tests, tests/spreading.tests, tests/changing_moisture.tests and test/ellipses.sh), and aren't proved. Nothing is promised beyond the distance that was measured.
 
 | Where | How far out it was measured | Earliest seen | Latest seen | 99 cells in 100 | Limits |
 |-|-|-|-|-|-|

@@ -1,8 +1,8 @@
 #!/bin/sh
-# Checks the fire's speed out to 1,000 cells. An argument gives the number of fires.
-set -eu
+# Checks the fire's speed out to 1,000 cells. Two arguments give the number of fires in steady
+# moisture, and the number in changing moisture.
+. test/cpp/build.sh
 
-out=dist/ellipses
-stet build --lib c wildfire.stet -o $out
-c++ -std=c++20 -O2 -Wall -Wextra -Werror -I$out hosts/cpp/ellipses.cpp $out/libwildfire.a -pthread -o $out/ellipses
-$out/ellipses "${1:-5}" steady
+compile test/cpp/ellipses.cpp -O2
+"$out/ellipses" "${1:-5}" steady
+"$out/ellipses" "${2:-3}" changing

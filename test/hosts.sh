@@ -1,39 +1,29 @@
 #!/bin/sh
-# Builds the library for C++, and runs the callers in hosts/cpp. It runs in the package's folder.
-set -eu
+# Checks what a console's author is given, and burns the county with no vehicles in it.
+. test/cpp/build.sh
 
-stet build --lib c wildfire.stet -o dist/c
-
-# Builds hosts/cpp/NAME.cpp as dist/NAME, with any further flags.
-compile() {
-  name=$1
-  shift
-  c++ -std=c++20 -Wall -Wextra -Werror -Idist/c "$@" "hosts/cpp/$name.cpp" dist/c/libwildfire.a -pthread -o "dist/$name"
-}
-
-compile tests
-dist/tests
+compile test/cpp/wrapper.cpp
+"$out/wrapper"
 
 # The flags in README.md's build line.
 flags=$(sed -n 's/^    c++ \(.*\) -Iout .*/\1/p' README.md)
-compile holder $flags
-dist/holder
+compile test/cpp/holder.cpp $flags
+"$out/holder"
 
 # A console's class may hold any type in either header.
 {
   echo '#include "wildfire.hpp"'
   sed -nE 's/^(using|struct|class) ([A-Z][A-Za-z]*).*/struct Holds\2 { wildfire::\2 *held; };/p' hosts/cpp/wildfire.hpp
-  sed -nE 's/.*\} (wildfire_[A-Za-z0-9]*);$/struct Holds_\1 { \1 *held; };/p' dist/c/wildfire.h
-} > dist/holders.cpp
-grep -q HoldsExercise dist/holders.cpp
-grep -q Holds_wildfire_TownPlan dist/holders.cpp
+  sed -nE 's/.*\} (wildfire_[A-Za-z0-9]*);$/struct Holds_\1 { \1 *held; };/p' "$out/wildfire.h"
+} > "$out/holders.cpp"
+grep -q HoldsExercise "$out/holders.cpp"
+grep -q Holds_wildfire_TownPlan "$out/holders.cpp"
+strict_cxx $flags -fsyntax-only "$out/holders.cpp"
 
-c++ $flags -Wall -Wextra -Werror -Idist/c -Ihosts/cpp -fsyntax-only dist/holders.cpp
+compile hosts/cpp/console.cpp
+"$out/console" "$out/map.svg" > "$out/log.txt"
+diff test/cpp/console.expected "$out/log.txt"
+grep -q '</svg>' "$out/map.svg"
 
-compile console
-dist/console dist/map.svg > dist/log.txt
-diff hosts/cpp/console.expected dist/log.txt
-grep -q '</svg>' dist/map.svg
-
-compile county -O2
-dist/county
+compile test/cpp/county.cpp -O2
+"$out/county"

@@ -1,9 +1,7 @@
 #!/bin/sh
 # Burns the county with a million vehicles in it, which is the most that a town may have, and
 # ten crashes an hour.
-set -eu
+. test/cpp/build.sh
 
-out=dist/million
-stet build --lib c wildfire.stet -o $out
-c++ -std=c++20 -O2 -I$out hosts/cpp/county.cpp $out/libwildfire.a -pthread -o $out/county
-$out/county 2500 10
+compile test/cpp/county.cpp -O2
+"$out/county" 2500 10
