@@ -23,7 +23,7 @@ That plays an afternoon in an invented town, prints its log and debrief, and dra
       34 of its 140 vehicles got out, 30 caught on the road, 76 trapped.
 
 ## Calling it
-Include hosts/cpp/wildfire.hpp, a thin wrapper for the generated out/wildfire.h, which documents each call and field. Build as above, with `-Ihosts/cpp`.
+Include hosts/cpp/wildfire.hpp, a thin wrapper for the generated out/wildfire.h, which documents each call and field.
 
 **Keep `-fvisibility=hidden` in the build line.** The generated header hides its types from other shared objects, and the flag hides the console's classes too. Without it, a class that holds an `Exercise` or a `Cell` gets the warning "declared with greater visibility than the type of its field".
 ```cpp
@@ -46,6 +46,15 @@ int main() {
   exercise.advance_to(30min);
   std::printf("%zu cells have caught fire.\n", exercise.ignitions().size());
 }
+```
+Save that as example.cpp, and then build it and run it.
+```sh
+c++ -std=c++20 -O2 -fvisibility=hidden -Iout -Ihosts/cpp example.cpp out/libwildfire.a -pthread -o out/example
+out/example
+```
+It prints this.
+```text
+283 cells have caught fire.
 ```
 A place is a cell, with x counting east and y south. Times are milliseconds since the exercise began. Roads, triggers, neighborhoods and crews are known by their positions in their lists, and console.cpp shows how to fill in `scenario.town`.
 

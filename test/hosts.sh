@@ -5,8 +5,23 @@
 compile test/cpp/wrapper.cpp
 "$out/wrapper"
 
-# The flags in README.md's build line.
-flags=$(sed -n 's/^    c++ \(.*\) -Iout .*/\1/p' README.md)
+# Prints README.md's fenced block in a language. It has one each of cpp, sh and text.
+readme_block() {
+  sed -n '/^```'"$1"'$/,/^```$/p' README.md | grep -v '^```'
+}
+
+# README.md's example, built and run by its own commands, prints what it shows.
+folder=$(mktemp -d)
+trap 'rm -r "$folder"' EXIT
+ln -s "$PWD/$out" "$folder/out"
+ln -s "$PWD/hosts" "$folder/hosts"
+readme_block cpp > "$folder/example.cpp"
+readme_block sh | (cd "$folder" && sh -e) > "$out/example.txt"
+readme_block text | diff - "$out/example.txt"
+
+# With the flags in those commands, neither the example nor a console's own class gets a warning.
+flags=$(readme_block sh | sed -n 's/^c++ \(.*\) -Iout .*/\1/p')
+strict_cxx $flags -fsyntax-only "$folder/example.cpp"
 compile test/cpp/holder.cpp $flags
 "$out/holder"
 
