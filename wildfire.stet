@@ -21,9 +21,8 @@ import ./src/perimeter { Ring, trace_perimeter }
 import ./src/problem { Problem }
 import ./src/terrain { Landscape, Terrain, is_real_land }
 import ./src/timing { Millis, end_of_time }
-import ./src/town {
-  Town, TownPlan, is_as_planned, is_real_plan, keeps_its_zones, watches_as_planned,
-}
+import ./src/town { Town, is_as_planned, keeps_its_zones, watches_as_planned }
+import ./src/town_plan { TownPlan, is_real_plan }
 import ./src/traffic { RoadTraffic, Traffic, has_driven_until }
 import ./src/weather { Air, Weather, is_real_weather, is_same_air }
 

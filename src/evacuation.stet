@@ -5,15 +5,7 @@ import ./grid { Cell }
 import ./ground { Ignition }
 import ./network { Network, has_fewer_roads, has_way_out }
 import ./timing { Millis }
-
-pub data Neighborhood {
-  // The junctions at which its people can get onto the roads.
-  exits: List<Int>,
-  // From 0 to 100,000, and at most 1,000,000 in the whole town.
-  vehicles: Int = 0,
-  // How long after its warning they begin to leave, from 0 to 24 hours.
-  time_to_get_ready: Millis = 0,
-}
+import ./town_plan { Neighborhood }
 
 pub data Milestones { warned_at: Millis? = none, cut_off_at: Millis? = none }
 

@@ -3,8 +3,9 @@
 
 part proofs/fleet
 
-import ./evacuation { Evacuation, Neighborhood, can_leave, continues, is_told }
+import ./evacuation { Evacuation, can_leave, continues, is_told }
 import ./network { closing_opens_nothing, has_way_out }
+import ./town_plan { Neighborhood }
 
 // Each neighborhood numbers its own vehicles from 0.
 pub data Vehicle { neighborhood: Int, number: Int }

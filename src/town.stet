@@ -1,65 +1,19 @@
-// The town on the map, which watches each cell that catches fire.
+// The town's watch on the fire. It's shown each cell that catches, and finds the triggers that this
+// crosses and the roads that it closes.
 
 part proofs/town
 
 import ./evacuation {
-  Evacuation, Event, EventKind, Neighborhood, adds_no_order, adds_reports, can_leave, continues,
+  Evacuation, Event, EventKind, adds_no_order, adds_reports, can_leave, continues,
   differs_only_in_events, is_told, keeps_its_blocks, reports, told,
 }
 import ./grid { Cell, Grid }
 import ./ground { Ignition }
 import ./network { Link, Network, has_fewer_roads }
 import ./problem { Problem }
-import ./timing { Millis, hour, nearest_millis }
+import ./timing { Millis }
+import ./town_plan { TownPlan, Trigger, check_plan, is_real_plan }
 import ./zones { Zone, ZoneIndex, filed_at, is_in_zone }
-
-pub data Junction { cell: Cell, is_safe: Bool }
-
-// A two-way road, in straight lines from one junction, through its bends, to another.
-pub data Road {
-  from: Int,
-  to: Int,
-  bends: List<Cell> = [],
-  // From 1 to 200 km/h, or 0 for 50.
-  speed: F64 = 0.0,
-  // From 1 to 20,000 vehicles an hour each way, or 0 for 600.
-  capacity: Int = 0,
-}
-
-pub fn Road.driving_time(self, junctions: [Junction], cell_size: F64) -> Millis {
-  claim result > 0
-
-  line = course(self, junctions)
-  var cells = 0.0
-  for leg in 1..line.size { cells += line[leg - 1].offset_to(line[leg]).length() }
-
-  // A meter takes 3,600 milliseconds at 1 km/h. Dividing last keeps an exact half exact.
-  speed = if @speed == 0.0 { 50.0 } else { @speed }
-  nearest_millis(cells * cell_size * 3600.0 / speed)
-}
-
-// Returns the least time between two vehicles that enter from the same end.
-pub fn Road.spacing(self) -> Millis {
-  nearest_millis(F64(hour) / F64(if @capacity == 0 { 600 } else { @capacity }))
-}
-
-// Warns its neighborhoods when any cell on or inside its outline catches fire, or an ember flies
-// over it and lights a cell. The last corner joins the first, so two corners make a line. A fire
-// that goes round a line's end, or is started beyond it, doesn't cross it.
-pub data Trigger { outline: List<Cell>, neighborhoods: List<Int> }
-
-// Each thing is known by its position in its list, and the console keeps the names.
-pub data TownPlan {
-  junctions: List<Junction> = [],
-  roads: List<Road> = [],
-  neighborhoods: List<Neighborhood> = [],
-  triggers: List<Trigger> = [],
-  // A fire this near a road closes it, from 0 to 10,000 meters. One in the next cell always does.
-  road_clearance: F64 = 0.0,
-}
-
-// In cells. A paved road never burns itself, so this has to take in the cells on either side.
-const min_road_reach = 1.5
 
 pub type Town {
   pub readonly evacuation: Evacuation,
@@ -179,43 +133,8 @@ pub spec fn is_as_planned(town: Town, plan: TownPlan) -> Bool {
     }
 }
 
-// Whether all of a plan is on the map and in range, and it names nothing that isn't there.
-pub spec fn is_real_plan(plan: TownPlan, columns: Int, rows: Int) -> Bool {
-  is_real_layout(plan, columns, rows) and is_real_traffic(plan)
-}
-
-spec fn is_real_layout(plan: TownPlan, columns: Int, rows: Int) -> Bool {
-  junctions = plan.junctions.size
-  0.0 <= plan.road_clearance <= 10_000.0
-    and plan.junctions.all(junction => are_within([junction.cell], columns, rows))
-    and plan.roads.all(
-      road => are_below([road.from, road.to], junctions) and are_within(road.bends, columns, rows)
-    )
-    and plan.neighborhoods.all(neighborhood => are_below(neighborhood.exits, junctions))
-    and plan.triggers.all(
-      trigger => trigger.outline.size > 0
-        and are_within(trigger.outline, columns, rows)
-        and are_below(trigger.neighborhoods, plan.neighborhoods.size)
-    )
-}
-
-spec fn is_real_traffic(plan: TownPlan) -> Bool {
-  (every road in plan.roads {
-    (road.speed == 0.0 or 1.0 <= road.speed <= 200.0) and 0 <= road.capacity <= 20_000
-  })
-    and (every own in plan.neighborhoods {
-      0 <= own.vehicles <= 100_000 and 0 <= own.time_to_get_ready <= 86_400_000
-    })
-    and plan.neighborhoods.sum(neighborhood => neighborhood.vehicles) <= 1_000_000
-}
-
-spec fn are_within(cells: [Cell], columns: Int, rows: Int) -> Bool {
-  every cell in cells { 0 <= cell.x < columns and 0 <= cell.y < rows }
-}
-
-spec fn are_below(numbers: [Int], count: Int) -> Bool {
-  every number in numbers { 0 <= number < count }
-}
+// In cells. A paved road never burns itself, so this has to take in the cells on either side.
+const min_road_reach = 1.5
 
 pub fn Town.new(plan: TownPlan, grid: Grid, cell_size: F64) -> Town fails Problem {
   claim succeeds == is_real_plan(plan, grid.columns, grid.rows)
@@ -229,13 +148,11 @@ pub fn Town.new(plan: TownPlan, grid: Grid, cell_size: F64) -> Town fails Proble
     every event in result.evacuation.events { event.kind == :cut_off }
   }
 
-  check(plan, grid)
-  check_traffic(plan)
-
+  check_plan(plan, grid)
   links = plan.roads.map(road => Link { from: road.from, to: road.to })
   network = Network(links, plan.junctions.map(junction => junction.is_safe))
   reach = max(plan.road_clearance / cell_size, min_road_reach)
-  roadsides = plan.roads.map(road => Zone.along(course(road, plan.junctions), reach))
+  roadsides = plan.roads.map(road => Zone.along(road.course(plan.junctions), reach))
   evacuation = Evacuation(network, plan.neighborhoods)
   Town {
     networks: proof_only([evacuation.network]),
@@ -244,58 +161,6 @@ pub fn Town.new(plan: TownPlan, grid: Grid, cell_size: F64) -> Town fails Proble
     triggers: plan.triggers,
     trigger_zones: ZoneIndex(grid, plan.triggers.map(trigger => Zone.inside(trigger.outline))),
     is_crossed: List.filled(plan.triggers.size, false),
-  }
-}
-
-fn course(road: Road, junctions: [Junction]) -> List<Cell> {
-  [junctions[road.from].cell] + road.bends + [junctions[road.to].cell]
-}
-
-fn check(plan: TownPlan, grid: Grid) fails Problem {
-  claim succeeds == is_real_layout(plan, grid.columns, grid.rows)
-
-  if not 0.0 <= plan.road_clearance <= 10_000.0 { fail :bad_road_clearance }
-  check_on_map(plan.junctions.map(junction => junction.cell), grid)
-  for road in plan.roads {
-    check_junctions([road.from, road.to], plan)
-    check_on_map(road.bends, grid)
-  }
-
-  for neighborhood in plan.neighborhoods { check_junctions(neighborhood.exits, plan) }
-  for trigger in plan.triggers {
-    if trigger.outline.is_empty() { fail :empty_path }
-    check_on_map(trigger.outline, grid)
-    for number in trigger.neighborhoods {
-      if not 0 <= number < plan.neighborhoods.size { fail :unknown_neighborhood(number) }
-    }
-  }
-}
-
-fn check_traffic(plan: TownPlan) fails Problem {
-  claim succeeds == is_real_traffic(plan)
-
-  for number, road in plan.roads {
-    if road.speed != 0.0 and not 1.0 <= road.speed <= 200.0 { fail :bad_road_speed(number) }
-    if not 0 <= road.capacity <= 20_000 { fail :bad_road_capacity(number) }
-  }
-
-  for number, neighborhood in plan.neighborhoods {
-    if not 0 <= neighborhood.vehicles <= 100_000 { fail :bad_vehicles(number) }
-    if not 0 <= neighborhood.time_to_get_ready <= 24 * hour { fail :bad_time_to_get_ready(number) }
-  }
-
-  if plan.neighborhoods.sum(neighborhood => neighborhood.vehicles) > 1_000_000 {
-    fail :too_many_vehicles
-  }
-}
-
-fn check_on_map(cells: [Cell], grid: Grid) fails Problem {
-  if grid.first_outside(cells) is some(cell) { fail :off_map(cell) }
-}
-
-fn check_junctions(junctions: [Int], plan: TownPlan) fails Problem {
-  for junction in junctions {
-    if not 0 <= junction < plan.junctions.size { fail :unknown_junction(junction) }
   }
 }
 

@@ -6,8 +6,9 @@ part proofs/traffic
 import ./evacuation { Evacuation, Event, differs_only_in_events, only_adds_all_safe }
 import ./fleet { Fleet, Place, Vehicle, enters_no_block, is_announced, moves_lawfully }
 import ./routes { Routes }
-import ./timing { Millis }
-import ./town { Town, TownPlan, keeps_its_zones }
+import ./timing { Millis, hour, nearest_millis }
+import ./town { Town, keeps_its_zones }
+import ./town_plan { Junction, Road, TownPlan }
 
 pub data RoadTraffic {
   // In both directions.
@@ -87,15 +88,32 @@ pub spec fn only_hears_of_safety(before: Town, after: Town) -> Bool {
 pub fn Traffic.new(plan: TownPlan, town: Town, cell_size: F64) -> Traffic {
   claim has_driven_until(result, 0)
 
-  driving_times = plan.roads.map(road => road.driving_time(plan.junctions, cell_size))
+  driving_times = plan.roads.map(road => driving_time(road, plan.junctions, cell_size))
   Traffic {
     routes: Routes(town.evacuation.network, town.evacuation.is_blocked, driving_times),
-    spacings: plan.roads.map(road => road.spacing()),
+    spacings: plan.roads.map(spacing),
     free_at: List.filled(plan.roads.size, [0, 0]),
     lines: List.filled(plan.junctions.size, Line {}),
     homes: List.filled(plan.neighborhoods.size, Home {}),
     has_vehicles: plan.neighborhoods.any(neighborhood => neighborhood.vehicles > 0),
   }
+}
+
+fn driving_time(road: Road, junctions: [Junction], cell_size: F64) -> Millis {
+  claim result > 0
+
+  line = road.course(junctions)
+  var cells = 0.0
+  for leg in 1..line.size { cells += line[leg - 1].offset_to(line[leg]).length() }
+
+  // A meter takes 3,600 milliseconds at 1 km/h. Dividing last keeps an exact half exact.
+  speed = if road.speed == 0.0 { 50.0 } else { road.speed }
+  nearest_millis(cells * cell_size * 3600.0 / speed)
+}
+
+// Returns the least time between two vehicles that enter from the same end.
+fn spacing(road: Road) -> Millis {
+  nearest_millis(F64(hour) / F64(if road.capacity == 0 { 600 } else { road.capacity }))
 }
 
 pub fn Traffic.count_on_roads(self, fleet: Fleet, evacuation: Evacuation) -> List<RoadTraffic> {

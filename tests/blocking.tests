@@ -1,7 +1,8 @@
 // Evacuations of the small town, while the console blocks and clears its roads.
 
-import /src/evacuation { Event, Neighborhood, NeighborhoodStatus }
+import /src/evacuation { Event, NeighborhoodStatus }
 import /src/timing { Millis, hour, minute }
+import /src/town_plan { Neighborhood }
 import /wildfire { Exercise }
 import ./maps { cell }
 import ./small_town { all_safe, clock, counts, on_roads, one_way_out, ordered, two_ways_out }

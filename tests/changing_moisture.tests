@@ -1,11 +1,10 @@
 // While the fuel stays dry enough to burn, the moisture changes the fire's speed and not its shape.
 
 import random
-import /src/evacuation { Neighborhood }
 import /src/fuel { Fuel }
 import /src/grid { Cell }
 import /src/timing { Millis, from_minutes, hour, minute, to_minutes }
-import /src/town { Junction, Road, TownPlan }
+import /src/town_plan { Junction, Neighborhood, Road, TownPlan }
 import /src/weather { Weather }
 import /wildfire { Exercise }
 import ./figures { pace_of, too_wet }

@@ -1,10 +1,10 @@
 // No fire gets across a trigger unannounced, on the ground or by an ember.
 
 import random
-import /src/evacuation { Event, Neighborhood }
+import /src/evacuation { Event }
 import /src/grid { Cell, cells_along }
 import /src/timing { hour, minute }
-import /src/town { Junction, Road, TownPlan, Trigger }
+import /src/town_plan { Junction, Neighborhood, Road, TownPlan, Trigger }
 import /src/weather { Weather }
 import /wildfire { Exercise }
 import ./chance { any_plot, any_weather }

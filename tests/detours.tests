@@ -1,8 +1,7 @@
 // The way that a fire came doesn't change its speed.
 
-import /src/evacuation { Neighborhood }
 import /src/timing { hour, minute }
-import /src/town { Junction, Road, TownPlan }
+import /src/town_plan { Junction, Neighborhood, Road, TownPlan }
 import ./maps { Plot, cell, lit_time, meadow, west_wind }
 
 // The break runs along the fire's southern flank, from the west edge to column 40.

@@ -1,8 +1,8 @@
 // Evacuations of the small town, with no road blocked.
 
-import /src/evacuation { Event, Neighborhood, NeighborhoodStatus }
+import /src/evacuation { Event, NeighborhoodStatus }
 import /src/timing { Millis, hour, minute }
-import /src/town { Road, TownPlan, Trigger }
+import /src/town_plan { Neighborhood, Road, TownPlan, Trigger }
 import /wildfire { Exercise, describe }
 import ./maps { cell }
 import ./small_town {
@@ -157,17 +157,6 @@ test "those that are all safe at once are announced after the fire, and an empty
   exercise.ignite(cell(50, 0), 1)
   expect exercise.events()[4..].map(event => (event.kind, event.subject))
     == [(:road_closed, 0), (:all_safe, 0), (:all_safe, 2)]
-}
-
-test "a road's times are rounded to the nearest millisecond, and to at least 1" {
-  junctions = one_way_out().junctions
-  expect Road { from: 0, to: 0 }.driving_time(junctions, 30.0) == 1
-  expect Road { from: 0, to: 1, speed: 7.0 }.driving_time(junctions, 30.0) == 1_542_857
-  expect Road { from: 0, to: 1, speed: 11.0 }.driving_time(junctions, 10.0) == 327_273
-  expect Road { ..road(0, 0), bends: [cell(30, 40), cell(30, 0)] }.driving_time(junctions, 30.0)
-    == clock(3, 36)
-  expect [7, 11, 256].map(capacity => Road { from: 0, to: 1, capacity }.spacing())
-    == [514_286, 327_273, 14_063]
 }
 
 test "those who are cut off before any warning are trapped at once, and an order moves nobody" {

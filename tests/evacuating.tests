@@ -1,6 +1,6 @@
-import /src/evacuation { Event, Neighborhood, NeighborhoodStatus }
+import /src/evacuation { Event, NeighborhoodStatus }
 import /src/timing { hour, minute }
-import /src/town { Junction, Road, TownPlan, Trigger }
+import /src/town_plan { Junction, Neighborhood, Road, TownPlan, Trigger }
 import /wildfire { Exercise }
 import ./maps { calm, cell, drawn, meadow }
 

@@ -5,7 +5,7 @@ import /src/grid { Cell }
 import /src/ground { State }
 import /src/terrain { Landscape }
 import /src/timing { Millis }
-import /src/town { TownPlan }
+import /src/town_plan { TownPlan }
 import /src/weather { Weather }
 import /wildfire { Exercise, Scenario }
 

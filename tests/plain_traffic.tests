@@ -3,10 +3,10 @@
 // works out all the rest.
 
 import random { Rng }
-import /src/evacuation { Event, Neighborhood }
+import /src/evacuation { Event }
 import /src/fleet { NeighborhoodTraffic }
 import /src/timing { Millis, minute }
-import /src/town { Junction, Road, TownPlan, Trigger }
+import /src/town_plan { Junction, Neighborhood, Road, TownPlan, Trigger }
 import /src/traffic { RoadTraffic }
 import /wildfire { Exercise }
 import ./maps { calm, cell, cell_size, meadow }

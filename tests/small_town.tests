@@ -1,9 +1,8 @@
 // A town of a few straight roads, whose times can be worked out by hand.
 
-import /src/evacuation { Neighborhood }
 import /src/grid { Cell }
 import /src/timing { Millis, end_of_time, minute }
-import /src/town { Junction, Road, TownPlan }
+import /src/town_plan { Junction, Neighborhood, Road, TownPlan }
 import /src/weather { Weather }
 import /wildfire { Exercise }
 import ./maps { calm, cell, meadow }

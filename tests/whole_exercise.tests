@@ -2,11 +2,11 @@
 
 import random { Rng }
 import /src/crew { Assignment }
-import /src/evacuation { EventKind, Neighborhood }
+import /src/evacuation { EventKind }
 import /src/grid { Cell }
 import /src/ground { Ignition }
 import /src/timing { Millis, end_of_time, minute }
-import /src/town { Junction, Road, TownPlan, Trigger }
+import /src/town_plan { Junction, Neighborhood, Road, TownPlan, Trigger }
 import /src/weather { Weather }
 import /wildfire { Exercise }
 import ./chance { any_plot, any_weather }
