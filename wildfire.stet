@@ -16,7 +16,7 @@ import ./src/fleet {
 }
 import ./src/grid { Cell, cells_along }
 import ./src/ground { Ground, Ignition, State, adds_no_start, follows, state_of }
-import ./src/network { has_way_out }
+import ./src/network { differs_only_in_blocks, has_way_out }
 import ./src/perimeter { Ring, trace_perimeter }
 import ./src/problem { Problem }
 import ./src/terrain { Landscape, Terrain, is_real_land }
@@ -67,7 +67,7 @@ pub type Exercise {
   claim every method { moves_lawfully(old @fleet, @fleet, old @town.evacuation) }
   // **No vehicle enters a road while it's blocked.**
   claim every method {
-    enters_no_block(old @fleet, @fleet, @town.evacuation.is_blocked)
+    enters_no_block(old @fleet, @fleet, @town.evacuation.network.is_blocked)
   }
   // **Only the console blocks or clears a road.**
   claim every method except [block_road, clear_road, set_blocked] {
@@ -125,7 +125,7 @@ export fn Exercise.new(scenario: Scenario) -> Exercise fails Problem {
   }
 
   claim if succeeds { is_as_planned(result.town, scenario.town) }
-  claim if succeeds { not result.town.evacuation.is_blocked.has(true) }
+  claim if succeeds { not result.town.evacuation.network.is_blocked.has(true) }
   claim if succeeds {
     every own in result.fleet.places {
       every place in own { place == :home }
@@ -317,7 +317,7 @@ export fn Exercise.clear_road(edit self, road: Int) fails Problem {
 }
 
 fn Exercise.set_blocked(edit self, road: Int, is_blocked: Bool) fails Problem {
-  was_blocked = @town.evacuation.is_blocked.get(road) else fail :unknown_road(road)
+  was_blocked = @town.evacuation.network.is_blocked.get(road) else fail :unknown_road(road)
   if was_blocked == is_blocked { return }
   @town.set_blocked(road, is_blocked, @ground.now)
   @traffic.advance_to(edit @fleet, edit @town, @ground.now)
@@ -327,13 +327,13 @@ fn Exercise.set_blocked(edit self, road: Int, is_blocked: Bool) fails Problem {
 // **The fire is untouched,** and no road is closed or reopened, so nobody is cut off or trapped.
 spec fn sets_block(before: Exercise, after: Exercise, road: Int, is_blocked: Bool) -> Bool {
   (was, now) = (before.town.evacuation, after.town.evacuation)
-  if was.is_blocked.get(road) == is_blocked { return identical(after, before) }
+  if was.network.is_blocked.get(road) == is_blocked { return identical(after, before) }
   kind = if is_blocked { EventKind.road_blocked } else { :road_cleared }
   event = Event { at: before.ground.now, kind, subject: road, fire: none }
-  0 <= road < was.is_blocked.size
-    and now.is_blocked == was.is_blocked.with_item_at(road, is_blocked)
+  0 <= road < was.network.is_blocked.size
+    and now.network.is_blocked == was.network.is_blocked.with_item_at(road, is_blocked)
     and only_adds_all_safe(was.events + [event], now.events)
-    and identical(now.network, was.network)
+    and differs_only_in_blocks(was.network, now.network)
     and identical(now.milestones, was.milestones)
     and identical(after, Exercise {
       ..before,
@@ -367,7 +367,7 @@ export fn Exercise.events(self) -> [Event] { @town.evacuation.events }
 export fn Exercise.open_roads(self) -> [Bool] { @town.evacuation.network.is_open }
 
 // Returns whether each road is blocked now.
-export fn Exercise.blocked_roads(self) -> [Bool] { @town.evacuation.is_blocked }
+export fn Exercise.blocked_roads(self) -> [Bool] { @town.evacuation.network.is_blocked }
 
 // Returns how each neighborhood stands.
 export fn Exercise.neighborhoods(self) -> List<NeighborhoodStatus> {

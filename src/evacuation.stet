@@ -57,13 +57,11 @@ pub data Event {
 
 pub type Evacuation {
   pub readonly network: Network,
-  // For each road. A block can be cleared, so it leaves the road open and cuts nobody off.
-  pub readonly is_blocked: List<Bool>,
   pub readonly neighborhoods: List<Neighborhood>,
   pub readonly milestones: List<Milestones>,
   pub readonly events: List<Event>,
 }
-  claim @milestones.size == @neighborhoods.size and @is_blocked.size == @network.links.size
+  claim @milestones.size == @neighborhoods.size
   // **Cut off means cut off.** A neighborhood is called so exactly when it has no way out.
   claim every number, reached in @milestones {
     (reached.cut_off_at is none) == can_leave(@network, @neighborhoods[number])
@@ -118,9 +116,10 @@ pub spec fn adds_no_order(before: [Event], after: [Event]) -> Bool {
 
 // Whether the same roads are blocked, and no new event says otherwise.
 pub spec fn keeps_its_blocks(before: Evacuation, after: Evacuation) -> Bool {
-  after.is_blocked == before.is_blocked and every index in before.events.size..after.events.size {
-    after.events[index].kind is not :road_blocked | :road_cleared
-  }
+  after.network.is_blocked == before.network.is_blocked
+    and every index in before.events.size..after.events.size {
+      after.events[index].kind is not :road_blocked | :road_cleared
+    }
 }
 
 pub spec fn only_adds_all_safe(before: [Event], after: [Event]) -> Bool {
@@ -145,7 +144,6 @@ pub spec fn continues(before: Evacuation, after: Evacuation) -> Bool {
 
 pub spec fn differs_only_in_events(before: Evacuation, after: Evacuation) -> Bool {
   identical(after.network, before.network)
-    and identical(after.is_blocked, before.is_blocked)
     and identical(after.neighborhoods, before.neighborhoods)
     and identical(after.milestones, before.milestones)
 }
@@ -153,13 +151,11 @@ pub spec fn differs_only_in_events(before: Evacuation, after: Evacuation) -> Boo
 pub fn Evacuation.new(take network: Network, take neighborhoods: List<Neighborhood>) -> Evacuation {
   proved require network.is_open.all(is_open => is_open)
   claim result.network == network and result.neighborhoods == neighborhoods
-  claim not result.is_blocked.has(true)
   claim every event in result.events { event.kind == :cut_off and event.at == 0 }
 
   var milestones = List.filled(neighborhoods.size, Milestones {}), events = List<Event>()
   mark_cut_off(network, neighborhoods, edit milestones, edit events, 0, none)
-  is_blocked = List.filled(network.links.size, false)
-  Evacuation { network, is_blocked, neighborhoods, milestones, events }
+  Evacuation { network, neighborhoods, milestones, events }
 }
 
 // Closes a road that's open, for good, because of a fire beside it.
@@ -233,7 +229,7 @@ pub fn Evacuation.announce_all_safe(edit self, number: Int, at: Millis) {
 }
 
 pub fn Evacuation.set_blocked(edit self, road: Int, is_blocked: Bool, at: Millis) {
-  @is_blocked[road] = is_blocked
+  @network.set_blocked(road, is_blocked)
   kind = if is_blocked { EventKind.road_blocked } else { :road_cleared }
   @events.push(Event { at, kind, subject: road, fire: none })
 }

@@ -144,7 +144,7 @@ pub fn Fleet.new(neighborhoods: [Neighborhood]) -> Fleet {
 // Moves a vehicle that's at home or on the way, and never onto a closed or blocked road.
 pub fn Fleet.move(edit self, evacuation: Evacuation, vehicle: Vehicle, to: Place) {
   claim moves_lawfully(old self, self, evacuation)
-  claim enters_no_block(old self, self, evacuation.is_blocked)
+  claim enters_no_block(old self, self, evacuation.network.is_blocked)
   claim not has_got_out(old self, vehicle.neighborhood)
   claim to == :safe_point or not has_got_out(self, vehicle.neighborhood)
   claim every other: Int {
@@ -157,7 +157,10 @@ pub fn Fleet.move(edit self, evacuation: Evacuation, vehicle: Vehicle, to: Place
   }
 
   if fate(evacuation, vehicle.neighborhood, to) == :caught { panic("nobody enters a closed road") }
-  if to is :road(road) and evacuation.is_blocked[road] { panic("nobody enters a blocked road") }
+  if to is :road(road) and evacuation.network.is_blocked[road] {
+    panic("nobody enters a blocked road")
+  }
+
   place = to
   if to == :safe_point { @arrivals[vehicle.neighborhood] += 1 }
 }

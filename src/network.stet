@@ -1,4 +1,5 @@
-// Which junctions can still reach safety. This knows how the roads join up, but not where they lie.
+// Which roads can be entered, and which junctions can still reach safety. This knows how the roads
+// join up, but not where they lie.
 
 part proofs/network
 
@@ -13,14 +14,17 @@ pub type Network {
   pub readonly links: List<Link>,
   // For each junction, whether it's a safe point.
   pub readonly is_safe: List<Bool>,
-  // For each road.
+  // For each road, whether the fire has left it open. Only this decides who has a way out.
   pub readonly is_open: List<Bool>,
+  // For each road. A block can be cleared, so it leaves the road open and cuts nobody off.
+  pub readonly is_blocked: List<Bool>,
   // For each junction, the roads that end there.
   pub readonly roads_at: List<List<Int>>,
   // For each junction, how many roads it takes to reach a safe point, or none if it's cut off.
   distances: List<Int?>,
 }
-  claim @is_open.size == @links.size and @roads_at.size == @distances.size == @is_safe.size
+  claim @is_open.size == @is_blocked.size == @links.size
+  claim @roads_at.size == @distances.size == @is_safe.size
   claim is_index_of(@roads_at, @links)
   claim is_sealed(@distances, @links, @is_open, @is_safe)
   claim is_justified(@distances, @links, @is_open, @is_safe)
@@ -45,7 +49,7 @@ pub spec fn has_way_out(network: Network, junction: Int) -> Bool {
   any trip: Trip { can_reach_safety(network, junction, trip.moves) }
 }
 
-// Whether two networks are the same, except that roads may have closed.
+// Whether two networks have the same layout, and no road has reopened. Their blocks may differ.
 pub spec fn has_fewer_roads(before: Network, after: Network) -> Bool {
   after.links == before.links
     and after.is_safe == before.is_safe
@@ -54,16 +58,24 @@ pub spec fn has_fewer_roads(before: Network, after: Network) -> Bool {
     }
 }
 
+pub spec fn differs_only_in_blocks(before: Network, after: Network) -> Bool {
+  after.links == before.links
+    and after.is_safe == before.is_safe
+    and after.is_open == before.is_open
+}
+
 pub fn Network.new(take links: List<Link>, take is_safe: List<Bool>) -> Network {
   require links.all(link => 0 <= link.from < is_safe.size and 0 <= link.to < is_safe.size)
   claim result.links == links
     and result.is_safe == is_safe
     and result.is_open.all(is_open => is_open)
+  claim not result.is_blocked.has(true)
 
   is_open = List.filled(links.size, true)
+  is_blocked = List.filled(links.size, false)
   roads_at = index_roads(links, is_safe.size)
   distances = search(links, roads_at, is_open, is_safe)
-  Network { links, is_safe, is_open, roads_at, distances }
+  Network { links, is_safe, is_open, is_blocked, roads_at, distances }
 }
 
 pub fn Network.is_connected(self, junction: Int) -> Bool {
@@ -75,9 +87,23 @@ pub fn Network.is_connected(self, junction: Int) -> Bool {
   @distances[junction] is not none
 }
 
+pub fn Network.can_enter(self, road: Int) -> Bool { @is_open[road] and not @is_blocked[road] }
+
+pub fn Network.set_blocked(edit self, road: Int, is_blocked: Bool) {
+  claim identical(self, Network { ..old self, is_blocked: @is_blocked })
+  claim @is_blocked == (old @is_blocked).with_item_at(road, is_blocked)
+  claim every junction: Int {
+    has_way_out(self, junction) == has_way_out(old self, junction)
+  } by {
+    blocks_cut_nobody_off(old self, self)
+  }
+
+  @is_blocked[road] = is_blocked
+}
+
 pub fn Network.close(edit self, road: Int) {
   require 0 <= road < @links.size
-  claim @links == old @links and @is_safe == old @is_safe
+  claim @links == old @links and @is_safe == old @is_safe and @is_blocked == old @is_blocked
   claim @is_open == (old @is_open).with_item_at(road, false)
   claim every junction: Int {
     if has_way_out(self, junction) { has_way_out(old self, junction) }

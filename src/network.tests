@@ -18,3 +18,13 @@ test "one of two roads between the same junctions is enough" {
   network.close(each(0, 1))
   expect network.is_connected(0)
 }
+
+test "a block stops a road being entered until it's cleared, and cuts nobody off" {
+  var network = Network([Link { from: 0, to: 1 }], [false, true])
+  network.set_blocked(0, true)
+  expect not network.can_enter(0) and network.is_connected(0)
+  network.set_blocked(0, false)
+  expect network.can_enter(0)
+  network.close(0)
+  expect not network.can_enter(0)
+}

@@ -15,17 +15,13 @@ pub type Routes {
 }
   claim every time in @driving_times { time > 0 }
 
-pub fn Routes.new(
-  network: Network,
-  is_blocked: [Bool],
-  take driving_times: List<Millis>,
-) -> Routes {
+pub fn Routes.new(network: Network, take driving_times: List<Millis>) -> Routes {
   proved require every time in driving_times { time > 0 }
 
   best: List<Route?> =
     network.is_safe.map(is_safe => if is_safe { Route { time: 0, road: none } } else { none })
   var routes = Routes { driving_times, best }
-  routes.search(network, is_blocked, List.filled_by(network.is_safe.size, junction => junction))
+  routes.search(network, List.filled_by(network.is_safe.size, junction => junction))
   routes
 }
 
@@ -46,7 +42,7 @@ pub fn Routes.best_exit(self, exits: [Int]) -> Int? {
 // Call this with the roads that have just been closed or blocked. It returns the junctions whose
 // routes used them. No other route can have changed, and in a large town that saves most of the
 // search.
-pub fn Routes.avoid(edit self, network: Network, is_blocked: [Bool], roads: [Int]) -> List<Int> {
+pub fn Routes.avoid(edit self, network: Network, roads: [Int]) -> List<Int> {
   var lost = List<Int>()
   for road in roads {
     link = network.links[road]
@@ -63,7 +59,7 @@ pub fn Routes.avoid(edit self, network: Network, is_blocked: [Bool], roads: [Int
     done += 1
   }
 
-  @search(network, is_blocked, lost)
+  @search(network, lost)
   lost
 }
 
@@ -79,33 +75,24 @@ data Offer { time: Millis, road: Int, junction: Int }
 fn is_better(a: Offer, b: Offer) -> Bool { (a.time, a.road) < (b.time, b.road) }
 
 // Finds routes for those of these junctions that have none, by Dijkstra's algorithm.
-fn Routes.search(edit self, network: Network, is_blocked: [Bool], junctions: [Int]) {
+fn Routes.search(edit self, network: Network, junctions: [Int]) {
   var offers = Heap<Offer>()
   for junction in junctions {
-    for road in network.roads_at[junction] {
-      @offer(network, is_blocked, road, junction, edit offers)
-    }
+    for road in network.roads_at[junction] { @offer(network, road, junction, edit offers) }
   }
 
   while offers.pop(is_better) is some(Offer { time, road, junction }) {
     if @best[junction] is not none { continue }
     @best[junction] = Route { time, road }
     for next in network.roads_at[junction] {
-      @offer(network, is_blocked, next, network.links[next].other_end(junction), edit offers)
+      @offer(network, next, network.links[next].other_end(junction), edit offers)
     }
   }
 }
 
 // Offers a road to a junction that has no route, if it can be entered and leads to one that has.
-fn Routes.offer(
-  self,
-  network: Network,
-  is_blocked: [Bool],
-  road: Int,
-  junction: Int,
-  edit offers: Heap<Offer>,
-) {
-  if @best[junction] is not none or not network.is_open[road] or is_blocked[road] { return }
+fn Routes.offer(self, network: Network, road: Int, junction: Int, edit offers: Heap<Offer>) {
+  if @best[junction] is not none or not network.can_enter(road) { return }
   onward = @best[network.links[road].other_end(junction)] else return
   offers.push(Offer { time: @driving_times[road] + onward.time, road, junction }, is_better)
 }

@@ -9,7 +9,7 @@ import ./evacuation {
 }
 import ./grid { Cell, Grid }
 import ./ground { Ignition }
-import ./network { Link, Network, has_fewer_roads }
+import ./network { Link, Network, blocks_cut_nobody_off, differs_only_in_blocks, has_fewer_roads }
 import ./problem { Problem }
 import ./timing { Millis }
 import ./town_plan { TownPlan, Trigger, check_plan, is_real_plan }
@@ -44,7 +44,8 @@ pub type Town {
         or is_earlier_order(event, cause)
     }
   }
-  claim @networks.size == @seen.size + 1 and identical(@networks[@seen.size], @evacuation.network)
+  claim @networks.size == @seen.size + 1
+    and differs_only_in_blocks(@networks[@seen.size], @evacuation.network)
   claim every count, network in @networks {
     has_fewer_roads(network, @evacuation.network) and every road, is_open in network.is_open {
       is_open == not any entry in 0..count { is_in_zone(@roadsides, road, @seen[entry].cell) }
@@ -143,7 +144,7 @@ pub fn Town.new(plan: TownPlan, grid: Grid, cell_size: F64) -> Town fails Proble
   }
 
   claim if succeeds { watches_as_planned(result, plan, cell_size) }
-  claim if succeeds { not result.evacuation.is_blocked.has(true) }
+  claim if succeeds { not result.evacuation.network.is_blocked.has(true) }
   claim if succeeds {
     every event in result.evacuation.events { event.kind == :cut_off }
   }
@@ -176,6 +177,7 @@ pub fn Town.notice(edit self, ignition: Ignition) {
       == is_told(old @evacuation.events, :all_safe, subject)
   }
 
+  proof blocks_cut_nobody_off(@networks[@seen.size], @evacuation.network)
   cross_triggers(edit @evacuation, edit @is_crossed, @triggers, @trigger_zones, ignition)
   close_roads(edit @evacuation, @roadsides, ignition)
   @now = ignition.at

@@ -90,7 +90,7 @@ pub fn Traffic.new(plan: TownPlan, town: Town, cell_size: F64) -> Traffic {
 
   driving_times = plan.roads.map(road => driving_time(road, plan.junctions, cell_size))
   Traffic {
-    routes: Routes(town.evacuation.network, town.evacuation.is_blocked, driving_times),
+    routes: Routes(town.evacuation.network, driving_times),
     spacings: plan.roads.map(spacing),
     free_at: List.filled(plan.roads.size, [0, 0]),
     lines: List.filled(plan.junctions.size, Line {}),
@@ -146,7 +146,7 @@ pub fn Traffic.advance_to(edit self, edit fleet: Fleet, edit town: Town, time: M
   proved require has_driven_until(self, town.now - 1) and is_announced(fleet, town.evacuation)
   claim has_driven_until(self, time) and town.now <= max(old town.now, time)
   claim has_driven_until(self, town.now - 1) and is_announced(fleet, town.evacuation)
-  claim enters_no_block(old fleet, fleet, old town.evacuation.is_blocked)
+  claim enters_no_block(old fleet, fleet, old town.evacuation.network.is_blocked)
   claim moves_lawfully(old fleet, fleet, old town.evacuation)
     and only_hears_of_safety(old town, town)
 
@@ -160,7 +160,7 @@ pub fn Traffic.advance_to(edit self, edit fleet: Fleet, edit town: Town, time: M
     invariant town.now <= max(old town.now, time) and has_driven_until(self, town.now - 1)
     invariant is_announced(fleet, town.evacuation) and only_hears_of_safety(old town, town)
     invariant moves_lawfully(old fleet, fleet, old town.evacuation)
-    invariant enters_no_block(old fleet, fleet, old town.evacuation.is_blocked)
+    invariant enters_no_block(old fleet, fleet, old town.evacuation.network.is_blocked)
 
     Pending { due, action } = @queue.pop(is_sooner) else panic("the queue had an item")
 
@@ -196,10 +196,10 @@ fn Traffic.react(edit self, evacuation: Evacuation, news: [Event], now: Millis) 
 
   if is_any_cleared {
     // Any route may be quicker now, so all are found again.
-    @routes = Routes(evacuation.network, evacuation.is_blocked, @routes.driving_times)
+    @routes = Routes(evacuation.network, @routes.driving_times)
     @choose_afresh(evacuation, List.filled_by(@lines.size, junction => junction), now)
   } else if not lost.is_empty() {
-    rerouted = @routes.avoid(evacuation.network, evacuation.is_blocked, lost)
+    rerouted = @routes.avoid(evacuation.network, lost)
     @choose_afresh(evacuation, rerouted, now)
   }
 }
@@ -222,7 +222,7 @@ fn Traffic.get_ready(
 ) {
   proved require is_up_to_date(fleet, town, now)
   claim is_up_to_date(fleet, town, now) and only_hears_of_safety(old town, town)
-  claim enters_no_block(old fleet, fleet, old town.evacuation.is_blocked)
+  claim enters_no_block(old fleet, fleet, old town.evacuation.network.is_blocked)
   claim moves_lawfully(old fleet, fleet, old town.evacuation)
   claim adds_nothing_past(old self, self, now)
 
@@ -240,7 +240,7 @@ fn Traffic.get_ready(
 fn reach_safety(edit fleet: Fleet, edit town: Town, vehicle: Vehicle, now: Millis) {
   proved require is_up_to_date(fleet, town, now)
   claim is_up_to_date(fleet, town, now) and only_hears_of_safety(old town, town)
-  claim enters_no_block(old fleet, fleet, old town.evacuation.is_blocked)
+  claim enters_no_block(old fleet, fleet, old town.evacuation.network.is_blocked)
   claim moves_lawfully(old fleet, fleet, old town.evacuation)
 
   fleet.move(town.evacuation, vehicle, :safe_point)
@@ -274,7 +274,7 @@ fn Traffic.arrive(
 ) {
   proved require is_up_to_date(fleet, town, now)
   claim is_up_to_date(fleet, town, now) and only_hears_of_safety(old town, town)
-  claim enters_no_block(old fleet, fleet, old town.evacuation.is_blocked)
+  claim enters_no_block(old fleet, fleet, old town.evacuation.network.is_blocked)
   claim moves_lawfully(old fleet, fleet, old town.evacuation)
   claim adds_nothing_past(old self, self, now)
 
@@ -314,7 +314,7 @@ fn Traffic.take_turn(
 ) {
   proved require is_announced(fleet, evacuation)
   claim is_announced(fleet, evacuation) and moves_lawfully(old fleet, fleet, evacuation)
-  claim enters_no_block(old fleet, fleet, evacuation.is_blocked)
+  claim enters_no_block(old fleet, fleet, evacuation.network.is_blocked)
   claim adds_nothing_past(old self, self, now)
 
   if @lines[junction].turn_at != now { return }

@@ -134,6 +134,16 @@ pub proof fn closing_opens_nothing(before: Network, after: Network) {
   }
 }
 
+pub proof fn blocks_cut_nobody_off(before: Network, after: Network) {
+  require differs_only_in_blocks(before, after)
+  claim every junction: Int {
+    has_way_out(after, junction) == has_way_out(before, junction)
+  }
+
+  closing_opens_nothing(before, after)
+  closing_opens_nothing(after, before)
+}
+
 proof fn was_open_before(before: Network, after: Network, moves: Int) {
   require has_fewer_roads(before, after)
   claim every junction: Int {
