@@ -11,8 +11,8 @@ import ./src/evacuation {
 }
 import ./src/fire { Fire, is_done_until, is_same_land, present_air }
 import ./src/fleet {
-  Fleet, NeighborhoodTraffic, closures_free_nobody, enters_no_block, fate_at, is_announced,
-  is_complete, is_count_of, is_final, moves_lawfully, total,
+  Fleet, NeighborhoodTraffic, closures_free_nobody, fate_at, is_announced, is_complete, is_count_of,
+  is_final, moves_lawfully, total,
 }
 import ./src/grid { Cell, cells_along }
 import ./src/ground { Ground, Ignition, State, adds_no_start, follows, state_of }
@@ -63,11 +63,10 @@ pub type Exercise {
   claim every method { keeps_its_zones(old @town, @town) }
   // **Each vehicle is in just one place.**
   claim is_complete(@fleet, @town.evacuation.neighborhoods)
-  // **No vehicle enters or leaves a closed road.**
-  claim every method { moves_lawfully(old @fleet, @fleet, old @town.evacuation) }
-  // **No vehicle enters a road while it's blocked.**
-  claim every method {
-    enters_no_block(old @fleet, @fleet, @town.evacuation.network.is_blocked)
+  // **No vehicle enters or leaves a closed road, or enters a blocked one.** A block or a clearing
+  // takes effect before anyone moves, so `sets_block` says this of the roads as they are after it.
+  claim every method except [block_road, clear_road, set_blocked] {
+    moves_lawfully(old @fleet, @fleet, old @town.evacuation)
   }
   // **Only the console blocks or clears a road.**
   claim every method except [block_road, clear_road, set_blocked] {
@@ -335,6 +334,7 @@ spec fn sets_block(before: Exercise, after: Exercise, road: Int, is_blocked: Boo
     and only_adds_all_safe(was.events + [event], now.events)
     and differs_only_in_blocks(was.network, now.network)
     and identical(now.milestones, was.milestones)
+    and moves_lawfully(before.fleet, after.fleet, now)
     and identical(after, Exercise {
       ..before,
       town: after.town,

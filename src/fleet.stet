@@ -4,7 +4,7 @@
 part proofs/fleet
 
 import ./evacuation { Evacuation, can_leave, continues, is_told }
-import ./network { closing_opens_nothing, has_way_out }
+import ./network { Network, closing_opens_nothing, has_way_out }
 import ./town_plan { Neighborhood }
 
 // Each neighborhood numbers its own vehicles from 0.
@@ -76,26 +76,21 @@ pub spec fn is_complete(fleet: Fleet, neighborhoods: [Neighborhood]) -> Bool {
 pub spec fn is_final(fate: Fate) -> Bool { fate is :safe | :caught | :trapped }
 
 // Whether the vehicles are the same ones, and any that has moved was at home or on the way, and
-// isn't on a closed road.
+// isn't on a road that's closed or blocked.
 pub spec fn moves_lawfully(before: Fleet, after: Fleet, evacuation: Evacuation) -> Bool {
   after.places.size == before.places.size and every neighborhood, own in before.places {
     after.places[neighborhood].size == own.size and every number, was in own {
       place = after.places[neighborhood][number]
       place == was
         or (not is_final(fate_at(evacuation, neighborhood, was))
-          and fate_at(evacuation, neighborhood, place) != :caught)
+          and may_enter(evacuation.network, place))
     }
   }
 }
 
-// Whether each vehicle that's on a blocked road was on it already.
-pub spec fn enters_no_block(before: Fleet, after: Fleet, is_blocked: [Bool]) -> Bool {
-  after.places.size == before.places.size and every neighborhood, own in before.places {
-    after.places[neighborhood].size == own.size and every number, was in own {
-      place = after.places[neighborhood][number]
-      if place is :road(road) and is_blocked.get(road) == true { place == was }
-    }
-  }
+spec fn may_enter(network: Network, place: Place) -> Bool {
+  place is not :road(road)
+    or (network.is_open.get(road) == true and network.is_blocked.get(road) == false)
 }
 
 // Whether just those neighborhoods that have vehicles, all of them safe, have been announced so.
@@ -144,7 +139,6 @@ pub fn Fleet.new(neighborhoods: [Neighborhood]) -> Fleet {
 // Moves a vehicle that's at home or on the way, and never onto a closed or blocked road.
 pub fn Fleet.move(edit self, evacuation: Evacuation, vehicle: Vehicle, to: Place) {
   claim moves_lawfully(old self, self, evacuation)
-  claim enters_no_block(old self, self, evacuation.network.is_blocked)
   claim not has_got_out(old self, vehicle.neighborhood)
   claim to == :safe_point or not has_got_out(self, vehicle.neighborhood)
   claim every other: Int {
@@ -156,9 +150,8 @@ pub fn Fleet.move(edit self, evacuation: Evacuation, vehicle: Vehicle, to: Place
     panic("a vehicle that's safe, caught or trapped stays so")
   }
 
-  if fate(evacuation, vehicle.neighborhood, to) == :caught { panic("nobody enters a closed road") }
-  if to is :road(road) and evacuation.network.is_blocked[road] {
-    panic("nobody enters a blocked road")
+  if to is :road(road) and not evacuation.network.can_enter(road) {
+    panic("nobody enters a closed or blocked road")
   }
 
   place = to

@@ -4,7 +4,7 @@
 part proofs/traffic
 
 import ./evacuation { Evacuation, Event, differs_only_in_events, only_adds_all_safe }
-import ./fleet { Fleet, Place, Vehicle, enters_no_block, is_announced, moves_lawfully }
+import ./fleet { Fleet, Place, Vehicle, is_announced, moves_lawfully }
 import ./routes { Routes }
 import ./timing { Millis, hour, nearest_millis }
 import ./town { Town, keeps_its_zones }
@@ -146,7 +146,6 @@ pub fn Traffic.advance_to(edit self, edit fleet: Fleet, edit town: Town, time: M
   proved require has_driven_until(self, town.now - 1) and is_announced(fleet, town.evacuation)
   claim has_driven_until(self, time) and town.now <= max(old town.now, time)
   claim has_driven_until(self, town.now - 1) and is_announced(fleet, town.evacuation)
-  claim enters_no_block(old fleet, fleet, old town.evacuation.network.is_blocked)
   claim moves_lawfully(old fleet, fleet, old town.evacuation)
     and only_hears_of_safety(old town, town)
 
@@ -160,7 +159,6 @@ pub fn Traffic.advance_to(edit self, edit fleet: Fleet, edit town: Town, time: M
     invariant town.now <= max(old town.now, time) and has_driven_until(self, town.now - 1)
     invariant is_announced(fleet, town.evacuation) and only_hears_of_safety(old town, town)
     invariant moves_lawfully(old fleet, fleet, old town.evacuation)
-    invariant enters_no_block(old fleet, fleet, old town.evacuation.network.is_blocked)
 
     Pending { due, action } = @queue.pop(is_sooner) else panic("the queue had an item")
 
@@ -222,7 +220,6 @@ fn Traffic.get_ready(
 ) {
   proved require is_up_to_date(fleet, town, now)
   claim is_up_to_date(fleet, town, now) and only_hears_of_safety(old town, town)
-  claim enters_no_block(old fleet, fleet, old town.evacuation.network.is_blocked)
   claim moves_lawfully(old fleet, fleet, old town.evacuation)
   claim adds_nothing_past(old self, self, now)
 
@@ -240,7 +237,6 @@ fn Traffic.get_ready(
 fn reach_safety(edit fleet: Fleet, edit town: Town, vehicle: Vehicle, now: Millis) {
   proved require is_up_to_date(fleet, town, now)
   claim is_up_to_date(fleet, town, now) and only_hears_of_safety(old town, town)
-  claim enters_no_block(old fleet, fleet, old town.evacuation.network.is_blocked)
   claim moves_lawfully(old fleet, fleet, old town.evacuation)
 
   fleet.move(town.evacuation, vehicle, :safe_point)
@@ -274,7 +270,6 @@ fn Traffic.arrive(
 ) {
   proved require is_up_to_date(fleet, town, now)
   claim is_up_to_date(fleet, town, now) and only_hears_of_safety(old town, town)
-  claim enters_no_block(old fleet, fleet, old town.evacuation.network.is_blocked)
   claim moves_lawfully(old fleet, fleet, old town.evacuation)
   claim adds_nothing_past(old self, self, now)
 
@@ -314,7 +309,6 @@ fn Traffic.take_turn(
 ) {
   proved require is_announced(fleet, evacuation)
   claim is_announced(fleet, evacuation) and moves_lawfully(old fleet, fleet, evacuation)
-  claim enters_no_block(old fleet, fleet, evacuation.network.is_blocked)
   claim adds_nothing_past(old self, self, now)
 
   if @lines[junction].turn_at != now { return }
