@@ -19,7 +19,11 @@ pub data RoadTraffic {
   caught: Int = 0,
 }
 
-type Action = get_ready(Int) | arrive(Vehicle, Int, Int) | take_turn(Int)
+// A vehicle reaches the far end of a road, at this junction.
+data Arrival { vehicle: Vehicle, road: Int, junction: Int }
+
+// A neighborhood gets ready, and the line at a junction takes a turn.
+type Action = get_ready(Int) | arrive(Arrival) | take_turn(Int)
 
 data Pending { due: Millis, action: Action }
 
@@ -27,7 +31,8 @@ data Pending { due: Millis, action: Action }
 // neighborhood, which puts their events in that order.
 fn Pending.rank(self) -> Int {
   match @action {
-    :get_ready(neighborhood) | :arrive(Vehicle { neighborhood, .. }, _, _) => neighborhood
+    :get_ready(neighborhood) => neighborhood
+    :arrive(arrival) => arrival.vehicle.neighborhood
     :take_turn(_) => Int.max_value()
   }
 }
@@ -49,12 +54,11 @@ data Line {
   turn_at: Millis? = none,
 }
 
-data Home {
-  ready_at: Millis = 0,
-  // The exit that they're waiting to leave by, if any are.
-  exit: Int? = none,
-  departed: Int = 0,
-}
+// What a neighborhood's vehicles at home are waiting for. It's `nothing` before they're ready, and
+// once they have all left or are cut off. Those who are blocked in wait for `a_route`, in no line.
+type Wait = nothing | a_route | turn_at_exit(Int)
+
+data Home { wait: Wait = :nothing, ready_at: Millis = 0, departed: Int = 0 }
 
 pub type Traffic {
   routes: Routes,
@@ -67,7 +71,9 @@ pub type Traffic {
   // For each neighborhood.
   homes: List<Home>,
   queue: Heap<Pending> = Heap(),
-  has_vehicles: Bool,
+  // This is only for speed. A town with no vehicles needn't mend its routes at each closure.
+  needs_routes: Bool,
+  // How many of the town's events it has acted on.
   events_seen: Size = 0,
 }
   claim is_heap(@queue.items(), is_sooner)
@@ -95,7 +101,7 @@ pub fn Traffic.new(plan: TownPlan, town: Town, cell_size: F64) -> Traffic {
     free_at: List.filled(plan.roads.size, [0, 0]),
     lines: List.filled(plan.junctions.size, Line {}),
     homes: List.filled(plan.neighborhoods.size, Home {}),
-    has_vehicles: plan.neighborhoods.any(neighborhood => neighborhood.vehicles > 0),
+    needs_routes: plan.neighborhoods.any(neighborhood => neighborhood.vehicles > 0),
   }
 }
 
@@ -134,9 +140,9 @@ pub fn Traffic.count_on_roads(self, fleet: Fleet, evacuation: Evacuation) -> Lis
 
 fn Traffic.road_awaited(self, neighborhood: Int, place: Place) -> Int? {
   match place {
-    :home => @routes.road_from(try @homes[neighborhood].exit)
+    :home if @homes[neighborhood].wait is :turn_at_exit(exit) => @routes.road_from(exit)
     :junction(junction) => @routes.road_from(junction)
-    :road(_) | :safe_point => none
+    :home | :road(_) | :safe_point => none
   }
 }
 
@@ -149,7 +155,7 @@ pub fn Traffic.advance_to(edit self, edit fleet: Fleet, edit town: Town, time: M
   claim moves_lawfully(old fleet, fleet, old town.evacuation)
     and only_hears_of_safety(old town, town)
 
-  if @has_vehicles {
+  if @needs_routes {
     @react(town.evacuation, town.evacuation.events[@events_seen..], town.now)
   }
 
@@ -166,8 +172,7 @@ pub fn Traffic.advance_to(edit self, edit fleet: Fleet, edit town: Town, time: M
     prove has_driven_until(self, due - 1)
     match action {
       :get_ready(neighborhood) => @get_ready(edit fleet, edit town, neighborhood, due)
-      :arrive(vehicle, road, junction) =>
-        @arrive(edit fleet, edit town, vehicle, road, junction, due)
+      :arrive(arrival) => @arrive(edit fleet, edit town, arrival, due)
       :take_turn(junction) => @take_turn(edit fleet, town.evacuation, junction, due)
     }
   }
@@ -207,7 +212,7 @@ fn Traffic.choose_afresh(edit self, evacuation: Evacuation, rerouted: [Int], now
 
   for junction in rerouted { @call_next(evacuation, junction, now) }
   for neighborhood in 0..@homes.size {
-    if @homes[neighborhood].exit is not none { @choose_exit(evacuation, neighborhood, now) }
+    if @homes[neighborhood].wait != :nothing { @choose_exit(evacuation, neighborhood, now) }
   }
 }
 
@@ -247,32 +252,26 @@ fn reach_safety(edit fleet: Fleet, edit town: Town, vehicle: Vehicle, now: Milli
 fn Traffic.choose_exit(edit self, evacuation: Evacuation, neighborhood: Int, now: Millis) {
   claim adds_nothing_past(old self, self, now)
 
-  exits = evacuation.neighborhoods[neighborhood].exits
-  var best = @routes.best_exit(exits)
+  wait: Wait = match @routes.best_exit(evacuation.neighborhoods[neighborhood].exits) {
+    some(exit) => :turn_at_exit(exit)
+    none if evacuation.milestones[neighborhood].cut_off_at is none => :a_route
+    none => :nothing
+  }
 
-  // Those who are only blocked in go on waiting. Any exit will do, since none has a route.
-  if best is none and evacuation.milestones[neighborhood].cut_off_at is none { best = exits[0] }
-  if replace(edit @homes[neighborhood].exit, best) == best { return }
-  exit = best else return
+  if replace(edit @homes[neighborhood].wait, wait) == wait { return }
+  :turn_at_exit(exit) = wait else return
   waiter = Waiter { since: @homes[neighborhood].ready_at, neighborhood, number: none }
   @lines[exit].waiters.push(waiter, is_ahead)
   @call_next(evacuation, exit, now)
 }
 
-fn Traffic.arrive(
-  edit self,
-  edit fleet: Fleet,
-  edit town: Town,
-  vehicle: Vehicle,
-  road: Int,
-  junction: Int,
-  now: Millis,
-) {
+fn Traffic.arrive(edit self, edit fleet: Fleet, edit town: Town, arrival: Arrival, now: Millis) {
   proved require is_up_to_date(fleet, town, now)
   claim is_up_to_date(fleet, town, now) and only_hears_of_safety(old town, town)
   claim moves_lawfully(old fleet, fleet, old town.evacuation)
   claim adds_nothing_past(old self, self, now)
 
+  Arrival { vehicle, road, junction } = arrival
   if not town.evacuation.network.is_open[road] { return }  // It was caught on the way.
   if town.evacuation.network.is_safe[junction] {
     reach_safety(edit fleet, edit town, vehicle, now)
@@ -318,7 +317,12 @@ fn Traffic.take_turn(
 
   fleet.move(evacuation, vehicle, :road(road))
   far_end = evacuation.network.links[road].other_end(junction)
-  @schedule(now + @routes.driving_times[road], :arrive(vehicle, road, far_end))
+  @schedule(now + @routes.driving_times[road], :arrive(Arrival {
+    vehicle,
+    road,
+    junction: far_end,
+  }))
+
   @free_at[road][end_of(evacuation, road, junction)] = now + @spacings[road]
   @call_next(evacuation, junction, now)
 }
@@ -330,13 +334,13 @@ fn Traffic.take_first_in_line(edit self, evacuation: Evacuation, junction: Int) 
     if waiter.number is some(number) { return Vehicle { neighborhood, number } }
 
     edit home = @homes[neighborhood]
-    if home.exit != junction { continue }
+    if home.wait != :turn_at_exit(junction) { continue }
     vehicle = Vehicle { neighborhood, number: home.departed }
     home.departed += 1
     if home.departed < evacuation.neighborhoods[neighborhood].vehicles {
       waiters.push(waiter, is_ahead)
     } else {
-      home.exit = none
+      home.wait = :nothing
     }
 
     return vehicle
