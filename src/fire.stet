@@ -1,56 +1,18 @@
 // Moves the fire. Everything that it's about to do waits in a queue, in order of time, so there's
 // no time step, and the fire is the same however the console divides up the time.
+// front/run.stet explains how long the front takes from one cell to the next.
 
 import ./embers { Ember, holding_time, loft }
+import ./front/run { Run }
+import ./front/tracer { Scene, Tracer }
 import ./fuel { traits }
 import ./grid { Cell }
 import ./ground {
   Cause, Ground, Ignition, adds_no_start, follows, is_all_later, is_clear_of_breaks, state_of,
 }
 import ./terrain { Terrain }
-import ./timing { Millis, from_minutes, minute, to_minutes }
-import ./tracer { Scene, Tracer }
+import ./timing { Millis, minute, to_minutes }
 import ./weather { Air, Spell, is_same_air }
-
-// A fire can only step to eight neighbors. If each step were timed on its own, a fire whose wind
-// fell between two of those directions would zigzag along its slow flanks, and reach the town at
-// under half its true speed. So a neighbor can also be reached by a line from the cell's *tail*, a
-// point that the fire passed up to this many cells back. The whole line is traced, since the land
-// or the weather along it may slow it or block it. A longer line gives a truer ellipse, and takes
-// longer to work out.
-const tail_cells = 8.0
-
-// A tracer on its way to a cell: where it began, where it has got to, and the minute at which it
-// will arrive if the weather holds.
-data Trip { start: Tracer, latest: Tracer, arrival: F64 }
-
-fn Trip.new(start: Tracer) -> Trip { Trip { start, latest: start, arrival: F64.infinity() } }
-
-// Brings a trip up to the present, or returns none if something is in its way.
-fn Trip.updated(self, scene: Scene, goal: Cell, now: Millis) -> Trip? {
-  latest = try scene.follow(@latest, goal, to_minutes(now))
-  end = try scene.follow(latest, goal, F64.infinity())
-  Trip { start: @start, latest, arrival: end.minute }
-}
-
-// Returns the tail of the cell that a trip has reached. On a narrow fire's shoulder, the cells
-// nearer the head catch first, so tails that were only handed on would all drift to the head's side
-// of the true way. A cell that caught beside the tail takes its place, if it gives a quicker line.
-fn Trip.tail(self, scene: Scene, goal: Cell, now: Millis) -> Tracer? {
-  tail = try scene.follow(@start, goal, to_minutes(now), short_by: tail_cells)
-  other = scene.likeliest_start_beside(tail, goal) else return tail
-  line = Trip(other).updated(scene, goal, now) else return tail
-  if line.arrival + to_minutes(1) < @arrival { other } else { tail }
-}
-
-// The front, on its way from a burning cell to a neighbor. It goes both by a step from the middle
-// of that cell, and by a line from the cell's tail, and the first to arrive lights the neighbor.
-data Run { from: Cell, to: Cell, step: Trip, line: Trip? }
-
-// The line wins a tie, to within the clock's rounding, so that a straight run keeps its tail.
-fn Run.winner(self) -> Trip {
-  if @line is some(line) and line.arrival < @step.arrival + to_minutes(1) { line } else { @step }
-}
 
 type Action = arrive(Run) | release_embers(Cell) | land(Ember) | try_burning_out(Cell)
 
@@ -183,7 +145,7 @@ pub fn Fire.change_weather(edit self, ground: Ground, air: Air) {
 
   @queue.retain(pending => pending.action is not :arrive(_), is_sooner)
   for run in runs {
-    if ground.state(run.from) == :burning and is_open(ground, run.from, run.to) {
+    if ground.state(run.from) == :burning and can_spread(ground, run.from, run.to) {
       @set_off(ground, run)
     }
   }
@@ -196,7 +158,6 @@ fn Fire.schedule(edit self, due: Millis, action: Action) {
   @next_serial += 1
 }
 
-// A new fire has no tail.
 fn Fire.light(edit self, edit ground: Ground, cell: Cell, cause: Cause, tail: Tracer?) -> Bool {
   proved require if cause is :neighbor(source) and state_of(ground, source) == :burning {
     is_clear_of_breaks(ground, source, cell)
@@ -210,12 +171,8 @@ fn Fire.light(edit self, edit ground: Ground, cell: Cell, cause: Cause, tail: Tr
   if not ground.light(cell, cause) { return false }
 
   at = ground.now
-  step = Trip(Tracer.at(cell, at))
-  line = tail.map(start => Trip(start))
   for neighbor in cell.neighbors() {
-    if is_open(ground, cell, neighbor) {
-      @set_off(ground, Run { from: cell, to: neighbor, step, line })
-    }
+    if can_spread(ground, cell, neighbor) { @set_off(ground, Run(cell, neighbor, tail, at)) }
   }
 
   if holding_time(@terrain, cell, @air()) is some(wait) {
@@ -237,12 +194,10 @@ fn Fire.set_off(edit self, ground: Ground, run: Run) {
     return
   }
 
-  (scene, now) = (@scene(ground), ground.now)
-  step = run.step.updated(scene, run.to, now) else return
-  updated = Run { ..run, step, line: run.line?.updated(scene, run.to, now) }
+  updated = run.updated(@scene(ground), ground.now) else return
 
   // A line can get there before any neighbor is alight, and then the cell has to wait for one.
-  @schedule(max(from_minutes(updated.winner().arrival), now + 1), :arrive(updated))
+  @schedule(max(updated.arrival(), ground.now + 1), :arrive(updated))
 }
 
 fn Fire.arrive(edit self, edit ground: Ground, run: Run) {
@@ -250,8 +205,8 @@ fn Fire.arrive(edit self, edit ground: Ground, run: Run) {
   claim only_adds_after(old self, self, ground.now) and ground.now == old ground.now
   claim follows(old ground, ground)
 
-  if not is_open(ground, run.from, run.to) { return }
-  tail = run.winner().tail(@scene(ground), run.to, ground.now)
+  if not can_spread(ground, run.from, run.to) { return }
+  tail = run.next_tail(@scene(ground), ground.now)
   _ = @light(edit ground, run.to, :neighbor(run.from), tail)
 }
 
@@ -280,7 +235,7 @@ fn Fire.land(edit self, edit ground: Ground, ember: Ember) {
 
 // Returns whether a neighbor has fuel, and a way to it. A fire can't slip between two cells with no
 // fuel that meet at a corner, or it would cross every creek and firebreak that runs diagonally.
-fn is_open(ground: Ground, from: Cell, to: Cell) -> Bool {
+fn can_spread(ground: Ground, from: Cell, to: Cell) -> Bool {
   if ground.state(to) != :unburned { return false }
   from.corners_with(to).any(corner => ground.state(corner) is :unburned | :burning)
 }
@@ -294,7 +249,7 @@ fn Fire.try_burning_out(edit self, edit ground: Ground, cell: Cell) {
   claim follows(old ground, ground)
 
   is_spreading = cell.neighbors().any(neighbor => {
-    is_open(ground, cell, neighbor) and @terrain.fuel(neighbor).dryness(@air().moisture) > 0.0
+    can_spread(ground, cell, neighbor) and @terrain.fuel(neighbor).dryness(@air().moisture) > 0.0
   })
 
   if not is_spreading {

@@ -2,12 +2,12 @@
 // fresh fire would there and then, so a time that it gives is one that the fire could really make.
 
 import vectors { Vec2 }
-import ./grid { Cell }
-import ./ground { Ground }
-import ./spread { Spread, best_heading }
-import ./terrain { Terrain }
-import ./timing { Millis, to_minutes }
-import ./weather { Air, Spell, at_present_moisture, mean_wind }
+import ../grid { Cell }
+import ../ground { Ground }
+import ../spread { Spread, best_heading }
+import ../terrain { Terrain }
+import ../timing { Millis, to_minutes }
+import ../weather { Air, Spell, mean_wind }
 
 // Where the point is, in cells, and when, in minutes since the exercise began.
 pub data Tracer { place: Vec2<F64>, minute: F64 }
@@ -61,7 +61,7 @@ pub fn Scene.follow(self, start: Tracer, goal: Cell, until: F64, short_by: F64 =
 
       step = first_step(way, heading)
       next = Cell.nearest(tracer.place + step)
-      if not @is_open(here, next, tracer.minute) { return none }
+      if not @can_step(here, next, tracer.minute) { return none }
       minutes = @minutes_to_cross(next, step, air)
       tracer = if tracer.minute + minutes <= end {
         Tracer { place: tracer.place + step, minute: tracer.minute + minutes }
@@ -74,31 +74,6 @@ pub fn Scene.follow(self, start: Tracer, goal: Cell, until: F64, short_by: F64 =
   }
 
   tracer
-}
-
-// Returns the cell beside a tracer, as it caught, from which a line looks to reach a goal soonest,
-// or none if the tracer looks better. It's only a guess, from the goal's own fuel, slope and wind.
-pub fn Scene.likeliest_start_beside(self, tracer: Tracer, goal: Cell) -> Tracer? {
-  present = @spells[@spells.size - 1]
-  spread = try Spread.of(@terrain.fuel(goal), @terrain.slope(goal), present.air)
-
-  here = Cell.nearest(tracer.place)
-  var best: Tracer? = none, soonest = @arrival_by(spread, tracer, goal)
-  for cell in here.neighbors() {
-    start = Tracer.at(cell, @ground.ignition_of(cell)?.at else continue)
-
-    // A fire that was put out would look the soonest, though no line can leave it.
-    if start.minute < present.moisture_since and @was_put_out_between(cell, here) { continue }
-    arrival = @arrival_by(spread, start, goal)
-    if arrival < soonest { (best, soonest) = (start, arrival) }
-  }
-
-  best
-}
-
-fn Scene.arrival_by(self, spread: Spread, start: Tracer, goal: Cell) -> F64 {
-  minute = at_present_moisture(@spells, @terrain.fuel(goal), start.minute)
-  minute + spread.minutes_to((goal.center() - start.place).scale(@terrain.cell_size))
 }
 
 // Returns how many rows or columns a way crosses, whichever is more.
@@ -120,12 +95,12 @@ fn Scene.minutes_to_cross(self, cell: Cell, step: Vec2<F64>, air: Air) -> F64 {
 }
 
 // Like the front, a tracer can't slip between two cells with no fuel that meet at a corner.
-fn Scene.is_open(self, from: Cell, to: Cell, minute: F64) -> Bool {
+fn Scene.can_step(self, from: Cell, to: Cell, minute: F64) -> Bool {
   @has_fuel(to, minute) and from.corners_with(to).any(corner => @has_fuel(corner, minute))
 }
 
 // A cell stays alight while it has a neighbor to light, unless that neighbor is too wet.
-fn Scene.was_put_out_between(self, from: Cell, to: Cell) -> Bool {
+pub fn Scene.was_put_out_between(self, from: Cell, to: Cell) -> Bool {
   if @ground.state(from) != :burned { return false }
   ignition = @ground.ignition_of(to) else return true
   ignition.at > @ground.went_out_at[@ground.grid.index(from)]
