@@ -4,6 +4,7 @@
 
 import ./embers { Ember, holding_time, loft }
 import ./front/run { Run }
+import ./front/spells { Spell }
 import ./front/tracer { Scene, Tracer }
 import ./fuel { traits }
 import ./grid { Cell }
@@ -12,7 +13,7 @@ import ./ground {
 }
 import ./terrain { Terrain }
 import ./timing { Millis, minute, to_minutes }
-import ./weather { Air, Spell, is_same_air }
+import ./weather { Air, is_same_air }
 
 type Action = arrive(Run) | release_embers(Cell) | land(Ember) | try_burning_out(Cell)
 

@@ -11,12 +11,13 @@
 // A point on the winner's way then becomes the neighbor's tail, so the tails follow the front.
 //
 // A line begins in the past, and the land or the weather along it may slow it or block it. So all
-// of it is traced (tracer.stet).
+// of it is traced (tracer.stet) through the weather of the time (spells.stet), with care where the
+// moisture has changed since it set out (damp.stet).
 
 import ../grid { Cell }
 import ../spread { Spread }
 import ../timing { Millis, from_minutes, to_minutes }
-import ../weather { at_present_moisture }
+import ./damp { at_present_moisture, has_moisture_changed_since, was_put_out_between }
 import ./tracer { Scene, Tracer }
 
 // A tail is up to this many cells back. A longer line gives a truer ellipse, and takes longer to
@@ -82,7 +83,8 @@ fn likeliest_start_beside(scene: Scene, tail: Tracer, goal: Cell) -> Tracer? {
     start = Tracer.at(cell, scene.ground.ignition_of(cell)?.at else continue)
 
     // A fire that was put out would look the soonest, though no line can leave it.
-    if start.minute < present.moisture_since and scene.was_put_out_between(cell, here) { continue }
+    may_have_dried = has_moisture_changed_since(scene.spells, start.minute)
+    if may_have_dried and was_put_out_between(scene.ground, cell, here) { continue }
     arrival = guess_arrival(scene, spread, start, goal)
     if arrival < soonest { (best, soonest) = (start, arrival) }
   }

@@ -7,7 +7,9 @@ import ../ground { Ground }
 import ../spread { Spread, best_heading }
 import ../terrain { Terrain }
 import ../timing { Millis, to_minutes }
-import ../weather { Air, Spell, mean_wind }
+import ../weather { Air }
+import ./damp { has_moisture_changed_since, was_put_out_between }
+import ./spells { Spell, mean_wind }
 
 // Where the point is, in cells, and when, in minutes since the exercise began.
 pub data Tracer { place: Vec2<F64>, minute: F64 }
@@ -36,9 +38,7 @@ pub fn Scene.follow(self, start: Tracer, goal: Cell, until: F64, short_by: F64 =
   first = @spells.partition_point(spell => spell.since <= start.minute) - 1
   spells = @spells[first..@spells.partition_point(spell => spell.since < until)]
   usual_wind = if spells.size > 1 { mean_wind(spells, start.minute, until) } else { Vec2.zero() }
-
-  // Until the moisture changes, the wet fuel that stopped the fire stops a tracer too.
-  may_have_dried = start.minute < @spells[@spells.size - 1].moisture_since
+  may_have_dried = has_moisture_changed_since(@spells, start.minute)
 
   var tracer = start
   for index, Spell { air, .. } in spells {
@@ -69,7 +69,9 @@ pub fn Scene.follow(self, start: Tracer, goal: Cell, until: F64, short_by: F64 =
         Tracer { place: tracer.place + step.scale((end - tracer.minute) / minutes), minute: end }
       }
 
-      if may_have_dried and @was_put_out_between(here, Cell.nearest(tracer.place)) { return none }
+      if may_have_dried and was_put_out_between(@ground, here, Cell.nearest(tracer.place)) {
+        return none
+      }
     }
   }
 
@@ -97,13 +99,6 @@ fn Scene.minutes_to_cross(self, cell: Cell, step: Vec2<F64>, air: Air) -> F64 {
 // Like the front, a tracer can't slip between two cells with no fuel that meet at a corner.
 fn Scene.can_step(self, from: Cell, to: Cell, minute: F64) -> Bool {
   @has_fuel(to, minute) and from.corners_with(to).any(corner => @has_fuel(corner, minute))
-}
-
-// A cell stays alight while it has a neighbor to light, unless that neighbor is too wet.
-pub fn Scene.was_put_out_between(self, from: Cell, to: Cell) -> Bool {
-  if @ground.state(from) != :burned { return false }
-  ignition = @ground.ignition_of(to) else return true
-  ignition.at > @ground.went_out_at[@ground.grid.index(from)]
 }
 
 // A tracer may be retracing the past, when a cell that has since burned out still had fuel.
