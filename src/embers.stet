@@ -5,7 +5,6 @@ import random
 import vectors { Vec2, vec2 }
 import ./fuel { Fuel, traits }
 import ./grid { Cell }
-import ./spread { Spread }
 import ./terrain { Terrain }
 import ./timing { Millis, from_minutes }
 import ./weather { Air }
@@ -18,25 +17,6 @@ const max_veer = tau / 24.0
 
 // How long an ember glows where it fell before there's a flame.
 const smolder_minutes = 1.0
-
-// A cell up to this many meters wide throws its embers as it catches.
-const prompt_width = 50.0
-
-// A wider one holds them while the fire's head covers this share of its further width. It's fitted,
-// so that a fire's speed is the same at each size of cell (test/cell_sizes.sh).
-const share_held = 0.8
-
-// Returns how long a cell that has just caught holds its embers, or none if it throws them at once.
-//
-// A fire takes time to burn all the ground whose embers a large cell throws. Without that wait,
-// each spot fire would send hectares' worth on to the next within a minute or two.
-pub fn holding_time(terrain: Terrain, cell: Cell, air: Air) -> Millis? {
-  claim if result is some(time) { time > 0 }
-
-  if terrain.cell_size <= prompt_width { return none }
-  spread = try Spread.of(terrain.fuel(cell), terrain.slope(cell), air)
-  from_minutes(share_held * (terrain.cell_size - prompt_width) / spread.head_speed())
-}
 
 pub data Ember {
   from: Cell,

@@ -2,7 +2,7 @@
 // no time step, and the fire is the same however the console divides up the time.
 // front/run.stet explains how long the front takes from one cell to the next.
 
-import ./embers { Ember, holding_time, loft }
+import ./embers { Ember, loft }
 import ./front/run { Run }
 import ./front/spells { Spell }
 import ./front/tracer { Scene, Tracer }
@@ -11,6 +11,7 @@ import ./grid { Cell }
 import ./ground {
   Cause, Ground, Ignition, adds_no_start, follows, is_all_later, is_clear_of_breaks, state_of,
 }
+import ./held_embers { HeldEmbers }
 import ./terrain { Terrain }
 import ./timing { Millis, minute, to_minutes }
 import ./weather { Air, is_same_air }
@@ -31,8 +32,7 @@ pub type Fire {
   queue: Heap<Pending> = Heap(),
   // Runs into fuel that's too wet, which go on if it dries before their cells burn out.
   stalled: List<Run> = [],
-  // Burning cells that have yet to throw their embers.
-  holding_embers: Set<Cell> = Set(),
+  held_embers: HeldEmbers = HeldEmbers(),
   next_serial: Int = 0,
 }
   claim is_heap(@queue.items(), is_sooner)
@@ -176,8 +176,7 @@ fn Fire.light(edit self, edit ground: Ground, cell: Cell, cause: Cause, tail: Tr
     if can_spread(ground, cell, neighbor) { @set_off(ground, Run(cell, neighbor, tail, at)) }
   }
 
-  if holding_time(@terrain, cell, @air()) is some(wait) {
-    _ = @holding_embers.add(cell)
+  if @held_embers.hold(@terrain, cell, @air()) is some(wait) {
     @schedule(at + wait, :release_embers(cell))
   } else {
     @throw_embers(cell, at)
@@ -217,12 +216,10 @@ fn Fire.throw_embers(edit self, cell: Cell, now: Millis) {
   for ember in loft(@terrain, cell, @air(), @seed) { @schedule(now + ember.delay, :land(ember)) }
 }
 
-// Throws any embers that a cell still holds, unless it has become too wet to burn.
 fn Fire.release_embers(edit self, cell: Cell, now: Millis) {
   claim only_adds_after(old self, self, now)
 
-  was_holding = @holding_embers.swap_remove(cell)
-  if was_holding and @terrain.fuel(cell).dryness(@air().moisture) > 0.0 { @throw_embers(cell, now) }
+  if @held_embers.release(@terrain, cell, @air()) { @throw_embers(cell, now) }
 }
 
 fn Fire.land(edit self, edit ground: Ground, ember: Ember) {
