@@ -4,7 +4,7 @@
 part proofs/traffic
 
 import ./evacuation { Evacuation, Event, differs_only_in_events, only_adds_all_safe }
-import ./fleet { Fleet, Place, Vehicle, is_announced, moves_lawfully }
+import ./fleet { Fleet, Vehicle, is_announced, moves_lawfully }
 import ./routes { Routes }
 import ./timing { Millis, hour, nearest_millis }
 import ./town { Town, keeps_its_zones }
@@ -126,11 +126,19 @@ pub fn Traffic.count_on_roads(self, fleet: Fleet, evacuation: Evacuation) -> Lis
   is_open = evacuation.network.is_open
   var counts = List.filled(is_open.size, RoadTraffic {})
   for neighborhood, places in fleet.places {
+    awaited_at_home = @road_awaited_at_home(neighborhood)
     for place in places {
-      if place is :road(road) {
-        if is_open[road] { counts[road].driving += 1 } else { counts[road].caught += 1 }
-      } else if @road_awaited(neighborhood, place) is some(road) {
-        counts[road].waiting += 1
+      match place {
+        :home => if awaited_at_home is some(road) { counts[road].waiting += 1 }
+        :junction(junction) => if @routes.road_from(junction) is some(road) {
+          counts[road].waiting += 1
+        }
+        :road(road) => if is_open[road] {
+          counts[road].driving += 1
+        } else {
+          counts[road].caught += 1
+        }
+        :safe_point => {}
       }
     }
   }
@@ -138,12 +146,9 @@ pub fn Traffic.count_on_roads(self, fleet: Fleet, evacuation: Evacuation) -> Lis
   counts
 }
 
-fn Traffic.road_awaited(self, neighborhood: Int, place: Place) -> Int? {
-  match place {
-    :home if @homes[neighborhood].wait is :turn_at_exit(exit) => @routes.road_from(exit)
-    :junction(junction) => @routes.road_from(junction)
-    :home | :road(_) | :safe_point => none
-  }
+fn Traffic.road_awaited_at_home(self, neighborhood: Int) -> Int? {
+  :turn_at_exit(exit) = @homes[neighborhood].wait else return none
+  @routes.road_from(exit)
 }
 
 // Acts on the town's latest news, and then does all that's due up to and including `time`. Call
