@@ -2,8 +2,7 @@
 // and gives commands, each of which takes effect at the present moment.
 
 import ./src/crew {
-  Assignment, Crew, CrewPhase, CrewStatus, is_out_of_the_fire, is_real_assignment, is_truthful,
-  is_truthful_so_far,
+  Assignment, Crew, CrewPhase, CrewStatus, is_real_assignment, is_truthful, is_truthful_so_far,
 }
 import ./src/evacuation {
   Event, EventKind, NeighborhoodStatus, adds_no_order, can_leave, continues, is_told,
@@ -85,9 +84,7 @@ pub type Exercise {
   }
   // **"All safe" is announced just when it's true.**
   claim is_announced(@fleet, @town.evacuation)
-  // **No crew is shown as working in a fire,** or where one has been since it began that cell.
-  claim every crew in @crews { is_out_of_the_fire(crew.status, @ground) }
-  // **A crew is overrun just when the fire reaches it,** and gets no further.
+  // **A crew is overrun just when the fire reaches it,** so none is shown as working in a fire.
   claim every crew in @crews { is_truthful(crew, @ground) }
   // **A crew keeps its orders,** and is only recalled by the console.
   claim every method {

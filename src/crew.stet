@@ -25,14 +25,6 @@ pub data CrewStatus {
   since: Millis,
 }
 
-// If the crew is working, its cell isn't burning, and hasn't caught since the crew began it.
-pub spec fn is_out_of_the_fire(status: CrewStatus, ground: Ground) -> Bool {
-  status.phase != :working
-    or (ground.state(status.cell) != :burning and every ignition in ground.ignitions {
-      ignition.cell != status.cell or ignition.at <= status.since
-    })
-}
-
 pub type Crew {
   pub readonly status: CrewStatus,
   pub readonly cells: List<Cell>,
@@ -50,7 +42,9 @@ pub type Crew {
   claim @status.cell == @cells[min(@current, @cells.size - 1)]
   claim if @status.phase is :working | :finished { @status.since == @began[@current] }
 
-// **A crew's status is true to the fire.**
+// **A crew's status is true to the fire.** A working crew's cell has never caught, or had gone out
+// by the time that the crew began it. So no crew is shown as working in a fire, or where one has
+// been since it began that cell.
 pub spec fn is_truthful(crew: Crew, ground: Ground) -> Bool {
   CrewStatus { phase, cell, since } = crew.status
   began = crew.began[crew.current]
@@ -147,7 +141,6 @@ pub fn Crew.finish_cell(edit self, edit ground: Ground) {
 pub fn Crew.notice_fire(edit self, ground: Ground) {
   proved require is_ready_to_look(self, ground)
   claim is_truthful(self, ground)
-  claim is_out_of_the_fire(@status, ground)
   claim @cells == old @cells
     and @current == old @current
     and @done_at == old @done_at

@@ -66,16 +66,20 @@ pub type Evacuation {
   claim every number, reached in @milestones {
     (reached.cut_off_at is none) == can_leave(@network, @neighborhoods[number])
   }
-  // **No false alarm.** An event that says so agrees with the neighborhood's own record.
-  claim tells_no_lie(@events, @milestones)
   // **Each closure, warning and cut-off is announced,** and only blocks and clearings are repeated.
   claim is_told_once(@events)
   claim every road, is_open in @network.is_open {
     is_open == (told(@events, :road_closed, road) is none)
   }
+  // **No false alarm.** A warning or a cut-off is announced just when the neighborhood's own record
+  // has it, and with that time.
   claim every number, reached in @milestones {
     told(@events, :warned, number)?.at == reached.warned_at
       and told(@events, :cut_off, number)?.at == reached.cut_off_at
+  }
+  // That's only about real neighborhoods, so this rules out a cut-off of one that isn't there.
+  claim every event in @events {
+    if event.kind == :cut_off { 0 <= event.subject < @neighborhoods.size }
   }
   claim every method { continues(old self, self) }
 
@@ -243,12 +247,17 @@ fn mark_cut_off(
   fire: Cell?,
 ) {
   proved require milestones.size == neighborhoods.size
-  proved require tells_no_lie(events, milestones)
+  proved require every number, reached in milestones {
+    if reached.cut_off_at is none { not is_told(events, :cut_off, number) }
+  }
+
   proved require is_told_once(events)
-  claim milestones.size == old milestones.size and tells_no_lie(events, milestones)
+  claim milestones.size == old milestones.size
   claim is_told_once(events) and (old events).is_prefix_of(events)
   claim every index in old events.size..events.size {
-    events[index].kind == :cut_off and events[index].at == at and events[index].fire == fire
+    event = events[index]
+    event == Event { ..event, kind: :cut_off, at, fire }
+      and milestones.get(event.subject)?.cut_off_at == at
   }
 
   claim every number, was in old milestones {
@@ -269,12 +278,4 @@ fn mark_cut_off(
 
 spec fn marked(was: Milestones, has_exit: Bool, at: Millis) -> Milestones {
   if has_exit or was.cut_off_at is not none { was } else { Milestones { ..was, cut_off_at: at } }
-}
-
-spec fn tells_no_lie(events: [Event], milestones: [Milestones]) -> Bool {
-  every event in events {
-    if event.kind == :cut_off {
-      0 <= event.subject < milestones.size and milestones[event.subject].cut_off_at == event.at
-    }
-  }
 }
