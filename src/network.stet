@@ -94,8 +94,6 @@ pub fn Network.set_blocked(edit self, road: Int, is_blocked: Bool) {
   claim @is_blocked == (old @is_blocked).with_item_at(road, is_blocked)
   claim every junction: Int {
     has_way_out(self, junction) == has_way_out(old self, junction)
-  } by {
-    blocks_cut_nobody_off(old self, self)
   }
 
   @is_blocked[road] = is_blocked

@@ -177,6 +177,7 @@ pub fn Town.notice(edit self, ignition: Ignition) {
       == is_told(old @evacuation.events, :all_safe, subject)
   }
 
+  // A road may have been blocked or cleared since the last ignition.
   proof blocks_cut_nobody_off(@networks[@seen.size], @evacuation.network)
   cross_triggers(edit @evacuation, edit @is_crossed, @triggers, @trigger_zones, ignition)
   close_roads(edit @evacuation, @roadsides, ignition)

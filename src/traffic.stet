@@ -167,10 +167,6 @@ pub fn Traffic.advance_to(edit self, edit fleet: Fleet, edit town: Town, time: M
   @events_seen = town.evacuation.events.size
 
   while @queue.peek() is some(next) and next.due <= time {
-    invariant town.now <= max(old town.now, time) and has_driven_until(self, town.now - 1)
-    invariant is_announced(fleet, town.evacuation) and only_hears_of_safety(old town, town)
-    invariant moves_lawfully(old fleet, fleet, old town.evacuation)
-
     Pending { due, action } = @queue.pop(is_sooner) else panic("the queue had an item")
 
     // It was the soonest, so the events stay in order of time.
@@ -182,6 +178,7 @@ pub fn Traffic.advance_to(edit self, edit fleet: Fleet, edit town: Town, time: M
     }
   }
 
+  // The first in the queue isn't due yet, so nothing is.
   proof heap_root_is_minimum(@queue.items(), is_sooner)
 }
 

@@ -140,6 +140,7 @@ pub proof fn blocks_cut_nobody_off(before: Network, after: Network) {
     has_way_out(after, junction) == has_way_out(before, junction)
   }
 
+  // Neither has an open road that the other lacks.
   closing_opens_nothing(before, after)
   closing_opens_nothing(after, before)
 }
